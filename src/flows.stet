@@ -1,0 +1,98 @@
+// Shares stems among needs, as a flow from each need to the flowers that it allows. A flow can move
+// one need to its substitute to make room for another, which taking stems in turn can't.
+import graph { Graph, Network }
+import ./needs { Need, Pick, Shortage }
+
+const source = 0
+const sink = 1
+const first_flower = 2
+
+// The edges of a network. Those from needs to flowers come first, in the order of the needs and
+// then of their choices.
+type Edges {
+  node_count: Size,
+  ends: List<(Int, Int)> = [],
+  capacities: List<u32> = [],
+  costs: List<u32> = [],
+}
+
+fn Edges.add(edit self, from: Int, to: Int, capacity: Int, cost: Int = 0) {
+  @ends.push((from, to))
+  @capacities.push(u32(capacity))
+  @costs.push(u32(cost))
+}
+
+// A substitute costs more the earlier its need is, so the early needs get what they asked for.
+fn Edges.new(stock: [Size], needs: [Need]) -> Edges {
+  first_need = first_flower + stock.size
+  var edges = Edges { node_count: first_need + needs.size }
+  for index, need in needs {
+    for flower in need.choices {
+      cost = if flower == need.asked_for() { 0 } else { needs.size - index }
+
+      // This edge never fills up, so a need that's short reaches all of its choices.
+      edges.add(first_need + index, first_flower + flower, need.stems + 1, cost)
+    }
+  }
+
+  for index, need in needs { edges.add(source, first_need + index, need.stems) }
+  for flower, stems in stock { edges.add(first_flower + flower, sink, stems) }
+
+  edges
+}
+
+fn Edges.network(self) -> Network {
+  Network.from_edges(@node_count, @ends) else panic("every choice is a flower in the stock")
+}
+
+// Returns what keeps these needs from all being met, which is nothing if they can be. Flowers that
+// can't stand in for each other are reported apart.
+pub fn shortages(stock: [Size], needs: [Need]) -> List<Shortage> {
+  edges = Edges(stock, needs)
+  flow = edges.network().max_flow(source, sink, edges.capacities)
+  if flow.total == needs.sum(need => need.stems) { return [] }
+
+  // These are the flowers that would help, if there were more of them.
+  is_scarce = flow.is_source_side[first_flower..]
+  stuck = needs.filter(need => need.choices.all(flower => is_scarce[flower]))
+  groups(stock.size, stuck).map(flowers => {
+    wanted = stuck.sum(need => if flowers.has(need.asked_for()) { need.stems } else { 0 })
+    Shortage { flowers, stems: wanted - flowers.sum(flower => stock[flower]) }
+  })
+}
+
+// Returns the flowers that these needs name, in groups that no need has a choice between.
+pub fn groups(flower_count: Size, needs: [Need]) -> List<List<Size>> {
+  var links = List<(Int, Int)>(), is_named = List.filled(flower_count, false)
+  for need in needs {
+    for flower in need.choices {
+      links.push((need.asked_for(), flower))
+      is_named[flower] = true
+    }
+  }
+
+  linked = Graph.from_edges(flower_count, links) else panic("every choice is a flower in the stock")
+  all = linked.connected_components().to_lists()
+  all.filter(group => is_named[group[0]]).map(group => group.map(flower => Size(flower)))
+}
+
+// Returns the picks for each of these needs, which have no shortages.
+pub fn share(stock: [Size], needs: [Need]) -> List<List<Pick>> {
+  edges = Edges(stock, needs)
+  wanted = needs.sum(need => need.stems)
+  flow = edges.network().min_cost_flow(source, sink, edges.capacities, edges.costs, wanted)
+
+  var shares = List<List<Pick>>(), edge = 0
+  for need in needs {
+    var picks = List<Pick>()
+    for flower in need.choices {
+      stems = flow.edge_flows[edge]
+      if stems > 0 { picks.push(Pick { flower, stems }) }
+      edge += 1
+    }
+
+    shares.push(picks)
+  }
+
+  shares
+}

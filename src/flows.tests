@@ -1,0 +1,34 @@
+const rose = 0
+const tulip = 1
+const lily = 2
+
+fn need(stems: Size, choices: [Size]) -> Need { Need { stems, choices } }
+fn pick(flower: Size, stems: Size) -> Pick { Pick { flower, stems } }
+
+test "a substitute only makes up what's missing" {
+  expect share([9, 9], [need(5, [rose, tulip])]) == [[pick(rose, 5)]]
+  expect share([3, 9], [need(5, [rose, tulip])]) == [[pick(rose, 3), pick(tulip, 2)]]
+}
+
+test "the earlier need gets the flower that both asked for" {
+  needs = [need(5, [rose, tulip]), need(5, [rose, tulip])]
+  expect share([5, 5], needs) == [[pick(rose, 5)], [pick(tulip, 5)]]
+}
+
+test "a need moves to its substitute to make room for one that has none" {
+  needs = [need(5, [rose, tulip]), need(5, [rose])]
+  expect shortages([5, 5], needs) == []
+  expect share([5, 5], needs) == [[pick(tulip, 5)], [pick(rose, 5)]]
+}
+
+test "a shortage names the flowers that would help, and unrelated ones are apart" {
+  expect shortages([2, 1, 0, 50], [need(5, [rose, tulip]), need(4, [lily]), need(1, [3])])
+    == [Shortage { flowers: [rose, tulip], stems: 2 }, Shortage { flowers: [lily], stems: 4 }]
+}
+
+test "spare stems of a flower don't hide a shortage of its substitute" {
+  expect shortages([50, 1], [need(5, [rose, tulip]), need(4, [tulip])])
+    == [Shortage { flowers: [tulip], stems: 3 }]
+}
+
+test "no needs are always met" { expect shortages([], []) == [] and share([3], []) == [] }

@@ -1,0 +1,19 @@
+// The words that the rest of the program shares. A flower is known by its position on the sheet,
+// and a stock is a list with the number of stems of each flower.
+
+// One line of an arrangement. The first of `choices` is the flower that the customer asked for, and
+// the others are the substitutes that she allowed. They may be mixed.
+pub data Need { stems: Size, choices: List<Size> } where stems > 0, choices.size > 0
+
+// Some stems of one flower, which are given to a need.
+pub data Pick { flower: Size, stems: Size }
+
+// Between them, these flowers are so many stems short.
+pub data Shortage { flowers: List<Size>, stems: Size }
+
+pub fn Need.asked_for(self) -> Size { @choices[0] }
+
+// Whether nothing but these flowers will do.
+pub fn Need.is_confined_to(self, flowers: [Size]) -> Bool {
+  @choices.all(flower => flowers.has(flower))
+}
