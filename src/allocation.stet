@@ -2,6 +2,8 @@
 import ./flows
 import ./needs { Need, Pick, Shortage }
 
+part allocation_check
+
 // An arrangement that's filled has a list of picks for each of its needs.
 pub type Outcome = filled(List<List<Pick>>) | short(List<Shortage>)
 
@@ -9,18 +11,93 @@ pub type Outcome = filled(List<List<Pick>>) | short(List<Shortage>)
 pub data Allocation { outcomes: List<Outcome>, leftover: List<Size> }
 
 pub fn Outcome.stems_of(self, flower: Size) -> Int {
+  claim result == stems_given(self, flower)
+
   :filled(shares) = self else return 0
   shares.sum(picks => picks.sum(pick => if pick.flower == flower { pick.stems } else { 0 }))
 }
 
-// The arrangements are in order of priority, the highest first.
-pub fn allocate(stock: [Size], arrangements: [List<Need>]) -> Allocation {
-  outcomes = propose(stock, arrangements)
-  leftover = List.filled_by(stock.size, flower => {
-    Size(stock[flower] - outcomes.sum(outcome => outcome.stems_of(flower)))
-  })
+fn total_stems(outcomes: [Outcome], flower: Size) -> Int {
+  claim result == stems_used(outcomes, flower)
 
+  var total = 0
+  for index, outcome in outcomes {
+    invariant total == stems_used(outcomes[..index], flower)
+
+    total += outcome.stems_of(flower)
+  }
+
+  total
+}
+
+// The arrangements are in order of priority, the highest first.
+//
+// The search isn't proved. Its answer is checked on every call, and the claims follow from that.
+pub fn allocate(stock: [Size], arrangements: [List<Need>]) -> Allocation {
+  // An arrangement that's filled gets exactly its stems, from the flowers that it allows.
+  claim is_possible(stock, arrangements, result.outcomes)
+
+  // Every stem is in one arrangement or is left over.
+  claim result.leftover.size == stock.size
+  claim every flower in 0..stock.size {
+    stems_used(result.outcomes, flower) + result.leftover[flower] == stock[flower]
+  }
+
+  // An arrangement is only turned down if nobody could make it without giving up a higher one.
+  claim every index in 0..arrangements.size {
+    if result.outcomes[index] is :short(_) {
+      every rival: List<Outcome> {
+        if is_possible(stock, arrangements, rival) { not improves(rival, result.outcomes, index) }
+      }
+    }
+  }
+
+  outcomes = propose(stock, arrangements)
+  if not is_sound(stock, arrangements, outcomes) { panic("the stems were shared out wrongly") }
+
+  leftover =
+    List.filled_by(stock.size, flower => Size(stock[flower] - total_stems(outcomes, flower)))
   Allocation { outcomes, leftover }
+}
+
+pub spec fn stems_picked(picks: [Pick], flower: Int) -> Int {
+  picks.sum(pick => if pick.flower == flower { pick.stems } else { 0 })
+}
+
+pub spec fn stems_given(outcome: Outcome, flower: Int) -> Int {
+  match outcome {
+    :filled(shares) => shares.sum(picks => stems_picked(picks, flower))
+    :short(_) => 0
+  }
+}
+
+pub spec fn stems_used(outcomes: [Outcome], flower: Int) -> Int {
+  outcomes.sum(outcome => stems_given(outcome, flower))
+}
+
+pub spec fn meets(picks: [Pick], need: Need) -> Bool {
+  picks.sum(pick => pick.stems) == need.stems
+    and every pick in picks { need.choices.has(pick.flower) }
+}
+
+pub spec fn completes(shares: [List<Pick>], needs: [Need]) -> Bool {
+  shares.size == needs.size and every line in 0..needs.size { meets(shares[line], needs[line]) }
+}
+
+// Whether a florist could really do this at the bench.
+pub spec fn is_possible(stock: [Size], arrangements: [List<Need>], outcomes: [Outcome]) -> Bool {
+  outcomes.size == arrangements.size
+    and every index in 0..outcomes.size {
+      if outcomes[index] is :filled(shares) { completes(shares, arrangements[index]) }
+    }
+    and every flower in 0..stock.size { stems_used(outcomes, flower) <= stock[flower] }
+}
+
+// Whether a rival fills this arrangement, as well as every higher one that we do.
+pub spec fn improves(rival: [Outcome], ours: [Outcome], index: Int) -> Bool {
+  rival[index] is :filled(_) and every higher in 0..index {
+    if ours[higher] is :filled(_) { rival[higher] is :filled(_) }
+  }
 }
 
 // No stems are handed out until it's known which arrangements will be made, so one that's accepted

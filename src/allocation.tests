@@ -57,3 +57,18 @@ test "the same orders are filled as by trying every way" (cooler: [Few; 3], orde
 
   expect counted == stock
 }
+
+test "the check refuses an allocation that breaks any rule" {
+  orders: List<List<Need>> = [[need(3, [rose])], [need(3, [rose])]]
+  roses: Outcome = :filled([[Pick { flower: rose, stems: 3 }]])
+  no_roses: Outcome = :short([Shortage { flowers: [rose], stems: 1 }])
+  expect is_sound([5, 9], orders, [roses, no_roses])
+
+  expect not is_sound([5, 9], orders, [roses, roses])
+  expect not is_sound([5, 9], orders, [no_roses, roses])
+  expect not is_sound([6, 9], orders, [roses, no_roses])
+  expect not is_sound([5, 9], orders, [roses, :short([])])
+  expect not is_sound([5, 9], orders, [roses, :filled([[Pick { flower: tulip, stems: 3 }]])])
+  expect not is_sound([5, 9], orders, [roses, :filled([[Pick { flower: rose, stems: 2 }]])])
+  expect not is_sound([5, 9], orders, [roses])
+}
