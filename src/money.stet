@@ -1,0 +1,7 @@
+// Amounts have no currency sign, since a sheet only ever has one currency.
+
+pub type Money = Decimal(2)
+
+pub const max_price: Money = 1_000_000
+
+pub type Price = Money where 0 <= it <= max_price

@@ -1,0 +1,112 @@
+// Everything that the florist types. All else is worked out from it.
+import unicode
+import ./flower { Flower, max_stems }
+import ./money { Price }
+import ./needs { Need }
+
+pub type Title = Text where not it.is_blank(), "can't be blank"
+
+// An order for one arrangement, or a kind of shop bouquet.
+pub data Recipe { name: Title, price: Price, needs: List<Need> }
+  where needs.size > 0, needs.all(need => need.stems <= max_stems)
+
+pub type Kind = order | bouquet
+
+// Orders and bouquets are each in order of priority, the highest first.
+pub type Sheet {
+  pub readonly flowers: List<Flower> = [],
+  pub readonly orders: List<Recipe> = [],
+  pub readonly bouquets: List<Recipe> = [],
+}
+  claim every recipe in @orders { recipe.names_only_first(@flowers.size) }
+  claim every recipe in @bouquets { recipe.names_only_first(@flowers.size) }
+
+pub data NameTaken { name: Text }
+pub data InUse { recipe: Text }
+
+pub fn Recipe.names_only_first(self, flower_count: Int) -> Bool {
+  @needs.all(need => need.choices.all(flower => flower < flower_count))
+}
+
+fn Recipe.names(self, flower: Size) -> Bool { @needs.any(need => need.choices.has(flower)) }
+
+pub fn Sheet.new() -> Sheet { Sheet {} }
+
+pub fn Sheet.find_flower(self, name: Str) -> Size? {
+  key = unicode.name_key(name)
+  @flowers.find_where(flower => unicode.name_key(flower.name) == key)
+}
+
+// Replaces a flower, or adds one if `index` is just past the last.
+pub fn Sheet.put_flower(edit self, index: Size, take flower: Flower) {
+  require index <= @flowers.size
+
+  if @find_flower(flower.name) is some(other) and other != index {
+    fail NameTaken { name: @flowers[other].name }
+  }
+
+  if index == @flowers.size { @flowers.push(flower) } else { @flowers[index] = flower }
+}
+
+// Changes what's known of a flower. To rename it, use `put_flower`.
+pub fn Sheet.change_flower(edit self, index: Size, change: fn(edit Flower)) {
+  require index < @flowers.size
+
+  change(edit @flowers[index])
+}
+
+pub fn Sheet.remove_flower(edit self, index: Size) {
+  require index < @flowers.size
+
+  if (@orders + @bouquets).first_where(recipe => recipe.names(index)) is some(recipe) {
+    fail InUse { recipe: recipe.name }
+  }
+
+  @orders = @orders.map(recipe => recipe.renumbered(index))
+  @bouquets = @bouquets.map(recipe => recipe.renumbered(index))
+  @flowers.remove(index)
+}
+
+// The flowers after the one that's removed each move up a row.
+fn Recipe.renumbered(self, removed: Size) -> Recipe {
+  needs = @needs.map(need => Need {
+    ..need,
+    choices: need.choices.map(flower => if flower > removed { Size(flower - 1) } else { flower }),
+  })
+
+  Recipe { ..self, needs }
+}
+
+pub fn Sheet.recipes(self, kind: Kind) -> [Recipe] {
+  match kind {
+    :order => @orders
+    :bouquet => @bouquets
+  }
+}
+
+pub fn Sheet.insert_recipe(edit self, kind: Kind, index: Size, take recipe: Recipe) {
+  require index <= @recipes(kind).size, recipe.names_only_first(@flowers.size)
+
+  match kind {
+    :order => @orders.insert(index, recipe)
+    :bouquet => @bouquets.insert(index, recipe)
+  }
+}
+
+pub fn Sheet.remove_recipe(edit self, kind: Kind, index: Size) -> Recipe {
+  require index < @recipes(kind).size
+
+  match kind {
+    :order => @orders.remove(index)
+    :bouquet => @bouquets.remove(index)
+  }
+}
+
+pub fn Sheet.swap_recipes(edit self, kind: Kind, one: Size, other: Size) {
+  require one < @recipes(kind).size, other < @recipes(kind).size
+
+  match kind {
+    :order => @orders.swap(one, other)
+    :bouquet => @bouquets.swap(one, other)
+  }
+}
