@@ -1,0 +1,84 @@
+// Reads what the florist types in a form, and writes it back for her to edit.
+import unicode
+import ./flower { Name, max_stems }
+import ./money { Money, Price, max_price }
+import ./needs { Need }
+import ./sheet { Sheet }
+
+// The message is a sentence for the florist.
+pub data Mistake { message: Text }
+pub data UnknownFlower { name: Name }
+
+pub fn number(text: Str, low: Int, high: Int) -> Int {
+  claim if succeeds { low <= result <= high }
+
+  if unicode.trim(text).to_int() is some(value) and low <= value <= high { return value }
+  fail Mistake { message: "Type a whole number from {low} to {high.with_commas()}." }
+}
+
+pub fn price(text: Str) -> Price {
+  if Money.read(unicode.trim(text)) is some(amount) and 0 <= amount <= max_price { return amount }
+  fail Mistake { message: "Type a price such as 12 or 12.50, up to a million." }
+}
+
+pub fn flower_name(text: Str) -> Name {
+  if text.is_blank() { fail Mistake { message: "Type the flower's name." } }
+  Name.of(text.words().list().join(" "))
+    else fail Mistake { message: "A flower's name can't have a comma or the word \"or\"." }
+}
+
+// Reads a list such as "12 white roses or lisianthus, 5 eucalyptus".
+pub fn needs(sheet: Sheet, text: Str) -> List<Need> {
+  var all = List<Need>()
+  for line in text.lines() {
+    for part in line.split(',') {
+      if not part.is_blank() { all.push(need(sheet, part)) }
+    }
+  }
+
+  if all.is_empty() {
+    fail Mistake { message: "List the stems, as in: 12 roses or tulips, 5 fern" }
+  }
+
+  all
+}
+
+fn need(sheet: Sheet, text: Str) -> Need {
+  words = text.words().list()
+  stems = number(words[0], 1, max_stems) catch _ {
+    fail Mistake {
+      message: "Start \"{text.trim()}\" with its number of stems, from 1 to {max_stems.with_commas()}.",
+    }
+  }
+
+  var choices = List<Size>()
+  for name in words[1..].split_where(word => word.equals_no_case_ascii("or")) {
+    if name.is_empty() {
+      fail Mistake { message: "A flower is missing in \"{text.trim()}\"." }
+    }
+
+    choices.push_unique(find_flower(sheet, flower_name(name.join(" "))))
+  }
+
+  Need { stems, choices }
+}
+
+// A plural finds its flower, but nothing looser does, since a wrong guess would be a substitute
+// that nobody allowed.
+fn find_flower(sheet: Sheet, name: Name) -> Size {
+  if sheet.find_flower(name) is some(index) { return index }
+  for (typed, meant) in [("s", ""), ("es", ""), ("ies", "y"), ("", "s"), ("y", "ies")] {
+    stem = name.lower_ascii().strip_suffix(typed) else continue
+    if sheet.find_flower("{stem}{meant}") is some(index) { return index }
+  }
+
+  fail UnknownFlower { name }
+}
+
+pub fn need_text(sheet: Sheet, wanted: Need) -> Text {
+  "{wanted.stems} {wanted.choices.map(flower => sheet.flowers[flower].name).join(" or ")}"
+}
+
+pub fn needs_text(sheet: Sheet, all: [Need]) -> Text {
+  all.map(wanted => need_text(sheet, wanted)).join(", ")
+}

@@ -1,0 +1,46 @@
+import ./flower { Flower }
+import ./model { Lines }
+
+fn sheet_of(names: [Str]) -> Sheet {
+  var sheet = Sheet.new()
+  for index, name in names {
+    sheet.put_flower(index, Flower { name, bunch_size: 10, price: 5 })
+  }
+
+  sheet
+}
+
+fn understood(text: Str) -> Text {
+  sheet = sheet_of(["White rose", "Peony", "Iris", "Tulips", "Œillet"])
+  needs_text(sheet, needs(sheet, text))
+}
+
+test "an order is typed as it would be said" {
+  expect understood("12 white  roses OR peonies or tulip,3 irises,\n1 œillet")
+    == "12 White rose or Peony or Tulips, 3 Iris, 1 Œillet"
+  expect understood("2 iris or iris") == "2 Iris"
+}
+
+test "part of a name isn't guessed at" {
+  expect understood("3 rose") fails UnknownFlower { name: "rose" }
+}
+
+test "a list with a piece missing is refused" {
+  text = each("", " , ", "iris", "0 iris", "100000 iris", "3", "3 iris or", "3 or iris", "1.5 iris")
+  expect understood(text) fails Mistake { .. }
+}
+
+test "a price is never rounded or negative" {
+  expect price(" 12.5 ") == 12.50 and price("0") == 0 and price("1000000") == max_price
+  expect price(each("", "-1", "1.005", "1,50", "1000000.01", "cheap")) fails Mistake { .. }
+}
+
+test "an order that's edited and not changed stays the same" (lines: Lines) {
+  sheet = sheet_of(["Rose", "Roses", "3 rose"])
+  expect needs(sheet, needs_text(sheet, lines.needs())) == lines.needs()
+}
+
+test "any text is read or refused" (text: Text) {
+  _ = understood(text) catch _ {}
+  _ = understood("3 {text}") catch _ {}
+}
