@@ -96,3 +96,22 @@ pub fn share(stock: [Size], needs: [Need]) -> List<List<Pick>> {
 
   shares
 }
+
+// Returns how many stems of each flower to buy, as if they were sold singly, or none if there
+// aren't enough. The flowers on sale are listed with their stems, the cheapest first.
+pub fn stems_to_buy(stock: [Size], on_sale: [(Size, Size)], needs: [Need]) -> List<Size>? {
+  var edges = Edges(stock, needs)
+  first_sale = edges.ends.size
+
+  // Any choice is as good as another here. Only the order of the prices affects what's cheapest.
+  edges.costs = List.filled(first_sale, u32(0))
+  for rank, (flower, stems) in on_sale { edges.add(first_flower + flower, sink, stems, rank + 1) }
+
+  wanted = needs.sum(need => need.stems)
+  flow = edges.network().min_cost_flow(source, sink, edges.capacities, edges.costs, wanted)
+  if flow.total < wanted { return none }
+
+  var bought = List.filled(stock.size, Size(0))
+  for rank, (flower, _) in on_sale { bought[flower] = flow.edge_flows[first_sale + rank] }
+  bought
+}

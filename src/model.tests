@@ -1,4 +1,6 @@
 // Small markets for generated tests, and a slow model that's written from the spec's words.
+import ./flower { Bunches, Flower }
+import ./money { Money }
 import ./needs { Need }
 
 pub const flower_count = 3
@@ -44,4 +46,24 @@ pub fn can_make(stock: [Size], needs: [Need]) -> Bool {
   }
 
   not possible.is_empty()
+}
+
+pub type Left = Int where 0 <= it <= 3
+
+pub data Stall { cooler: Few, bunch_size: Count, cents: u8, bought: Left, left: Left? }
+
+pub fn flowers(stalls: [Stall]) -> List<Flower> {
+  List.filled_by(stalls.size, index => {
+    stall = stalls[index]
+    var flower = Flower {
+      name: "Flower {index}",
+      bunch_size: stall.bunch_size,
+      price: Money.units(stall.cents),
+      cooler: stall.cooler,
+    }
+
+    flower.set_bought(stall.bought)
+    flower.set_left(stall.left.map(bunches => Bunches(bunches)))
+    flower
+  })
 }

@@ -1,0 +1,89 @@
+import ./model { Left, Line, Stall }
+import ./money { Price }
+
+const rose = 0
+const tulip = 1
+
+fn need(stems: Size, choices: [Size]) -> Need { Need { stems, choices } }
+
+fn market(rose_price: Price, tulip_price: Price) -> List<Flower> {
+  [
+    Flower { name: "Rose", bunch_size: 10, price: rose_price },
+    Flower { name: "Tulip", bunch_size: 50, price: tulip_price },
+  ]
+}
+
+test "stems are pooled across orders, less the cooler, before they're rounded" {
+  var flowers = market(20, 50)
+  needs = [need(7, [rose]), need(7, [rose]), need(7, [rose])]
+  expect lists(flowers, needs).first_choice == [3, 0]
+
+  flowers[rose].cooler = 1
+  expect lists(flowers, needs).first_choice == [2, 0]
+}
+
+test "cheap tulips stand in for roses only on the cheapest list" {
+  expect lists(market(20, 25), [need(40, [rose, tulip])])
+    == Lists { first_choice: [4, 0], cheapest: [0, 1] }
+}
+
+test "a cheap stem in a big bunch isn't always a bargain" {
+  expect lists(market(20, 25), [need(3, [tulip, rose])]).cheapest == [1, 0]
+}
+
+test "when roses run low, substitutes make up the rest" {
+  var flowers = market(20, 90)
+  flowers[rose].set_left(1)
+  expect lists(flowers, [need(25, [rose, tulip])])
+    == Lists { first_choice: [1, 1], cheapest: [0, 1] }
+
+  flowers[rose].set_left(0)
+  expect lists(flowers, [need(25, [rose, tulip])]).first_choice == [0, 1]
+}
+
+test "free flowers are only listed as they're needed" {
+  expect lists(market(0, 0), [need(11, [rose])]) == Lists { first_choice: [2, 0], cheapest: [2, 0] }
+}
+
+test "no list is cheaper" (stalls: [Stall; 3], left: [Left; 3], lines: [Line; 5]) {
+  var flowers = model.flowers(stalls)
+  for index in 0..3 {
+    flowers[index].set_bought(0)
+    flowers[index].cooler /= 3
+    flowers[index].set_left(left[index])
+  }
+
+  var needs = List<Need>()
+  for line in lines {
+    if model.can_make(stems_after(flowers, left.map(n => Size(n))), needs + [line.need()]) {
+      needs.push(line.need())
+    }
+  }
+
+  found = lists(flowers, needs)
+  for list in [found.first_choice, found.cheapest] {
+    expect model.can_make(stems_after(flowers, list), needs)
+    for index in 0..3 { expect list[index] <= left[index] }
+  }
+
+  for a in 0..=left[0] {
+    for b in 0..=left[1] {
+      for c in 0..=left[2] {
+        if cents(stalls, [a, b, c]) < cents(stalls, found.cheapest) {
+          expect not model.can_make(stems_after(flowers, [a, b, c]), needs)
+        }
+      }
+    }
+  }
+}
+
+fn stems_after(flowers: [Flower], bunches: [Size]) -> List<Size> {
+  List.filled_by(
+    3,
+    index => Size(flowers[index].cooler + bunches[index] * flowers[index].bunch_size),
+  )
+}
+
+fn cents(stalls: [Stall], bunches: [Size]) -> Int {
+  bunches[0] * stalls[0].cents + bunches[1] * stalls[1].cents + bunches[2] * stalls[2].cents
+}
