@@ -12,11 +12,15 @@ pub data Recipe { name: Title, price: Price, needs: List<Need> }
 
 pub type Kind = order | bouquet
 
+// Which of the two shopping lists she follows.
+pub type Buying = first_choice | cheapest
+
 // Orders and bouquets are each in order of priority, the highest first.
 pub type Sheet {
   pub readonly flowers: List<Flower> = [],
   pub readonly orders: List<Recipe> = [],
   pub readonly bouquets: List<Recipe> = [],
+  pub buying: Buying = :first_choice,
 }
   claim every recipe in @orders { recipe.names_only_first(@flowers.size) }
   claim every recipe in @bouquets { recipe.names_only_first(@flowers.size) }

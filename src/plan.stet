@@ -1,0 +1,143 @@
+// All that follows from a sheet: what to buy, what can be made, and what it earns.
+import ./allocation { Allocation, stems_used }
+import ./bouquets { Bouquets }
+import ./costs { Costs }
+import ./money { Money }
+import ./needs { Need }
+import ./sheet { Recipe, Sheet }
+import ./shopping
+
+// How the day turns out if she buys so many more bunches of each flower, and then stops.
+pub data Outlook { bunches: List<Size>, orders: Allocation, shop: Bouquets, costs: Costs }
+
+pub data Plan {
+  bench: Outlook,  // With the stems in hand.
+  after_list: Outlook,
+  whole_market: Allocation,  // If she bought everything on sale.
+  saving: Money,             // How much less the cheapest list costs than the first-choice one.
+}
+
+// An order is `outranked` if it could be made now, but a higher one will take its stems once the
+// list is bought.
+pub type Status = ready | to_buy | outranked | short
+
+pub fn Plan.new(sheet: Sheet) -> Plan {
+  // The list never asks for more than is on sale.
+  claim every index in 0..sheet.flowers.size {
+    result.after_list.bunches[index] <= sheet.flowers[index].on_sale()
+  }
+
+  // It completes the same orders as buying the whole market would.
+  claim every index in 0..sheet.orders.size {
+    (result.after_list.orders.outcomes[index] is :filled(_))
+      == (result.whole_market.outcomes[index] is :filled(_))
+  }
+
+  whole_market =
+    allocation.allocate(shopping.stock_with_all_on_sale(sheet.flowers), needs_of(sheet.orders))
+
+  lists = shopping.lists(sheet.flowers, filled_needs(sheet.orders, whole_market))
+  bunches = match sheet.buying {
+    :first_choice => lists.first_choice
+    :cheapest => lists.cheapest
+  }
+
+  after_list = outlook(sheet, bunches)
+  for index, flower in sheet.flowers {
+    if bunches[index] > flower.on_sale() { panic("the list has bunches that aren't on sale") }
+  }
+
+  for index, outcome in whole_market.outcomes {
+    is_same = (outcome is :filled(_)) == (after_list.orders.outcomes[index] is :filled(_))
+    if not is_same {
+      panic("the list doesn't complete the orders that the market could")
+    }
+  }
+
+  Plan {
+    bench: outlook(sheet, List.filled(sheet.flowers.size, Size(0))),
+    after_list,
+    whole_market,
+    saving: shopping.cost(sheet.flowers, lists.first_choice)
+      - shopping.cost(sheet.flowers, lists.cheapest),
+  }
+}
+
+fn outlook(sheet: Sheet, bunches: [Size]) -> Outlook {
+  require bunches.size == sheet.flowers.size
+
+  claim result.bunches == bunches and result.orders.outcomes.size == sheet.orders.size
+
+  // Every stem is in one order, is in one batch of shop bouquets, or is left over.
+  claim every index in 0..sheet.flowers.size {
+    stems_used(result.orders.outcomes, index)
+        + stems_used(result.shop.batches.outcomes, index)
+        + result.shop.batches.leftover[index]
+      == sheet.flowers[index].stems_with(bunches[index])
+  }
+
+  // The orders that are made have the stems that the sheet says.
+  claim every index, order in sheet.orders {
+    if result.orders.outcomes[index] is :filled(shares) {
+      allocation.completes(shares, order.needs)
+    }
+  }
+
+  orders = allocation.allocate(shopping.stock_with(sheet.flowers, bunches), needs_of(sheet.orders))
+  spent = List.filled_by(sheet.flowers.size, index => {
+    sheet.flowers[index].spent() + sheet.flowers[index].price * bunches[index]
+  })
+
+  Outlook {
+    bunches,
+    shop: bouquets.make(orders.leftover, needs_of(sheet.bouquets)),
+    costs: costs.charge(orders, spent),
+    orders,
+  }
+}
+
+fn needs_of(recipes: [Recipe]) -> List<List<Need>> { recipes.map(recipe => recipe.needs) }
+
+fn filled_needs(orders: [Recipe], shared_out: Allocation) -> List<Need> {
+  var all = List<Need>()
+  for index, order in orders {
+    if shared_out.outcomes[index] is :filled(_) { all.extend(order.needs) }
+  }
+
+  all
+}
+
+pub fn Outlook.makes(self, order: Size) -> Bool { @orders.outcomes[order] is :filled(_) }
+
+// An order's price less the cost of its stems, or none if it isn't made.
+pub fn Outlook.earnings(self, sheet: Sheet, order: Size) -> Money? {
+  if @makes(order) { sheet.orders[order].price - @costs.arrangements[order] } else { none }
+}
+
+pub fn Outlook.spent(self) -> Money { @costs.arrangements.sum() + @costs.leftover }
+
+pub fn Outlook.order_takings(self, sheet: Sheet) -> Money {
+  var total: Money = 0
+  for index, order in sheet.orders {
+    if @makes(index) { total += order.price }
+  }
+
+  total
+}
+
+pub fn Outlook.shop_takings(self, sheet: Sheet) -> Money {
+  var total: Money = 0
+  for index, bouquet in sheet.bouquets { total += bouquet.price * @shop.counts[index] }
+  total
+}
+
+pub fn Plan.status(self, order: Size) -> Status {
+  status(@bench.makes(order), @after_list.makes(order))
+}
+
+table status(is_made_now: Bool, is_made_after_list: Bool) -> Status {
+  true  | true  => :ready
+  false | true  => :to_buy
+  true  | false => :outranked
+  false | false => :short
+}
