@@ -1,0 +1,137 @@
+// The plan in words, for the screen and for printing.
+import ./allocation { Allocation, Outcome }
+import ./money { Money }
+import ./needs { Need, Pick, Shortage }
+import ./plan { Outlook, Plan }
+import ./sheet { Recipe, Sheet }
+
+pub type Emphasis = plain | heading | title | warning
+pub data Line { text: Text, emphasis: Emphasis = :plain }
+
+pub fn amount(money: Money) -> Text { money.text().with_commas() }
+pub fn bunches(count: Int) -> Text { count.with_noun("bunch", "bunches") }
+
+pub fn shortages(sheet: Sheet, all: [Shortage]) -> Text {
+  all
+    .map(shortage => {
+      "{shortage.stems} {shortage.flowers.map(flower => sheet.flowers[flower].name).join(" or ")}"
+    })
+    .join(", ")
+}
+
+// One line of an arrangement, as in "8 White rose + 12 Lisianthus (for White rose)".
+pub fn share(sheet: Sheet, need: Need, picks: [Pick]) -> Text {
+  picks
+    .map(pick => {
+      stems = "{pick.stems} {sheet.flowers[pick.flower].name}"
+      if pick.flower == need.asked_for() { return stems }
+      "{stems} (for {sheet.flowers[need.asked_for()].name})"
+    })
+    .join(" + ")
+}
+
+// Lists the stems that an arrangement gets, or those that it lacks.
+pub fn stems(sheet: Sheet, recipe: Recipe, outcome: Outcome) -> List<Line> {
+  match outcome {
+    :filled(shares) => List.filled_by(shares.size, line => {
+      Line { text: "    {share(sheet, recipe.needs[line], shares[line])}" }
+    })
+    :short(all) => [Line { text: "    short of {shortages(sheet, all)}", emphasis: :warning }]
+  }
+}
+
+pub fn shopping_list(sheet: Sheet, plan: Plan) -> List<Line> {
+  var lines: List<Line> = [Line { text: "STILL TO BUY", emphasis: :heading }]
+  for index, flower in sheet.flowers {
+    count = plan.after_list.bunches[index]
+    if count == 0 { continue }
+    lines.push(Line { text: "{bunches(count)} of {flower.name}: {amount(flower.price * count)}" })
+  }
+
+  if lines.size == 1 { [] } else { lines }
+}
+
+// What to make from the stems in hand, and then what's still to buy.
+pub fn bench_list(sheet: Sheet, plan: Plan) -> List<Line> {
+  sections = [
+    orders(sheet, plan),
+    unfinished(sheet, plan.bench),
+    shop_bouquets(sheet, plan.bench),
+    leftovers(sheet, plan.bench.shop.batches),
+    takings(sheet, plan.bench),
+    shopping_list(sheet, plan),
+  ]
+
+  sections.filter(lines => not lines.is_empty()).join([Line { text: "" }])
+}
+
+fn section(heading: Str, take lines: List<Line>) -> List<Line> {
+  if not lines.is_empty() { lines.insert(0, Line { text: heading, emphasis: :heading }) }
+  lines
+}
+
+fn orders(sheet: Sheet, plan: Plan) -> List<Line> {
+  var lines = List<Line>()
+  for index, order in sheet.orders {
+    earnings = plan.bench.earnings(sheet, index) else continue
+    text = "{index + 1}. {order.name}: sells for {amount(order.price)}, earns {amount(earnings)}"
+    lines.push(Line { text, emphasis: :title })
+    lines.append(stems(sheet, order, plan.bench.orders.outcomes[index]))
+    if plan.status(index) is :outranked {
+      warning = "    a higher order will need these stems once the list is bought"
+      lines.push(Line { text: warning, emphasis: :warning })
+    }
+  }
+
+  section("ORDERS TO MAKE", lines)
+}
+
+fn unfinished(sheet: Sheet, bench: Outlook) -> List<Line> {
+  var lines = List<Line>()
+  for index, order in sheet.orders {
+    if bench.makes(index) { continue }
+    lines.push(Line { text: "{index + 1}. {order.name}", emphasis: :title })
+    lines.append(stems(sheet, order, bench.orders.outcomes[index]))
+  }
+
+  section("CAN'T BE FINISHED FROM THE STEMS IN HAND", lines)
+}
+
+fn shop_bouquets(sheet: Sheet, bench: Outlook) -> List<Line> {
+  var lines = List<Line>()
+  for index, bouquet in sheet.bouquets {
+    count = bench.shop.counts[index]
+    if count == 0 { continue }
+    between = if count > 1 { ", from these stems in all" } else { "" }
+    text = "{count} × {bouquet.name} at {amount(bouquet.price)}{between}"
+    lines.push(Line { text, emphasis: :title })
+    lines.append(stems(sheet, bouquet, bench.shop.batches.outcomes[index]))
+  }
+
+  section("SHOP BOUQUETS", lines)
+}
+
+fn leftovers(sheet: Sheet, shared_out: Allocation) -> List<Line> {
+  var lines = List<Line>()
+  for index, count in shared_out.leftover {
+    if count > 0 {
+      lines.push(Line { text: "    {count} {sheet.flowers[index].name}" })
+    }
+  }
+
+  section("LEFT OVER", lines)
+}
+
+fn takings(sheet: Sheet, bench: Outlook) -> List<Line> {
+  (from_orders, from_shop) = (bench.order_takings(sheet), bench.shop_takings(sheet))
+  rows: List<(Text, Money)> = [
+    ("Orders", from_orders),
+    ("Shop bouquets, if they sell", from_shop),
+    ("Spent at the market", -bench.spent()),
+    ("The day earns", from_orders + from_shop - bench.spent()),
+  ]
+
+  section("MONEY", rows.map(((label, money)) => {
+    Line { text: "    {label.pad_end(28)}{amount(money).pad_start(12)}" }
+  }))
+}

@@ -1,0 +1,65 @@
+import ./sample
+
+fn bench_text(sheet: Sheet) -> Text {
+  bench_list(sheet, Plan(sheet)).map(line => line.text).join("\n")
+}
+
+fn after_buying(bought: [Int]) -> Sheet {
+  var sheet = sample.morning()
+  for index, count in bought {
+    sheet.change_flower(index, flower => flower.set_bought(count))
+  }
+
+  sheet
+}
+
+test "the bench list accounts for the whole morning" {
+  expect bench_text(after_buying([2, 2, 2, 0, 2, 1, 1])) == """
+    ORDERS TO MAKE
+    1. Okafor bridal bouquet: sells for 185.00, earns 123.87
+        18 White rose
+        6 Peony
+        5 Eucalyptus
+    2. Hale funeral spray: sells for 160.00, earns 119.03
+        8 White rose + 12 Lisianthus (for White rose)
+        8 Freesia
+        10 Eucalyptus
+    3. Hotel lobby: sells for 95.00, earns 83.38
+        24 Tulip (for Ranunculus)
+        6 Eucalyptus
+    5. Cafe tables: sells for 40.00, earns 33.86
+        15 Tulip
+
+    CAN'T BE FINISHED FROM THE STEMS IN HAND
+    4. Mrs Lind, anniversary
+        short of 4 White rose
+
+    SHOP BOUQUETS
+    1 × Spring posy at 18.00
+        5 Tulip
+        2 Freesia
+        1 Eucalyptus
+    6 × Jam jar at 9.00, from these stems in all
+        7 Freesia (for Tulip) + 8 Lisianthus (for Tulip) + 3 Peony (for Tulip)
+
+    LEFT OVER
+        1 Peony
+        3 Eucalyptus
+
+    MONEY
+        Orders                            480.00
+        Shop bouquets, if they sell        72.00
+        Spent at the market              -158.00
+        The day earns                     394.00
+
+    STILL TO BUY
+    1 bunch of White rose: 24.00
+    3 bunches of Ranunculus: 43.50
+    """
+}
+
+test "an order that will lose its stems has a warning" {
+  var sheet = after_buying([2])
+  sheet.change_flower(0, flower => flower.set_left(0))
+  expect bench_text(sheet).contains("3 Eucalyptus\n    a higher order will need these stems")
+}
