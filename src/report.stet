@@ -135,3 +135,46 @@ fn takings(sheet: Sheet, bench: Outlook) -> List<Line> {
     Line { text: "    {label.pad_end(28)}{amount(money).pad_start(12)}" }
   }))
 }
+
+// What a change to the sheet did to the plan, as sentences that each begin with a space. Rows are
+// only compared if they're still the same rows.
+pub fn changes(before: Sheet, old_plan: Plan, after: Sheet, new_plan: Plan) -> Text {
+  var lost = List<Text>(), gained = List<Text>(), moved = List<Text>()
+  if before.orders == after.orders {
+    for index, order in after.orders {
+      (was_made, is_made) = (old_plan.after_list.makes(index), new_plan.after_list.makes(index))
+      if was_made and not is_made { lost.push(order.name) }
+      if is_made and not was_made { gained.push(order.name) }
+    }
+  }
+
+  if before.flowers.size == after.flowers.size {
+    for index, flower in after.flowers {
+      (from, to) = (old_plan.after_list.bunches[index], new_plan.after_list.bunches[index])
+      if from != to { moved.push("{flower.name} {from}→{to}") }
+    }
+  }
+
+  sentence("Now short", lost) + sentence("Now possible", gained) + sentence("To buy", moved)
+}
+
+fn sentence(opening: Str, items: [Text]) -> Text {
+  if items.is_empty() { "" } else { " {opening}: {items.join("; ")}." }
+}
+
+// What to add to an order's status: the stems that the market lacks, or the substitutes it'll have.
+pub fn remark(sheet: Sheet, plan: Plan, order: Size) -> Text {
+  if plan.whole_market.outcomes[order] is :short(all) { return ": needs {shortages(sheet, all)}" }
+  :filled(shares) = plan.after_list.orders.outcomes[order] else panic("the list completes it")
+
+  var substitutes = List<Text>()
+  for line, need in sheet.orders[order].needs {
+    for pick in shares[line] {
+      if pick.flower != need.asked_for() {
+        substitutes.push_unique(sheet.flowers[pick.flower].name)
+      }
+    }
+  }
+
+  if substitutes.is_empty() { "" } else { ", with {substitutes.join(", ")}" }
+}

@@ -1,0 +1,175 @@
+// The tab that's open at the market: the flowers above, and what they'll make below.
+part of view
+
+table FlowerColumn | title: Str {
+  flower           | "Flower"
+  size             | "Bunch"
+  price            | "Price"
+  stall            | "Stall"
+  need             | "Need"
+  cooler           | "Cooler"
+  bought           | "Bought"
+  buy              | "Buy"
+  cost             | "Cost"
+  spare            | "Spare"
+}
+
+fn market(edit state: App) {
+  if state.sheet.flowers.is_empty() { return welcome(edit state) }
+
+  ui.with_size((_, rows) => {
+    ui.panel(market_title(state), height: :fill, () => flower_table(edit state))
+
+    // Both panels have a border and a heading. The flowers get at least half of the room.
+    wanted = max(state.sheet.orders.size, 1) + 3
+    room = max(rows - state.sheet.flowers.size - 3, rows * 2 / 5)
+    ui.panel(orders_title(state), height: :fixed(min(wanted, room)), () => order_summary(state))
+  })
+
+  row = state.flower_row
+  if ui.is_pressed(:char(' ')) { state.buy_as_listed(row) }
+  if ui.is_pressed(:char('+')) or ui.is_pressed(:char('=')) { state.buy(row, 1) }
+  if ui.is_pressed(:char('-')) { state.buy(row, -1) }
+  if ui.is_pressed(:char('s')) { state.toggle_sold_out(row) }
+  if ui.is_pressed(:char('m')) { state.switch_buying() }
+}
+
+fn welcome(edit state: App) {
+  ui.panel("Good morning", height: :fill, gap: 1, padding: (2, 1), () => {
+    ui.text("The sheet is empty.")
+    ui.text("Press t to try a sample morning, and u to take it away again.")
+  })
+
+  if ui.is_pressed(:char('t')) {
+    state.change("White roses are scarce, and tulips are cheap.", sheet => sheet = sample.morning())
+  }
+}
+
+fn market_title(state: App) -> Text {
+  saving = amount(state.plan.saving)
+  match state.sheet.buying {
+    :first_choice if state.plan.saving == 0 => "Buying first choices"
+    :first_choice => "Buying first choices · substitutes would save {saving} (m)"
+    :cheapest => "Buying the cheapest allowed · saves {saving} on first choices (m)"
+  }
+}
+
+fn flower_table(edit state: App) {
+  columns = FlowerColumn.all.map(column => if column is :flower {
+    ui.TableColumn { title: column.title }
+  } else {
+    ui.TableColumn { title: column.title, width: :fit, align: :right }
+  })
+
+  state.flower_row = ui.table_list(
+    "flowers",
+    columns,
+    state.sheet.flowers.size,
+    state.flower_row,
+    (row, at) => {
+      (text, style) = flower_cell(state, row, FlowerColumn.all[at])
+      ui.label(text, style: style, align: columns[at].align)
+    },
+  )
+}
+
+fn flower_cell(state: App, row: Size, column: FlowerColumn) -> (Text, Style) {
+  flower = state.sheet.flowers[row]
+  listed = state.plan.after_list.bunches[row]
+  spare = state.plan.after_list.orders.leftover[row]
+  match column {
+    :flower => (flower.name, if listed > 0 { strong } else { Style {} })
+    :size => count_cell(flower.bunch_size, muted)
+    :price => (amount(flower.price), Style {})
+    :stall => stall_cell(flower)
+    :need => count_cell(flower.stems_with(listed) - spare, Style {})
+    :cooler => count_cell(flower.cooler, Style {})
+    :bought => count_cell(flower.bought(), good)
+    :buy => count_cell(listed, Style { ..attention, bold: true })
+    :cost => if listed == 0 {
+      count_cell(0, muted)
+    } else {
+      (amount(flower.price * listed), attention)
+    }
+    :spare => count_cell(spare, muted)
+  }
+}
+
+fn count_cell(count: Int, style: Style) -> (Text, Style) {
+  if count == 0 { ("·", muted) } else { ("{count}", style) }
+}
+
+fn stall_cell(flower: Flower) -> (Text, Style) {
+  if flower.on_sale() == 0 { return ("sold out", bad) }
+  if flower.supply is none { ("plenty", muted) } else { ("{flower.on_sale()} left", attention) }
+}
+
+table status_word(status: Status) -> (Str, Style) {
+  :ready     => ("ready", good)
+  :to_buy    => ("to buy", attention)
+  :outranked => ("outranked", bad)
+  :short     => ("short", bad)
+}
+
+fn orders_title(state: App) -> Text {
+  statuses = List.filled_by(state.sheet.orders.size, order => state.plan.status(order))
+  var title = "Orders"
+  for status in Status.all {
+    count = statuses.count(other => other == status)
+    if count > 0 { title.add(" · {count} {status_word(status).0}") }
+  }
+
+  title
+}
+
+const order_columns = [
+  ui.TableColumn { title: "#", width: :fixed(3), align: :right },
+  ui.TableColumn { title: "Arrangement", width: :weighted(2) },
+  ui.TableColumn { title: "Status", width: :weighted(3) },
+  ui.TableColumn { title: "Price", width: :fixed(8), align: :right },
+  ui.TableColumn { title: "Earns", width: :fixed(8), align: :right },
+]
+
+// There may not be room for every order, so those in trouble come first.
+fn order_summary(state: App) {
+  if state.sheet.orders.is_empty() { return ui.label(" There are no orders yet.", style: muted) }
+
+  rows = List.filled_by(state.sheet.orders.size, order => Size(order))
+  ui.row(gap: 1, style: strong, () => {
+    for column in order_columns {
+      ui.label(column.title, align: column.align, width: column.width)
+    }
+  })
+
+  ui.with_size((_, height) => {
+    sorted = rows.sorted_by(order => state.plan.after_list.makes(order))
+    shown = if sorted.size <= height { sorted.size } else { max(height - 1, 0) }
+    for order in sorted[..shown] {
+      ui.row(gap: 1, () => {
+        for at, column in order_columns {
+          (text, style) = order_cell(state, order, at)
+          ui.label(text, style: style, align: column.align, width: column.width)
+        }
+      })
+    }
+
+    if shown < sorted.size { ui.label("    and {sorted.size - shown} more", style: muted) }
+  })
+}
+
+fn order_cell(state: App, row: Size, column: Size) -> (Text, Style) {
+  order = state.sheet.orders[row]
+  match column {
+    0 => ("{row + 1}", muted)
+    1 => (order.name, Style {})
+    2 => {
+      (word, style) = status_word(state.plan.status(row))
+      (word + report.remark(state.sheet, state.plan, row), style)
+    }
+    3 => (amount(order.price), Style {})
+    else => {
+      earnings = state.plan.after_list.earnings(state.sheet, row) else return count_cell(0, muted)
+      (amount(earnings), if earnings < 0 { bad } else { good })
+    }
+  }
+}
