@@ -1,6 +1,7 @@
-// The state of the interface. Every change to the sheet goes through `App.change`, so the plan is
+// The state of the interface. Every change to the sheet goes through `App.show`, so the plan is
 // never out of date.
 import ./flower { Bunches, max_bunches }
+import ./forms { Form }
 import ./plan { Plan }
 import ./report
 import ./sheet { Sheet }
@@ -17,6 +18,7 @@ pub type App {
   earlier: List<Frozen<Sheet>> = [],
   pub tab: Tab = :market,
   pub flower_row: Size = 0,
+  pub form: Form? = none,
 
   // What the last key did.
   pub notice: Text = "",
@@ -30,6 +32,10 @@ pub fn App.new(take sheet: Sheet) -> App {
 pub fn App.change<E>(edit self, notice: Str, change: fn(edit Sheet) fails E) {
   var changed: Sheet = copy @sheet
   change(edit changed)
+  @commit(changed, notice)
+}
+
+fn App.commit(edit self, take changed: Sheet, notice: Str) {
   if changed == @sheet.value { return }
 
   @earlier.push(@sheet)
@@ -63,7 +69,7 @@ pub fn App.buy(edit self, row: Size, more: Int) {
   notice = if more < 0 {
     "Took back {report.bunches(-more)} of {flower.name}."
   } else {
-    "Bought {report.bunches(more)} of {flower.name} at {report.amount(flower.price)}."
+    report.purchase(flower, more)
   }
 
   @change(notice, sheet => sheet.change_flower(row, bought => bought.set_bought(total)))
@@ -98,4 +104,25 @@ pub fn App.switch_buying(edit self) {
       @change("Buying the cheapest that's allowed.", sheet => sheet.buying = :cheapest)
     :cheapest => @change("Buying first choices.", sheet => sheet.buying = :first_choice)
   }
+}
+
+pub fn App.remove_flower(edit self, row: Size) {
+  name = @sheet.flowers[row].name
+  @change("Removed {name}. Press u to undo.", sheet => sheet.remove_flower(row)) catch used {
+    @notice = "{name} can't be removed, since it's in {used.recipe}."
+  }
+}
+
+// If there's a mistake, the form stays open and this returns the field that has it.
+pub fn App.submit_form(edit self) -> Size? {
+  form = @form.take() else panic("a form is open")
+  var changed: Sheet = copy @sheet
+  notice = form.apply(edit changed) catch wrong {
+    @form = Form { ..form, error: wrong.message }
+    return wrong.field
+  }
+
+  @commit(changed, notice)
+  if form.purpose is :flower(row) { @flower_row = row }
+  none
 }

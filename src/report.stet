@@ -1,5 +1,6 @@
 // The plan in words, for the screen and for printing.
 import ./allocation { Allocation, Outcome }
+import ./flower { Flower }
 import ./money { Money }
 import ./needs { Need, Pick, Shortage }
 import ./plan { Outlook, Plan }
@@ -10,6 +11,10 @@ pub data Line { text: Text, emphasis: Emphasis = :plain }
 
 pub fn amount(money: Money) -> Text { money.text().with_commas() }
 pub fn bunches(count: Int) -> Text { count.with_noun("bunch", "bunches") }
+
+pub fn purchase(flower: Flower, count: Int) -> Text {
+  "Bought {bunches(count)} of {flower.name} at {amount(flower.price)}."
+}
 
 pub fn shortages(sheet: Sheet, all: [Shortage]) -> Text {
   all

@@ -3,11 +3,12 @@ import extra/term_ui as ui
 import extra/tui { Run, Style }
 import ./app { App, Tab }
 import ./flower { Flower }
+import ./forms { Field }
 import ./plan { Status }
 import ./report { Emphasis, Line, amount }
 import ./sample
 
-part view_market
+part view_forms, view_market
 
 const muted = Style { dim: true }
 const strong = Style { bold: true }
@@ -29,7 +30,11 @@ pub fn show(edit state: App) {
 
   if ui.is_pressed(:char('u')) { state.undo() }
   if ui.is_pressed(:char('q')) { ui.quit() }
+  form_dialog(edit state)
 }
+
+fn is_edit_pressed() -> Bool { ui.is_pressed(:char('e')) or ui.is_pressed(:enter) }
+fn is_delete_pressed() -> Bool { ui.is_pressed(:char('d')) or ui.is_pressed(:delete) }
 
 fn tab_bar(edit state: App) {
   var chosen: Tab? = none
@@ -96,7 +101,7 @@ fn totals(state: App) {
 }
 
 table tab_keys(tab: Tab) -> Str {
-  :market => "space:buy as listed|+ -:one bunch|s:sold out|m:cheapest or first choice"
+  :market => "p:price|b:bought|space:buy as listed|+ -:bunch|s:sold out|l:left|c:cooler|m:mode|a:add|e:edit|d:delete"
   :bench  => "↑ ↓:scroll"
 }
 

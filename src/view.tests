@@ -2,6 +2,8 @@
 import ./sheet { Sheet }
 
 const down = "\x1b[B"
+const escape = "\x1b"
+const clear = "\x15"
 
 // Types the keys, and returns the text on the screen.
 fn type_keys(edit state: App, keys: Str, size: (Int, Int) = (80, 24)) -> Text {
@@ -51,4 +53,35 @@ test "m switches to the cheap tulips" {
 
 test "the bench list is on the last tab" {
   expect screen_after(" {down}".repeat(7) + "\x1b[D").contains("ORDERS TO MAKE")
+}
+
+test "a price is typed, and the list is costed again" {
+  expect screen_after("p30\r").contains("White rose 10 30.00 3 left 36 6 · 3 90.00")
+  expect screen_after("p\r") == screen_after("") and screen_after("p30{escape}") == screen_after("")
+}
+
+test "bunches are bought at the price that's typed, or else at the last one" {
+  expect screen_after("b2\r26.5\rb1\r\rp99\r").contains("Spent 79.50")
+}
+
+test "the stall and the cooler are counted" {
+  expect screen_after("l1\rc12\r").contains("White rose 10 24.00 1 left 22 12 · 1")
+  expect screen_after("sl\r").contains("White rose 10 24.00 plenty 50")
+}
+
+test "a mistake keeps the form open, with the cursor at the field that has it" {
+  keys = "aIris\r0\r4\r\r"
+  expect screen_after(keys).contains("Type a whole number from 1 to 999.")
+  expect screen_after("{keys}{clear}5\r\r\rp3\r").contains("Iris 5 3.00 plenty")
+  expect screen_after("atulip\r5\r4\r\r").contains("Tulip is already on the sheet.")
+}
+
+test "changing a flower keeps what was bought, and its orders" {
+  screen = screen_after("+e{clear}Avalanche\r\r\r\r")
+  expect screen.contains("Avalanche 10 24.00 2 left 36 6 1 2")
+}
+
+test "only a flower that nothing uses can be removed" {
+  expect screen_after("d").contains("can't be removed, since it's in Okafor")
+  expect not screen_after("aIris\r5\r4\r\rd").contains("Iris 5")
 }

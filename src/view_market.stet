@@ -15,6 +15,7 @@ table FlowerColumn | title: Str {
 }
 
 fn market(edit state: App) {
+  if ui.is_pressed(:char('a')) { state.form = forms.new_flower(state.sheet) }
   if state.sheet.flowers.is_empty() { return welcome(edit state) }
 
   ui.with_size((_, rows) => {
@@ -32,11 +33,17 @@ fn market(edit state: App) {
   if ui.is_pressed(:char('-')) { state.buy(row, -1) }
   if ui.is_pressed(:char('s')) { state.toggle_sold_out(row) }
   if ui.is_pressed(:char('m')) { state.switch_buying() }
+  if ui.is_pressed(:char('p')) { state.form = forms.price(state.sheet, row) }
+  if ui.is_pressed(:char('b')) { state.form = forms.purchase(state.sheet, row) }
+  if ui.is_pressed(:char('l')) { state.form = forms.left(state.sheet, row) }
+  if ui.is_pressed(:char('c')) { state.form = forms.cooler(state.sheet, row) }
+  if is_edit_pressed() { state.form = forms.edit_flower(state.sheet, row) }
+  if is_delete_pressed() { state.remove_flower(row) }
 }
 
 fn welcome(edit state: App) {
   ui.panel("Good morning", height: :fill, gap: 1, padding: (2, 1), () => {
-    ui.text("The sheet is empty.")
+    ui.text("The sheet is empty. Press a to add a flower.")
     ui.text("Press t to try a sample morning, and u to take it away again.")
   })
 

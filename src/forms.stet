@@ -1,0 +1,141 @@
+// The forms that the florist fills in, and what each does to the sheet.
+import unicode
+import ./entry { Mistake }
+import ./flower { Bunches, Flower, max_bunch_size, max_bunches, max_stems }
+import ./report { amount }
+import ./sheet { Sheet }
+
+// Each holds the row that the form is about. A new row is the one just past the last.
+pub type Purpose = flower(Size) | price(Size) | purchase(Size) | left(Size) | cooler(Size)
+
+// The hint is shown while the field is blank.
+pub data Field { label: Text, text: Text = "", hint: Text = "" }
+
+pub data Form {
+  title: Text,
+  purpose: Purpose,
+  fields: List<Field>,
+  error: Text = "",
+
+  // The field that has the cursor when the form appears.
+  start: Size = 0,
+}
+
+pub data WrongField { field: Size, message: Text }
+
+pub fn new_flower(sheet: Sheet, name: Str = "") -> Form {
+  flower_form("New flower", sheet.flowers.size, [name, "", "", ""])
+}
+
+pub fn edit_flower(sheet: Sheet, row: Size) -> Form {
+  flower = sheet.flowers[row]
+  texts: List<Text> = [flower.name, "{flower.bunch_size}", flower.price.text(), "{flower.cooler}"]
+  flower_form("Change {flower.name}", row, texts)
+}
+
+fn flower_form(title: Str, row: Size, texts: [Text]) -> Form {
+  fields: List<Field> = [
+    Field { label: "Name", text: texts[0] },
+    Field { label: "Stems in a bunch", text: texts[1] },
+    Field { label: "Price of a bunch", text: texts[2], hint: "a guess will do" },
+    Field { label: "Stems in the cooler", text: texts[3], hint: "0" },
+  ]
+
+  Form { title, purpose: :flower(row), fields }
+}
+
+// The forms for the market start blank, so that there's nothing to rub out with cold fingers.
+pub fn price(sheet: Sheet, row: Size) -> Form {
+  Form { title: sheet.flowers[row].name, purpose: :price(row), fields: [price_field(sheet, row)] }
+}
+
+pub fn purchase(sheet: Sheet, row: Size) -> Form {
+  fields: List<Field> = [Field { label: "Bunches just bought" }, price_field(sheet, row)]
+  Form { title: sheet.flowers[row].name, purpose: :purchase(row), fields }
+}
+
+pub fn left(sheet: Sheet, row: Size) -> Form {
+  field = Field { label: "Bunches left to buy", hint: "blank for plenty, 0 for sold out" }
+  Form { title: sheet.flowers[row].name, purpose: :left(row), fields: [field] }
+}
+
+pub fn cooler(sheet: Sheet, row: Size) -> Form {
+  field = Field { label: "Stems in the cooler", hint: "{sheet.flowers[row].cooler}" }
+  Form { title: sheet.flowers[row].name, purpose: :cooler(row), fields: [field] }
+}
+
+fn price_field(sheet: Sheet, row: Size) -> Field {
+  Field { label: "Price of a bunch", hint: amount(sheet.flowers[row].price) }
+}
+
+// Reads one field, and says that it was this one if there's a mistake.
+fn Form.read<T: Owned>(self, field: Size, parse: fn(Str) -> T fails Mistake) -> T {
+  parse(@fields[field].text) catch mistake { fail WrongField { field, message: mistake.message } }
+}
+
+fn Form.read_optional<T: Owned>(self, field: Size, parse: fn(Str) -> T fails Mistake) -> T? {
+  if unicode.trim(@fields[field].text).is_empty() { none } else { @read(field, parse) }
+}
+
+// Changes the sheet as the form says, and returns a notice of what was done.
+pub fn Form.apply(self, edit sheet: Sheet) -> Text {
+  match @purpose {
+    :flower(row) => @apply_flower(edit sheet, row)
+    :price(row) => {
+      typed = @read_optional(0, entry.price) else return ""
+      sheet.change_flower(row, flower => flower.price = typed)
+      flower = sheet.flowers[row]
+      kept = if flower.bought() > 0 { " What's already bought keeps its price." } else { "" }
+      "{flower.name} is {amount(typed)} a bunch.{kept}"
+    }
+    :purchase(row) => {
+      before = sheet.flowers[row].bought()
+      more = @read(0, text => entry.number(text, 0, max_bunches - before))
+      paid = @read_optional(1, entry.price) else sheet.flowers[row].price
+      sheet.change_flower(row, flower => {
+        flower.price = paid
+        flower.set_bought(before + more)
+      })
+
+      report.purchase(sheet.flowers[row], more)
+    }
+    :left(row) => {
+      most = max_bunches - sheet.flowers[row].bought()
+      count = @read_optional(0, text => Bunches(entry.number(text, 0, most)))
+      sheet.change_flower(row, flower => flower.set_left(count))
+      what = if count is some(bunches) { report.bunches(bunches) } else { "plenty" }
+      "The market has {what} of {sheet.flowers[row].name} left."
+    }
+    :cooler(row) => {
+      stems = @read_optional(0, text => entry.number(text, 0, max_stems)) else return ""
+      sheet.change_flower(row, flower => flower.cooler = stems)
+      "The cooler has {stems} {sheet.flowers[row].name}."
+    }
+  }
+}
+
+fn Form.apply_flower(self, edit sheet: Sheet, row: Size) -> Text {
+  typed = Flower {
+    name: @read(0, entry.flower_name),
+    bunch_size: @read(1, text => entry.number(text, 1, max_bunch_size)),
+    price: @read(2, entry.price),
+    cooler: @read_optional(3, text => entry.number(text, 0, max_stems)) else 0,
+  }
+
+  flower = if sheet.flowers.get(row) is some(known) {
+    Flower {
+      ..typed,
+      purchases: known.purchases,
+      supply: known.supply,
+      is_sold_out: known.is_sold_out,
+    }
+  } else {
+    copy typed
+  }
+
+  sheet.put_flower(row, flower) catch taken {
+    fail WrongField { field: 0, message: "{taken.name} is already on the sheet." }
+  }
+
+  "Saved {typed.name}."
+}
