@@ -1,13 +1,16 @@
 // The state of the interface. Every change to the sheet goes through `App.show`, so the plan is
 // never out of date.
+import ./entry { UnknownFlower }
 import ./flower { Bunches, max_bunches }
-import ./forms { Form }
+import ./forms { Form, WrongField }
 import ./plan { Plan }
 import ./report
-import ./sheet { Sheet }
+import ./sheet { Kind, Sheet }
 
 pub table Tab | title: Str {
   market      | "Market"
+  orders      | "Orders"
+  bouquets    | "Bouquets"
   bench       | "Bench"
 }
 
@@ -18,7 +21,11 @@ pub type App {
   earlier: List<Frozen<Sheet>> = [],
   pub tab: Tab = :market,
   pub flower_row: Size = 0,
-  pub form: Form? = none,
+  order_row: Size = 0,
+  bouquet_row: Size = 0,
+
+  // The last is the one that's showing. An order's form waits while a flower is added for it.
+  pub forms: List<Form> = [],
 
   // What the last key did.
   pub notice: Text = "",
@@ -113,16 +120,64 @@ pub fn App.remove_flower(edit self, row: Size) {
   }
 }
 
+pub fn App.recipe_row(self, kind: Kind) -> Size {
+  match kind {
+    :order => @order_row
+    :bouquet => @bouquet_row
+  }
+}
+
+pub fn App.select_recipe(edit self, kind: Kind, row: Size) {
+  match kind {
+    :order => @order_row = row
+    :bouquet => @bouquet_row = row
+  }
+}
+
+pub fn App.remove_recipe(edit self, kind: Kind, row: Size) {
+  notice = "Removed {@sheet.recipes(kind)[row].name}. Press u to undo."
+  @change(notice, sheet => { _ = sheet.remove_recipe(kind, row) })
+}
+
+pub fn App.copy_recipe(edit self, kind: Kind, row: Size) {
+  recipe = @sheet.recipes(kind)[row]
+
+  // allow(slow-guard): a recipe has only a few needs to check.
+  @change("Added another {recipe.name}.", sheet => sheet.insert_recipe(kind, row + 1, recipe))
+  @select_recipe(kind, row + 1)
+}
+
+// Moves a recipe to the row above or below, if there is one.
+pub fn App.move_recipe(edit self, kind: Kind, from: Size, to: Int) {
+  if not 0 <= to < @sheet.recipes(kind).size { return }
+  notice = "{@sheet.recipes(kind)[from].name} is now number {to + 1}."
+  @change(notice, sheet => sheet.swap_recipes(kind, from, to))
+  @select_recipe(kind, to)
+}
+
+pub fn App.open(edit self, take form: Form) { @forms.push(form) }
+
 // If there's a mistake, the form stays open and this returns the field that has it.
 pub fn App.submit_form(edit self) -> Size? {
-  form = @form.take() else panic("a form is open")
+  form = @forms.pop() else panic("a form is open")
   var changed: Sheet = copy @sheet
-  notice = form.apply(edit changed) catch wrong {
-    @form = Form { ..form, error: wrong.message }
-    return wrong.field
+  notice = form.apply(edit changed) catch e {
+    match e {
+      WrongField(wrong) => {
+        @open(Form { ..form, error: wrong.message })
+        return wrong.field
+      }
+      UnknownFlower(unknown) => {
+        @open(Form { ..form, error: "", start: forms.stems_field })
+        error = "\"{unknown.name}\" isn't on the sheet. Add it, or press Esc to correct it."
+        @open(Form { ..forms.new_flower(@sheet, unknown.name), error })
+        return none
+      }
+    }
   }
 
   @commit(changed, notice)
   if form.purpose is :flower(row) { @flower_row = row }
+  if form.purpose is :recipe(kind, row) { @select_recipe(kind, row) }
   none
 }

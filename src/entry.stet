@@ -3,7 +3,7 @@ import unicode
 import ./flower { Name, max_stems }
 import ./money { Money, Price, max_price }
 import ./needs { Need }
-import ./sheet { Sheet }
+import ./sheet { Sheet, Title }
 
 // The message is a sentence for the florist.
 pub data Mistake { message: Text }
@@ -19,6 +19,10 @@ pub fn number(text: Str, low: Int, high: Int) -> Int {
 pub fn price(text: Str) -> Price {
   if Money.read(unicode.trim(text)) is some(amount) and 0 <= amount <= max_price { return amount }
   fail Mistake { message: "Type a price such as 12 or 12.50, up to a million." }
+}
+
+pub fn title(text: Str) -> Title {
+  Title.of(text.words().list().join(" ")) else fail Mistake { message: "Type a name." }
 }
 
 pub fn flower_name(text: Str) -> Name {

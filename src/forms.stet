@@ -3,10 +3,16 @@ import unicode
 import ./entry { Mistake }
 import ./flower { Bunches, Flower, max_bunch_size, max_bunches, max_stems }
 import ./report { amount }
-import ./sheet { Sheet }
+import ./sheet { Kind, Recipe, Sheet }
 
 // Each holds the row that the form is about. A new row is the one just past the last.
-pub type Purpose = flower(Size) | price(Size) | purchase(Size) | left(Size) | cooler(Size)
+pub type Purpose =
+  | flower(Size)
+  | price(Size)
+  | purchase(Size)
+  | left(Size)
+  | cooler(Size)
+  | recipe(Kind, Size)
 
 // The hint is shown while the field is blank.
 pub data Field { label: Text, text: Text = "", hint: Text = "" }
@@ -68,6 +74,32 @@ fn price_field(sheet: Sheet, row: Size) -> Field {
   Field { label: "Price of a bunch", hint: amount(sheet.flowers[row].price) }
 }
 
+pub const stems_field = 2
+
+pub fn new_recipe(sheet: Sheet, kind: Kind) -> Form {
+  recipe_form("New {kind.name}", kind, sheet.recipes(kind).size, ["", "", ""])
+}
+
+pub fn edit_recipe(sheet: Sheet, kind: Kind, row: Size) -> Form {
+  recipe = sheet.recipes(kind)[row]
+  texts: List<Text> = [recipe.name, recipe.price.text(), entry.needs_text(sheet, recipe.needs)]
+  recipe_form("Change {recipe.name}", kind, row, texts)
+}
+
+fn recipe_form(title: Str, kind: Kind, row: Size, texts: [Text]) -> Form {
+  fields: List<Field> = [
+    Field { label: "Name", text: texts[0] },
+    Field { label: "Sells for", text: texts[1] },
+    Field {
+      label: "Stems or substitutes",
+      text: texts[2],
+      hint: "12 roses or tulips, 5 eucalyptus",
+    },
+  ]
+
+  Form { title, purpose: :recipe(kind, row), fields }
+}
+
 // Reads one field, and says that it was this one if there's a mistake.
 fn Form.read<T: Owned>(self, field: Size, parse: fn(Str) -> T fails Mistake) -> T {
   parse(@fields[field].text) catch mistake { fail WrongField { field, message: mistake.message } }
@@ -81,6 +113,7 @@ fn Form.read_optional<T: Owned>(self, field: Size, parse: fn(Str) -> T fails Mis
 pub fn Form.apply(self, edit sheet: Sheet) -> Text {
   match @purpose {
     :flower(row) => @apply_flower(edit sheet, row)
+    :recipe(kind, row) => @apply_recipe(edit sheet, kind, row)
     :price(row) => {
       typed = @read_optional(0, entry.price) else return ""
       sheet.change_flower(row, flower => flower.price = typed)
@@ -138,4 +171,20 @@ fn Form.apply_flower(self, edit sheet: Sheet, row: Size) -> Text {
   }
 
   "Saved {typed.name}."
+}
+
+fn Form.apply_recipe(self, edit sheet: Sheet, kind: Kind, row: Size) -> Text {
+  name = @read(0, entry.title)
+  sells_for = @read(1, entry.price)
+  needs = entry.needs(sheet, @fields[stems_field].text) catch Mistake(mistake) {
+    fail WrongField { field: stems_field, message: mistake.message }
+  }
+
+  // allow(slow-guard): a recipe has only a few needs to check.
+  recipe = Recipe { name, price: sells_for, needs }
+  if row < sheet.recipes(kind).size { _ = sheet.remove_recipe(kind, row) }
+
+  // allow(slow-guard): as above.
+  sheet.insert_recipe(kind, row, recipe)
+  "Saved {name}."
 }

@@ -1,13 +1,16 @@
 // The plan in words, for the screen and for printing.
 import ./allocation { Allocation, Outcome }
+import ./entry
 import ./flower { Flower }
 import ./money { Money }
 import ./needs { Need, Pick, Shortage }
 import ./plan { Outlook, Plan }
-import ./sheet { Recipe, Sheet }
+import ./sheet { Kind, Recipe, Sheet }
 
 pub type Emphasis = plain | heading | title | warning
 pub data Line { text: Text, emphasis: Emphasis = :plain }
+
+fn title(text: Str) -> Line { Line { text, emphasis: :title } }
 
 pub fn amount(money: Money) -> Text { money.text().with_commas() }
 pub fn bunches(count: Int) -> Text { count.with_noun("bunch", "bunches") }
@@ -80,7 +83,7 @@ fn orders(sheet: Sheet, plan: Plan) -> List<Line> {
   for index, order in sheet.orders {
     earnings = plan.bench.earnings(sheet, index) else continue
     text = "{index + 1}. {order.name}: sells for {amount(order.price)}, earns {amount(earnings)}"
-    lines.push(Line { text, emphasis: :title })
+    lines.push(title(text))
     lines.append(stems(sheet, order, plan.bench.orders.outcomes[index]))
     if plan.status(index) is :outranked {
       warning = "    a higher order will need these stems once the list is bought"
@@ -95,7 +98,7 @@ fn unfinished(sheet: Sheet, bench: Outlook) -> List<Line> {
   var lines = List<Line>()
   for index, order in sheet.orders {
     if bench.makes(index) { continue }
-    lines.push(Line { text: "{index + 1}. {order.name}", emphasis: :title })
+    lines.push(title("{index + 1}. {order.name}"))
     lines.append(stems(sheet, order, bench.orders.outcomes[index]))
   }
 
@@ -109,7 +112,7 @@ fn shop_bouquets(sheet: Sheet, bench: Outlook) -> List<Line> {
     if count == 0 { continue }
     between = if count > 1 { ", from these stems in all" } else { "" }
     text = "{count} × {bouquet.name} at {amount(bouquet.price)}{between}"
-    lines.push(Line { text, emphasis: :title })
+    lines.push(title(text))
     lines.append(stems(sheet, bouquet, bench.shop.batches.outcomes[index]))
   }
 
@@ -182,4 +185,30 @@ pub fn remark(sheet: Sheet, plan: Plan, order: Size) -> Text {
   }
 
   if substitutes.is_empty() { "" } else { ", with {substitutes.join(", ")}" }
+}
+
+// What a recipe asks for, and what it will get once the list is bought.
+pub fn details(sheet: Sheet, plan: Plan, kind: Kind, row: Size) -> List<Line> {
+  recipe = sheet.recipes(kind)[row]
+  day = plan.after_list
+  var lines: List<Line> = [Line { text: "Asks for {entry.needs_text(sheet, recipe.needs)}" }]
+  match kind {
+    :order if day.makes(row) => {
+      lines.push(
+        title("After the list, it gets these, costing {amount(day.costs.arrangements[row])}:")
+      )
+      lines.append(stems(sheet, recipe, day.orders.outcomes[row]))
+    }
+    :order => {
+      lines.push(title("With all that's on sale, and the higher orders filled first, it's:"))
+      lines.append(stems(sheet, recipe, plan.whole_market.outcomes[row]))
+    }
+    :bouquet if day.shop.counts[row] > 0 => {
+      lines.push(title("After the list, these leftovers make {day.shop.counts[row]}:"))
+      lines.append(stems(sheet, recipe, day.shop.batches.outcomes[row]))
+    }
+    :bouquet => lines.push(title("After the list, the leftovers won't make one."))
+  }
+
+  lines
 }

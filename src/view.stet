@@ -7,8 +7,9 @@ import ./forms { Field }
 import ./plan { Status }
 import ./report { Emphasis, Line, amount }
 import ./sample
+import ./sheet { Kind }
 
-part view_forms, view_market
+part view_forms, view_market, view_recipes
 
 const muted = Style { dim: true }
 const strong = Style { bold: true }
@@ -21,6 +22,8 @@ pub fn show(edit state: App) {
   tab_bar(edit state)
   match state.tab {
     :market => market(edit state)
+    :orders => recipes(edit state, :order)
+    :bouquets => recipes(edit state, :bouquet)
     :bench => bench(state)
   }
 
@@ -33,6 +36,7 @@ pub fn show(edit state: App) {
   form_dialog(edit state)
 }
 
+fn is_plus_pressed() -> Bool { ui.is_pressed(:char('+')) or ui.is_pressed(:char('=')) }
 fn is_edit_pressed() -> Bool { ui.is_pressed(:char('e')) or ui.is_pressed(:enter) }
 fn is_delete_pressed() -> Bool { ui.is_pressed(:char('d')) or ui.is_pressed(:delete) }
 
@@ -101,8 +105,9 @@ fn totals(state: App) {
 }
 
 table tab_keys(tab: Tab) -> Str {
-  :market => "p:price|b:bought|space:buy as listed|+ -:bunch|s:sold out|l:left|c:cooler|m:mode|a:add|e:edit|d:delete"
-  :bench  => "↑ ↓:scroll"
+  :market              => "p:price|b:bought|space:buy as listed|+ -:bunch|s:sold out|l:left|c:cooler|m:mode|a:add|e:edit|d:delete"
+  :orders or :bouquets => "a:add|e:edit|c:copy|d:delete|+ -:raise or lower priority"
+  :bench               => "↑ ↓:scroll"
 }
 
 fn key_hints(tab: Tab) {

@@ -85,3 +85,52 @@ test "only a flower that nothing uses can be removed" {
   expect screen_after("d").contains("can't be removed, since it's in Okafor")
   expect not screen_after("aIris\r5\r4\r\rd").contains("Iris 5")
 }
+
+test "an order is typed in, and its flowers are added as they come up" {
+  var state = App(Sheet.new())
+  screen = type_keys(edit state, "2aPosy\r25\r7 iris or tulip\r\r5\r4\r\r\r\r10\r3\r2\r\r")
+  expect screen.contains("Asks for 7 iris or tulip") and state.forms.is_empty()
+  expect state.plan.after_list.bunches == [2, 0]
+}
+
+test "a misspelled flower can be corrected without typing the order again" {
+  keys = "2aPosy\r25\r7 tulipz\r"
+  expect screen_after(keys).contains("\"tulipz\" isn't on the sheet.")
+  expect screen_after("{keys}{escape}\x7fs\r").contains("Asks for 7 Tulip")
+}
+
+test "raising an order takes the scarce roses from a lower one" {
+  keys = "l2\r2{down}{down}{down}"
+  expect screen_after(keys).contains("4 Mrs Lind, anniversary short: needs 4 White rose")
+
+  screen = screen_after("{keys}++++")
+  expect screen.contains("1 Mrs Lind, anniversary to buy")
+  expect screen.contains("2 Okafor bridal bouquet short: needs 4 White rose")
+}
+
+test "an order is changed, copied and removed in its place" {
+  expect screen_after("2{down}e\r{clear}200\r\r")
+    .contains("2 Hale funeral spray to buy, with Lisianthus 200.00")
+  expect screen_after("2{down}c").contains("3 Hale funeral spray")
+  expect screen_after("2d").contains("1 Hale funeral spray")
+  expect screen_after("2dddddd").contains("Press a to add an order.")
+}
+
+test "the bouquets tab counts what the leftovers will make" {
+  expect screen_after("3").contains("1 Spring posy 18.00 · 1")
+}
+
+test "no keys on any size of screen cause a panic" (choices: List<u8>, columns: u8, rows: u8) {
+  var state = App(sample.morning()), session = ui.Session.new((Int(columns), Int(rows)))
+  for choice in choices.first_items(60) {
+    _ = session.render((edit provider) => with ui.View = edit provider { show(edit state) })
+    events = session.active_events()
+    if choice < 32 {
+      session.send_keys("{choice}\r")
+    } else {
+      session.send_event(events[choice % events.size])
+    }
+  }
+
+  expect state.plan.value == plan.Plan(state.sheet)
+}

@@ -2,9 +2,12 @@
 part of view
 
 fn form_dialog(edit state: App) {
-  edit form = state.form else return
+  depth = state.forms.size
+  if depth == 0 { return }
+
+  edit form = state.forms[depth - 1]
   var is_submitted = false, is_canceled = false
-  ui.dialog("form", form.title, width: :fixed(68), () => ui.column(padding: (1, 0), () => {
+  ui.dialog("form {depth}", form.title, width: :fixed(68), () => ui.column(padding: (1, 0), () => {
     ui.autofocus("field {form.start}")
     last = form.fields.size - 1
     for index in 0..=last {
@@ -25,7 +28,7 @@ fn form_dialog(edit state: App) {
     if ui.is_pressed(:escape) { is_canceled = true }
   }))
 
-  if is_canceled { state.form = none }
+  if is_canceled { _ = state.forms.pop() }
   if is_submitted and state.submit_form() is some(wrong) { ui.focus("field {wrong}") }
 }
 
@@ -34,7 +37,8 @@ fn form_field(index: Size, edit field: Field) -> Bool {
   var is_entered = false
   ui.row(gap: 1, () => {
     ui.label(field.label, style: strong, width: :fixed(20))
-    is_entered = ui.text_input("field {index}", edit field.text, placeholder: field.hint)
+    is_entered =
+      ui.text_input("field {index}", edit field.text, placeholder: field.hint, max_rows: 6)
   })
 
   is_entered

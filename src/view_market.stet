@@ -15,7 +15,7 @@ table FlowerColumn | title: Str {
 }
 
 fn market(edit state: App) {
-  if ui.is_pressed(:char('a')) { state.form = forms.new_flower(state.sheet) }
+  if ui.is_pressed(:char('a')) { state.open(forms.new_flower(state.sheet)) }
   if state.sheet.flowers.is_empty() { return welcome(edit state) }
 
   ui.with_size((_, rows) => {
@@ -29,15 +29,15 @@ fn market(edit state: App) {
 
   row = state.flower_row
   if ui.is_pressed(:char(' ')) { state.buy_as_listed(row) }
-  if ui.is_pressed(:char('+')) or ui.is_pressed(:char('=')) { state.buy(row, 1) }
+  if is_plus_pressed() { state.buy(row, 1) }
   if ui.is_pressed(:char('-')) { state.buy(row, -1) }
   if ui.is_pressed(:char('s')) { state.toggle_sold_out(row) }
   if ui.is_pressed(:char('m')) { state.switch_buying() }
-  if ui.is_pressed(:char('p')) { state.form = forms.price(state.sheet, row) }
-  if ui.is_pressed(:char('b')) { state.form = forms.purchase(state.sheet, row) }
-  if ui.is_pressed(:char('l')) { state.form = forms.left(state.sheet, row) }
-  if ui.is_pressed(:char('c')) { state.form = forms.cooler(state.sheet, row) }
-  if is_edit_pressed() { state.form = forms.edit_flower(state.sheet, row) }
+  if ui.is_pressed(:char('p')) { state.open(forms.price(state.sheet, row)) }
+  if ui.is_pressed(:char('b')) { state.open(forms.purchase(state.sheet, row)) }
+  if ui.is_pressed(:char('l')) { state.open(forms.left(state.sheet, row)) }
+  if ui.is_pressed(:char('c')) { state.open(forms.cooler(state.sheet, row)) }
+  if is_edit_pressed() { state.open(forms.edit_flower(state.sheet, row)) }
   if is_delete_pressed() { state.remove_flower(row) }
 }
 
@@ -139,7 +139,7 @@ const order_columns = [
 
 // There may not be room for every order, so those in trouble come first.
 fn order_summary(state: App) {
-  if state.sheet.orders.is_empty() { return ui.label(" There are no orders yet.", style: muted) }
+  if state.sheet.orders.is_empty() { return ui.label(" Press 2 to add the orders.", style: muted) }
 
   rows = List.filled_by(state.sheet.orders.size, order => Size(order))
   ui.row(gap: 1, style: strong, () => {

@@ -1,0 +1,71 @@
+// The tabs for orders and shop bouquets: a list by priority, and the stems of the selected one.
+part of view
+
+const bouquet_columns = [
+  ui.TableColumn { title: "#", width: :fixed(3), align: :right },
+  ui.TableColumn { title: "Bouquet" },
+  ui.TableColumn { title: "Price", width: :fit, align: :right },
+  ui.TableColumn { title: "Makes now", width: :fit, align: :right },
+  ui.TableColumn { title: "After the list", width: :fit, align: :right },
+]
+
+fn recipes(edit state: App, kind: Kind) {
+  if ui.is_pressed(:char('a')) { state.open(forms.new_recipe(state.sheet, kind)) }
+  if state.sheet.recipes(kind).is_empty() {
+    return ui.panel(state.tab.title, height: :fill, padding: (2, 1), () => ui.text(match kind {
+      :order => "Press a to add an order. The one at the top is filled first."
+      :bouquet => "Press a to add a bouquet that the shop can make from leftovers."
+    }))
+  }
+
+  ui.with_size((_, rows) => {
+    ui.component(kind.name, () => recipe_table(edit state, kind))
+    details(state, kind, rows * 3 / 5)
+  })
+
+  row = state.recipe_row(kind)
+  if is_edit_pressed() { state.open(forms.edit_recipe(state.sheet, kind, row)) }
+  if is_delete_pressed() { state.remove_recipe(kind, row) }
+  if ui.is_pressed(:char('c')) { state.copy_recipe(kind, row) }
+  if is_plus_pressed() { state.move_recipe(kind, row, row - 1) }
+  if ui.is_pressed(:char('-')) { state.move_recipe(kind, row, row + 1) }
+}
+
+fn recipe_table(edit state: App, kind: Kind) {
+  (title, columns) = match kind {
+    :order => (orders_title(state), order_columns[..])
+    :bouquet => ("Shop bouquets, from what the orders leave", bouquet_columns[..])
+  }
+
+  ui.panel(title, height: :fill, () => {
+    count = state.sheet.recipes(kind).size
+    selected = ui.table_list("recipes", columns, count, state.recipe_row(kind), (row, at) => {
+      (text, style) = match kind {
+        :order => order_cell(state, row, at)
+        :bouquet => bouquet_cell(state, row, at)
+      }
+
+      ui.label(text, style: style, align: columns[at].align)
+    })
+
+    state.select_recipe(kind, selected)
+  })
+}
+
+fn details(state: App, kind: Kind, max_rows: Size) {
+  row = state.recipe_row(kind)
+  ui.panel(state.sheet.recipes(kind)[row].name, height: :at_most(max_rows), padding: (1, 0), () => {
+    for line in report.details(state.sheet, state.plan, kind, row) { show_line(line) }
+  })
+}
+
+fn bouquet_cell(state: App, row: Size, column: Size) -> (Text, Style) {
+  bouquet = state.sheet.bouquets[row]
+  match column {
+    0 => ("{row + 1}", muted)
+    1 => (bouquet.name, Style {})
+    2 => (amount(bouquet.price), Style {})
+    3 => count_cell(state.plan.bench.shop.counts[row], good)
+    else => count_cell(state.plan.after_list.shop.counts[row], attention)
+  }
+}
