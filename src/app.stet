@@ -18,6 +18,7 @@ pub table Tab | title: Str {
 pub type App {
   pub readonly sheet: Frozen<Sheet>,
   pub readonly plan: Frozen<Plan>,
+  pub readonly revision: Int = 0,
   earlier: List<Frozen<Sheet>> = [],
   pub tab: Tab = :market,
   pub flower_row: Size = 0,
@@ -29,6 +30,7 @@ pub type App {
 
   // What the last key did.
   pub notice: Text = "",
+  pub save_problem: Text? = none,
 }
 
 pub fn App.new(take sheet: Sheet) -> App {
@@ -58,6 +60,7 @@ fn App.show(edit self, take sheet: Frozen<Sheet>, notice: Str) {
   @notice = notice + report.changes(@sheet, @plan, sheet, plan)
   @sheet = sheet
   @plan = Frozen.of(plan)
+  @revision += 1
 }
 
 // Buys bunches at today's price, or takes some back if the number is negative.

@@ -1,4 +1,5 @@
 // Everything that the florist types. All else is worked out from it.
+import json { Json }
 import unicode
 import ./flower { Flower, max_stems }
 import ./money { Price }
@@ -24,6 +25,8 @@ pub type Sheet {
 }
   claim every recipe in @orders { recipe.names_only_first(@flowers.size) }
   claim every recipe in @bouquets { recipe.names_only_first(@flowers.size) }
+
+pub Sheet is Json { is_saved = true }
 
 pub data NameTaken { name: Text }
 pub data InUse { recipe: Text }

@@ -28,7 +28,14 @@ pub fn show(edit state: App) {
   }
 
   totals(state)
-  ui.column(height: :fixed(2), () => ui.text(state.notice, style: Style { color: :cyan }))
+  ui.column(height: :fixed(2), () => {
+    if state.save_problem is some(problem) {
+      ui.label("NOT SAVED: {problem}", style: Style { ..bad, bold: true })
+    }
+
+    ui.text(state.notice, style: Style { color: :cyan })
+  })
+
   key_hints(state.tab)
 
   if ui.is_pressed(:char('u')) { state.undo() }
