@@ -1,7 +1,7 @@
 // The state of the interface. Every change to the sheet goes through `App.show`, so the plan is
 // never out of date.
 import ./entry { UnknownFlower }
-import ./flower { Bunches, max_bunches }
+import ./flower { Bunches, max_bunches, max_stems }
 import ./forms { Form, WrongField }
 import ./plan { Plan }
 import ./report
@@ -13,6 +13,8 @@ pub table Tab | title: Str {
   bouquets    | "Bouquets"
   bench       | "Bench"
 }
+
+pub type Dialog = help | next_day
 
 // The screen copies this for each key, so its large parts are shared.
 pub type App {
@@ -27,6 +29,7 @@ pub type App {
 
   // The last is the one that's showing. An order's form waits while a flower is added for it.
   pub forms: List<Form> = [],
+  pub dialog: Dialog? = none,
 
   // What the last key did.
   pub notice: Text = "",
@@ -156,6 +159,17 @@ pub fn App.move_recipe(edit self, kind: Kind, from: Size, to: Int) {
   notice = "{@sheet.recipes(kind)[from].name} is now number {to + 1}."
   @change(notice, sheet => sheet.swap_recipes(kind, from, to))
   @select_recipe(kind, to)
+}
+
+pub fn App.start_next_day(edit self) {
+  @dialog = none
+  tomorrow = @plan.next_day(@sheet) catch full {
+    @notice = "The sheet can't put over {max_stems.with_commas()} {full.flower} in the cooler."
+    return
+  }
+
+  @commit(tomorrow, "It's a new day, and the leftovers are in the cooler.")
+  @tab = :market
 }
 
 pub fn App.open(edit self, take form: Form) { @forms.push(form) }

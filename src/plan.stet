@@ -2,6 +2,7 @@
 import ./allocation { Allocation, stems_used }
 import ./bouquets { Bouquets }
 import ./costs { Costs }
+import ./flower { Flower, Stems }
 import ./money { Money }
 import ./needs { Need }
 import ./sheet { Recipe, Sheet }
@@ -140,4 +141,27 @@ table status(is_made_now: Bool, is_made_after_list: Bool) -> Status {
   false | true  => :to_buy
   true  | false => :outranked
   false | false => :short
+}
+
+pub data CoolerFull { flower: Text }
+
+// The sheet after everything on the bench list has been made. Prices stay, as tomorrow's guesses.
+pub fn Plan.next_day(self, take sheet: Sheet) -> Sheet {
+  for index, stems in @bench.shop.batches.leftover {
+    cooler = Stems.of(stems) else fail CoolerFull { flower: sheet.flowers[index].name }
+    sheet.change_flower(index, flower => {
+      flower = Flower {
+        name: flower.name,
+        bunch_size: flower.bunch_size,
+        price: flower.price,
+        cooler,
+      }
+    })
+  }
+
+  for order in reverse 0..sheet.orders.size {
+    if @bench.makes(order) { _ = sheet.remove_recipe(:order, order) }
+  }
+
+  sheet
 }

@@ -65,3 +65,21 @@ test "following the list, a bunch at a time, makes the orders that it promised" 
   expect plan.bench.spent() == sheet.flowers.sum(flower => flower.spent())
   expect plan.bench.spent() == promised.after_list.spent()
 }
+
+test "the next day starts with the leftovers and the unfinished orders" {
+  var sheet = sample.morning()
+  for index, bunches in [2, 2, 2, 0, 2, 1, 1] {
+    sheet.change_flower(index, flower => flower.set_bought(bunches))
+  }
+
+  tomorrow = Plan(sheet).next_day(sheet)
+  expect tomorrow.flowers.map(flower => flower.in_hand()) == [0, 0, 0, 0, 1, 0, 3]
+  expect tomorrow.flowers.all(flower => flower.spent() == 0 and flower.supply is none)
+  expect tomorrow.orders.map(order => order.name) == ["Mrs Lind, anniversary"]
+}
+
+test "leftovers that the cooler can't hold aren't dropped" {
+  var sheet = sample.morning()
+  sheet.change_flower(6, flower => flower.set_bought(9_999))
+  expect Plan(sheet).next_day(sheet) fails CoolerFull { flower: "Eucalyptus" }
+}

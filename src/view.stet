@@ -9,7 +9,7 @@ import ./report { Emphasis, Line, amount }
 import ./sample
 import ./sheet { Kind }
 
-part view_forms, view_market, view_recipes
+part view_dialogs, view_forms, view_market, view_recipes
 
 const muted = Style { dim: true }
 const strong = Style { bold: true }
@@ -24,7 +24,7 @@ pub fn show(edit state: App) {
     :market => market(edit state)
     :orders => recipes(edit state, :order)
     :bouquets => recipes(edit state, :bouquet)
-    :bench => bench(state)
+    :bench => bench(edit state)
   }
 
   totals(state)
@@ -40,7 +40,11 @@ pub fn show(edit state: App) {
 
   if ui.is_pressed(:char('u')) { state.undo() }
   if ui.is_pressed(:char('q')) { ui.quit() }
+  if ui.is_pressed(:char('?')) { state.dialog = :help }
+
   form_dialog(edit state)
+  if state.dialog is :help { help_dialog(edit state) }
+  if state.dialog is :next_day { next_day_dialog(edit state) }
 }
 
 fn is_plus_pressed() -> Bool { ui.is_pressed(:char('+')) or ui.is_pressed(:char('=')) }
@@ -74,7 +78,9 @@ fn tab_bar(edit state: App) {
   if chosen is some(tab) { (state.tab, state.notice) = (tab, "") }
 }
 
-fn bench(state: App) {
+fn bench(edit state: App) {
+  if ui.is_pressed(:char('n')) { state.dialog = :next_day }
+
   lines = report.bench_list(state.sheet, state.plan)
   ui.panel("Bench list, from the stems in hand", height: :fill, padding: (1, 0), () => {
     ui.scroll_list("bench", lines.size, index => show_line(lines[index]))
@@ -114,12 +120,12 @@ fn totals(state: App) {
 table tab_keys(tab: Tab) -> Str {
   :market              => "p:price|b:bought|space:buy as listed|+ -:bunch|s:sold out|l:left|c:cooler|m:mode|a:add|e:edit|d:delete"
   :orders or :bouquets => "a:add|e:edit|c:copy|d:delete|+ -:raise or lower priority"
-  :bench               => "↑ ↓:scroll"
+  :bench               => "↑ ↓:scroll|n:start the next day"
 }
 
 fn key_hints(tab: Tab) {
   var runs = List<Run>()
-  for hint in "{tab_keys(tab)}|← →:tabs|u:undo|q:quit".split('|') {
+  for hint in "{tab_keys(tab)}|← →:tabs|u:undo|?:help|q:quit".split('|') {
     (key, action) = hint.cut(':')
 
     // No-break spaces keep a key on the same row as what it does.

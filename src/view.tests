@@ -134,3 +134,15 @@ test "no keys on any size of screen cause a panic" (choices: List<u8>, columns: 
 
   expect state.plan.value == plan.Plan(state.sheet)
 }
+
+test "the next day only starts after y, and can be undone" {
+  bought = " {down}".repeat(7)
+  expect screen_after("{bought}4n{escape}1").contains("5 ready")
+  expect screen_after("{bought}4ny").contains("Press 2 to add the orders.")
+  expect screen_after("{bought}4nyu").contains("5 ready")
+}
+
+test "help explains the table, and no key changes the sheet behind it" {
+  expect screen_after("?").contains("outranked It could be made now")
+  expect screen_after("?+s{escape}") == screen_after("")
+}
