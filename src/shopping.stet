@@ -74,8 +74,7 @@ fn improve(flowers: [Flower], needs: [Need], start: [Size]) -> List<Size> {
       ),
     })
 
-    var best = search(group_flowers, group_needs, group.map(index => start[index]))
-    drop_spare_bunches(group_flowers, group_needs, edit best)
+    best = search(group_flowers, group_needs, group.map(index => start[index]))
     for place, index in group { bunches[index] = best[place] }
   }
 
@@ -91,7 +90,7 @@ fn search(flowers: [Flower], needs: [Need], take start: List<Size>) -> List<Size
     flowers[a].price * flowers[b].bunch_size < flowers[b].price * flowers[a].bunch_size
   })
 
-  var best = start
+  var best = without_spare_bunches(flowers, needs, start)
   var branches: List<Branch> = [
     Branch {
       low: List.filled(flowers.size, Size(0)),
@@ -112,7 +111,8 @@ fn search(flowers: [Flower], needs: [Need], take start: List<Size>) -> List<Size
     })
 
     waste = List.filled_by(flowers.size, index => rounding_cost(flowers[index], stems[index]))
-    if cost(flowers, rounded) < cost(flowers, best) { best = rounded }
+    candidate = without_spare_bunches(flowers, needs, rounded)
+    if cost(flowers, candidate) < cost(flowers, best) { best = candidate }
 
     // No list in this branch costs less than buying its stems singly would.
     if cost(flowers, rounded) - waste.sum() >= cost(flowers, best) { continue }
@@ -135,8 +135,8 @@ fn rounding_cost(flower: Flower, stems: Size) -> Money {
   Money.units((flower.price.units * spare).ceil_div(flower.bunch_size))
 }
 
-// A search that ends early, or a flower that's free, can leave bunches that nothing needs.
-fn drop_spare_bunches(flowers: [Flower], needs: [Need], edit bunches: List<Size>) {
+// The stems that rounding adds to one flower can stand in for whole bunches of another.
+fn without_spare_bunches(flowers: [Flower], needs: [Need], take bunches: List<Size>) -> List<Size> {
   dearest_first =
     List.filled_by(flowers.size, index => index).sorted_by(index => -flowers[index].price)
   for index in dearest_first {
@@ -145,4 +145,6 @@ fn drop_spare_bunches(flowers: [Flower], needs: [Need], edit bunches: List<Size>
     missing = flows.shortages(stock_with(flowers, bunches), needs).sum(shortage => shortage.stems)
     bunches[index] = missing.ceil_div(flowers[index].bunch_size)
   }
+
+  bunches
 }
