@@ -148,29 +148,21 @@ pub fn Form.apply(self, edit sheet: Sheet) -> Text {
 }
 
 fn Form.apply_flower(self, edit sheet: Sheet, row: Size) -> Text {
-  typed = Flower {
-    name: @read(0, entry.flower_name),
-    bunch_size: @read(1, text => entry.number(text, 1, max_bunch_size)),
-    price: @read(2, entry.price),
-    cooler: @read_optional(3, text => entry.number(text, 0, max_stems)) else 0,
-  }
+  name = @read(0, entry.flower_name)
+  bunch_size = @read(1, text => entry.number(text, 1, max_bunch_size))
+  cost = @read(2, entry.price)
+  stems = @read_optional(3, text => entry.number(text, 0, max_stems)) else 0
 
-  flower = if sheet.flowers.get(row) is some(known) {
-    Flower {
-      ..typed,
-      purchases: known.purchases,
-      supply: known.supply,
-      is_sold_out: known.is_sold_out,
-    }
-  } else {
-    copy typed
-  }
+  // What's been bought and what the stall has left aren't on this form, and stay as they are.
+  // allow(slow-guard): a new flower has no purchases to add up.
+  var flower = sheet.flowers.get(row) else Flower { name, bunch_size, price: cost }
+  (flower.name, flower.bunch_size, flower.price, flower.cooler) = (name, bunch_size, cost, stems)
 
   sheet.put_flower(row, flower) catch taken {
     fail WrongField { field: 0, message: "{taken.name} is already on the sheet." }
   }
 
-  "Saved {typed.name}."
+  "Saved {name}."
 }
 
 fn Form.apply_recipe(self, edit sheet: Sheet, kind: Kind, row: Size) -> Text {

@@ -6,6 +6,7 @@ import net
 import settings
 import tasks
 import extra/tui
+import /src/sheet_file
 
 // Plays the program's output on `screen`, which is a terminal emulator, until that shows `text`.
 fn wait_for(terminal: net.Conn, edit screen: tui.Pane, text: Str) {
@@ -31,9 +32,12 @@ fn main() {
   wait_for(terminal, edit screen, "The sheet is empty")
   terminal.add("t".bytes)
   wait_for(terminal, edit screen, "White rose")
+  terminal.add("b2\r25\r".bytes)
+  wait_for(terminal, edit screen, "Spent 50.00")
   terminal.add("q".bytes)
 
   // Read to the end, since it can't end while the terminal's buffer is full.
   while tasks.limit_waits(10s, () => terminal.next()) is not none {}
   if not exec.wait_for_end(child) is :exited(0) { panic("it didn't end cleanly") }
+  if sheet_file.read("day.json").flowers[0].bought() != 2 { panic("the purchase wasn't saved") }
 }

@@ -1,0 +1,89 @@
+#!/usr/bin/env python3
+"""Prints the bench list of large sheets with the built program, and recounts it from the words."""
+import collections
+import json
+import os
+import random
+import re
+import subprocess
+
+
+def check(sheet):
+    with open("sheet.json", "w") as file:
+        json.dump(sheet, file)
+    command = [os.environ["PROGRAM"], "sheet.json", "--print"]
+    printed = subprocess.run(command, capture_output=True, text=True, check=True, timeout=60).stdout
+    sections = {part.splitlines()[0]: part.splitlines()[1:] for part in printed.split("\n\n")}
+    counted = collections.Counter()
+
+    def picks(line):
+        found = [(int(stems), int(flower)) for stems, flower in re.findall(r"(\d+) F(\d+)", line)]
+        for stems, flower in found:
+            counted[flower] += stems
+        return found
+
+    def check_stems(lines, recipe, count):
+        for need in recipe["needs"]:
+            found = picks(next(lines))
+            assert sum(stems for stems, _ in found) == need["stems"] * count, recipe
+            assert all(flower in need["choices"] for _, flower in found), recipe
+
+    lines = (line for line in sections["ORDERS TO MAKE"] if "a higher order" not in line)
+    for title in lines:
+        check_stems(lines, sheet["orders"][int(title.split(".")[0]) - 1], 1)
+
+    lines = iter(sections["SHOP BOUQUETS"])
+    for title in lines:
+        count, index = re.match(r"(\d+) × R(\d+)", title).groups()
+        check_stems(lines, sheet["bouquets"][int(index)], int(count))
+
+    for line in sections.get("LEFT OVER", []):
+        picks(line)
+
+    spent = 0
+    for index, flower in enumerate(sheet["flowers"]):
+        [purchase] = flower["purchases"]
+        assert counted[index] == flower["cooler"] + purchase["bunches"] * purchase["bunch_size"]
+        spent += purchase["bunches"] * purchase["price"]
+    assert sections["MONEY"][2].split()[-1] == f"{-spent:,}.00"
+
+
+def make_sheet(flower_count, order_count, bunch_size, bunches, price, stems):
+    """Each of the last four is a function that picks a number."""
+
+    def flower(index):
+        bunch = {"bunch_size": bunch_size(), "price": price()}
+        purchases = [{"bunches": bunches(), **bunch}]
+        return {"name": f"F{index}", "cooler": stems(), "purchases": purchases, **bunch}
+
+    def recipe(index, line_stems):
+        needs = [
+            {"stems": line_stems(), "choices": random.sample(range(flower_count), between(1, 3)())}
+            for _ in range(between(1, 6)())
+        ]
+        return {"name": f"R{index}", "price": price(), "needs": needs}
+
+    return {
+        "flowers": [flower(index) for index in range(flower_count)],
+        "orders": [recipe(index, stems) for index in range(order_count)],
+        "bouquets": [recipe(index, between(1, 2)) for index in range(20)],
+        "buying": "cheapest",
+    }
+
+
+def between(low, high):
+    return lambda: random.randint(low, high)
+
+
+def exactly(number):
+    return lambda: number
+
+
+random.seed(1)
+
+# Far more orders than a shop has, with the buying half done.
+check(make_sheet(200, 600, between(5, 25), between(1, 8), between(5, 40), between(1, 15)))
+
+# Every number at its limit, and then the longest shopping list.
+check(make_sheet(30, 100, exactly(999), exactly(9_999), exactly(1_000_000), exactly(99_999)))
+check(make_sheet(30, 100, exactly(999), exactly(1), exactly(1_000_000), exactly(99_999)))
