@@ -1,5 +1,5 @@
 // All that follows from a sheet: what to buy, what can be made, and what it earns.
-import ./allocation { Allocation, stems_used }
+import ./allocation { Allocation, Outcome, improves, is_possible, stems_used }
 import ./bouquets { Bouquets }
 import ./costs { Costs }
 import ./flower { Flower, Stems }
@@ -9,7 +9,13 @@ import ./sheet { Recipe, Sheet }
 import ./shopping
 
 // How the day turns out if she buys so many more bunches of each flower, and then stops.
-pub data Outlook { bunches: List<Size>, orders: Allocation, shop: Bouquets, costs: Costs }
+pub data Outlook {
+  bunches: List<Size>,
+  stock: List<Size>,
+  orders: Allocation,
+  shop: Bouquets,
+  costs: Costs,
+}
 
 pub data Plan {
   bench: Outlook,  // With the stems in hand.
@@ -32,6 +38,13 @@ pub fn Plan.new(sheet: Sheet) -> Plan {
   claim every index in 0..sheet.orders.size {
     (result.after_list.orders.outcomes[index] is :filled(_))
       == (result.whole_market.outcomes[index] is :filled(_))
+  }
+
+  // The bench only has the stems in hand, and the other outlook has those on the list too.
+  claim keeps_the_rules(sheet, result.bench) and keeps_the_rules(sheet, result.after_list)
+  claim every index, flower in sheet.flowers {
+    result.bench.stock[index] == flower.stems_with(0)
+      and result.after_list.stock[index] == flower.stems_with(result.after_list.bunches[index])
   }
 
   whole_market =
@@ -68,33 +81,49 @@ fn outlook(sheet: Sheet, bunches: [Size]) -> Outlook {
   require bunches.size == sheet.flowers.size
 
   claim result.bunches == bunches and result.orders.outcomes.size == sheet.orders.size
-
-  // Every stem is in one order, is in one batch of shop bouquets, or is left over.
-  claim every index in 0..sheet.flowers.size {
-    stems_used(result.orders.outcomes, index)
-        + stems_used(result.shop.batches.outcomes, index)
-        + result.shop.batches.leftover[index]
-      == sheet.flowers[index].stems_with(bunches[index])
+  claim keeps_the_rules(sheet, result)
+  claim every index, flower in sheet.flowers {
+    result.stock[index] == flower.stems_with(bunches[index])
   }
 
-  // The orders that are made have the stems that the sheet says.
-  claim every index, order in sheet.orders {
-    if result.orders.outcomes[index] is :filled(shares) {
-      allocation.completes(shares, order.needs)
-    }
-  }
-
-  orders = allocation.allocate(shopping.stock_with(sheet.flowers, bunches), needs_of(sheet.orders))
+  stock = shopping.stock_with(sheet.flowers, bunches)
+  orders = allocation.allocate(stock, needs_of(sheet.orders))
   spent = List.filled_by(sheet.flowers.size, index => {
     sheet.flowers[index].spent() + sheet.flowers[index].price * bunches[index]
   })
 
   Outlook {
     bunches,
+    stock,
     shop: bouquets.make(orders.leftover, needs_of(sheet.bouquets)),
     costs: costs.charge(orders, spent),
     orders,
   }
+}
+
+spec fn keeps_the_rules(sheet: Sheet, day: Outlook) -> Bool {
+  orders = sheet.orders.map(order => order.needs)
+  day.stock.size == sheet.flowers.size
+    and day.shop.batches.leftover.size == sheet.flowers.size
+    // The orders that are made have the stems that the sheet says.
+    and is_possible(day.stock, orders, day.orders.outcomes)
+    // Every stem is in one order, is in one batch of shop bouquets, or is left over.
+    and every flower, stems in day.stock {
+      stems
+        == stems_used(day.orders.outcomes, flower)
+          + stems_used(day.shop.batches.outcomes, flower)
+          + day.shop.batches.leftover[flower]
+    }
+    // No other order could be made without giving up a higher one.
+    and every index, outcome in day.orders.outcomes {
+      if outcome is :short(_) {
+        every rival: List<Outcome> {
+          if is_possible(day.stock, orders, rival) {
+            not improves(rival, day.orders.outcomes, index)
+          }
+        }
+      }
+    }
 }
 
 fn needs_of(recipes: [Recipe]) -> List<List<Need>> { recipes.map(recipe => recipe.needs) }

@@ -89,7 +89,7 @@ fn flower_cell(state: App, row: Size, column: FlowerColumn) -> (Text, Style) {
     :size => count_cell(flower.bunch_size, muted)
     :price => (amount(flower.price), Style {})
     :stall => stall_cell(flower)
-    :need => count_cell(flower.stems_with(listed) - spare, Style {})
+    :need => count_cell(state.plan.after_list.stock[row] - spare, Style {})
     :cooler => count_cell(flower.cooler, Style {})
     :bought => count_cell(flower.bought(), good)
     :buy => count_cell(listed, Style { ..attention, bold: true })
