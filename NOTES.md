@@ -21,3 +21,27 @@ The spec is a short brief, so these are decisions that the owner may want to cha
    bunches, and never asks for more than the stall has.
 6. Every cent that I spend is charged to one arrangement or to the leftovers.
 7. What I typed is still there after a crash, and a file that can't be read is never overwritten.
+
+## Other rules
+- An order is one arrangement, and its priority is its place in the list, so there are no ties.
+  Copy it for each of several alike.
+- One line of an order may be filled with a mix of its flower and its substitutes, which are all
+  equally good. Where two orders could have a scarce flower, the higher one is preferred.
+- Nothing is bought for an order that the market can't complete, or for shop bouquets.
+- On the first-choice list, a substitute that's already in hand doesn't stop the flower that was
+  asked for from being bought. On the cheapest list it does.
+- A bunch keeps the price and the size that it was bought at. To correct it, take it back and buy
+  it again. A purchase is recorded even if the stall was marked sold out.
+- All the stems of a flower, including the cooler's, share what's spent on it equally. So an
+  order's earnings can change when more of its flowers are bought.
+- The Market and Orders tabs look ahead to when the list is bought. The bench list only counts the
+  stems in hand, so its shop bouquets may use stems that an unfinished order would want later.
+- As many as possible are made of the top shop bouquet, and then of the next.
+- A flower's name is matched whatever its capitals, and as a plural, but never in part. It can't
+  have a comma or the word "or". A flower can't be deleted while an order or a bouquet names it.
+- The largest numbers are 1,000,000 for a price, 999 stems in a bunch, 99,999 stems in a line or
+  in the cooler, and 9,999 bunches of a flower in a day, which is also what "plenty" means.
+- A change is saved 20 ms after its key. If that fails, the screen says so and it's tried again.
+  If it still isn't saved at the end, the sheet is printed as JSON and the exit code is 1. A file
+  that another window has changed counts as such a failure.
+- Undo goes back as far as when the sheet was opened.
