@@ -21,11 +21,7 @@ fn total_stems(outcomes: [Outcome], flower: Size) -> Int {
   claim result == stems_used(outcomes, flower)
 
   var total = 0
-  for index, outcome in outcomes {
-    invariant total == stems_used(outcomes[..index], flower)
-
-    total += outcome.stems_of(flower)
-  }
+  for outcome in outcomes { total += outcome.stems_of(flower) }
 
   total
 }

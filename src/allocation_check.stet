@@ -84,8 +84,6 @@ fn is_ruled_out(
       demand_is_used(stock, arrangements, outcomes, rival, flowers, index)
       confined_stems_are_given(rival[index], arrangements[index], flowers)
       use_is_within_stock(stock, rival, flowers)
-      prove rival[..index + 1].sum(outcome => given_among(outcome, flowers))
-        <= rival.sum(outcome => given_among(outcome, flowers))
     }
   }
 
@@ -183,25 +181,10 @@ proof fn demand_is_used(
   }
 }
 
-proof fn picked_splits(picks: [Pick], flowers: [Size]) {
-  require flowers.size > 0
-  claim picked_among(picks, flowers)
-    <= stems_picked(picks, flowers[0]) + picked_among(picks, flowers[1..])
-}
-
 proof fn given_splits(outcome: Outcome, flowers: [Size]) {
   require flowers.size > 0
   claim given_among(outcome, flowers)
     <= stems_given(outcome, flowers[0]) + given_among(outcome, flowers[1..])
-
-  if outcome is :filled(shares) {
-    prove every picks in shares {
-      picked_among(picks, flowers)
-        <= stems_picked(picks, flowers[0]) + picked_among(picks, flowers[1..])
-    } by {
-      picked_splits(picks, flowers)
-    }
-  }
 }
 
 proof fn use_is_within_stock(stock: [Size], outcomes: [Outcome], flowers: [Size]) {
@@ -218,7 +201,5 @@ proof fn use_is_within_stock(stock: [Size], outcomes: [Outcome], flowers: [Size]
     } by {
       given_splits(outcome, flowers)
     }
-  } else {
-    prove every outcome in outcomes { given_among(outcome, flowers) == 0 }
   }
 }

@@ -32,10 +32,5 @@ fn add_each(edit totals: List<Money>, shares: [Money]) {
 
   claim totals.size == shares.size and totals.sum() == (old totals).sum() + shares.sum()
 
-  for index, share in shares {
-    invariant totals.size == shares.size
-    invariant totals.sum() == (old totals).sum() + shares[..index].sum()
-
-    totals[index] += share
-  }
+  for index, share in shares { totals[index] += share }
 }
