@@ -22,7 +22,7 @@ is a substitute that the customer allows. If a flower isn't on the sheet yet, yo
 
 ## How sure it is
 **Checked on every call.** The search that shares out stems isn't proved. Its answer is checked
-each time, and a change whose answer fails is refused. It's proved that any plan that gets past
+each time, and a wrong one would be an error, not a plan. It's proved that any plan that gets past
 the checks keeps these rules, both for the stems in hand and for those after the list is bought:
 
 - Every stem is in one order, is in one batch of shop bouquets, or is left over.
@@ -30,16 +30,17 @@ the checks keeps these rules, both for the stems in hand and for those after the
   isn't made gets none.
 - An order is only turned down if there's no way at all to make it along with the higher orders
   that are made.
-- The list has no more bunches than are on sale, and completes the same orders as buying the whole
-  market would.
+- The list has no more bunches than are on sale. An order that it leaves short couldn't be made
+  along with the higher ones even by buying the whole market.
 
-**Proved.** The costs charged to the orders and the leftovers add up to the amounts that were
-shared out, to the cent. No order or bouquet refers to a flower that isn't on the sheet.
+**Proved.** The costs charged to the orders and the leftovers add up to the amounts that were shared
+out, to the cent. No order or bouquet refers to a flower that isn't on the sheet.
 
 **Only tested.** Counting stems and money from the cooler and the purchases; each order's share of
-the cost; preferring first choices; that the list is the cheapest, and that no more shop bouquets
-could be made (both against trying every way, on small sheets); reading typed orders and editing
-the sheet; the screen and the printed list; and saving, under kills, disk faults and a second window.
+the cost; preferring first choices; what goes in a shop bouquet; that the list is the cheapest, and
+that no more shop bouquets could be made (both against trying every way, on small sheets); reading
+typed orders and editing the sheet; the screen and the printed list; and saving, under kills, disk
+faults and a second window.
 
 On a large sheet whose substitutes are tangled together, the list is the cheapest that a limited
 search finds, which may be a few percent above the best. A change takes about 50 ms with 40 flowers

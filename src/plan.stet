@@ -40,6 +40,21 @@ pub fn Plan.new(sheet: Sheet) -> Plan {
       == (result.whole_market.outcomes[index] is :filled(_))
   }
 
+  // So no order is given up that more buying could have made, along with the higher ones.
+  claim every index, outcome in result.after_list.orders.outcomes {
+    if outcome is :short(_) {
+      every rival: List<Outcome> {
+        if is_possible(
+          sheet.flowers.map(flower => flower.stems_with(flower.on_sale())),
+          sheet.orders.map(order => order.needs),
+          rival,
+        ) {
+          not improves(rival, result.after_list.orders.outcomes, index)
+        }
+      }
+    }
+  }
+
   // The bench only has the stems in hand, and the other outlook has those on the list too.
   claim keeps_the_rules(sheet, result.bench) and keeps_the_rules(sheet, result.after_list)
   claim every index, flower in sheet.flowers {
