@@ -45,3 +45,4 @@ The spec is a short brief, so these are decisions that the owner may want to cha
   If it still isn't saved at the end, the sheet is printed as JSON and the exit code is 1. A file
   that another window has changed counts as such a failure.
 - Undo goes back as far as when the sheet was opened.
+- The screen is laid out for 80 by 24. Below 72 columns, the market leaves some columns out.

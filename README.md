@@ -43,5 +43,5 @@ typed orders and editing the sheet; the screen and the printed list; and saving,
 faults and a second window.
 
 On a large sheet whose substitutes are tangled together, the list is the cheapest that a limited
-search finds, which may be a few percent above the best. A change takes about 50 ms with 40 flowers
+search finds, which may be a few percent above the best. A change takes under 0.1 s with 40 flowers
 and 40 orders, and a few seconds with 1,000 orders.

@@ -146,3 +146,9 @@ test "help explains the table, and no key changes the sheet behind it" {
   expect screen_after("?").contains("outranked It could be made now")
   expect screen_after("?+s{escape}") == screen_after("")
 }
+
+test "a narrow screen still names the flowers" {
+  var state = App(sample.morning())
+  screen = type_keys(edit state, "", (50, 24))
+  expect screen.contains("│Eucalyptus") and screen.contains("Buy") and not screen.contains("Spare")
+}

@@ -14,12 +14,17 @@ table FlowerColumn | title: Str {
   spare            | "Spare"
 }
 
+// A screen that's narrower than this has only these columns, to leave room for the names.
+const full_width = 72
+const narrow_columns: List<FlowerColumn> = [:flower, :price, :stall, :bought, :buy]
+
 fn market(edit state: App) {
   if ui.is_pressed(:char('a')) { state.open(forms.new_flower(state.sheet)) }
   if state.sheet.flowers.is_empty() { return welcome(edit state) }
 
-  ui.with_size((_, rows) => {
-    ui.panel(market_title(state), height: :fill, () => flower_table(edit state))
+  ui.with_size((width, rows) => {
+    shown = FlowerColumn.all.filter(column => width >= full_width or narrow_columns.has(column))
+    ui.panel(market_title(state), height: :fill, () => flower_table(edit state, shown))
 
     // Both panels have a border and a heading. The flowers get at least half of the room.
     wanted = max(state.sheet.orders.size, 1) + 3
@@ -61,8 +66,8 @@ fn market_title(state: App) -> Text {
   }
 }
 
-fn flower_table(edit state: App) {
-  columns = FlowerColumn.all.map(column => if column is :flower {
+fn flower_table(edit state: App, shown: [FlowerColumn]) {
+  columns = shown.map(column => if column is :flower {
     ui.TableColumn { title: column.title }
   } else {
     ui.TableColumn { title: column.title, width: :fit, align: :right }
@@ -74,7 +79,7 @@ fn flower_table(edit state: App) {
     state.sheet.flowers.size,
     state.flower_row,
     (row, at) => {
-      (text, style) = flower_cell(state, row, FlowerColumn.all[at])
+      (text, style) = flower_cell(state, row, shown[at])
       ui.label(text, style: style, align: columns[at].align)
     },
   )
