@@ -1,8 +1,11 @@
+import ./entry
 import ./model { Lines, Stall }
 import ./sample
-import ./sheet { Buying }
+import ./sheet { Buying, Kind }
 
 const white_rose = 0
+const lisianthus = 1
+const tulip = 3
 
 fn Plan.statuses(self) -> List<Status> {
   List.filled_by(@bench.orders.outcomes.size, order => @status(order))
@@ -82,4 +85,112 @@ test "leftovers that the cooler can't hold aren't dropped" {
   var sheet = sample.morning()
   sheet.change_flower(6, flower => flower.set_bought(9_999))
   expect Plan(sheet).next_day(sheet) fails CoolerFull { flower: "Eucalyptus" }
+}
+
+const scarce_flowers = [
+  Flower { name: "White rose", bunch_size: 10, price: 24, cooler: 10, is_sold_out: true },
+  Flower { name: "Lisianthus", bunch_size: 10, price: 5, cooler: 10 },
+  Flower { name: "Ranunculus", bunch_size: 10, price: 14, cooler: 10, is_sold_out: true },
+  Flower { name: "Tulip", bunch_size: 10, price: 9, cooler: 10 },
+  Flower { name: "Eucalyptus", bunch_size: 10, price: 7, cooler: 5 },
+]
+
+// Roses for the top order push each of the other two on to its substitute.
+const rivals: List<Text> = [
+  "10 white roses or lisianthus",
+  "10 white roses or ranunculus",
+  "10 ranunculus or tulips, 5 eucalyptus",
+]
+
+const roses_at_the_top: List<Text> = ["10 White rose", "10 Ranunculus", "10 Tulip", "5 Eucalyptus"]
+
+const roses_in_the_middle: List<Text> = [
+  "10 Lisianthus", "10 White rose", "10 Ranunculus", "5 Eucalyptus",
+]
+
+fn scarce_morning(kind: Kind, recipes: [Text]) -> Sheet {
+  var sheet = Sheet.new()
+  for index, flower in scarce_flowers { sheet.put_flower(index, flower) }
+  for index, stems in recipes {
+    recipe = Recipe { name: "Recipe {index}", price: 100, needs: entry.needs(sheet, stems) }
+    sheet.insert_recipe(kind, index, recipe)
+  }
+
+  sheet
+}
+
+fn morning_with_no_substitutes_in_hand() -> Sheet {
+  var sheet = scarce_morning(:order, rivals)
+  for index in [lisianthus, tulip] { sheet.change_flower(index, flower => flower.cooler = 0) }
+  sheet
+}
+
+// What each line gets, from the top. Every arrangement has to be filled.
+fn stems_by_line(shared_out: Allocation) -> List<Text> {
+  shared_out.outcomes.flat_map(outcome => {
+    :filled(shares) = outcome else panic("an arrangement is short")
+    shares.map(picks => {
+      picks.map(pick => "{pick.stems} {scarce_flowers[pick.flower].name}").join(" + ")
+    })
+  })
+}
+
+test "the top order gets its roses, though two lower ones take substitutes for it" {
+  plan = Plan(scarce_morning(:order, rivals))
+  expect stems_by_line(plan.bench.orders) == roses_at_the_top
+  expect plan.bench.orders.leftover == [0, 10, 0, 0, 0] and plan.after_list == plan.bench
+}
+
+test "the top order gets all the roses when there are too few" {
+  var sheet = scarce_morning(:order, rivals)
+  sheet.change_flower(white_rose, flower => flower.cooler = 6)
+  bench = Plan(sheet).bench
+  expect stems_by_line(bench.orders)
+    == ["6 White rose + 4 Lisianthus", "10 Ranunculus", "10 Tulip", "5 Eucalyptus"]
+  expect bench.orders.leftover == [0, 6, 0, 0, 0]
+}
+
+test "the top order gives up its roses if that's the only way to finish the others" {
+  var sheet = scarce_morning(:order, rivals)
+  sheet.change_flower(tulip, flower => {
+    flower.cooler = 0
+    flower.set_left(0)
+  })
+
+  bench = Plan(sheet).bench
+  expect stems_by_line(bench.orders) == roses_in_the_middle
+  expect bench.orders.leftover == [0, 0, 0, 0, 0]
+}
+
+test "the first-choice list buys the substitute that leaves the top order its roses" {
+  var sheet = morning_with_no_substitutes_in_hand()
+  plan = Plan(sheet)
+  expect plan.after_list.bunches == [0, 0, 0, 1, 0]
+  expect plan.after_list.spent() == 9 and plan.saving == 4
+  expect stems_by_line(plan.after_list.orders) == roses_at_the_top
+
+  sheet.change_flower(tulip, flower => flower.set_bought(1))
+  expect stems_by_line(Plan(sheet).bench.orders) == roses_at_the_top
+}
+
+test "the cheapest list goes by cost alone, even if the top order loses its roses" {
+  var sheet = morning_with_no_substitutes_in_hand()
+  sheet.buying = :cheapest
+  plan = Plan(sheet)
+  expect plan.after_list.bunches == [0, 1, 0, 0, 0] and plan.after_list.spent() == 5
+  expect stems_by_line(plan.after_list.orders) == roses_in_the_middle
+
+  sheet.change_flower(lisianthus, flower => flower.set_bought(1))
+  expect stems_by_line(Plan(sheet).bench.orders) == roses_in_the_middle
+}
+
+test "the lines of one order take their turn as typed" {
+  bench = Plan(scarce_morning(:order, [rivals.join(", ")])).bench
+  expect stems_by_line(bench.orders) == roses_at_the_top
+  expect bench.orders.leftover == [0, 10, 0, 0, 0]
+}
+
+test "shop bouquets take their turns as orders do" {
+  shop = Plan(scarce_morning(:bouquet, [rivals.join(", ")])).bench.shop
+  expect shop.counts == [1] and stems_by_line(shop.batches) == roses_at_the_top
 }
