@@ -48,6 +48,9 @@ pub fn allocate(stock: [Size], arrangements: [List<Need>]) -> Allocation {
     }
   }
 
+  // A line only gets a substitute to finish another arrangement, or for an earlier line's sake.
+  claim takes_turns(stock, arrangements, result.outcomes)
+
   outcomes = propose(stock, arrangements)
   if not is_sound(stock, arrangements, outcomes) { panic("the stems were shared out wrongly") }
 
@@ -93,6 +96,51 @@ pub spec fn is_possible(stock: [Size], arrangements: [List<Need>], outcomes: [Ou
 pub spec fn improves(rival: [Outcome], ours: [Outcome], index: Int) -> Bool {
   rival[index] is :filled(_) and every higher in 0..index {
     if ours[higher] is :filled(_) { rival[higher] is :filled(_) }
+  }
+}
+
+// Whether each line, from the top, has as many stems of its first choice as anyone could give it.
+pub spec fn takes_turns(stock: [Size], arrangements: [List<Need>], outcomes: [Outcome]) -> Bool {
+  require is_possible(stock, arrangements, outcomes)
+
+  every index in 0..arrangements.size {
+    every line in 0..arrangements[index].size {
+      every rival: List<Outcome> {
+        if is_possible(stock, arrangements, rival) {
+          not serves_better(arrangements, rival, outcomes, index, line)
+        }
+      }
+    }
+  }
+}
+
+// Whether a rival makes the same arrangements, and gives this line more of its first choice without
+// giving any earlier line less. What the later lines asked for doesn't count.
+pub spec fn serves_better(
+  arrangements: [List<Need>],
+  rival: [Outcome],
+  ours: [Outcome],
+  index: Int,
+  line: Int,
+) -> Bool {
+  (every other in 0..ours.size { (rival[other] is :filled(_)) == (ours[other] is :filled(_)) })
+    and stems_as_asked(arrangements[index], rival[index], line)
+      > stems_as_asked(arrangements[index], ours[index], line)
+    and every higher in 0..=index {
+      every earlier in 0..arrangements[higher].size {
+        if higher < index or earlier < line {
+          stems_as_asked(arrangements[higher], rival[higher], earlier)
+            >= stems_as_asked(arrangements[higher], ours[higher], earlier)
+        }
+      }
+    }
+}
+
+// How many stems a line gets of the flower that it asked for.
+pub spec fn stems_as_asked(needs: [Need], outcome: Outcome, line: Int) -> Int {
+  match outcome {
+    :filled(shares) => stems_picked(shares[line], needs[line].choices[0])
+    :short(_) => 0
   }
 }
 

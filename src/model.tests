@@ -1,7 +1,9 @@
 // Small markets for generated tests, and a slow model that's written from the spec's words.
+import random
 import ./flower { Bunches, Flower }
 import ./money { Money }
 import ./needs { Need }
+import ./sheet { Recipe, Sheet }
 
 pub const flower_count = 3
 
@@ -48,6 +50,33 @@ pub fn can_make(stock: [Size], needs: [Need]) -> Bool {
   not possible.is_empty()
 }
 
+// How many stems each need gets of the flower that it asked for, in the way of meeting them all
+// that's best for the first need, then for the second, and so on. It tries every flower for every
+// stem, and keeps the best way to arrive at each stock that could remain.
+pub fn best_first_choices(stock: [Size], needs: [Need]) -> List<Int> {
+  var best = Map<List<Size>, List<Int>>()
+  best[copy stock] = List.filled(needs.size, 0)
+  for line, need in needs {
+    for _ in 0..need.stems {
+      var next = Map<List<Size>, List<Int>>()
+      for before, so_far in best {
+        for flower in need.choices {
+          if before[flower] == 0 { continue }
+          var after = copy before, counts = copy so_far
+          after[flower] -= 1
+          if flower == need.choices[0] { counts[line] += 1 }
+          if next.get(after) is some(other) and other >= counts { continue }
+          next[after] = counts
+        }
+      }
+
+      best = next
+    }
+  }
+
+  best.values().max() else panic("the needs can't be met")
+}
+
 pub type Left = Int where 0 <= it <= 3
 
 pub data Stall { cooler: Few, bunch_size: Count, cents: u8, bought: Left, left: Left? }
@@ -66,4 +95,33 @@ pub fn flowers(stalls: [Stall]) -> List<Flower> {
     flower.set_left(stall.left.map(bunches => Bunches(bunches)))
     flower
   })
+}
+
+// A sheet whose orders compete for scarce flowers, through chains of substitutes. Generated values
+// lean toward sheets that are too short or too empty for that.
+pub fn contested_sheet(seed: u32) -> Sheet {
+  var rng = random.new(seed), made = Sheet.new()
+  for index in 0..5 {
+    flower = Flower {
+      name: "Flower {index}",
+      bunch_size: 1 + rng.below(2),
+      price: Money.units(rng.below(9)),
+      cooler: rng.below(6),
+      supply: rng.below(3),
+    }
+
+    made.put_flower(index, flower)
+  }
+
+  for kind in [sheet.Kind.order, :order, :order, :order, :order, :bouquet, :bouquet] {
+    needs = List.filled_by(1 + rng.below(2), _ => {
+      var choices: List<Size> = [rng.below(3)]
+      for _ in 0..2 { choices.push_unique(rng.below(5)) }
+      Need { stems: 1 + rng.below(2), choices }
+    })
+
+    made.insert_recipe(kind, 0, Recipe { name: "Recipe", price: 9, needs })
+  }
+
+  made
 }

@@ -1,5 +1,5 @@
 // All that follows from a sheet: what to buy, what can be made, and what it earns.
-import ./allocation { Allocation, Outcome, improves, is_possible, stems_used }
+import ./allocation { Allocation, Outcome, improves, is_possible, stems_used, takes_turns }
 import ./bouquets { Bouquets }
 import ./costs { Costs }
 import ./flower { Flower, Stems }
@@ -139,6 +139,8 @@ spec fn keeps_the_rules(sheet: Sheet, day: Outlook) -> Bool {
         }
       }
     }
+    // No order has a substitute so that a lower one can have the flower that it asked for.
+    and takes_turns(day.stock, orders, day.orders.outcomes)
 }
 
 fn needs_of(recipes: [Recipe]) -> List<List<Need>> { recipes.map(recipe => recipe.needs) }

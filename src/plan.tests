@@ -194,3 +194,67 @@ test "shop bouquets take their turns as orders do" {
   shop = Plan(scarce_morning(:bouquet, [rivals.join(", ")])).bench.shop
   expect shop.counts == [1] and stems_by_line(shop.batches) == roses_at_the_top
 }
+
+// For each line of the arrangements that are made, the stems that it gets of its first choice.
+fn first_choices(recipes: [Recipe], outcomes: [Outcome]) -> List<Int> {
+  var counts = List<Int>()
+  for index, outcome in outcomes {
+    :filled(shares) = outcome else continue
+    for line, picks in shares {
+      asked_for = recipes[index].needs[line].choices[0]
+      counts.push(picks.sum(pick => if pick.flower == asked_for { pick.stems } else { 0 }))
+    }
+  }
+
+  counts
+}
+
+test "each line in turn gets as much of its first choice as by trying every way" (
+  seed: u32,
+  buying: Buying,
+) {
+  var sheet = model.contested_sheet(seed)
+  sheet.buying = buying
+  plan = Plan(sheet)
+  for day in [plan.bench, plan.after_list] {
+    expect first_choices(sheet.orders, day.orders.outcomes)
+      == model.best_first_choices(day.stock, filled_needs(sheet.orders, day.orders))
+
+    var batches = List<Need>()
+    for index, count in day.shop.counts {
+      if count == 0 { continue }
+      for need in sheet.bouquets[index].needs {
+        batches.push(Need { ..need, stems: need.stems * count })
+      }
+    }
+
+    expect first_choices(sheet.bouquets, day.shop.batches.outcomes)
+      == model.best_first_choices(day.orders.leftover, batches)
+  }
+}
+
+test "the first-choice list gets each line all that the whole market could" (seed: u32) {
+  sheet = model.contested_sheet(seed)
+  orders = Plan(sheet).after_list.orders
+  market = sheet.flowers.map(flower => flower.stems_with(flower.on_sale()))
+  expect first_choices(sheet.orders, orders.outcomes)
+    == model.best_first_choices(market, filled_needs(sheet.orders, orders))
+}
+
+// It allows the same flowers as before, so only its preference has changed.
+test "what a lower order would prefer never costs a higher one its first choice" (seed: u32) {
+  sheet = model.contested_sheet(seed)
+  plan = Plan(sheet)
+  for lower, order in sheet.orders {
+    var changed = copy sheet
+    _ = changed.remove_recipe(:order, lower)
+    needs = order.needs.map(need => Need { ..need, choices: need.choices.reversed() })
+    changed.insert_recipe(:order, lower, Recipe { ..order, needs })
+
+    other = Plan(changed)
+    for (day, other_day) in [(plan.bench, other.bench), (plan.after_list, other.after_list)] {
+      expect first_choices(sheet.orders, day.orders.outcomes[..lower])
+        == first_choices(sheet.orders, other_day.orders.outcomes[..lower])
+    }
+  }
+}
