@@ -2,6 +2,7 @@
 // one need to its substitute to make room for another, which taking stems in turn can't.
 import graph { Graph, Network }
 import ./needs { Need, Pick, Shortage }
+import ./turns
 
 const source = 0
 const sink = 1
@@ -22,7 +23,7 @@ fn Edges.add(edit self, from: Int, to: Int, capacity: Int, cost: Int = 0) {
   @costs.push(u32(cost))
 }
 
-// A substitute costs more the earlier its need is, so the early needs get what they asked for.
+// A substitute costs more the earlier its need is, so the cheapest flow has few of them.
 fn Edges.new(stock: [Size], needs: [Need]) -> Edges {
   first_need = first_flower + stock.size
   var edges = Edges { node_count: first_need + needs.size }
@@ -76,7 +77,8 @@ pub fn groups(flower_count: Size, needs: [Need]) -> List<List<Size>> {
   all.filter(group => is_named[group[0]]).map(group => group.map(flower => Size(flower)))
 }
 
-// Returns the picks for each of these needs, which have no shortages.
+// Returns the picks for each of these needs, which have no shortages. The first need gets as many
+// stems as it can of the flower that it asked for, then the second does, and so on.
 pub fn share(stock: [Size], needs: [Need]) -> List<List<Pick>> {
   edges = Edges(stock, needs)
   wanted = needs.sum(need => need.stems)
@@ -94,7 +96,8 @@ pub fn share(stock: [Size], needs: [Need]) -> List<List<Pick>> {
     shares.push(picks)
   }
 
-  shares
+  // The cheapest flow is only a start, since in a sum of costs two later needs outweigh an earlier.
+  turns.take_turns(stock, needs, shares)
 }
 
 // Returns how many stems of each flower to buy, as if they were sold singly, or none if there
