@@ -1,8 +1,9 @@
 // Decides which arrangements are made from a stock, and which stems go in each.
 import ./flows
 import ./needs { Need, Pick, Shortage }
+import ./turns
 
-part allocation_check
+part allocation_check, allocation_turns
 
 // An arrangement that's filled has a list of picks for each of its needs.
 pub type Outcome = filled(List<List<Pick>>) | short(List<Shortage>)
@@ -53,6 +54,7 @@ pub fn allocate(stock: [Size], arrangements: [List<Need>]) -> Allocation {
 
   outcomes = propose(stock, arrangements)
   if not is_sound(stock, arrangements, outcomes) { panic("the stems were shared out wrongly") }
+  if not is_in_turn(stock, arrangements, outcomes) { panic("a line was passed over") }
 
   leftover =
     List.filled_by(stock.size, flower => Size(stock[flower] - total_stems(outcomes, flower)))

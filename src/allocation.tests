@@ -72,3 +72,19 @@ test "the check refuses an allocation that breaks any rule" {
   expect not is_sound([5, 9], orders, [roses, :filled([[Pick { flower: rose, stems: 2 }]])])
   expect not is_sound([5, 9], orders, [roses])
 }
+
+test "the check refuses a substitute that only serves a later line" {
+  roses: List<Pick> = [Pick { flower: rose, stems: 3 }]
+  tulips: List<Pick> = [Pick { flower: tulip, stems: 3 }]
+  either = need(3, [rose, tulip])
+  expect is_in_turn([3, 3], [[either], [either]], [:filled([roses]), :filled([tulips])])
+  expect is_in_turn([3, 3], [[either], [need(3, [rose])]], [:filled([tulips]), :filled([roses])])
+
+  expect not is_in_turn([3, 3], [[either], [either]], [:filled([tulips]), :filled([roses])])
+  expect not is_in_turn([3, 3], [[either, either]], [:filled([tulips, roses])])
+  expect not is_in_turn([4, 3], [[either], [either]], [:filled([roses]), :filled([tulips])])
+
+  // No choice of contested flowers excuses it.
+  flowers: List<Size> = each([], [rose], [tulip], [rose, tulip], [rose, rose], [rose, 9])
+  expect not has_its_most([3, 3], [[either, either]], [:filled([tulips, roses])], 0, 0, flowers)
+}

@@ -15,12 +15,15 @@ type Holdings {
 // A holder gives up stems of one flower, and takes as many of another.
 type Move { holder: Size, from: Size, to: Size }
 
+// A search finds an exchange, or else the flowers that it reached, none of which can be freed.
+type Search = exchange(List<Move>) | contested(List<Size>)
+
 // Starts from any picks that meet the needs.
 pub fn take_turns(stock: [Size], needs: [Need], shares: [List<Pick>]) -> List<List<Pick>> {
   var holdings = Holdings(stock, needs, shares)
   for turn, need in needs {
     while holdings.stems(turn, need.asked_for()) < need.stems {
-      moves = holdings.find_exchange(turn) else break
+      :exchange(moves) = holdings.search(turn) else break
       holdings.exchange(moves)
     }
   }
@@ -38,6 +41,17 @@ pub fn take_turns(stock: [Size], needs: [Need], shares: [List<Pick>]) -> List<Li
   }
 
   settled
+}
+
+// For each need, the flowers that keep it from having more of its first choice. There are none if
+// it has all that it asked for, or if nothing keeps it from more.
+pub fn contested(stock: [Size], needs: [Need], shares: [List<Pick>]) -> List<List<Size>> {
+  holdings = Holdings(stock, needs, shares)
+  List.filled_by(needs.size, turn => {
+    if holdings.stems(turn, needs[turn].asked_for()) == needs[turn].stems { return [] }
+    :contested(flowers) = holdings.search(turn) else return []
+    flowers
+  })
 }
 
 fn Holdings.new(stock: [Size], needs: [Need], shares: [List<Pick>]) -> Holdings {
@@ -58,8 +72,8 @@ fn Holdings.new(stock: [Size], needs: [Need], shares: [List<Pick>]) -> Holdings 
 
 fn Holdings.stems(self, holder: Size, flower: Size) -> Size { @held[flower].get(holder) else 0 }
 
-// Returns the shortest exchange that gives this need more of its first choice, if there is one.
-fn Holdings.find_exchange(self, turn: Size) -> List<Move>? {
+// Looks for the shortest exchange that gives this need more of its first choice.
+fn Holdings.search(self, turn: Size) -> Search {
   wanted = @choices[turn][0]
   var reached: List<Size> = [wanted], reached_by = List<Move?>.filled(@held.size, none), next = 0
   while reached.get(next) is some(from) {
@@ -67,7 +81,7 @@ fn Holdings.find_exchange(self, turn: Size) -> List<Move>? {
     if from != wanted and @stems(turn, from) > 0 {
       var moves: List<Move> = [Move { holder: turn, from, to: wanted }]
       while reached_by[moves[moves.size - 1].from] is some(move) { moves.push(move) }
-      return moves
+      return :exchange(moves)
     }
 
     for holder, stems in @held[from] {
@@ -81,7 +95,7 @@ fn Holdings.find_exchange(self, turn: Size) -> List<Move>? {
     }
   }
 
-  none
+  :contested(reached)
 }
 
 // Moves as many stems as every holder in the exchange can give up.
