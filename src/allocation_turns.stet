@@ -5,7 +5,7 @@
 // and the earlier ones. So there's no stem to give it, however the rest are shared.
 part of allocation
 
-fn is_in_turn(stock: [Size], arrangements: [List<Need>], outcomes: [Outcome]) -> Bool {
+pub fn is_in_turn(stock: [Size], arrangements: [List<Need>], outcomes: [Outcome]) -> Bool {
   proved require is_possible(stock, arrangements, outcomes)
 
   claim if result { takes_turns(stock, arrangements, outcomes) }

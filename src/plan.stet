@@ -55,6 +55,15 @@ pub fn Plan.new(sheet: Sheet) -> Plan {
     }
   }
 
+  // On the first-choice list, more buying couldn't get a line more of what it asked for, either.
+  claim if sheet.buying is :first_choice {
+    takes_turns(
+      sheet.flowers.map(flower => flower.stems_with(flower.on_sale())),
+      sheet.orders.map(order => order.needs),
+      result.after_list.orders.outcomes,
+    )
+  }
+
   // The bench only has the stems in hand, and the other outlook has those on the list too.
   claim keeps_the_rules(sheet, result.bench) and keeps_the_rules(sheet, result.after_list)
   claim every index, flower in sheet.flowers {
@@ -62,8 +71,8 @@ pub fn Plan.new(sheet: Sheet) -> Plan {
       and result.after_list.stock[index] == flower.stems_with(result.after_list.bunches[index])
   }
 
-  whole_market =
-    allocation.allocate(shopping.stock_with_all_on_sale(sheet.flowers), needs_of(sheet.orders))
+  (market, orders) = (shopping.stock_with_all_on_sale(sheet.flowers), needs_of(sheet.orders))
+  whole_market = allocation.allocate(market, orders)
 
   lists = shopping.lists(sheet.flowers, filled_needs(sheet.orders, whole_market))
   bunches = match sheet.buying {
@@ -81,6 +90,11 @@ pub fn Plan.new(sheet: Sheet) -> Plan {
     if not is_same {
       panic("the list doesn't complete the orders that the market could")
     }
+  }
+
+  if sheet.buying is :first_choice
+      and not allocation.is_in_turn(market, orders, after_list.orders.outcomes) {
+    panic("the list leaves out a first choice that the market has")
   }
 
   Plan {
