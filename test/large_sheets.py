@@ -87,3 +87,11 @@ check(make_sheet(200, 600, between(5, 25), between(1, 8), between(5, 40), betwee
 # Every number at its limit, and then the longest shopping list.
 check(make_sheet(30, 100, exactly(999), exactly(9_999), exactly(1_000_000), exactly(99_999)))
 check(make_sheet(30, 100, exactly(999), exactly(1), exactly(1_000_000), exactly(99_999)))
+
+# First choices, where half the flowers are scarce and sold out, and the rest leave stems to spare.
+scarce = make_sheet(200, 600, between(5, 25), between(1, 3), between(5, 40), between(1, 15))
+for flower in scarce["flowers"][::2]:
+    flower["is_sold_out"] = True
+for flower in scarce["flowers"][1::2]:
+    flower["cooler"] += 150
+check({**scarce, "buying": "first_choice"})
