@@ -1,15 +1,7 @@
 # Notes
 
 ## Open questions
-The spec is a short brief, so these are decisions that the owner may want to change.
-
-- **Is a substitute a last resort, or a chance to save money?** The spec allows both readings. The
-  list buys the flowers that were asked for while the market has them, and one key switches it to
-  the cheapest that the customers allow.
-- **May an order be given an allowed substitute so that a lower one can be finished?** Yes. Both
-  get made, and both customers get something that they agreed to.
-- **What do stems from the cooler cost?** Nothing today, since they were paid for on another day.
-  So earnings add up to the day's cash, and aren't a bookkeeper's margin.
+None.
 
 ## Rules that must always hold
 1. Every stem is in one arrangement or is counted as left over. None is promised twice.
@@ -21,22 +13,35 @@ The spec is a short brief, so these are decisions that the owner may want to cha
    bunches, and never asks for more than the stall has.
 6. Every cent that I spend is charged to one arrangement or to the leftovers.
 7. What I typed is still there after a crash, and a file that can't be read is never overwritten.
+8. An order never gets a substitute just so that a lower order can have the flower that it asked
+   for.
+9. No order that could be finished is given up to get another its first choice. So a higher order
+   does take an allowed substitute where that's the only way to finish a lower one.
 
 ## Other rules
 - An order is one arrangement, and its priority is its place in the list, so there are no ties.
   Copy it for each of several alike.
 - One line of an order may be filled with a mix of its flower and its substitutes, which are all
-  equally good. Where two orders could have a scarce flower, the higher one is preferred.
+  equally good.
+- Once it's decided which orders are made, their lines take turns, from the top order down and
+  within an order as typed. Each gets as many stems as it can of the flower that it asked for,
+  however many later lines must take substitutes for it, even in its own order. That goes for the
+  bench, for what the orders get once either list is bought, and for what the first-choice list buys.
+- The list buys first choices unless I switch it. The cheapest list is chosen by cost alone, so it
+  may not buy what would let a higher order have its first choice.
 - Nothing is bought for an order that the market can't complete, or for shop bouquets.
 - On the first-choice list, a substitute that's already in hand doesn't stop the flower that was
   asked for from being bought. On the cheapest list it does.
 - A bunch keeps the price and the size that it was bought at. To correct it, take it back and buy
   it again. A purchase is recorded even if the stall was marked sold out.
+- Stems from the cooler cost nothing today, since they were paid for on another day. So earnings
+  add up to the day's cash, and aren't a bookkeeper's margin.
 - All the stems of a flower, including the cooler's, share what's spent on it equally. So an
   order's earnings can change when more of its flowers are bought.
 - The Market and Orders tabs look ahead to when the list is bought. The bench list only counts the
   stems in hand, so its shop bouquets may use stems that an unfinished order would want later.
-- As many as possible are made of the top shop bouquet, and then of the next.
+- As many as possible are made of the top shop bouquet, and then of the next. Their lines then
+  take turns at what the orders leave, as the orders' lines do.
 - A flower's name is matched whatever its capitals, and as a plural, but never in part. It can't
   have a comma or the word "or". A flower can't be deleted while an order or a bouquet names it.
 - The largest numbers are 1,000,000 for a price, 999 stems in a bunch, 99,999 stems in a line or

@@ -30,17 +30,19 @@ the checks keeps these rules, both for the stems in hand and for those after the
   isn't made gets none.
 - An order is only turned down if there's no way at all to make it along with the higher orders
   that are made.
+- No other way of making the same orders gives a line more of the flower that it asked for, without
+  giving less to a line above it, in its own order or a higher one.
 - The list has no more bunches than are on sale. An order that it leaves short couldn't be made
-  along with the higher ones even by buying the whole market.
+  along with the higher ones even by buying the whole market. On the first-choice list, buying the
+  whole market wouldn't get a line more of its first choice either, unless a line above it got less.
 
 **Proved.** The costs charged to the orders and the leftovers add up to the amounts that were shared
 out, to the cent. No order or bouquet refers to a flower that isn't on the sheet.
 
 **Only tested.** Counting stems and money from the cooler and the purchases; each order's share of
-the cost; preferring first choices; what goes in a shop bouquet; that the list is the cheapest, and
-that no more shop bouquets could be made (both against trying every way, on small sheets); reading
-typed orders and editing the sheet; the screen and the printed list; and saving, under kills, disk
-faults and a second window.
+the cost; what goes in a shop bouquet; that the list is the cheapest, and that no more shop bouquets
+could be made (both against trying every way, on small sheets); reading typed orders and editing the
+sheet; the screen and the printed list; and saving, under kills, disk faults and a second window.
 
 On a large sheet whose substitutes are tangled together, the list is the cheapest that a limited
 search finds, which may be a few percent above the best. A change takes under 0.1 s with 40 flowers
