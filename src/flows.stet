@@ -8,6 +8,10 @@ const source = 0
 const sink = 1
 const first_flower = 2
 
+// The most that one edge can carry. It's far more than there can be of one flower, but a batch of
+// bouquets, or the day's lines pooled together, may want more than that from many flowers.
+const max_capacity = Int(u32.max_value())
+
 // The edges of a network. Those from needs to flowers come first, in the order of the needs and
 // then of their choices.
 type Edges {
@@ -32,11 +36,17 @@ fn Edges.new(stock: [Size], needs: [Need]) -> Edges {
       cost = if flower == need.asked_for() { 0 } else { needs.size - index }
 
       // This edge never fills up, so a need that's short reaches all of its choices.
-      edges.add(first_need + index, first_flower + flower, need.stems + 1, cost)
+      edges.add(first_need + index, first_flower + flower, min(need.stems + 1, max_capacity), cost)
     }
   }
 
-  for index, need in needs { edges.add(source, first_need + index, need.stems) }
+  // A need that's too large for one edge gets several.
+  for index, need in needs {
+    for carried in 0..need.stems by max_capacity {
+      edges.add(source, first_need + index, min(need.stems - carried, max_capacity))
+    }
+  }
+
   for flower, stems in stock { edges.add(first_flower + flower, sink, stems) }
 
   edges

@@ -32,3 +32,19 @@ test "spare stems of a flower don't hide a shortage of its substitute" {
 }
 
 test "no needs are always met" { expect shortages([], []) == [] and share([3], []) == [] }
+
+test "a need may be too large for one edge" {
+  stems = each(max_capacity - 1, max_capacity, max_capacity + 1, 2 * max_capacity + 1)
+  stock: List<Size> = List.filled(1_000, Size(stems / 1_000))
+  all = List.filled_by(1_000, flower => Size(flower))
+  expect shortages(stock, [need(stems, all)]) == [Shortage { flowers: all, stems: stems % 1_000 }]
+
+  on_sale: List<(Size, Size)> = [(rose, 1_000)]
+  bought = stems_to_buy(stock, on_sale, [need(stems, all)]) else panic("there's enough on sale")
+  expect bought[rose] == stems % 1_000 and bought.sum() == bought[rose]
+
+  var enough = copy stock
+  enough[rose] += bought[rose]
+  expect shortages(enough, [need(stems, all)]) == []
+  expect share(enough, [need(stems, all)]) == [all.map(flower => pick(flower, enough[flower]))]
+}

@@ -258,3 +258,17 @@ test "what a lower order would prefer never costs a higher one its first choice"
     }
   }
 }
+
+test "one line of a bouquet can take every stem of 450 flowers that are at their limits" {
+  var sheet = Sheet.new()
+  for index in 0..450 {
+    var flower = Flower { name: "Flower {index}", bunch_size: 999, price: 5, cooler: 99_999 }
+    flower.set_bought(9_999)
+    sheet.put_flower(index, flower)
+  }
+
+  any_stem = Need { stems: 1, choices: List.filled_by(450, flower => Size(flower)) }
+  sheet.insert_recipe(:bouquet, 0, Recipe { name: "Single stem", price: 2, needs: [any_stem] })
+  shop = Plan(sheet).bench.shop
+  expect shop.counts == [450 * 10_089_000] and shop.batches.leftover.sum() == 0
+}

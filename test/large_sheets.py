@@ -95,3 +95,8 @@ for flower in scarce["flowers"][::2]:
 for flower in scarce["flowers"][1::2]:
     flower["cooler"] += 150
 check({**scarce, "buying": "first_choice"})
+
+# One line of a bouquet takes more stems than fit in 32 bits.
+wide = make_sheet(450, 1, exactly(999), exactly(9_999), exactly(5), exactly(99_999))
+wide["bouquets"] = [{"name": "R0", "price": 2, "needs": [{"stems": 1, "choices": [*range(450)]}]}]
+check(wide)
