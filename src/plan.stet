@@ -3,7 +3,7 @@ import ./allocation { Allocation, Outcome, improves, is_possible, stems_used, ta
 import ./bouquets { Bouquets }
 import ./costs { Costs }
 import ./flower { Flower, Stems }
-import ./money { Money }
+import ./money { Cents, Money }
 import ./needs { Need }
 import ./sheet { Recipe, Sheet }
 import ./shopping
@@ -186,9 +186,10 @@ pub fn Outlook.order_takings(self, sheet: Sheet) -> Money {
   total
 }
 
-pub fn Outlook.shop_takings(self, sheet: Sheet) -> Money {
-  var total: Money = 0
-  for index, bouquet in sheet.bouquets { total += bouquet.price * @shop.counts[index] }
+// Each stem can be a bouquet at the highest price, so this can be far more than the other totals.
+pub fn Outlook.shop_takings(self, sheet: Sheet) -> Cents {
+  var total: Cents = 0
+  for index, bouquet in sheet.bouquets { total += Cents(bouquet.price.units) * @shop.counts[index] }
   total
 }
 

@@ -1,8 +1,9 @@
 // The plan in words, for the screen and for printing.
+import decimal
 import ./allocation { Allocation, Outcome }
 import ./entry
 import ./flower { Flower }
-import ./money { Money }
+import ./money { Cents, Money }
 import ./needs { Need, Pick, Shortage }
 import ./plan { Outlook, Plan }
 import ./sheet { Kind, Recipe, Sheet }
@@ -12,7 +13,8 @@ pub data Line { text: Text, emphasis: Emphasis = :plain }
 
 fn title(text: Str) -> Line { Line { text, emphasis: :title } }
 
-pub fn amount(money: Money) -> Text { money.text().with_commas() }
+pub fn amount(money: Money) -> Text { cents_amount(money.units) }
+fn cents_amount(cents: Cents) -> Text { decimal.text(cents, 2).with_commas() }
 pub fn bunches(count: Int) -> Text { count.with_noun("bunch", "bunches") }
 
 pub fn purchase(flower: Flower, count: Int) -> Text {
@@ -131,16 +133,17 @@ fn leftovers(sheet: Sheet, shared_out: Allocation) -> List<Line> {
 }
 
 fn takings(sheet: Sheet, bench: Outlook) -> List<Line> {
-  (from_orders, from_shop) = (bench.order_takings(sheet), bench.shop_takings(sheet))
-  rows: List<(Text, Money)> = [
+  (from_orders, from_shop) = (bench.order_takings(sheet).units, bench.shop_takings(sheet))
+  spent = bench.spent().units
+  rows: List<(Text, Cents)> = [
     ("Orders", from_orders),
     ("Shop bouquets, if they sell", from_shop),
-    ("Spent at the market", -bench.spent()),
-    ("The day earns", from_orders + from_shop - bench.spent()),
+    ("Spent at the market", -spent),
+    ("The day earns", from_orders + from_shop - spent),
   ]
 
-  section("MONEY", rows.map(((label, money)) => {
-    Line { text: "    {label.pad_end(28)}{amount(money).pad_start(12)}" }
+  section("MONEY", rows.map(((label, cents)) => {
+    Line { text: "    {label.pad_end(28)}{cents_amount(cents).pad_start(12)}" }
   }))
 }
 

@@ -28,14 +28,18 @@ def check(sheet):
             assert sum(stems for stems, _ in found) == need["stems"] * count, recipe
             assert all(flower in need["choices"] for _, flower in found), recipe
 
+    from_orders = from_shop = 0
     lines = (line for line in sections["ORDERS TO MAKE"] if "a higher order" not in line)
     for title in lines:
-        check_stems(lines, sheet["orders"][int(title.split(".")[0]) - 1], 1)
+        order = sheet["orders"][int(title.split(".")[0]) - 1]
+        check_stems(lines, order, 1)
+        from_orders += order["price"]
 
     lines = iter(sections["SHOP BOUQUETS"])
     for title in lines:
         count, index = re.match(r"(\d+) × R(\d+)", title).groups()
         check_stems(lines, sheet["bouquets"][int(index)], int(count))
+        from_shop += sheet["bouquets"][int(index)]["price"] * int(count)
 
     for line in sections.get("LEFT OVER", []):
         picks(line)
@@ -45,7 +49,8 @@ def check(sheet):
         [purchase] = flower["purchases"]
         assert counted[index] == flower["cooler"] + purchase["bunches"] * purchase["bunch_size"]
         spent += purchase["bunches"] * purchase["price"]
-    assert sections["MONEY"][2].split()[-1] == f"{-spent:,}.00"
+    amounts = [from_orders, from_shop, -spent, from_orders + from_shop - spent]
+    assert [line.split()[-1] for line in sections["MONEY"]] == [f"{each:,}.00" for each in amounts]
 
 
 def make_sheet(flower_count, order_count, bunch_size, bunches, price, stems):
@@ -69,6 +74,10 @@ def make_sheet(flower_count, order_count, bunch_size, bunches, price, stems):
         "bouquets": [recipe(index, between(1, 2)) for index in range(20)],
         "buying": "cheapest",
     }
+
+
+def single_stem(index, price, choices):
+    return {"name": f"R{index}", "price": price, "needs": [{"stems": 1, "choices": list(choices)}]}
 
 
 def between(low, high):
@@ -98,5 +107,12 @@ check({**scarce, "buying": "first_choice"})
 
 # One line of a bouquet takes more stems than fit in 32 bits.
 wide = make_sheet(450, 1, exactly(999), exactly(9_999), exactly(5), exactly(99_999))
-wide["bouquets"] = [{"name": "R0", "price": 2, "needs": [{"stems": 1, "choices": [*range(450)]}]}]
+wide["bouquets"] = [single_stem(0, 2, range(450))]
 check(wide)
+
+# The shop's takings are more cents than fit in 64 bits.
+dear = make_sheet(9_200, 1, exactly(999), exactly(9_999), exactly(1_000_000), exactly(99_999))
+dear["bouquets"] = [
+    single_stem(index, 1_000_000, range(400 * index, 400 * (index + 1))) for index in range(23)
+]
+check(dear)
