@@ -1,7 +1,7 @@
 // Makes shop bouquets from the stems that the orders leave.
-import ./allocation { Allocation }
+import ./allocation { Allocation, Outcome, is_possible, stems_used, takes_turns }
 import ./flows
-import ./needs { Need }
+import ./needs { Need, Pick }
 
 // Each kind of bouquet is one batch, whose outcome has the stems for all of its bouquets together.
 pub data Bouquets { counts: List<Size>, batches: Allocation }
@@ -13,12 +13,17 @@ pub fn make(spare: [Size], kinds: [List<Need>]) -> Bouquets {
   // Every spare stem is in one batch or is still left over.
   claim result.batches.leftover.size == spare.size
   claim every flower in 0..spare.size {
-    allocation.stems_used(result.batches.outcomes, flower) + result.batches.leftover[flower]
-      == spare[flower]
+    stems_used(result.batches.outcomes, flower) + result.batches.leftover[flower] == spare[flower]
   }
 
+  claim follows_recipes(spare, kinds, result)
+  claim lines_take_turns(spare, kinds, result)
+
   var counts = List<Size>(), batches = List<List<Need>>(), earlier = List<Need>()
-  for needs in kinds {
+  for index, needs in kinds {
+    invariant counts.size == index and batches.size == index
+    invariant every done in 0..index { is_multiple(batches[done], kinds[done], counts[done]) }
+
     count = most_that_fit(spare, earlier, needs)
     counts.push(count)
     batches.push(batch(needs, count))
@@ -30,7 +35,53 @@ pub fn make(spare: [Size], kinds: [List<Need>]) -> Bouquets {
   Bouquets { counts, batches: made }
 }
 
+// Whether a florist could really make so many of each kind, with these stems in their batches.
+pub spec fn follows_recipes(spare: [Size], kinds: [List<Need>], shop: Bouquets) -> Bool {
+  shop.counts.size == kinds.size
+    and shop.batches.outcomes.size == kinds.size
+    and every index in 0..kinds.size {
+      is_batch(shop.batches.outcomes[index], kinds[index], shop.counts[index])
+    }
+    and every flower in 0..spare.size { stems_used(shop.batches.outcomes, flower) <= spare[flower] }
+}
+
+// Whether these are the stems of exactly so many bouquets. If none is made, there are no stems.
+pub spec fn is_batch(outcome: Outcome, recipe: [Need], count: Int) -> Bool {
+  :filled(shares) = outcome else return false
+  if count == 0 { return shares.size == 0 }
+  shares.size == recipe.size
+    and every line in 0..recipe.size { meets_times(shares[line], recipe[line], count) }
+}
+
+spec fn meets_times(picks: [Pick], need: Need, count: Int) -> Bool {
+  picks.sum(pick => pick.stems) == count * need.stems
+    and every pick in picks { need.choices.has(pick.flower) }
+}
+
+// Whether the batches' lines take turns at their first choices, as if each batch were an order.
+pub spec fn lines_take_turns(spare: [Size], kinds: [List<Need>], shop: Bouquets) -> Bool {
+  require shop.counts.size == kinds.size
+
+  any batches: List<List<Need>> {
+    batches.size == kinds.size
+      and every index in 0..kinds.size {
+        is_multiple(batches[index], kinds[index], shop.counts[index])
+      }
+      and is_possible(spare, batches, shop.batches.outcomes)
+      and takes_turns(spare, batches, shop.batches.outcomes)
+  }
+}
+
+spec fn is_multiple(needs: [Need], recipe: [Need], count: Int) -> Bool {
+  if count == 0 { return needs.size == 0 }
+  needs.size == recipe.size and every line in 0..recipe.size {
+    needs[line].stems == count * recipe[line].stems and needs[line].choices == recipe[line].choices
+  }
+}
+
 fn batch(needs: [Need], count: Size) -> List<Need> {
+  claim is_multiple(result, needs, count)
+
   if count == 0 {
     []
   } else {

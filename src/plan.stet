@@ -1,6 +1,6 @@
 // All that follows from a sheet: what to buy, what can be made, and what it earns.
 import ./allocation { Allocation, Outcome, improves, is_possible, stems_used, takes_turns }
-import ./bouquets { Bouquets }
+import ./bouquets { Bouquets, follows_recipes, lines_take_turns }
 import ./costs { Costs }
 import ./flower { Flower, Stems }
 import ./money { Cents, Money }
@@ -66,6 +66,7 @@ pub fn Plan.new(sheet: Sheet) -> Plan {
 
   // The bench only has the stems in hand, and the other outlook has those on the list too.
   claim keeps_the_rules(sheet, result.bench) and keeps_the_rules(sheet, result.after_list)
+  claim makes_bouquets(sheet, result.bench) and makes_bouquets(sheet, result.after_list)
   claim every index, flower in sheet.flowers {
     result.bench.stock[index] == flower.stems_with(0)
       and result.after_list.stock[index] == flower.stems_with(result.after_list.bunches[index])
@@ -111,6 +112,7 @@ fn outlook(sheet: Sheet, bunches: [Size]) -> Outlook {
 
   claim result.bunches == bunches and result.orders.outcomes.size == sheet.orders.size
   claim keeps_the_rules(sheet, result)
+  claim makes_bouquets(sheet, result)
   claim every index, flower in sheet.flowers {
     result.stock[index] == flower.stems_with(bunches[index])
   }
@@ -155,6 +157,18 @@ spec fn keeps_the_rules(sheet: Sheet, day: Outlook) -> Bool {
     }
     // No order has a substitute so that a lower one can have the flower that it asked for.
     and takes_turns(day.stock, orders, day.orders.outcomes)
+}
+
+spec fn makes_bouquets(sheet: Sheet, day: Outlook) -> Bool {
+  (spare, kinds) = (day.orders.leftover, sheet.bouquets.map(bouquet => bouquet.needs))
+  spare.size == day.stock.size
+    // They're made from just what the orders leave.
+    and every flower, stems in day.stock {
+      spare[flower] == stems - stems_used(day.orders.outcomes, flower)
+    }
+    // Each batch is its count times its recipe, from the flowers that the recipe allows.
+    and follows_recipes(spare, kinds, day.shop)
+    and lines_take_turns(spare, kinds, day.shop)
 }
 
 fn needs_of(recipes: [Recipe]) -> List<List<Need>> { recipes.map(recipe => recipe.needs) }
