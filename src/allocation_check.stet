@@ -90,13 +90,13 @@ fn is_ruled_out(
   true
 }
 
-fn confined_stems(needs: [Need], flowers: [Size]) -> Int {
+pub fn confined_stems(needs: [Need], flowers: [Size]) -> Int {
   claim result == stems_confined(needs, flowers)
 
   needs.sum(need => if need.is_confined_to(flowers) { need.stems } else { 0 })
 }
 
-spec fn stems_confined(needs: [Need], flowers: [Size]) -> Int {
+pub spec fn stems_confined(needs: [Need], flowers: [Size]) -> Int {
   needs.sum(need => if every flower in need.choices { flowers.has(flower) } {
     need.stems
   } else {
@@ -123,13 +123,13 @@ spec fn demand(
   demand(arrangements, outcomes, flowers, count - 1) + last
 }
 
-spec fn picked_among(picks: [Pick], flowers: [Size]) -> Int {
+pub spec fn picked_among(picks: [Pick], flowers: [Size]) -> Int {
   claim result >= 0
 
   picks.sum(pick => if flowers.has(pick.flower) { pick.stems } else { 0 })
 }
 
-spec fn given_among(outcome: Outcome, flowers: [Size]) -> Int {
+pub spec fn given_among(outcome: Outcome, flowers: [Size]) -> Int {
   claim result >= 0
 
   match outcome {
@@ -187,7 +187,7 @@ proof fn given_splits(outcome: Outcome, flowers: [Size]) {
     <= stems_given(outcome, flowers[0]) + given_among(outcome, flowers[1..])
 }
 
-proof fn use_is_within_stock(stock: [Size], outcomes: [Outcome], flowers: [Size]) {
+pub proof fn use_is_within_stock(stock: [Size], outcomes: [Outcome], flowers: [Size]) {
   require every flower in flowers { flower < stock.size }
   require every flower in 0..stock.size { stems_used(outcomes, flower) <= stock[flower] }
   claim outcomes.sum(outcome => given_among(outcome, flowers))

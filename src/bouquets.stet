@@ -1,12 +1,19 @@
 // Makes shop bouquets from the stems that the orders leave.
-import ./allocation { Allocation, Outcome, is_possible, stems_used, takes_turns }
+import ./allocation {
+  Allocation, Outcome, confined_stems, given_among, is_possible, picked_among, stems_confined,
+  stems_used, takes_turns,
+}
 import ./flows
-import ./needs { Need, Pick }
+import ./needs { Need, Pick, Shortage }
+
+part bouquets_check
 
 // Each kind of bouquet is one batch, whose outcome has the stems for all of its bouquets together.
 pub data Bouquets { counts: List<Size>, batches: Allocation }
 
 // Makes as many as possible of the first kind, then of the second, and so on.
+//
+// The search for each count isn't proved, and its answer is checked on every call.
 pub fn make(spare: [Size], kinds: [List<Need>]) -> Bouquets {
   require kinds.all(needs => needs.size > 0)
 
@@ -18,13 +25,17 @@ pub fn make(spare: [Size], kinds: [List<Need>]) -> Bouquets {
 
   claim follows_recipes(spare, kinds, result)
   claim lines_take_turns(spare, kinds, result)
+  claim makes_the_most(spare, kinds, result.counts)
 
   var counts = List<Size>(), batches = List<List<Need>>(), earlier = List<Need>()
   for index, needs in kinds {
     invariant counts.size == index and batches.size == index
     invariant every done in 0..index { is_multiple(batches[done], kinds[done], counts[done]) }
+    invariant makes_the_most(spare, kinds, counts)
 
     count = most_that_fit(spare, earlier, needs)
+    shortages = shortages_for(spare, earlier, needs, count + 1)
+    if not is_the_most(spare, kinds, counts, count, shortages) { panic("a batch was too small") }
     counts.push(count)
     batches.push(batch(needs, count))
     earlier.extend(batch(needs, count))
@@ -58,6 +69,24 @@ spec fn meets_times(picks: [Pick], need: Need, count: Int) -> Bool {
     and every pick in picks { need.choices.has(pick.flower) }
 }
 
+// Whether nobody could make more of any kind without making fewer of a higher one.
+pub spec fn makes_the_most(spare: [Size], kinds: [List<Need>], counts: [Size]) -> Bool {
+  require counts.size <= kinds.size
+
+  every index in 0..counts.size {
+    every rival: Bouquets {
+      if follows_recipes(spare, kinds, rival) and keeps_up(rival.counts, counts, index) {
+        rival.counts[index] <= counts[index]
+      }
+    }
+  }
+}
+
+// Whether a rival makes at least as many as we do of each kind that's above this one.
+spec fn keeps_up(rival: [Size], ours: [Size], index: Int) -> Bool {
+  every higher in 0..index { rival[higher] >= ours[higher] }
+}
+
 // Whether the batches' lines take turns at their first choices, as if each batch were an order.
 pub spec fn lines_take_turns(spare: [Size], kinds: [List<Need>], shop: Bouquets) -> Bool {
   require shop.counts.size == kinds.size
@@ -89,12 +118,17 @@ fn batch(needs: [Need], count: Size) -> List<Need> {
   }
 }
 
+// What keeps so many bouquets from being made along with the earlier batches.
+fn shortages_for(spare: [Size], earlier: [Need], needs: [Need], count: Size) -> List<Shortage> {
+  flows.shortages(spare, earlier + batch(needs, count))
+}
+
 fn most_that_fit(spare: [Size], earlier: [Need], needs: [Need]) -> Size {
   limits = needs.map(need => need.choices.sum(flower => spare[flower]) / need.stems)
   var low = 0, high = limits.min() else panic("a bouquet has stems")
   while low < high {
     middle = (low + high + 1) / 2
-    fits = flows.shortages(spare, earlier + batch(needs, middle)).is_empty()
+    fits = shortages_for(spare, earlier, needs, middle).is_empty()
     if fits { low = middle } else { high = middle - 1 }
   }
 

@@ -1,6 +1,6 @@
 // All that follows from a sheet: what to buy, what can be made, and what it earns.
 import ./allocation { Allocation, Outcome, improves, is_possible, stems_used, takes_turns }
-import ./bouquets { Bouquets, follows_recipes, lines_take_turns }
+import ./bouquets { Bouquets, follows_recipes, lines_take_turns, makes_the_most }
 import ./costs { Costs }
 import ./flower { Flower, Stems }
 import ./money { Cents, Money }
@@ -168,6 +168,7 @@ spec fn makes_bouquets(sheet: Sheet, day: Outlook) -> Bool {
     }
     // Each batch is its count times its recipe, from the flowers that the recipe allows.
     and follows_recipes(spare, kinds, day.shop)
+    and makes_the_most(spare, kinds, day.shop.counts)
     and lines_take_turns(spare, kinds, day.shop)
 }
 
