@@ -35,23 +35,63 @@ pub data Flower {
   is_sold_out: Bool = false,
 } where purchases.sum(purchase => Int(purchase.bunches)) <= max_bunches
 
-pub fn Flower.bought(self) -> Bunches { @purchases.sum(purchase => Int(purchase.bunches)) }
+// The claims count with these, and not with the code's own helpers.
+pub spec fn bunches_in(purchases: [Purchase]) -> Int { purchases.sum(purchase => purchase.bunches) }
+
+spec fn stems_in(purchases: [Purchase]) -> Int {
+  purchases.sum(purchase => purchase.bunches * purchase.bunch_size)
+}
+
+spec fn cents_in(purchases: [Purchase]) -> Int {
+  purchases.sum(purchase => purchase.bunches * purchase.price.units)
+}
+
+// Her stems, if she buys so many more bunches at today's size.
+pub spec fn stems_after(flower: Flower, more: Int) -> Int {
+  flower.cooler + stems_in(flower.purchases) + more * flower.bunch_size
+}
+
+// What she has spent, if she buys so many more bunches at today's price.
+pub spec fn cents_after(flower: Flower, more: Int) -> Int {
+  cents_in(flower.purchases) + more * flower.price.units
+}
+
+pub fn Flower.bought(self) -> Bunches {
+  claim result == bunches_in(@purchases)
+
+  @purchases.sum(purchase => Int(purchase.bunches))
+}
 
 pub fn Flower.spent(self) -> Money {
+  claim result.units == cents_after(self, 0)
+
   @purchases.sum(purchase => purchase.price * purchase.bunches)
 }
 
 pub fn Flower.in_hand(self) -> Size {
+  claim result == stems_after(self, 0)
+
   @cooler + @purchases.sum(purchase => purchase.bunches * purchase.bunch_size)
 }
 
 // The stems that she'd have after buying so many more bunches.
-pub fn Flower.stems_with(self, bunches: Size) -> Size { @in_hand() + bunches * @bunch_size }
+pub fn Flower.stems_with(self, bunches: Size) -> Size {
+  claim result == stems_after(self, bunches)
+
+  @in_hand() + bunches * @bunch_size
+}
 
 // How many more bunches she could buy.
 pub fn Flower.on_sale(self) -> Bunches {
   claim if @is_sold_out { result == 0 }
   claim if @supply is some(supply) { result == 0 or @bought() + result <= supply }
+
+  // Nothing that the stall has is overlooked.
+  claim if not @is_sold_out {
+    bunches_in(@purchases) + result >= (@supply else max_bunches)
+  }
+
+  claim bunches_in(@purchases) + result <= max_bunches
 
   if @is_sold_out { 0 } else { max((@supply else max_bunches) - @bought(), 0) }
 }
@@ -60,9 +100,24 @@ pub fn Flower.on_sale(self) -> Bunches {
 // she's carrying, so this doesn't ask whether the stall was thought to have them.
 pub fn Flower.set_bought(edit self, bunches: Bunches) {
   claim @bought() == bunches
+  claim identical(self, Flower { ..old self, purchases: @purchases })
+
+  // Buying adds just the new bunches' stems and price, so the earlier ones keep their own.
+  spec more = bunches - bunches_in(old @purchases)
+  claim if more >= 0 {
+    stems_after(self, 0) == stems_after(old self, more)
+      and cents_after(self, 0) == cents_after(old self, more)
+  }
 
   var purchases = List<Purchase>(), missing = Int(bunches)
-  for purchase in @purchases {
+  for at, purchase in @purchases {
+    invariant missing >= 0 and bunches_in(purchases) + missing == bunches
+    invariant if more >= 0 {
+      missing == more + bunches_in(@purchases[at..])
+        and stems_in(purchases) == stems_in(@purchases[..at])
+        and cents_in(purchases) == cents_in(@purchases[..at])
+    }
+
     kept = min(purchase.bunches, missing)
     if kept > 0 { purchases.push(Purchase { ..purchase, bunches: kept }) }
     missing -= kept

@@ -2,7 +2,7 @@
 import ./allocation { Allocation, Outcome, improves, is_possible, stems_used, takes_turns }
 import ./bouquets { Bouquets, follows_recipes, lines_take_turns, makes_the_most }
 import ./costs { Costs }
-import ./flower { Flower, Stems }
+import ./flower { Flower, Stems, stems_after }
 import ./money { Cents, Money }
 import ./needs { Need }
 import ./sheet { Recipe, Sheet }
@@ -67,10 +67,8 @@ pub fn Plan.new(sheet: Sheet) -> Plan {
   // The bench only has the stems in hand, and the other outlook has those on the list too.
   claim keeps_the_rules(sheet, result.bench) and keeps_the_rules(sheet, result.after_list)
   claim makes_bouquets(sheet, result.bench) and makes_bouquets(sheet, result.after_list)
-  claim every index, flower in sheet.flowers {
-    result.bench.stock[index] == flower.stems_with(0)
-      and result.after_list.stock[index] == flower.stems_with(result.after_list.bunches[index])
-  }
+  claim counts_the_stems(sheet, result.bench) and counts_the_stems(sheet, result.after_list)
+  claim every bunches in result.bench.bunches { bunches == 0 }
 
   (market, orders) = (shopping.stock_with_all_on_sale(sheet.flowers), needs_of(sheet.orders))
   whole_market = allocation.allocate(market, orders)
@@ -113,9 +111,7 @@ fn outlook(sheet: Sheet, bunches: [Size]) -> Outlook {
   claim result.bunches == bunches and result.orders.outcomes.size == sheet.orders.size
   claim keeps_the_rules(sheet, result)
   claim makes_bouquets(sheet, result)
-  claim every index, flower in sheet.flowers {
-    result.stock[index] == flower.stems_with(bunches[index])
-  }
+  claim counts_the_stems(sheet, result)
 
   stock = shopping.stock_with(sheet.flowers, bunches)
   orders = allocation.allocate(stock, needs_of(sheet.orders))
@@ -130,6 +126,15 @@ fn outlook(sheet: Sheet, bunches: [Size]) -> Outlook {
     costs: costs.charge(orders, spent),
     orders,
   }
+}
+
+// The stock is the cooler, the purchases so far, and the bunches that the outlook goes on to buy.
+spec fn counts_the_stems(sheet: Sheet, day: Outlook) -> Bool {
+  day.bunches.size == sheet.flowers.size
+    and day.stock.size == sheet.flowers.size
+    and every index, flower in sheet.flowers {
+      day.stock[index] == stems_after(flower, day.bunches[index])
+    }
 }
 
 spec fn keeps_the_rules(sheet: Sheet, day: Outlook) -> Bool {
