@@ -1,8 +1,8 @@
 // All that follows from a sheet: what to buy, what can be made, and what it earns.
 import ./allocation { Allocation, Outcome, improves, is_possible, stems_used, takes_turns }
 import ./bouquets { Bouquets, follows_recipes, lines_take_turns, makes_the_most }
-import ./costs { Costs }
-import ./flower { Flower, Stems, stems_after }
+import ./costs { Costs, is_fair }
+import ./flower { Flower, Stems, cents_after, stems_after }
 import ./money { Cents, Money }
 import ./needs { Need }
 import ./sheet { Recipe, Sheet }
@@ -68,6 +68,7 @@ pub fn Plan.new(sheet: Sheet) -> Plan {
   claim keeps_the_rules(sheet, result.bench) and keeps_the_rules(sheet, result.after_list)
   claim makes_bouquets(sheet, result.bench) and makes_bouquets(sheet, result.after_list)
   claim counts_the_stems(sheet, result.bench) and counts_the_stems(sheet, result.after_list)
+  claim charges_every_cent(sheet, result.bench) and charges_every_cent(sheet, result.after_list)
   claim every bunches in result.bench.bunches { bunches == 0 }
 
   (market, orders) = (shopping.stock_with_all_on_sale(sheet.flowers), needs_of(sheet.orders))
@@ -112,6 +113,7 @@ fn outlook(sheet: Sheet, bunches: [Size]) -> Outlook {
   claim keeps_the_rules(sheet, result)
   claim makes_bouquets(sheet, result)
   claim counts_the_stems(sheet, result)
+  claim charges_every_cent(sheet, result)
 
   stock = shopping.stock_with(sheet.flowers, bunches)
   orders = allocation.allocate(stock, needs_of(sheet.orders))
@@ -175,6 +177,22 @@ spec fn makes_bouquets(sheet: Sheet, day: Outlook) -> Bool {
     and follows_recipes(spare, kinds, day.shop)
     and makes_the_most(spare, kinds, day.shop.counts)
     and lines_take_turns(spare, kinds, day.shop)
+}
+
+spec fn charges_every_cent(sheet: Sheet, day: Outlook) -> Bool {
+  require day.bunches.size == sheet.flowers.size
+
+  cents = range_list(0, sheet.flowers.size)
+    .map(index => cents_after(sheet.flowers[index], day.bunches[index]))
+  day.costs.arrangements.size == day.orders.outcomes.size
+    // The purchases and the outlook's bunches are all charged, to the orders or to the leftovers.
+    and day.costs.arrangements.sum(cost => cost.units) + day.costs.leftover.units == cents.sum()
+    and every index, outcome in day.orders.outcomes {
+      is_fair(day.costs.arrangements[index], outcome, day.orders, cents)
+        // No order is paid to take its stems, and none pays for stems that it doesn't get.
+        and day.costs.arrangements[index] >= 0
+        and (outcome is :filled(_) or day.costs.arrangements[index] == 0)
+    }
 }
 
 fn needs_of(recipes: [Recipe]) -> List<List<Need>> { recipes.map(recipe => recipe.needs) }
