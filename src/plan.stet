@@ -210,12 +210,27 @@ pub fn Outlook.makes(self, order: Size) -> Bool { @orders.outcomes[order] is :fi
 
 // An order's price less the cost of its stems, or none if it isn't made.
 pub fn Outlook.earnings(self, sheet: Sheet, order: Size) -> Money? {
+  claim (result is not none) == (@orders.outcomes[order] is :filled(_))
+  claim if result is some(earned) {
+    earned + @costs.arrangements[order] == sheet.orders[order].price
+  }
+
   if @makes(order) { sheet.orders[order].price - @costs.arrangements[order] } else { none }
 }
 
-pub fn Outlook.spent(self) -> Money { @costs.arrangements.sum() + @costs.leftover }
+pub fn Outlook.spent(self) -> Money {
+  claim result.units == @costs.arrangements.sum(cost => cost.units) + @costs.leftover.units
+
+  @costs.arrangements.sum() + @costs.leftover
+}
 
 pub fn Outlook.order_takings(self, sheet: Sheet) -> Money {
+  require @orders.outcomes.size == sheet.orders.size
+
+  claim result.units == range_list(0, sheet.orders.size).sum(index => {
+    if @orders.outcomes[index] is :filled(_) { sheet.orders[index].price.units } else { 0 }
+  })
+
   var total: Money = 0
   for index, order in sheet.orders {
     if @makes(index) { total += order.price }
@@ -226,6 +241,11 @@ pub fn Outlook.order_takings(self, sheet: Sheet) -> Money {
 
 // Each stem can be a bouquet at the highest price, so this can be far more than the other totals.
 pub fn Outlook.shop_takings(self, sheet: Sheet) -> Cents {
+  require @shop.counts.size == sheet.bouquets.size
+
+  claim result == range_list(0, sheet.bouquets.size)
+    .sum(index => { sheet.bouquets[index].price.units * @shop.counts[index] })
+
   var total: Cents = 0
   for index, bouquet in sheet.bouquets { total += Cents(bouquet.price.units) * @shop.counts[index] }
   total
