@@ -106,6 +106,51 @@ pub fn Plan.new(sheet: Sheet) -> Plan {
   }
 }
 
+// Once she has the stems that the list would give her, the bench makes just the orders that it
+// promised. `Flower.set_bought` claims that buying the listed bunches gives her those stems.
+pub proof fn the_list_keeps_its_promise(sheet: Sheet, later: Sheet) {
+  require later.orders == sheet.orders, later.flowers.size == sheet.flowers.size
+
+  claim if Plan(sheet) returns promised
+      and Plan(later) returns kept
+      and has_bought(sheet, promised.after_list.bunches, later) {
+    fills_the_same(
+      kept.bench.orders.outcomes, promised.after_list.orders.outcomes, sheet.orders.size,
+    )
+  }
+
+  if Plan(sheet) returns promised
+      and Plan(later) returns kept
+      and has_bought(sheet, promised.after_list.bunches, later) {
+    prove kept.bench.stock == promised.after_list.stock
+    same_stock_fills_the_same(sheet, kept.bench, promised.after_list, sheet.orders.size)
+  }
+}
+
+spec fn has_bought(sheet: Sheet, bunches: [Size], later: Sheet) -> Bool {
+  every index, flower in sheet.flowers {
+    stems_after(later.flowers[index], 0) == stems_after(flower, bunches[index])
+  }
+}
+
+spec fn fills_the_same(one: [Outcome], other: [Outcome], count: Int) -> Bool {
+  every index in 0..count { (one[index] is :filled(_)) == (other[index] is :filled(_)) }
+}
+
+// At the first order where they differed, one would improve on the other.
+proof fn same_stock_fills_the_same(sheet: Sheet, one: Outlook, other: Outlook, count: Int) {
+  require keeps_the_rules(sheet, one), keeps_the_rules(sheet, other), one.stock == other.stock
+  require 0 <= count <= sheet.orders.size
+  claim fills_the_same(one.orders.outcomes, other.orders.outcomes, count)
+
+  if count > 0 {
+    same_stock_fills_the_same(sheet, one, other, count - 1)
+    (ours, theirs) = (one.orders.outcomes, other.orders.outcomes)
+    prove if ours[count - 1] is :short(_) { not improves(theirs, ours, count - 1) }
+    prove if theirs[count - 1] is :short(_) { not improves(ours, theirs, count - 1) }
+  }
+}
+
 fn outlook(sheet: Sheet, bunches: [Size]) -> Outlook {
   require bunches.size == sheet.flowers.size
 
