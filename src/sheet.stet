@@ -48,6 +48,17 @@ pub fn Sheet.find_flower(self, name: Str) -> Size? {
 pub fn Sheet.put_flower(edit self, index: Size, take flower: Flower) {
   require index <= @flowers.size
 
+  // No other flower changes or moves, so the orders still name the same ones.
+  claim identical(self, Sheet { ..old self, flowers: @flowers })
+  claim @flowers
+    == if fails {
+      old @flowers
+    } else if index == (old @flowers).size {
+      old @flowers + [old flower]
+    } else {
+      (old @flowers).with_item_at(index, old flower)
+    }
+
   if @find_flower(flower.name) is some(other) and other != index {
     fail NameTaken { name: @flowers[other].name }
   }
@@ -59,11 +70,23 @@ pub fn Sheet.put_flower(edit self, index: Size, take flower: Flower) {
 pub fn Sheet.change_flower(edit self, index: Size, change: fn(edit Flower)) {
   require index < @flowers.size
 
+  claim identical(self, Sheet { ..old self, flowers: @flowers })
+  claim @flowers == (old @flowers).with_item_at(index, @flowers[index])
+
   change(edit @flowers[index])
 }
 
 pub fn Sheet.remove_flower(edit self, index: Size) {
   require index < @flowers.size
+
+  claim fails == (is_named_in(old @orders, index) or is_named_in(old @bouquets, index))
+  claim if fails { identical(self, old self) }
+  claim if succeeds {
+    @flowers == (old @flowers).without(index)
+      and ask_for_the_same(old @orders, old @flowers, @orders, @flowers)
+      and ask_for_the_same(old @bouquets, old @flowers, @bouquets, @flowers)
+      and @buying == old @buying
+  }
 
   if (@orders + @bouquets).first_where(recipe => recipe.names(index)) is some(recipe) {
     fail InUse { recipe: recipe.name }
@@ -72,6 +95,40 @@ pub fn Sheet.remove_flower(edit self, index: Size) {
   @orders = @orders.map(recipe => recipe.renumbered(index))
   @bouquets = @bouquets.map(recipe => recipe.renumbered(index))
   @flowers.remove(index)
+}
+
+spec fn is_named_in(recipes: [Recipe], flower: Size) -> Bool {
+  any recipe in recipes {
+    any need in recipe.needs { need.choices.has(flower) }
+  }
+}
+
+// Whether two lists of recipes would read the same, each with its own list of flowers.
+spec fn ask_for_the_same(
+  before: [Recipe],
+  old_flowers: [Flower],
+  after: [Recipe],
+  flowers: [Flower],
+) -> Bool {
+  after.size == before.size and every index, recipe in before {
+    after[index].name == recipe.name
+      and after[index].price == recipe.price
+      and after[index].needs.size == recipe.needs.size
+      and every line, need in recipe.needs {
+        asks_for_the_same(need, old_flowers, after[index].needs[line], flowers)
+      }
+  }
+}
+
+spec fn asks_for_the_same(
+  before: Need,
+  old_flowers: [Flower],
+  after: Need,
+  flowers: [Flower],
+) -> Bool {
+  after.stems == before.stems
+    and after.choices.size == before.choices.size
+    and every rank, flower in before.choices { flowers[after.choices[rank]] == old_flowers[flower] }
 }
 
 // The flowers after the one that's removed each move up a row.
@@ -94,6 +151,9 @@ pub fn Sheet.recipes(self, kind: Kind) -> [Recipe] {
 pub fn Sheet.insert_recipe(edit self, kind: Kind, index: Size, take recipe: Recipe) {
   require index <= @recipes(kind).size, recipe.names_only_first(@flowers.size)
 
+  spec before = (old self).recipes(kind)
+  claim has_new_recipes(self, old self, kind, before[..index] + [old recipe] + before[index..])
+
   match kind {
     :order => @orders.insert(index, recipe)
     :bouquet => @bouquets.insert(index, recipe)
@@ -102,6 +162,9 @@ pub fn Sheet.insert_recipe(edit self, kind: Kind, index: Size, take recipe: Reci
 
 pub fn Sheet.remove_recipe(edit self, kind: Kind, index: Size) -> Recipe {
   require index < @recipes(kind).size
+
+  spec before = (old self).recipes(kind)
+  claim result == before[index] and has_new_recipes(self, old self, kind, before.without(index))
 
   match kind {
     :order => @orders.remove(index)
@@ -112,8 +175,24 @@ pub fn Sheet.remove_recipe(edit self, kind: Kind, index: Size) -> Recipe {
 pub fn Sheet.swap_recipes(edit self, kind: Kind, one: Size, other: Size) {
   require one < @recipes(kind).size, other < @recipes(kind).size
 
+  spec before = (old self).recipes(kind)
+  claim has_new_recipes(
+    self,
+    old self,
+    kind,
+    before.with_item_at(one, before[other]).with_item_at(other, before[one]),
+  )
+
   match kind {
     :order => @orders.swap(one, other)
     :bouquet => @bouquets.swap(one, other)
+  }
+}
+
+// Whether all that has changed is that these are now the recipes of this kind.
+spec fn has_new_recipes(sheet: Sheet, before: Sheet, kind: Kind, recipes: [Recipe]) -> Bool {
+  sheet.flowers == before.flowers and sheet.buying == before.buying and match kind {
+    :order => sheet.orders == recipes and sheet.bouquets == before.bouquets
+    :bouquet => sheet.bouquets == recipes and sheet.orders == before.orders
   }
 }
