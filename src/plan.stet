@@ -2,7 +2,7 @@
 import ./allocation { Allocation, Outcome, improves, is_possible, stems_used, takes_turns }
 import ./bouquets { Bouquets, follows_recipes, lines_take_turns, makes_the_most }
 import ./costs { Costs, is_fair }
-import ./flower { Flower, Stems, cents_after, stems_after }
+import ./flower { Flower, Stems, cents_after, max_stems, stems_after }
 import ./money { Cents, Money }
 import ./needs { Need }
 import ./sheet { Recipe, Sheet }
@@ -311,7 +311,36 @@ pub data CoolerFull { flower: Text }
 
 // The sheet after everything on the bench list has been made. Prices stay, as tomorrow's guesses.
 pub fn Plan.next_day(self, take sheet: Sheet) -> Sheet {
+  require @bench.shop.batches.leftover.size == sheet.flowers.size
+  require @bench.orders.outcomes.size == sheet.orders.size
+
+  spec today = old sheet
+  spec leftover = @bench.shop.batches.leftover
+  claim fails == any stems in leftover { stems > max_stems }
+
+  // Every leftover stem goes in the cooler, and nothing of today's buying stays.
+  claim if succeeds {
+    result.flowers.size == today.flowers.size and every index, flower in result.flowers {
+      starts_afresh(flower, today.flowers[index], leftover[index])
+    }
+  }
+
+  // The orders that weren't made stay, in the same order.
+  claim if succeeds {
+    result.orders == unfinished(today.orders, @bench.orders.outcomes, 0)
+      and result.bouquets == today.bouquets
+      and result.buying == today.buying
+  }
+
   for index, stems in @bench.shop.batches.leftover {
+    invariant sheet.orders == today.orders and sheet.bouquets == today.bouquets
+    invariant sheet.buying == today.buying and sheet.flowers.size == today.flowers.size
+    invariant every done in 0..index {
+      starts_afresh(sheet.flowers[done], today.flowers[done], leftover[done])
+    }
+
+    invariant every later in index..leftover.size { sheet.flowers[later] == today.flowers[later] }
+
     cooler = Stems.of(stems) else fail CoolerFull { flower: sheet.flowers[index].name }
     sheet.change_flower(index, flower => {
       flower = Flower {
@@ -324,8 +353,31 @@ pub fn Plan.next_day(self, take sheet: Sheet) -> Sheet {
   }
 
   for order in reverse 0..sheet.orders.size {
+    invariant sheet.orders
+      == today.orders[..order] + unfinished(today.orders, @bench.orders.outcomes, order)
+
     if @bench.makes(order) { _ = sheet.remove_recipe(:order, order) }
   }
 
   sheet
+}
+
+spec fn starts_afresh(flower: Flower, yesterday: Flower, leftover: Int) -> Bool {
+  flower.cooler == leftover
+    and flower.purchases.size == 0
+    and flower.supply is none
+    and not flower.is_sold_out
+    and flower.name == yesterday.name
+    and flower.bunch_size == yesterday.bunch_size
+    and flower.price == yesterday.price
+}
+
+// The orders from this one on that aren't made.
+spec fn unfinished(orders: [Recipe], outcomes: [Outcome], from: Int) -> [Recipe] {
+  require 0 <= from, orders.size == outcomes.size
+  decreases orders.size - from
+
+  if from >= orders.size { return [] }
+  rest = unfinished(orders, outcomes, from + 1)
+  if outcomes[from] is :filled(_) { rest } else { [orders[from]] + rest }
 }
