@@ -1,9 +1,10 @@
 // The state of the interface. Every change to the sheet goes through `App.show`, so the plan is
 // never out of date.
+import ./allocation { stems_used }
 import ./entry { UnknownFlower }
-import ./flower { Bunches, max_bunches, max_stems }
+import ./flower { Bunches, bunches_in, cents_after, max_bunches, max_stems, stems_after }
 import ./forms { Form, WrongField }
-import ./plan { Plan }
+import ./plan { Plan, follows_from }
 import ./report
 import ./sheet { Kind, Sheet }
 
@@ -35,6 +36,13 @@ pub type App {
   pub notice: Text = "",
   pub save_problem: Text? = none,
 }
+  claim @plan.value == Plan(@sheet.value)
+  claim follows_from(@sheet.value, @plan.value)
+
+  // The sheet is only saved when its revision changes.
+  claim every method {
+    @revision > old @revision or (@revision == old @revision and @sheet.value == old @sheet.value)
+  }
 
 pub fn App.new(take sheet: Sheet) -> App {
   App { plan: Frozen.of(Plan(sheet)), sheet: Frozen.of(sheet) }
@@ -48,6 +56,8 @@ pub fn App.change<E>(edit self, notice: Str, change: fn(edit Sheet) fails E) {
 }
 
 fn App.commit(edit self, take changed: Sheet, notice: Str) {
+  claim @sheet.value == old changed
+
   if changed == @sheet.value { return }
 
   @earlier.push(@sheet)
@@ -59,6 +69,8 @@ pub fn App.undo(edit self) {
 }
 
 fn App.show(edit self, take sheet: Frozen<Sheet>, notice: Str) {
+  claim @sheet.value == (old sheet).value
+
   plan = Plan(sheet)
   @notice = notice + report.changes(@sheet, @plan, sheet, plan)
   @sheet = sheet
@@ -68,6 +80,15 @@ fn App.show(edit self, take sheet: Frozen<Sheet>, notice: Str) {
 
 // Buys bunches at today's price, or takes some back if the number is negative.
 pub fn App.buy(edit self, row: Size, more: Int) {
+  require row < @sheet.flowers.size
+
+  spec before = (old self).sheet.flowers[row]
+  claim @sheet.flowers.size == old @sheet.flowers.size
+  claim if more >= 0 and bunches_in(before.purchases) + more <= max_bunches {
+    stems_after(@sheet.flowers[row], 0) == stems_after(before, more)
+      and cents_after(@sheet.flowers[row], 0) == cents_after(before, more)
+  }
+
   flower = @sheet.flowers[row]
   total = Bunches.of(flower.bought() + more) else {
     @notice = if more < 0 {
@@ -89,6 +110,14 @@ pub fn App.buy(edit self, row: Size, more: Int) {
 }
 
 pub fn App.buy_as_listed(edit self, row: Size) {
+  require row < @sheet.flowers.size
+
+  // She gets the stems that the list counted on, for the price that it said.
+  spec promised = (old self).plan.after_list
+  claim stems_after(@sheet.flowers[row], 0) == promised.stock[row]
+  claim cents_after(@sheet.flowers[row], 0)
+    == cents_after((old self).sheet.flowers[row], promised.bunches[row])
+
   listed = @plan.after_list.bunches[row]
   if listed > 0 {
     @buy(row, listed)
@@ -162,6 +191,20 @@ pub fn App.move_recipe(edit self, kind: Kind, from: Size, to: Int) {
 }
 
 pub fn App.start_next_day(edit self) {
+  // Unless the cooler can't hold them, she has all of today's stems but those on the bench list.
+  spec bench = (old self).plan.bench
+  claim @sheet.flowers.size == old @sheet.flowers.size
+  claim if any stems in bench.shop.batches.leftover { stems > max_stems } {
+    @sheet.value == old @sheet.value
+  } else {
+    every index, flower in @sheet.flowers {
+      stems_after(flower, 0)
+          + stems_used(bench.orders.outcomes, index)
+          + stems_used(bench.shop.batches.outcomes, index)
+        == stems_after((old self).sheet.flowers[index], 0)
+    }
+  }
+
   @dialog = none
   tomorrow = @plan.next_day(@sheet) catch full {
     @notice = "The sheet can't put over {max_stems.with_commas()} {full.flower} in the cooler."

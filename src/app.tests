@@ -2,6 +2,7 @@ import ./sample
 
 const white_rose = 0
 const peony = 4
+const eucalyptus = 6
 
 test "selling out says what was lost and how the list has changed" {
   var app = App(sample.morning())
@@ -39,4 +40,13 @@ test "undo goes back through real changes only" {
 
   app.undo()
   expect app.notice == "Nothing to undo."
+}
+
+test "the day doesn't end while there are more leftovers than the cooler can hold" {
+  var app = App(sample.morning())
+  app.buy(eucalyptus, 9_999)
+  today = copy app.sheet.value
+  app.start_next_day()
+  expect app.sheet.value == today
+  expect app.notice == "The sheet can't put over 99,999 Eucalyptus in the cooler."
 }

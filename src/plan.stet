@@ -2,7 +2,7 @@
 import ./allocation { Allocation, Outcome, improves, is_possible, stems_used, takes_turns }
 import ./bouquets { Bouquets, follows_recipes, lines_take_turns, makes_the_most }
 import ./costs { Costs, is_fair }
-import ./flower { Flower, Stems, cents_after, max_stems, stems_after }
+import ./flower { Flower, Stems, bunches_in, cents_after, max_bunches, max_stems, stems_after }
 import ./money { Cents, Money }
 import ./needs { Need }
 import ./sheet { Recipe, Sheet }
@@ -64,12 +64,8 @@ pub fn Plan.new(sheet: Sheet) -> Plan {
     )
   }
 
-  // The bench only has the stems in hand, and the other outlook has those on the list too.
-  claim keeps_the_rules(sheet, result.bench) and keeps_the_rules(sheet, result.after_list)
-  claim makes_bouquets(sheet, result.bench) and makes_bouquets(sheet, result.after_list)
-  claim counts_the_stems(sheet, result.bench) and counts_the_stems(sheet, result.after_list)
-  claim charges_every_cent(sheet, result.bench) and charges_every_cent(sheet, result.after_list)
-  claim every bunches in result.bench.bunches { bunches == 0 }
+  // Both outlooks keep all the rules.
+  claim follows_from(sheet, result)
 
   (market, orders) = (shopping.stock_with_all_on_sale(sheet.flowers), needs_of(sheet.orders))
   whole_market = allocation.allocate(market, orders)
@@ -173,6 +169,23 @@ fn outlook(sheet: Sheet, bunches: [Size]) -> Outlook {
     costs: costs.charge(orders, spent),
     orders,
   }
+}
+
+// The bench only has the stems in hand, and the other outlook has those on the list too.
+pub spec fn follows_from(sheet: Sheet, plan: Plan) -> Bool {
+  is_right(sheet, plan.bench)
+    and is_right(sheet, plan.after_list)
+    and every index, flower in sheet.flowers {
+      plan.bench.bunches[index] == 0
+        and bunches_in(flower.purchases) + plan.after_list.bunches[index] <= max_bunches
+    }
+}
+
+spec fn is_right(sheet: Sheet, day: Outlook) -> Bool {
+  counts_the_stems(sheet, day)
+    and keeps_the_rules(sheet, day)
+    and makes_bouquets(sheet, day)
+    and charges_every_cent(sheet, day)
 }
 
 // The stock is the cooler, the purchases so far, and the bunches that the outlook goes on to buy.

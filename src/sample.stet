@@ -1,17 +1,18 @@
 // A morning to try the program on.
 import ./entry
-import ./flower { Flower }
+import ./flower { BunchSize, Bunches, Flower, Stems }
 import ./money { Price }
 import ./sheet { Kind, Recipe, Sheet }
 
-const flowers = [
-  Flower { name: "White rose", bunch_size: 10, price: 24, cooler: 6, supply: 3 },
-  Flower { name: "Lisianthus", bunch_size: 10, price: 16 },
-  Flower { name: "Tulip", bunch_size: 20, price: 9, cooler: 4 },
-  Flower { name: "Ranunculus", bunch_size: 10, price: 14.50 },
-  Flower { name: "Peony", bunch_size: 5, price: 22, supply: 2 },
-  Flower { name: "Freesia", bunch_size: 10, price: 8.50, cooler: 7 },
-  Flower { name: "Eucalyptus", bunch_size: 15, price: 7.50, cooler: 10 },
+// Each has its name, the size and price of a bunch, its stems in the cooler and its supply.
+const flowers: List<(Text, BunchSize, Price, Stems, Bunches?)> = [
+  ("White rose", 10, 24, 6, 3),
+  ("Lisianthus", 10, 16, 0, none),
+  ("Tulip", 20, 9, 4, none),
+  ("Ranunculus", 10, 14.50, 0, none),
+  ("Peony", 5, 22, 0, 2),
+  ("Freesia", 10, 8.50, 7, none),
+  ("Eucalyptus", 15, 7.50, 10, none),
 ]
 
 const recipes: List<(Kind, Text, Price, Text)> = [
@@ -30,7 +31,12 @@ pub fn morning() -> Sheet {
 
 fn build() -> Sheet {
   var sheet = Sheet.new()
-  for index, flower in flowers { sheet.put_flower(index, flower) }
+  for index, (name, bunch_size, price, cooler, supply) in flowers {
+    // allow(slow-guard): a new flower has no purchases to add up.
+    flower = Flower { name: entry.flower_name(name), bunch_size, price, cooler, supply }
+    sheet.put_flower(index, flower)
+  }
+
   for (kind, name, price, stems) in recipes {
     recipe = Recipe { name, price, needs: entry.needs(sheet, stems) }
 
