@@ -21,6 +21,9 @@ data Options {
 
 Options is cli.Cli { file as "FILE" }
 
+// The only way to change a file is a save, and that never writes over what it doesn't know.
+claim never uses files except [files.read, SheetFile.save]
+
 // How long the program has to finish after a signal such as SIGTERM.
 const time_to_stop = 5s
 const save_delay = 20ms
@@ -81,6 +84,8 @@ fn edit_sheet(path: Path) -> u8 {
 }
 
 fn print_bench_list(path: Path) -> u8 {
+  claim never uses files except [files.read]
+
   sheet = sheet_file.read(path) catch e { return io.report(1, "dawn: {e.message}") }
   for line in report.bench_list(sheet, Plan(sheet)) {
     Console.print(printf.replace_control_chars(line.text))

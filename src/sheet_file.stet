@@ -12,6 +12,14 @@ pub type SheetFile {
   // A save that fails may still have reached the disk, and mustn't be taken for someone else's.
   failed_saves: List<List<u8>> = [],
 }
+  claim if @on_disk.bytes is some(bytes) { is_known(bytes) }
+  claim every bytes in @failed_saves { is_known(bytes) }
+
+// Whether this is a sheet that can be read, or one that this program would write.
+spec fn is_known(bytes: [u8]) -> Bool {
+  decode(bytes) returns _
+    or any sheet: Sheet { encode(sheet) returns _ and encode(sheet).bytes == bytes }
+}
 
 // A file that's missing is an empty sheet, and isn't made until that's changed.
 pub fn open(path: Path) -> (SheetFile, Sheet) {
@@ -46,6 +54,13 @@ pub fn encode(sheet: Sheet) -> Text { json.pretty(json.encode(sheet)) + "\n" }
 
 // Fails with `changed` if another program has written the file.
 pub fn SheetFile.save(edit self, path: Path, sheet: Sheet) {
+  claim never uses files except [files.read, Snapshot.replace_if_unchanged]
+  claim before Snapshot.replace_if_unchanged(seen, _, written) {
+    written == encode(sheet).bytes and if seen.bytes is some(found) { is_known(found) }
+  }
+
+  claim if succeeds { Snapshot.replace_if_unchanged returned _ }
+
   bytes = encode(sheet).into_bytes()
   now = file_changes.snapshot(path)
   if now.bytes is some(found) and (found == bytes or @failed_saves.has(found)) { @on_disk = now }
