@@ -26,6 +26,11 @@ pub type Sheet {
   claim every recipe in @orders { recipe.names_only_first(@flowers.size) }
   claim every recipe in @bouquets { recipe.names_only_first(@flowers.size) }
 
+  // A file that has two flowers with one name is refused, so no edit may lead to one.
+  claim every method {
+    if has_distinct_names(old @flowers) { has_distinct_names(@flowers) }
+  }
+
 pub Sheet is Json { is_saved = true }
 
 pub data NameTaken { name: Text }
@@ -36,6 +41,14 @@ pub fn Recipe.names_only_first(self, flower_count: Int) -> Bool {
 }
 
 fn Recipe.names(self, flower: Size) -> Bool { @needs.any(need => need.choices.has(flower)) }
+
+pub spec fn has_distinct_names(flowers: [Flower]) -> Bool {
+  every later in 0..flowers.size {
+    every earlier in 0..later {
+      unicode.name_key(flowers[earlier].name) != unicode.name_key(flowers[later].name)
+    }
+  }
+}
 
 pub fn Sheet.new() -> Sheet { Sheet {} }
 

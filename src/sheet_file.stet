@@ -2,7 +2,7 @@
 import file_changes { Snapshot }
 import io
 import json
-import ./sheet { Sheet }
+import ./sheet { Sheet, has_distinct_names }
 
 pub data Unreadable { message: LogLine }
 
@@ -36,6 +36,13 @@ pub fn read(path: Path) -> Sheet {
 }
 
 fn decode(bytes: [u8]) -> Sheet {
+  claim if succeeds { has_distinct_names(result.flowers) }
+  claim every saved: Sheet {
+    if is_saved_as(saved, bytes) and has_distinct_names(saved.flowers) {
+      succeeds and result == saved
+    }
+  }
+
   sheet = json.decode_saved<Sheet>(bytes) catch e {
     fail Unreadable { message: "that file isn't a buying sheet: {e}" }
   }
@@ -50,7 +57,15 @@ fn decode(bytes: [u8]) -> Sheet {
   sheet
 }
 
-pub fn encode(sheet: Sheet) -> Text { json.pretty(json.encode(sheet)) + "\n" }
+pub fn encode(sheet: Sheet) -> Text {
+  claim is_saved_as(sheet, result.bytes)
+
+  json.pretty(json.encode(sheet)) + "\n"
+}
+
+spec fn is_saved_as(sheet: Sheet, bytes: [u8]) -> Bool {
+  is_utf8(json.unmarked(bytes)) and json.means_as_saved(json.unmarked(bytes), sheet)
+}
 
 // Fails with `changed` if another program has written the file.
 pub fn SheetFile.save(edit self, path: Path, sheet: Sheet) {
