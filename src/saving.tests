@@ -1,8 +1,9 @@
 // These tests run the real main on a simulated machine, which can fail.
 import extra/tui
 import server/scenarios {
-  HostProcess, becomes_true, read_file, run_command, start_command, wait, write_file,
+  HostProcess, becomes_true, main_host, read_file, run_command, start_command, wait, write_file,
 }
+import sim
 import ./main
 import ./sample
 import ./sheet_file
@@ -105,4 +106,49 @@ test "a file that isn't a sheet is refused and left alone" with scenarios {
 
 test "there's no bench list for a file that's missing" with scenarios {
   on_sample_morning(() => { expect run_command("other.json --print").exit_code == 1 })
+}
+
+test "a change is on the disk within 30 ms of its key" with scenarios {
+  sim.set_max_delay(0ms)  // The fake disk's own delays aren't the program's.
+  on_sample_morning(() => {
+    app = start()
+    app.type_text("+")
+    wait(30ms)
+    app.signal(:kill)
+    expect printed_spending() == "-24.00"
+  })
+}
+
+test "a change is saved even if she quits with the next key" with scenarios {
+  (key, code) = each(("q", 0), ("\x03", 130))
+  on_sample_morning(() => {
+    app = start()
+    app.type_text("+{key}")
+    expect app.wait_for_exit(5s) == code and printed_spending() == "-24.00"
+  })
+}
+
+test "a save that failed is tried again without another key" with scenarios {
+  on_sample_morning(() => {
+    app = start()
+    main_host().edit_disk(disk => disk.free_bytes = 0)
+    app.type_text("+")
+    expect shows(app, "NOT SAVED") and printed_spending() == "0.00"
+
+    main_host().edit_disk(disk => disk.free_bytes = 1_000_000)
+    wait(3s)
+    expect printed_spending() == "-24.00" and not shows(app, "NOT SAVED")
+  })
+}
+
+test "a file that's spoiled while the sheet is open is left alone" with scenarios {
+  on_sample_morning(() => {
+    app = start()
+    write_file("day.json", "shopping list")
+    app.type_text("+")
+    expect shows(app, "NOT SAVED: another program has changed the file")
+
+    app.type_text("q")
+    expect app.wait_for_exit(5s) == 1 and read_file("day.json") == "shopping list"
+  })
 }

@@ -1,0 +1,21 @@
+import system { FakeDisk }
+import ./sample
+
+with Fs, Disk = FakeDisk.new()
+
+test "a save that failed after it reached the file isn't taken for another program's" {
+  run_as_written()
+  var (file, _) = open("day.json")
+  morning = sample.morning()
+
+  // The new file is synced and renamed into place, and then its folder's sync fails.
+  Fs.syncs_before_failure = 1
+  expect file.save("day.json", morning) fails _
+  expect read("day.json") == morning
+
+  Fs.syncs_before_failure = none
+  var later = copy morning
+  later.buying = :cheapest
+  file.save("day.json", later)
+  expect read("day.json") == later
+}
