@@ -152,3 +152,42 @@ test "a narrow screen still names the flowers" {
   screen = type_keys(edit state, "", (50, 24))
   expect screen.contains("│Eucalyptus") and screen.contains("Buy") and not screen.contains("Spare")
 }
+
+// The spray has 6 of 36 roses, 14 of 20 lisianthus, 8 of 17 freesia and 10 of 25 eucalyptus, which
+// cost 12.00, 22.40, 4.00 and 3.00.
+test "an order's stems, cost and earnings look ahead to when the list is bought" {
+  screen = screen_after("++2{down}")
+  expect screen.contains("2 Hale funeral spray to buy, with Lisianthus 160.00 118.60")
+  expect screen.contains("After the list, it gets these, costing 41.40:")
+  expect screen.contains("6 White rose + 14 Lisianthus (for White rose)")
+  expect screen.contains("Spent 48.00 To buy 168.50 Then orders 550.00 − flowers = 333.50")
+}
+
+test "an order that's short earns nothing, and isn't in the takings" {
+  screen = screen_after("s2")
+  expect screen.contains("1 Okafor bridal bouquet short: needs 12 White rose 185.00 ·")
+  expect screen.contains("short of 12 White rose")
+  expect screen.contains("To buy 100.50 Then orders 295.00 − flowers = 194.50")
+}
+
+test "the stems that shop bouquets would use count as spare, and not as needed" {
+  expect screen_after("").contains("Tulip 20 9.00 plenty 15 4 · 1 9.00 9")
+}
+
+test "what the cheapest list saves is shown on either list" {
+  expect screen_after("").contains("substitutes would save 64.50")
+  expect screen_after("m").contains("saves 64.50 on first choices")
+  expect screen_after("m").contains("To buy 152.00")
+  expect screen_after("mm").contains("To buy 216.50")
+}
+
+test "a shop bouquet shows the stems that it will get once the list is bought" {
+  screen = screen_after("3")
+  expect screen.contains("these leftovers make 1: │\n│ 5 Tulip │\n│ 2 Freesia │\n│ 1 Eucalyptus │")
+  expect screen_after("3c").contains("After the list, the leftovers won't make one.")
+}
+
+test "a shop bouquet that's lowered gives up its stems to the one above" {
+  screen = screen_after("3-")
+  expect screen.contains("1 Jam jar 9.00 3 11") and screen.contains("2 Spring posy 18.00 · ·")
+}
