@@ -272,3 +272,22 @@ test "one line of a bouquet can take every stem of 450 flowers that are at their
   shop = Plan(sheet).bench.shop
   expect shop.counts == [450 * 10_089_000] and shop.batches.leftover.sum() == 0
 }
+
+// A list that bought the whole market would meet every claim.
+test "every bunch on the list finishes an order or gets a line its first choice" (
+  seed: u32,
+  buying: Buying,
+) {
+  var sheet = model.contested_sheet(seed)
+  sheet.buying = buying
+  day = Plan(sheet).after_list
+  needs = filled_needs(sheet.orders, day.orders)
+  for index, bunches in day.bunches {
+    if bunches == 0 { continue }
+    var fewer = copy day.stock
+    fewer[index] -= sheet.flowers[index].bunch_size
+    if not model.can_make(fewer, needs) { continue }
+    expect buying is :first_choice
+    expect model.best_first_choices(fewer, needs) < model.best_first_choices(day.stock, needs)
+  }
+}
