@@ -4,7 +4,7 @@ import ./allocation {
   stems_used, takes_turns,
 }
 import ./flows
-import ./needs { Need, Pick, Shortage }
+import ./needs { Need, Pick }
 
 part bouquets_check
 
@@ -33,9 +33,8 @@ pub fn make(spare: [Size], kinds: [List<Need>]) -> Bouquets {
     invariant every done in 0..index { is_multiple(batches[done], kinds[done], counts[done]) }
     invariant makes_the_most(spare, kinds, counts)
 
-    count = most_that_fit(spare, earlier, needs)
-    shortages = shortages_for(spare, earlier, needs, count + 1)
-    if not is_the_most(spare, kinds, counts, count, shortages) { panic("a batch was too small") }
+    (count, scarce) = most_that_fit(spare, earlier, needs)
+    if not is_the_most(spare, kinds, counts, count, scarce) { panic("a batch was too small") }
     counts.push(count)
     batches.push(batch(needs, count))
     earlier.extend(batch(needs, count))
@@ -118,19 +117,20 @@ fn batch(needs: [Need], count: Size) -> List<Need> {
   }
 }
 
-// What keeps so many bouquets from being made along with the earlier batches.
-fn shortages_for(spare: [Size], earlier: [Need], needs: [Need], count: Size) -> List<Shortage> {
-  flows.shortages(spare, earlier + batch(needs, count))
-}
-
-fn most_that_fit(spare: [Size], earlier: [Need], needs: [Need]) -> Size {
+// Returns how many can be made along with the earlier batches, and some flowers that one more would
+// run out of.
+fn most_that_fit(spare: [Size], earlier: [Need], needs: [Need]) -> (Size, List<Size>) {
   limits = needs.map(need => need.choices.sum(flower => spare[flower]) / need.stems)
-  var low = 0, high = limits.min() else panic("a bouquet has stems")
+  tightest = limits.find_min_by(limit => limit) else panic("a bouquet has stems")
+  var low = 0, high = limits[tightest], scarce = copy needs[tightest].choices
   while low < high {
     middle = (low + high + 1) / 2
-    fits = shortages_for(spare, earlier, needs, middle).is_empty()
-    if fits { low = middle } else { high = middle - 1 }
+    if flows.shortages(spare, earlier + batch(needs, middle)).first() is some(shortage) {
+      (high, scarce) = (middle - 1, shortage.flowers)
+    } else {
+      low = middle
+    }
   }
 
-  low
+  (low, scarce)
 }

@@ -27,14 +27,13 @@ test "every bouquet can be made, and one more can't" (cooler: [Few; 3], kinds: L
 
 test "the check refuses a count that leaves a bouquet unmade" {
   kinds: List<List<Need>> = [[need(3, [0])], [need(2, [0, 1])]]
-  expect is_the_most([7, 4], kinds, [], 2, [Shortage { flowers: [0], stems: 2 }])
-  expect is_the_most([7, 4], kinds, [2], 2, [Shortage { flowers: [0, 1], stems: 1 }])
-  expect not is_the_most([7, 4], kinds, [], 1, [])
+  expect is_the_most([7, 4], kinds, [], 2, [0])
+  expect is_the_most([7, 4], kinds, [2], 2, [0, 1])
 
   // No choice of flowers excuses it.
   flowers: List<Size> = each([], [0], [1], [0, 1], [0, 0], [0, 9])
-  expect not is_the_most([7, 4], kinds, [], 1, [Shortage { flowers, stems: 1 }])
-  expect not is_the_most([7, 4], kinds, [2], 1, [Shortage { flowers, stems: 1 }])
+  expect not is_the_most([7, 4], kinds, [], 1, flowers)
+  expect not is_the_most([7, 4], kinds, [2], 1, flowers)
 }
 
 test "a flower that a saved line names twice only has its stems once" {

@@ -9,7 +9,7 @@ fn is_the_most(
   kinds: [List<Need>],
   higher_counts: [Size],
   count: Size,
-  shortages: [Shortage],
+  flowers: [Size],
 ) -> Bool {
   require higher_counts.size < kinds.size
 
@@ -22,10 +22,7 @@ fn is_the_most(
     }
   }
 
-  shortage = shortages.first() else return false
-  flowers = shortage.flowers
   index = higher_counts.size
-
   var wanted = 0
   for higher, made in higher_counts {
     invariant wanted == demand(kinds, higher_counts, flowers, higher)
