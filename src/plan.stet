@@ -8,6 +8,8 @@ import ./needs { Need }
 import ./sheet { Recipe, Sheet }
 import ./shopping
 
+part plan_rules
+
 // How the day turns out if she buys so many more bunches of each flower, and then stops.
 pub data Outlook {
   bunches: List<Size>,
@@ -102,51 +104,6 @@ pub fn Plan.new(sheet: Sheet) -> Plan {
   }
 }
 
-// Once she has the stems that the list would give her, the bench makes just the orders that it
-// promised. `Flower.set_bought` claims that buying the listed bunches gives her those stems.
-pub proof fn the_list_keeps_its_promise(sheet: Sheet, later: Sheet) {
-  require later.orders == sheet.orders, later.flowers.size == sheet.flowers.size
-
-  claim if Plan(sheet) returns promised
-      and Plan(later) returns kept
-      and has_bought(sheet, promised.after_list.bunches, later) {
-    fills_the_same(
-      kept.bench.orders.outcomes, promised.after_list.orders.outcomes, sheet.orders.size,
-    )
-  }
-
-  if Plan(sheet) returns promised
-      and Plan(later) returns kept
-      and has_bought(sheet, promised.after_list.bunches, later) {
-    prove kept.bench.stock == promised.after_list.stock
-    same_stock_fills_the_same(sheet, kept.bench, promised.after_list, sheet.orders.size)
-  }
-}
-
-spec fn has_bought(sheet: Sheet, bunches: [Size], later: Sheet) -> Bool {
-  every index, flower in sheet.flowers {
-    stems_after(later.flowers[index], 0) == stems_after(flower, bunches[index])
-  }
-}
-
-spec fn fills_the_same(one: [Outcome], other: [Outcome], count: Int) -> Bool {
-  every index in 0..count { (one[index] is :filled(_)) == (other[index] is :filled(_)) }
-}
-
-// At the first order where they differed, one would improve on the other.
-proof fn same_stock_fills_the_same(sheet: Sheet, one: Outlook, other: Outlook, count: Int) {
-  require keeps_the_rules(sheet, one), keeps_the_rules(sheet, other), one.stock == other.stock
-  require 0 <= count <= sheet.orders.size
-  claim fills_the_same(one.orders.outcomes, other.orders.outcomes, count)
-
-  if count > 0 {
-    same_stock_fills_the_same(sheet, one, other, count - 1)
-    (ours, theirs) = (one.orders.outcomes, other.orders.outcomes)
-    prove if ours[count - 1] is :short(_) { not improves(theirs, ours, count - 1) }
-    prove if theirs[count - 1] is :short(_) { not improves(ours, theirs, count - 1) }
-  }
-}
-
 fn outlook(sheet: Sheet, bunches: [Size]) -> Outlook {
   require bunches.size == sheet.flowers.size
 
@@ -169,88 +126,6 @@ fn outlook(sheet: Sheet, bunches: [Size]) -> Outlook {
     costs: costs.charge(orders, spent),
     orders,
   }
-}
-
-// The bench only has the stems in hand, and the other outlook has those on the list too.
-pub spec fn follows_from(sheet: Sheet, plan: Plan) -> Bool {
-  is_right(sheet, plan.bench)
-    and is_right(sheet, plan.after_list)
-    and every index, flower in sheet.flowers {
-      plan.bench.bunches[index] == 0
-        and bunches_in(flower.purchases) + plan.after_list.bunches[index] <= max_bunches
-    }
-}
-
-spec fn is_right(sheet: Sheet, day: Outlook) -> Bool {
-  counts_the_stems(sheet, day)
-    and keeps_the_rules(sheet, day)
-    and makes_bouquets(sheet, day)
-    and charges_every_cent(sheet, day)
-}
-
-// The stock is the cooler, the purchases so far, and the bunches that the outlook goes on to buy.
-spec fn counts_the_stems(sheet: Sheet, day: Outlook) -> Bool {
-  day.bunches.size == sheet.flowers.size
-    and day.stock.size == sheet.flowers.size
-    and every index, flower in sheet.flowers {
-      day.stock[index] == stems_after(flower, day.bunches[index])
-    }
-}
-
-spec fn keeps_the_rules(sheet: Sheet, day: Outlook) -> Bool {
-  orders = sheet.orders.map(order => order.needs)
-  day.stock.size == sheet.flowers.size
-    and day.shop.batches.leftover.size == sheet.flowers.size
-    // The orders that are made have the stems that the sheet says.
-    and is_possible(day.stock, orders, day.orders.outcomes)
-    // Every stem is in one order, is in one batch of shop bouquets, or is left over.
-    and every flower, stems in day.stock {
-      stems
-        == stems_used(day.orders.outcomes, flower)
-          + stems_used(day.shop.batches.outcomes, flower)
-          + day.shop.batches.leftover[flower]
-    }
-    // No other order could be made without giving up a higher one.
-    and every index, outcome in day.orders.outcomes {
-      if outcome is :short(_) {
-        every rival: List<Outcome> {
-          if is_possible(day.stock, orders, rival) {
-            not improves(rival, day.orders.outcomes, index)
-          }
-        }
-      }
-    }
-    // No order has a substitute so that a lower one can have the flower that it asked for.
-    and takes_turns(day.stock, orders, day.orders.outcomes)
-}
-
-spec fn makes_bouquets(sheet: Sheet, day: Outlook) -> Bool {
-  (spare, kinds) = (day.orders.leftover, sheet.bouquets.map(bouquet => bouquet.needs))
-  spare.size == day.stock.size
-    // They're made from just what the orders leave.
-    and every flower, stems in day.stock {
-      spare[flower] == stems - stems_used(day.orders.outcomes, flower)
-    }
-    // Each batch is its count times its recipe, from the flowers that the recipe allows.
-    and follows_recipes(spare, kinds, day.shop)
-    and makes_the_most(spare, kinds, day.shop.counts)
-    and lines_take_turns(spare, kinds, day.shop)
-}
-
-spec fn charges_every_cent(sheet: Sheet, day: Outlook) -> Bool {
-  require day.bunches.size == sheet.flowers.size
-
-  cents = range_list(0, sheet.flowers.size)
-    .map(index => cents_after(sheet.flowers[index], day.bunches[index]))
-  day.costs.arrangements.size == day.orders.outcomes.size
-    // The purchases and the outlook's bunches are all charged, to the orders or to the leftovers.
-    and day.costs.arrangements.sum(cost => cost.units) + day.costs.leftover.units == cents.sum()
-    and every index, outcome in day.orders.outcomes {
-      is_fair(day.costs.arrangements[index], outcome, day.orders, cents)
-        // No order is paid to take its stems, and none pays for stems that it doesn't get.
-        and day.costs.arrangements[index] >= 0
-        and (outcome is :filled(_) or day.costs.arrangements[index] == 0)
-    }
 }
 
 fn needs_of(recipes: [Recipe]) -> List<List<Need>> { recipes.map(recipe => recipe.needs) }
@@ -373,24 +248,4 @@ pub fn Plan.next_day(self, take sheet: Sheet) -> Sheet {
   }
 
   sheet
-}
-
-spec fn starts_afresh(flower: Flower, yesterday: Flower, leftover: Int) -> Bool {
-  flower.cooler == leftover
-    and flower.purchases.size == 0
-    and flower.supply is none
-    and not flower.is_sold_out
-    and flower.name == yesterday.name
-    and flower.bunch_size == yesterday.bunch_size
-    and flower.price == yesterday.price
-}
-
-// The orders from this one on that aren't made.
-spec fn unfinished(orders: [Recipe], outcomes: [Outcome], from: Int) -> [Recipe] {
-  require 0 <= from, orders.size == outcomes.size
-  decreases orders.size - from
-
-  if from >= orders.size { return [] }
-  rest = unfinished(orders, outcomes, from + 1)
-  if outcomes[from] is :filled(_) { rest } else { [orders[from]] + rest }
 }
