@@ -83,7 +83,8 @@ pub fn App.buy(edit self, row: Size, more: Int) {
   require row < @sheet.flowers.size
 
   spec before = (old self).sheet.flowers[row]
-  claim @sheet.flowers.size == old @sheet.flowers.size
+  claim @sheet.orders == old @sheet.orders
+  claim @sheet.flowers == (old @sheet.flowers).with_item_at(row, @sheet.flowers[row])
   claim if more >= 0 and bunches_in(before.purchases) + more <= max_bunches {
     stems_after(@sheet.flowers[row], 0) == stems_after(before, more)
       and cents_after(@sheet.flowers[row], 0) == cents_after(before, more)
