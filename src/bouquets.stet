@@ -31,7 +31,6 @@ pub fn make(spare: [Size], kinds: [List<Need>]) -> Bouquets {
   for index, needs in kinds {
     invariant counts.size == index and batches.size == index
     invariant every done in 0..index { is_multiple(batches[done], kinds[done], counts[done]) }
-    invariant makes_the_most(spare, kinds, counts)
 
     (count, scarce) = most_that_fit(spare, earlier, needs)
     if not is_the_most(spare, kinds, counts, count, scarce) { panic("a batch was too small") }

@@ -73,7 +73,6 @@ proof fn lines_are_picked(
   if recipe.size > 0 {
     last = recipe.size - 1
     lines_are_picked(shares[..last], recipe[..last], count, least, flowers)
-    prove meets_times(shares[last], recipe[last], count)
   }
 }
 

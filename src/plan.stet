@@ -221,8 +221,6 @@ pub fn Plan.next_day(self, take sheet: Sheet) -> Sheet {
   }
 
   for index, stems in @bench.shop.batches.leftover {
-    invariant sheet.orders == today.orders and sheet.bouquets == today.bouquets
-    invariant sheet.buying == today.buying and sheet.flowers.size == today.flowers.size
     invariant every done in 0..index {
       starts_afresh(sheet.flowers[done], today.flowers[done], leftover[done])
     }

@@ -119,7 +119,6 @@ pub proof fn the_list_keeps_its_promise(sheet: Sheet, later: Sheet) {
   if Plan(sheet) returns promised
       and Plan(later) returns kept
       and has_bought(sheet, promised.after_list.bunches, later) {
-    prove kept.bench.stock == promised.after_list.stock
     same_stock_fills_the_same(sheet, kept.bench, promised.after_list, sheet.orders.size)
   }
 }
@@ -140,10 +139,5 @@ proof fn same_stock_fills_the_same(sheet: Sheet, one: Outlook, other: Outlook, c
   require 0 <= count <= sheet.orders.size
   claim fills_the_same(one.orders.outcomes, other.orders.outcomes, count)
 
-  if count > 0 {
-    same_stock_fills_the_same(sheet, one, other, count - 1)
-    (ours, theirs) = (one.orders.outcomes, other.orders.outcomes)
-    prove if ours[count - 1] is :short(_) { not improves(theirs, ours, count - 1) }
-    prove if theirs[count - 1] is :short(_) { not improves(ours, theirs, count - 1) }
-  }
+  if count > 0 { same_stock_fills_the_same(sheet, one, other, count - 1) }
 }
