@@ -21,28 +21,56 @@ An order's stems are typed as `18 white roses, 6 peonies or ranunculus`. Each fl
 is a substitute that the customer allows. If a flower isn't on the sheet yet, you're asked for it.
 
 ## How sure it is
-**Checked on every call.** The search that shares out stems isn't proved. Its answer is checked
-each time, and a wrong one would be an error, not a plan. It's proved that any plan that gets past
-the checks keeps these rules, both for the stems in hand and for those after the list is bought:
+**Checked on every call.** The searches that share out stems, count shop bouquets and make the list
+aren't proved. Their answers are checked each time, and a wrong one would be an error, not a plan.
+It's proved that any plan that gets past the checks keeps these rules, both for the stems in hand
+and for those after the list is bought:
 
-- Every stem is in one order, is in one batch of shop bouquets, or is left over.
+- Every stem from the cooler, the purchases and the list is in one order, is in one batch of shop
+  bouquets, or is left over.
 - An order that's made gets exactly its stems, from the flowers asked for and allowed. One that
   isn't made gets none.
 - An order is only turned down if there's no way at all to make it along with the higher orders
   that are made.
 - No other way of making the same orders gives a line more of the flower that it asked for, without
   giving less to a line above it, in its own order or a higher one.
+- A batch of shop bouquets has exactly its count times its recipe, from the flowers that the recipe
+  allows and the stems that the orders leave. From those stems, nobody could make more of one kind
+  without making fewer of a higher one. The batches' lines take turns as the orders' do.
 - The list has no more bunches than are on sale. An order that it leaves short couldn't be made
   along with the higher ones even by buying the whole market. On the first-choice list, buying the
   whole market wouldn't get a line more of its first choice either, unless a line above it got less.
+- Once you have just the stems that the list would give you, the bench makes just the orders that
+  it promised.
 
-**Proved.** The costs charged to the orders and the leftovers add up to the amounts that were shared
-out, to the cent. No order or bouquet refers to a flower that isn't on the sheet.
+**Proved.** These hold of every step that finishes.
 
-**Only tested.** Counting stems and money from the cooler and the purchases; each order's share of
-the cost; what goes in a shop bouquet; that the list is the cheapest, and that no more shop bouquets
-could be made (both against trying every way, on small sheets); reading typed orders and editing the
-sheet; the screen and the printed list; and saving, under kills, disk faults and a second window.
+- The costs of the orders and the leftovers add up to the purchases, each at its own price, and to
+  the list too when looking ahead. An order pays its stems' share of each flower, rounded up or down
+  to a cent, and nothing if it isn't made. It earns its price less that. The takings are the prices
+  of the orders and bouquets that are made.
+- Buying adds just the new bunches' stems and price, and changes no order and no other flower.
+- No order or bouquet refers to a flower that isn't on the sheet. Deleting a flower is refused just
+  when one names it, and otherwise they all ask for and allow the same flowers as before. Adding,
+  removing or moving an order or a bouquet changes nothing else.
+- The next day has every leftover stem in the cooler, and the unfinished orders in the same order.
+  It's refused just when a flower has more left over than the cooler can hold.
+- The plan behind the screen is always that of the sheet as it is now.
+- What a save writes reads back as the same sheet, provided that no two flowers share a name. A file
+  where they do is refused, and no edit of a sheet leads to that.
+- Only a save changes a file, and it only replaces one that it finds missing, read as a sheet, or
+  holding what this program writes. That it notices a change at the last moment rests on Stet's
+  library.
+
+**Only tested.** The proofs stop at the plan and at the sheet's own edits, so these are tested:
+
+- That every sheet gets a plan, with no error. That's tried at the largest numbers, and with up to
+  9,200 flowers.
+- That the list is the cheapest and has no spare bunch, against trying every way on small sheets,
+  and what switching lists would save.
+- Reading what's typed, which edit each key and form makes, taking back a purchase, and undo.
+- The words and numbers on the screen and in the printed list, including each order's status.
+- That each change is saved, and when, under kills, disk faults and a second window.
 
 On a large sheet whose substitutes are tangled together, the list is the cheapest that a limited
 search finds, which may be a few percent above the best. A change takes under 0.1 s with 40 flowers
