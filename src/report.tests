@@ -63,3 +63,22 @@ test "an order that will lose its stems has a warning" {
   sheet.change_flower(0, flower => flower.set_left(0))
   expect bench_text(sheet).contains("3 Eucalyptus\n    a higher order will need these stems")
 }
+
+// The roses are sold out, and the bride can only have hers once the peonies are bought.
+fn bride_waiting_for_peonies(kind: Kind) -> Sheet {
+  var sheet = Sheet.new()
+  sheet.put_flower(0, Flower { name: "Rose", bunch_size: 10, price: 5, cooler: 10, supply: 0 })
+  sheet.put_flower(1, Flower { name: "Tulip", bunch_size: 10, price: 5 })
+  sheet.put_flower(2, Flower { name: "Peony", bunch_size: 10, price: 5 })
+
+  cafe = Recipe { name: "Cafe", price: 20, needs: entry.needs(sheet, "10 roses or tulips") }
+  bridal = Recipe { name: "Bridal", price: 100, needs: entry.needs(sheet, "10 roses, 5 peonies") }
+  sheet.insert_recipe(kind, 0, cafe)
+  sheet.insert_recipe(:order, 0, bridal)
+  sheet
+}
+
+test "a lower order or a shop bouquet isn't given the bride's roses without a warning" {
+  sheet = bride_waiting_for_peonies(each(Kind.all))
+  expect bench_text(sheet).contains("10 Rose\n    an order will need some of these stems")
+}
