@@ -1,4 +1,6 @@
+import ./model
 import ./sample
+import ./sheet { Buying }
 
 fn bench_text(sheet: Sheet) -> Text {
   bench_list(sheet, Plan(sheet)).map(line => line.text).join("\n")
@@ -81,4 +83,81 @@ fn bride_waiting_for_peonies(kind: Kind) -> Sheet {
 test "a lower order or a shop bouquet isn't given the bride's roses without a warning" {
   sheet = bride_waiting_for_peonies(each(Kind.all))
   expect bench_text(sheet).contains("10 Rose\n    an order will need some of these stems")
+}
+
+// For each arrangement under this heading, whether there's a warning below its title.
+fn warnings_under(heading: Str, lines: [Line]) -> List<Bool> {
+  start = lines.find_where(line => line.text == heading) else return []
+  var warnings = List<Bool>()
+  for line in lines[start + 1..] {
+    match line.emphasis {
+      :heading => break
+      :title => warnings.push(false)
+      :warning => warnings[warnings.size - 1] = true
+      :plain => {}
+    }
+  }
+
+  warnings
+}
+
+// What an order has been promised: its lines, with as many first choices as it's shown to get.
+fn promised_needs(order: Recipe, outcome: Outcome) -> List<Need> {
+  :filled(shares) = outcome else return []
+  var promised = List<Need>()
+  for line, need in order.needs {
+    for pick in shares[line] {
+      choices: List<Size> = if pick.flower == need.choices[0] {
+        [pick.flower]
+      } else {
+        need.choices
+      }
+
+      promised.push(Need { stems: pick.stems, choices })
+    }
+  }
+
+  promised
+}
+
+test "making all that has no warning, and then buying the list, breaks no promise" (
+  seed: u32,
+  buying: Buying,
+) {
+  var sheet = model.contested_sheet(seed)
+  sheet.buying = buying
+  plan = Plan(sheet)
+  (bench, lines) = (plan.bench, bench_list(sheet, plan))
+
+  var made = List<Outcome>(), waiting = List<Need>()
+  var warnings = warnings_under("ORDERS TO MAKE", lines)
+  for index, order in sheet.orders {
+    if bench.makes(index) and not warnings.remove(0) {
+      made.push(bench.orders.outcomes[index])
+    } else {
+      waiting.append(promised_needs(order, plan.after_list.orders.outcomes[index]))
+    }
+  }
+
+  warnings = warnings_under("SHOP BOUQUETS", lines)
+  for index, count in bench.shop.counts {
+    if count > 0 and not warnings.remove(0) { made.push(bench.shop.batches.outcomes[index]) }
+  }
+
+  left = List.filled_by(sheet.flowers.size, flower => {
+    Size(plan.after_list.stock[flower] - made.sum(outcome => outcome.stems_of(flower)))
+  })
+
+  expect model.can_make(left, waiting)
+}
+
+test "nothing has to wait once the list is bought" (seed: u32, buying: Buying) {
+  var sheet = model.contested_sheet(seed)
+  sheet.buying = buying
+  for index, listed in Plan(sheet).after_list.bunches {
+    sheet.change_flower(index, flower => flower.set_bought(listed))
+  }
+
+  lines = bench_list(sheet, Plan(sheet))
+  expect not warnings_under(each("ORDERS TO MAKE", "SHOP BOUQUETS"), lines).has(true)
 }
