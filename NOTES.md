@@ -39,7 +39,8 @@ None.
 - All the stems of a flower, including the cooler's, share what's spent on it equally. So an
   order's earnings can change when more of its flowers are bought.
 - The Market and Orders tabs look ahead to when the list is bought. The bench list only counts the
-  stems in hand, so its shop bouquets may use stems that an unfinished order would want later.
+  stems in hand. So it has a warning under any order or shop bouquet that takes stems which an order
+  is to get once the list is bought, and whatever has no warning can be made at once.
 - As many as possible are made of the top shop bouquet, and then of the next. Their lines then
   take turns at what the orders leave, as the orders' lines do.
 - A flower's name is matched whatever its capitals, and as a plural, but never in part. It can't

@@ -3,6 +3,7 @@ import ./allocation { Allocation, Outcome, improves, is_possible, stems_used, ta
 import ./bouquets { Bouquets, follows_recipes, lines_take_turns, makes_the_most }
 import ./costs { Costs, is_fair }
 import ./flower { Flower, Stems, bunches_in, cents_after, max_bunches, max_stems, stems_after }
+import ./head_start
 import ./money { Cents, Money }
 import ./needs { Need }
 import ./sheet { Recipe, Sheet }
@@ -193,6 +194,19 @@ table status(is_made_now: Bool, is_made_after_list: Bool) -> Status {
   false | true  => :to_buy
   true  | false => :outranked
   false | false => :short
+}
+
+// Whether each order and each batch of shop bouquets can be made as the bench list says, without
+// taking stems that an order is to have once the list is bought.
+pub data HeadStart { orders: List<Bool>, bouquets: List<Bool> }
+
+pub fn Plan.head_start(self) -> HeadStart {
+  (orders, batches) = (@bench.orders.outcomes, @bench.shop.batches.outcomes)
+
+  // Nothing is promised to a shop bouquet.
+  promised = @after_list.orders.outcomes + List.filled(batches.size, Outcome.short([]))
+  answers = head_start.may_go_ahead(orders + batches, promised, @after_list.orders.leftover)
+  HeadStart { orders: copy answers[..orders.size], bouquets: copy answers[orders.size..] }
 }
 
 pub data CoolerFull { flower: Text }

@@ -13,6 +13,16 @@ pub data Line { text: Text, emphasis: Emphasis = :plain }
 
 fn title(text: Str) -> Line { Line { text, emphasis: :title } }
 
+const outranked = Line {
+  text: "    a higher order will need these stems once the list is bought",
+  emphasis: :warning,
+}
+
+const must_wait = Line {
+  text: "    an order will need some of these stems once the list is bought",
+  emphasis: :warning,
+}
+
 pub fn amount(money: Money) -> Text { cents_amount(money.units) }
 fn cents_amount(cents: Cents) -> Text { decimal.text(cents, 2).with_commas() }
 pub fn bunches(count: Int) -> Text { count.with_noun("bunch", "bunches") }
@@ -63,10 +73,11 @@ pub fn shopping_list(sheet: Sheet, plan: Plan) -> List<Line> {
 
 // What to make from the stems in hand, and then what's still to buy.
 pub fn bench_list(sheet: Sheet, plan: Plan) -> List<Line> {
+  head_start = plan.head_start()
   sections = [
-    orders(sheet, plan),
+    orders(sheet, plan, head_start.orders),
     unfinished(sheet, plan.bench),
-    shop_bouquets(sheet, plan.bench),
+    shop_bouquets(sheet, plan.bench, head_start.bouquets),
     leftovers(sheet, plan.bench.shop.batches),
     takings(sheet, plan.bench),
     shopping_list(sheet, plan),
@@ -80,16 +91,15 @@ fn section(heading: Str, take lines: List<Line>) -> List<Line> {
   lines
 }
 
-fn orders(sheet: Sheet, plan: Plan) -> List<Line> {
+fn orders(sheet: Sheet, plan: Plan, may_go_ahead: [Bool]) -> List<Line> {
   var lines = List<Line>()
   for index, order in sheet.orders {
     earnings = plan.bench.earnings(sheet, index) else continue
     text = "{index + 1}. {order.name}: sells for {amount(order.price)}, earns {amount(earnings)}"
     lines.push(title(text))
     lines.append(stems(sheet, order, plan.bench.orders.outcomes[index]))
-    if plan.status(index) is :outranked {
-      warning = "    a higher order will need these stems once the list is bought"
-      lines.push(Line { text: warning, emphasis: :warning })
+    if not may_go_ahead[index] {
+      lines.push(if plan.status(index) is :outranked { outranked } else { must_wait })
     }
   }
 
@@ -107,7 +117,7 @@ fn unfinished(sheet: Sheet, bench: Outlook) -> List<Line> {
   section("CAN'T BE FINISHED FROM THE STEMS IN HAND", lines)
 }
 
-fn shop_bouquets(sheet: Sheet, bench: Outlook) -> List<Line> {
+fn shop_bouquets(sheet: Sheet, bench: Outlook, may_go_ahead: [Bool]) -> List<Line> {
   var lines = List<Line>()
   for index, bouquet in sheet.bouquets {
     count = bench.shop.counts[index]
@@ -116,6 +126,7 @@ fn shop_bouquets(sheet: Sheet, bench: Outlook) -> List<Line> {
     text = "{count} × {bouquet.name} at {amount(bouquet.price)}{between}"
     lines.push(title(text))
     lines.append(stems(sheet, bouquet, bench.shop.batches.outcomes[index]))
+    if not may_go_ahead[index] { lines.push(must_wait) }
   }
 
   section("SHOP BOUQUETS", lines)

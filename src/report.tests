@@ -15,6 +15,7 @@ fn after_buying(bought: [Int]) -> Sheet {
   sheet
 }
 
+// Mrs Lind will need 2 of the spray's roses, and the spray 2 of the jam jars' lisianthus.
 test "the bench list accounts for the whole morning" {
   expect bench_text(after_buying([2, 2, 2, 0, 2, 1, 1])) == """
     ORDERS TO MAKE
@@ -26,6 +27,7 @@ test "the bench list accounts for the whole morning" {
         8 White rose + 12 Lisianthus (for White rose)
         8 Freesia
         10 Eucalyptus
+        an order will need some of these stems once the list is bought
     3. Hotel lobby: sells for 95.00, earns 83.38
         24 Tulip (for Ranunculus)
         6 Eucalyptus
@@ -43,6 +45,7 @@ test "the bench list accounts for the whole morning" {
         1 Eucalyptus
     6 × Jam jar at 9.00, from these stems in all
         7 Freesia (for Tulip) + 8 Lisianthus (for Tulip) + 3 Peony (for Tulip)
+        an order will need some of these stems once the list is bought
 
     LEFT OVER
         1 Peony

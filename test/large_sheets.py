@@ -28,14 +28,17 @@ def check(sheet):
             assert sum(stems for stems, _ in found) == need["stems"] * count, recipe
             assert all(flower in need["choices"] for _, flower in found), recipe
 
+    def without_warnings(heading):
+        return (line for line in sections[heading] if "order will need" not in line)
+
     from_orders = from_shop = 0
-    lines = (line for line in sections["ORDERS TO MAKE"] if "a higher order" not in line)
+    lines = without_warnings("ORDERS TO MAKE")
     for title in lines:
         order = sheet["orders"][int(title.split(".")[0]) - 1]
         check_stems(lines, order, 1)
         from_orders += order["price"]
 
-    lines = iter(sections["SHOP BOUQUETS"])
+    lines = without_warnings("SHOP BOUQUETS")
     for title in lines:
         count, index = re.match(r"(\d+) × R(\d+)", title).groups()
         check_stems(lines, sheet["bouquets"][int(index)], int(count))
