@@ -1,5 +1,7 @@
 // A Session runs the view with no terminal.
-import ./sheet { Sheet }
+import ./entry
+import ./money { Price }
+import ./sheet { Recipe, Sheet }
 
 const down = "\x1b[B"
 const escape = "\x1b"
@@ -190,4 +192,18 @@ test "a shop bouquet shows the stems that it will get once the list is bought" {
 test "a shop bouquet that's lowered gives up its stems to the one above" {
   screen = screen_after("3-")
   expect screen.contains("1 Jam jar 9.00 3 11") and screen.contains("2 Spring posy 18.00 · ·")
+}
+
+// One order and one shop bouquet, each of a stem that's sold singly.
+fn single_stems(cost: Price, sells_for: Price) -> App {
+  var sheet = Sheet.new()
+  sheet.put_flower(0, Flower { name: "Orchid", bunch_size: 1, price: cost })
+  recipe = Recipe { name: "Arch", price: sells_for, needs: entry.needs(sheet, "1 orchid") }
+  for kind in Kind.all { sheet.insert_recipe(kind, 0, recipe) }
+  App(sheet)
+}
+
+test "an order's price and its loss are shown in full, however many digits they have" {
+  var state = single_stems(24_000, 18_500)
+  expect type_keys(edit state, each("1", "2")).contains("18,500.00 -5,500.00")
 }
