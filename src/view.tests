@@ -1,6 +1,6 @@
 // A Session runs the view with no terminal.
 import ./entry
-import ./money { Price }
+import ./money { Money, Price }
 import ./sheet { Recipe, Sheet }
 
 const down = "\x1b[B"
@@ -206,4 +206,23 @@ fn single_stems(cost: Price, sells_for: Price) -> App {
 test "an order's price and its loss are shown in full, however many digits they have" {
   var state = single_stems(24_000, 18_500)
   expect type_keys(edit state, each("1", "2")).contains("18,500.00 -5,500.00")
+}
+
+test "every amount is shown in full" (cost: Price, sells_for: Price) {
+  var state = single_stems(cost, sells_for)
+  earned = sells_for - cost
+  tab = each(Tab.all)
+  in_tab: List<Money> = match tab {
+    :market => [cost, cost, sells_for, earned]
+    :orders => [sells_for, earned]
+    :bouquets => [sells_for]
+    :bench => [cost]
+  }
+
+  in_totals: List<Money> = [0, cost, sells_for, earned]
+  screen = type_keys(edit state, "{Int(tab) + 1}").replace("│", " ")
+  var words = screen.words().list()
+  for money in in_tab + in_totals {
+    words.remove(words.find(amount(money)) else panic("{amount(money)} isn't shown in full"))
+  }
 }
