@@ -4,6 +4,7 @@ import extra/tui { Run, Style }
 import ./app { App, Tab }
 import ./flower { Flower }
 import ./forms { Field }
+import ./money { Money }
 import ./plan { Status }
 import ./report { Emphasis, Line, amount }
 import ./sample
@@ -99,22 +100,19 @@ table emphasis_style(emphasis: Emphasis) -> Style {
 fn totals(state: App) {
   (spent, day) = (state.plan.bench.spent(), state.plan.after_list)
   takings = day.order_takings(state.sheet)
-  ui.styled_text(
-    runs: [
-      Run { text: " Spent " },
-      Run { text: amount(spent), style: strong },
-      Run { text: "   To buy " },
-      Run { text: amount(day.spent() - spent), style: Style { ..attention, bold: true } },
-      Run { text: "   Then orders " },
-      Run { text: amount(takings), style: strong },
-      Run { text: " − flowers = " },
-      Run {
-        text: amount(takings - day.spent()),
-        style: Style { ..if takings < day.spent() { bad } else { good }, bold: true },
-      },
-    ],
-    wraps: false,
-  )
+  ui.styled_text(runs: [
+    Run { text: " Spent " },
+    Run { text: amount(spent), style: strong },
+    Run { text: "   To buy " },
+    Run { text: amount(day.spent() - spent), style: Style { ..attention, bold: true } },
+    Run { text: "   Then orders " },
+    Run { text: amount(takings), style: strong },
+    Run { text: " − flowers = " },
+    Run {
+      text: amount(takings - day.spent()),
+      style: Style { ..if takings < day.spent() { bad } else { good }, bold: true },
+    },
+  ])
 }
 
 table tab_keys(tab: Tab) -> Str {

@@ -226,3 +226,9 @@ test "every amount is shown in full" (cost: Price, sells_for: Price) {
     words.remove(words.find(amount(money)) else panic("{amount(money)} isn't shown in full"))
   }
 }
+
+test "the totals go on to a second row if they have to" {
+  var state = single_stems(1_000_000, 100_000)
+  state.buy(0, 1)
+  expect type_keys(edit state, "3").words().has("-900,000.00")
+}

@@ -134,21 +134,39 @@ fn orders_title(state: App) -> Text {
   title
 }
 
-const order_columns = [
-  ui.TableColumn { title: "#", width: :fixed(3), align: :right },
-  ui.TableColumn { title: "Arrangement", width: :weighted(2) },
-  ui.TableColumn { title: "Status", width: :weighted(3) },
-  ui.TableColumn { title: "Price", width: :fixed(8), align: :right },
-  ui.TableColumn { title: "Earns", width: :fixed(8), align: :right },
-]
+// The market draws its orders without a table, so their numbers' widths are measured here.
+fn order_columns(state: App) -> List<ui.TableColumn> {
+  orders = state.sheet.orders
+  earnings =
+    List.filled_by(orders.size, order => state.plan.after_list.earnings(state.sheet, order))
+  [
+    rank_column(orders.size),
+    ui.TableColumn { title: "Arrangement", width: :weighted(2) },
+    ui.TableColumn { title: "Status", width: :weighted(3) },
+    amount_column("Price", orders.map(order => Money(order.price))),
+    amount_column("Earns", earnings.filter_map(earned => earned)),
+  ]
+}
+
+fn rank_column(count: Size) -> ui.TableColumn {
+  ui.TableColumn { title: "#", width: :fixed(max("{count}".size, 3)), align: :right }
+}
+
+// Most amounts fit in the least width, so the columns seldom move.
+fn amount_column(title: Str, amounts: [Money]) -> ui.TableColumn {
+  var width: Size = 8
+  for money in amounts { width = max(width, amount(money).size) }
+  ui.TableColumn { title, width: :fixed(width), align: :right }
+}
 
 // There may not be room for every order, so those in trouble come first.
 fn order_summary(state: App) {
   if state.sheet.orders.is_empty() { return ui.label(" Press 2 to add the orders.", style: muted) }
 
+  columns = order_columns(state)
   rows = List.filled_by(state.sheet.orders.size, order => Size(order))
   ui.row(gap: 1, style: strong, () => {
-    for column in order_columns {
+    for column in columns {
       ui.label(column.title, align: column.align, width: column.width)
     }
   })
@@ -158,7 +176,7 @@ fn order_summary(state: App) {
     shown = if sorted.size <= height { sorted.size } else { max(height - 1, 0) }
     for order in sorted[..shown] {
       ui.row(gap: 1, () => {
-        for at, column in order_columns {
+        for at, column in columns {
           (text, style) = order_cell(state, order, at)
           ui.label(text, style: style, align: column.align, width: column.width)
         }

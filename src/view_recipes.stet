@@ -1,13 +1,15 @@
 // The tabs for orders and shop bouquets: a list by priority, and the stems of the selected one.
 part of view
 
-const bouquet_columns = [
-  ui.TableColumn { title: "#", width: :fixed(3), align: :right },
-  ui.TableColumn { title: "Bouquet" },
-  ui.TableColumn { title: "Price", width: :fit, align: :right },
-  ui.TableColumn { title: "Makes now", width: :fit, align: :right },
-  ui.TableColumn { title: "After the list", width: :fit, align: :right },
-]
+fn bouquet_columns(state: App) -> List<ui.TableColumn> {
+  [
+    rank_column(state.sheet.bouquets.size),
+    ui.TableColumn { title: "Bouquet" },
+    ui.TableColumn { title: "Price", width: :fit, align: :right },
+    ui.TableColumn { title: "Makes now", width: :fit, align: :right },
+    ui.TableColumn { title: "After the list", width: :fit, align: :right },
+  ]
+}
 
 fn recipes(edit state: App, kind: Kind) {
   if ui.is_pressed(:char('a')) { state.open(forms.new_recipe(state.sheet, kind)) }
@@ -33,13 +35,14 @@ fn recipes(edit state: App, kind: Kind) {
 
 fn recipe_table(edit state: App, kind: Kind) {
   (title, columns) = match kind {
-    :order => (orders_title(state), order_columns[..])
-    :bouquet => ("Shop bouquets, from what the orders leave", bouquet_columns[..])
+    :order => (orders_title(state), order_columns(state))
+    :bouquet => ("Shop bouquets, from what the orders leave", bouquet_columns(state))
   }
 
+  var selected = state.recipe_row(kind)
   ui.panel(title, height: :fill, () => {
     count = state.sheet.recipes(kind).size
-    selected = ui.table_list("recipes", columns, count, state.recipe_row(kind), (row, at) => {
+    selected = ui.table_list("recipes", columns, count, selected, (row, at) => {
       (text, style) = match kind {
         :order => order_cell(state, row, at)
         :bouquet => bouquet_cell(state, row, at)
@@ -47,9 +50,9 @@ fn recipe_table(edit state: App, kind: Kind) {
 
       ui.label(text, style: style, align: columns[at].align)
     })
-
-    state.select_recipe(kind, selected)
   })
+
+  state.select_recipe(kind, selected)
 }
 
 fn details(state: App, kind: Kind, max_rows: Size) {
