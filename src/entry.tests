@@ -44,3 +44,17 @@ test "any text is read or refused" (text: Text) {
   _ = understood(text) catch _ {}
   _ = understood("3 {text}") catch _ {}
 }
+
+// Text that's pasted from a message has no-break spaces, and a Japanese keyboard types wide ones.
+test "any kind of space is a space" {
+  space = each("\u{a0}", "\u{202f}", "\u{3000}")
+  expect understood("3 white{space}roses") == "3 White rose"
+  expect understood("3{space}iris{space}or{space}peony") == "3 Iris or Peony"
+  expect flower_name("{space}White{space}rose") == "White rose"
+  expect title("Mrs{space}Lind{space}") == "Mrs Lind"
+}
+
+test "a flower that was saved with another kind of space is still found" {
+  sheet = sheet_of(["Iris", "White\u{a0}rose"])
+  expect needs(sheet, each("3 White\u{a0}rose", "3 white roses"))[0].choices == [1]
+}
