@@ -21,13 +21,15 @@ pub fn price(text: Str) -> Price {
   fail Mistake { message: "Type a price such as 12 or 12.50, up to a million." }
 }
 
+fn single_spaced(text: Str) -> Text { unicode.words(text).join(" ") }
+
 pub fn title(text: Str) -> Title {
-  Title.of(text.words().list().join(" ")) else fail Mistake { message: "Type a name." }
+  Title.of(single_spaced(text)) else fail Mistake { message: "Type a name." }
 }
 
 pub fn flower_name(text: Str) -> Name {
   if text.is_blank() { fail Mistake { message: "Type the flower's name." } }
-  Name.of(text.words().list().join(" "))
+  Name.of(single_spaced(text))
     else fail Mistake { message: "A flower's name can't have a comma or the word \"or\"." }
 }
 
@@ -48,7 +50,7 @@ pub fn needs(sheet: Sheet, text: Str) -> List<Need> {
 }
 
 fn need(sheet: Sheet, text: Str) -> Need {
-  words = text.words().list()
+  words = unicode.words(text)
   stems = number(words[0], 1, max_stems) catch _ {
     fail Mistake {
       message: "Start \"{text.trim()}\" with its number of stems, from 1 to {max_stems.with_commas()}.",
@@ -71,9 +73,13 @@ fn need(sheet: Sheet, text: Str) -> Need {
 // that nobody allowed.
 fn find_flower(sheet: Sheet, name: Name) -> Size {
   if sheet.find_flower(name) is some(index) { return index }
-  for (typed, meant) in [("s", ""), ("es", ""), ("ies", "y"), ("", "s"), ("y", "ies")] {
-    stem = name.lower_ascii().strip_suffix(typed) else continue
-    if sheet.find_flower("{stem}{meant}") is some(index) { return index }
+
+  // A name in a file may have any kind of space in it.
+  keys = sheet.flowers.map(flower => unicode.name_key(single_spaced(flower.name)))
+  key = unicode.name_key(name)
+  for (typed, meant) in [("", ""), ("s", ""), ("es", ""), ("ies", "y"), ("", "s"), ("y", "ies")] {
+    stem = key.strip_suffix(typed) else continue
+    if keys.find("{stem}{meant}") is some(index) { return index }
   }
 
   fail UnknownFlower { name }
