@@ -58,3 +58,8 @@ test "a flower that was saved with another kind of space is still found" {
   sheet = sheet_of(["Iris", "White\u{a0}rose"])
   expect needs(sheet, each("3 White\u{a0}rose", "3 white roses"))[0].choices == [1]
 }
+
+test "one iris is found among the irises, and leaves by their leaf" {
+  sheet = sheet_of(["Irises", "Monstera leaf"])
+  expect needs_text(sheet, needs(sheet, "1 iris, 3 monstera leaves")) == "1 Irises, 3 Monstera leaf"
+}
