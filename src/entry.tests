@@ -63,3 +63,28 @@ test "one iris is found among the irises, and leaves by their leaf" {
   sheet = sheet_of(["Irises", "Monstera leaf"])
   expect needs_text(sheet, needs(sheet, "1 iris, 3 monstera leaves")) == "1 Irises, 3 Monstera leaf"
 }
+
+const singulars_and_plurals: List<(Text, Text)> = [
+  ("rose", "roses"),
+  ("iris", "irises"),
+  ("peony", "peonies"),
+  ("bay", "bays"),
+  ("grass", "grasses"),
+  ("phlox", "phloxes"),
+  ("willow branch", "willow branches"),
+  ("galax leaf", "galax leaves"),
+  ("olive", "olives"),
+  ("œillet", "Œillets"),
+]
+
+test "whichever way a flower is on the sheet, it's found both ways, and no other is" {
+  saved = each(
+    singulars_and_plurals.map(names => Str(names.0)),
+    singulars_and_plurals.map(names => Str(names.1)),
+  )
+
+  sheet = sheet_of(saved)
+  for index, (singular, plural) in singulars_and_plurals {
+    expect needs(sheet, "1 {singular} or {plural}")[0].choices == [index]
+  }
+}
