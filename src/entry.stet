@@ -76,13 +76,24 @@ fn find_flower(sheet: Sheet, name: Name) -> Size {
 
   // A name in a file may have any kind of space in it.
   keys = sheet.flowers.map(flower => unicode.name_key(single_spaced(flower.name)))
-  key = unicode.name_key(name)
-  for (typed, meant) in [("", ""), ("s", ""), ("es", ""), ("ies", "y"), ("", "s"), ("y", "ies")] {
-    stem = key.strip_suffix(typed) else continue
-    if keys.find("{stem}{meant}") is some(index) { return index }
+  for key in spellings(unicode.name_key(name)) {
+    if keys.find(key) is some(index) { return index }
   }
 
   fail UnknownFlower { name }
+}
+
+// Each has the ending of a singular, and that of its plural.
+const endings: List<(Text, Text)> = [("", "s"), ("", "es"), ("y", "ies"), ("f", "ves")]
+
+// A name as it stands, then the singulars that it could have, and then the plurals.
+fn spellings(name: Str) -> List<Text> {
+  var all: List<Text> = [name]
+  for (typed, meant) in endings.map(((one, many)) => (many, one)) + endings {
+    if name.strip_suffix(typed) is some(stem) { all.push("{stem}{meant}") }
+  }
+
+  all
 }
 
 pub fn need_text(sheet: Sheet, wanted: Need) -> Text {
