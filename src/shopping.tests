@@ -87,3 +87,36 @@ fn stems_after(flowers: [Flower], bunches: [Size]) -> List<Size> {
 fn cents(stalls: [Stall], bunches: [Size]) -> Int {
   bunches[0] * stalls[0].cents + bunches[1] * stalls[1].cents + bunches[2] * stalls[2].cents
 }
+
+test "seven orders that allow substitutes get the cheapest list, and not one that's 13% dearer" {
+  sizes = [25, 25, 20, 25, 25, 10, 20, 10, 10, 10, 5, 20, 10, 10, 5, 10, 10, 10]
+  prices: List<Price> = [32, 34, 48, 30, 35, 7, 45, 28, 9, 19, 12, 40, 27, 16, 14, 20, 18, 14]
+  flowers = List.filled_by(18, index => {
+    Flower { name: "Flower {index}", bunch_size: sizes[index], price: prices[index] }
+  })
+
+  needs = [
+    need(3, [9, 11]),
+    need(13, [2, 7, 12]),
+    need(11, [10, 8, 16]),
+    need(2, [0, 8, 3]),
+    need(4, [9, 14]),
+    need(4, [7, 14, 8]),
+    need(3, [17, 5]),
+    need(4, [10, 13]),
+    need(7, [0, 15]),
+    need(3, [11, 6, 16]),
+    need(7, [14, 0]),
+    need(6, [10, 3]),
+    need(2, [11, 3, 0]),
+    need(7, [8, 16, 9]),
+    need(3, [9, 7, 17]),
+    need(6, [15, 5]),
+    need(9, [14, 10]),
+    need(10, [12, 11, 15]),
+    need(11, [9, 1, 16]),
+  ]
+
+  // This is what the branch-and-bound search finds if it's left to finish.
+  expect cost(flowers, lists(flowers, needs).cheapest) == 219
+}
