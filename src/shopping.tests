@@ -1,3 +1,4 @@
+import random
 import ./model { Left, Line, Stall }
 import ./money { Price }
 
@@ -119,4 +120,38 @@ test "seven orders that allow substitutes get the cheapest list, and not one tha
 
   // This is what the branch-and-bound search finds if it's left to finish.
   expect cost(flowers, lists(flowers, needs).cheapest) == 219
+}
+
+// Three flowers and the lines that use them, which the search gets exactly right by themselves.
+fn draw_corner(edit rng: random.Rng, first: Size) -> (List<Flower>, List<Need>) {
+  flowers = List.filled_by(3, index => {
+    bunch_size = [5, 10, 20, 25][rng.below(4)]
+    price = Money.units(bunch_size * rng.between(60, 300))
+    Flower { name: "Flower {first + index}", bunch_size, price }
+  })
+
+  needs = List.filled_by(3, index => need(rng.between(2, 15), [index, (index + 1) % 3]))
+  (flowers, needs)
+}
+
+// The morning is too large to try every way, but it's made of corners that share no stems. One line
+// allows every flower, so they're searched together, and the cooler's fern is enough for it.
+test "a large morning costs within 2% of the cheapest lists for its parts" {
+  var rng = random.new(each(0..12)), least: Money = 0
+  var flowers = List<Flower>(), needs = List<Need>()
+  for _ in 0..each(5, 9, 13) {
+    first = flowers.size
+    (corner, lines) = draw_corner(edit rng, first)
+    least += cost(corner, lists(corner, lines).cheapest)
+    flowers.extend(corner)
+    needs.extend(
+      lines.map(line => need(line.stems, line.choices.map(index => Size(first + index))))
+    )
+  }
+
+  flowers.push(Flower { name: "Fern", bunch_size: 1, price: 1, cooler: 1 })
+  needs.push(need(1, List.filled_by(flowers.size, index => Size(index)).reversed()))
+  found = lists(flowers, needs).cheapest
+  expect flows.shortages(stock_with(flowers, found), needs).is_empty()
+  expect cost(flowers, found) * 100 <= least * 102
 }
