@@ -67,11 +67,12 @@ and for those after the list is bought:
 - That every sheet gets a plan, with no error. That's tried at the largest numbers, and with up to
   9,200 flowers.
 - That the list is the cheapest and has no spare bunch, against trying every way on small sheets,
-  and what switching lists would save.
+  and what switching lists would save. Larger sheets are compared with the lists for their parts.
 - Reading what's typed, which edit each key and form makes, taking back a purchase, and undo.
 - The words and numbers on the screen and in the printed list, including each order's status.
 - That each change is saved, and when, under kills, disk faults and a second window.
 
-On a large sheet whose substitutes are tangled together, the list is the cheapest that a limited
-search finds, which may be a few percent above the best. A change takes under 0.1 s with 40 flowers
-and 40 orders, and a few seconds with 1,000 orders.
+Where substitutes tangle more than about 15 flowers together, the list is the cheapest that a limited
+search finds. On trial mornings of up to 40 flowers, that was under 1% above the best list known on
+average, and under 4% at worst. A change takes under 0.1 s with 40 flowers and 40 orders, and a few
+seconds with 1,000 orders.

@@ -2,15 +2,19 @@
 //
 // Rounding to bunches makes the cheapest list a hard problem, since a dear stem in a small bunch
 // can beat a cheap one in a large bunch. So this is a branch-and-bound search with a limit on its
-// work.
+// work. If that runs out, the best list so far is improved by trading bunches.
 import ./flower { Flower }
 import ./flows
 import ./money { Money }
 import ./needs { Need }
+import ./trades
 
-// The search runs after every key that changes the sheet, so it settles for the best list so far
-// when it has done this much. That's counted, and not timed, so a sheet always gets the same list.
-const work_limit = 400_000
+// The search runs after every key that changes the sheet, so it stops when it has done this much.
+// That's counted, and not timed, so a sheet always gets the same list. With many flowers it would
+// hardly ever finish, and the time is better spent on trades.
+fn work_limit(flower_count: Size) -> Int {
+  if flower_count <= 16 { 400_000 } else { 50_000 }
+}
 
 // `first_choice` only has substitutes for flowers that can't be had. `cheapest` has any that are
 // allowed and save money, and never costs more.
@@ -99,7 +103,7 @@ fn search(flowers: [Flower], needs: [Need], take start: List<Size>) -> List<Size
   ]
 
   nodes = flowers.size + needs.size
-  for _ in 0..work_limit.ceil_div(nodes * nodes) {
+  for _ in 0..work_limit(flowers.size).ceil_div(nodes * nodes) {
     branch = branches.pop() else break
     on_sale = by_stem_price.map(index => {
       (index, Size((branch.high[index] - branch.low[index]) * flowers[index].bunch_size))
@@ -126,7 +130,8 @@ fn search(flowers: [Flower], needs: [Need], take start: List<Size>) -> List<Size
     branches.push(bought)
   }
 
-  best
+  if branches.is_empty() { return best }
+  without_spare_bunches(flowers, needs, trades.cheapen(flowers, needs, best))
 }
 
 // What the rest of the last bunch costs.
