@@ -132,6 +132,10 @@ pub fn Flower.set_bought(edit self, bunches: Bunches) {
 
 // Notes how many bunches the stall has left, where none means plenty.
 pub fn Flower.set_left(edit self, left: Bunches?) {
+  // The list may then ask for just that many, up to the most that the sheet holds.
+  claim @on_sale() == min(left else max_bunches, max_bunches - bunches_in(@purchases))
+  claim identical(self, Flower { ..old self, supply: @supply, is_sold_out: @is_sold_out })
+
   @is_sold_out = left == 0
   @supply = if left is some(bunches) and bunches > 0 {
     min(@bought() + bunches, max_bunches)
