@@ -1,7 +1,19 @@
 # Notes
 
 ## Open questions
-None.
+- **Should the list stay as it is while I follow it?** It's worked out again after each purchase.
+  Where substitutes tangle many flowers together, the cheapest list may then change by a few percent
+  either way, and ask for a flower that I've already passed. It could be saved with the sheet, and
+  only change when a price, a stall or an order does, or when I buy something else.
+- **Does the next day count what has a warning on the bench list as made?** It does, so those stems
+  are gone, though an unfinished order was to have them. They could go in the cooler instead.
+- **May "Rose" and "Roses" be two flowers?** They may, if I add both on the Market tab, and their
+  stems aren't pooled. An order gets the one that it spells exactly. The second could be refused.
+- **Where should a sheet go if it can't be saved?** It's only printed at the end, so it's lost if the
+  terminal is closed first, as with a second window. It could be saved beside the file, which needs
+  leave to write in that folder.
+- **Should an order's details scroll?** At 80 by 24 they show about six of its lines, and a mark for
+  the rest. The bench list has them all once the stems are in hand.
 
 ## Rules that must always hold
 1. Every stem is in one arrangement or is counted as left over. None is promised twice.
@@ -43,8 +55,9 @@ None.
   is to get once the list is bought, and whatever has no warning can be made at once.
 - As many as possible are made of the top shop bouquet, and then of the next. Their lines then
   take turns at what the orders leave, as the orders' lines do.
-- A flower's name is matched whatever its capitals, and as a plural, but never in part. It can't
-  have a comma or the word "or". A flower can't be deleted while an order or a bouquet names it.
+- In an order, a flower's name is matched whatever its capitals or kind of space, and as a singular
+  or a plural, but never in part. It can't have a comma or the word "or". A flower can't be
+  deleted while an order or a bouquet names it.
 - The largest numbers are 1,000,000 for a price, 999 stems in a bunch, 99,999 stems in a line or
   in the cooler, and 9,999 bunches of a flower in a day, which is also what "plenty" means.
 - A change is saved 20 ms after its key. If that fails, the screen says so and it's tried again.

@@ -50,6 +50,9 @@ and for those after the list is bought:
   to a cent, and nothing if it isn't made. It earns its price less that. The takings are the prices
   of the orders and bouquets that are made.
 - Buying adds just the new bunches' stems and price, and changes no order and no other flower.
+- Counting a stall leaves just that many bunches on sale, up to the most that the sheet holds.
+- The check behind the bench list's warnings only lets an order or a batch of bouquets go ahead if
+  there are still the stems that the other orders were promised.
 - No order or bouquet refers to a flower that isn't on the sheet. Deleting a flower is refused just
   when one names it, and otherwise they all ask for and allow the same flowers as before. Adding,
   removing or moving an order or a bouquet changes nothing else.
@@ -69,7 +72,8 @@ and for those after the list is bought:
 - That the list is the cheapest and has no spare bunch, against trying every way on small sheets,
   and what switching lists would save. Larger sheets are compared with the lists for their parts.
 - Reading what's typed, which edit each key and form makes, taking back a purchase, and undo.
-- The words and numbers on the screen and in the printed list, including each order's status.
+- The words and numbers on the screen and in the printed list, including each order's status, and
+  that each warning is under the order or bouquet that it's about.
 - That each change is saved, and when, under kills, disk faults and a second window.
 
 Where substitutes tangle more than about 15 flowers together, the list is the cheapest that a limited
