@@ -1,18 +1,10 @@
-// A Session runs the view with no terminal.
 import ./entry
 import ./money { Money, Price }
+import ./screen { down, type_keys }
 import ./sheet { Recipe, Sheet }
 
-const down = "\x1b[B"
 const escape = "\x1b"
 const clear = "\x15"
-
-// Types the keys, and returns the text on the screen.
-fn type_keys(edit state: App, keys: Str, size: (Int, Int) = (80, 24)) -> Text {
-  var session = ui.Session.new(size)
-  session.send_keys(keys, uses_alt: false)
-  session.render((edit provider) => with ui.View = edit provider { show(edit state) }).text()
-}
 
 // The screen after these keys on the sample morning, with each run of spaces as one.
 fn screen_after(keys: Str) -> Text {

@@ -1,0 +1,76 @@
+// Starts the next day from the screen, while some of the bench list has a warning.
+import ./app { App }
+import ./entry
+import ./flower { Flower }
+import ./money { Price }
+import ./screen { type_keys }
+import ./sheet { Kind, Recipe, Sheet }
+
+const white_rose = 0
+const peony = 1
+const tulip = 2
+
+fn add(edit sheet: Sheet, kind: Kind, name: Str, price: Price, stems: Str) {
+  recipe = Recipe { name, price, needs: entry.needs(sheet, stems) }
+  sheet.insert_recipe(kind, sheet.recipes(kind).size, recipe)
+}
+
+// The roses are sold out, and the bride can only have hers once the peonies are bought.
+fn waiting_bride() -> Sheet {
+  var sheet = Sheet.new()
+  roses = Flower { name: "White rose", bunch_size: 10, price: 20, cooler: 10, is_sold_out: true }
+  sheet.put_flower(white_rose, roses)
+  sheet.put_flower(peony, Flower { name: "Peony", bunch_size: 5, price: 25 })
+  add(edit sheet, :order, "Bridal", 180, "10 White rose, 5 Peony")
+  sheet
+}
+
+fn with_cafe(take sheet: Sheet) -> Sheet {
+  add(edit sheet, :order, "Cafe", 40, "10 White rose")
+  sheet
+}
+
+fn with_bouquets(take sheet: Sheet) -> Sheet {
+  sheet.put_flower(tulip, Flower { name: "Tulip", bunch_size: 10, price: 8, cooler: 7 })
+  add(edit sheet, :bouquet, "Posy", 15, "5 White rose")
+  add(edit sheet, :bouquet, "Jam jar", 9, "3 Tulip")
+  sheet
+}
+
+fn orders(state: App) -> List<Text> { state.sheet.orders.map(order => Text(order.name)) }
+fn cooler(state: App) -> List<Int> { state.sheet.flowers.map(flower => Int(flower.cooler)) }
+
+test "an order that she was warned not to make stays, and its roses go in the cooler" {
+  var state = App(with_cafe(waiting_bride()))
+  screen = type_keys(edit state, "4ny")
+  expect orders(state) == ["Bridal", "Cafe"] and cooler(state) == [10, 0]
+  expect state.plan.after_list.bunches == [1, 1] and screen.contains("To buy 45.00")
+}
+
+test "the same order counts as made once it has no warning" {
+  var state = App(with_cafe(waiting_bride()))
+  state.toggle_sold_out(peony)
+  expect not type_keys(edit state, "4n").contains("kept back")
+  _ = type_keys(edit state, "y")
+  expect orders(state) == ["Bridal"] and cooler(state) == [0, 0]
+}
+
+test "a batch of bouquets with a warning goes in the cooler, and one with none is made" {
+  var state = App(with_bouquets(waiting_bride()))
+  _ = type_keys(edit state, "4ny")
+  expect cooler(state) == [10, 0, 1] and state.plan.after_list.bunches == [0, 1, 0]
+}
+
+test "the day doesn't end if the cooler can't hold the stems that are kept back" {
+  var sheet = with_cafe(waiting_bride())
+  sheet.change_flower(white_rose, flower => {
+    flower.cooler = 99_990
+    flower.set_bought(1)
+  })
+
+  add(edit sheet, :order, "Arch", 900, "99990 White rose, 5 Peony")
+  sheet.swap_recipes(:order, 1, 2)
+  var state = App(sheet)
+  expect type_keys(edit state, "4ny").contains("can't put over 99,999 White rose in the cooler.")
+  expect state.sheet.value == sheet
+}
