@@ -1,10 +1,13 @@
 // Starts the next day from the screen, while some of the bench list has a warning.
+import ./allocation { Outcome }
 import ./app { App }
 import ./entry
 import ./flower { Flower }
+import ./model
 import ./money { Price }
-import ./screen { type_keys }
-import ./sheet { Kind, Recipe, Sheet }
+import ./report
+import ./screen { type_keys, warnings_under }
+import ./sheet { Buying, Kind, Recipe, Sheet }
 
 const white_rose = 0
 const peony = 1
@@ -73,4 +76,36 @@ test "the day doesn't end if the cooler can't hold the stems that are kept back"
   var state = App(sheet)
   expect type_keys(edit state, "4ny").contains("can't put over 99,999 White rose in the cooler.")
   expect state.sheet.value == sheet
+}
+
+test "the next day has just the orders and stems that she has, if she heeds every warning" (
+  seed: u32,
+  buying: Buying,
+) {
+  var sheet = model.contested_sheet(seed)
+  sheet.buying = buying
+  sheet.change_flower(seed % 5, flower => flower.set_bought(1))
+  var state = App(sheet)
+  (bench, lines) = (state.plan.bench, report.bench_list(sheet, state.plan))
+
+  var made = List<Outcome>(), waiting = List<Recipe>()
+  var warnings = warnings_under("ORDERS TO MAKE", lines)
+  for index, order in sheet.orders {
+    if bench.makes(index) and not warnings.remove(0) {
+      made.push(bench.orders.outcomes[index])
+    } else {
+      waiting.push(order)
+    }
+  }
+
+  warnings = warnings_under("SHOP BOUQUETS", lines)
+  for index, count in bench.shop.counts {
+    if count > 0 and not warnings.remove(0) { made.push(bench.shop.batches.outcomes[index]) }
+  }
+
+  state.start_next_day()
+  expect state.sheet.orders == waiting
+  for index, flower in sheet.flowers {
+    expect cooler(state)[index] == flower.in_hand() - made.sum(outcome => outcome.stems_of(index))
+  }
 }

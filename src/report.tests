@@ -1,5 +1,6 @@
 import ./model
 import ./sample
+import ./screen { warnings_under }
 import ./sheet { Buying }
 
 fn bench_text(sheet: Sheet) -> Text {
@@ -86,22 +87,6 @@ fn bride_waiting_for_peonies(kind: Kind) -> Sheet {
 test "a lower order or a shop bouquet isn't given the bride's roses without a warning" {
   sheet = bride_waiting_for_peonies(each(Kind.all))
   expect bench_text(sheet).contains("10 Rose\n    an order will need some of these stems")
-}
-
-// For each arrangement under this heading, whether there's a warning below its title.
-fn warnings_under(heading: Str, lines: [Line]) -> List<Bool> {
-  start = lines.find_where(line => line.text == heading) else return []
-  var warnings = List<Bool>()
-  for line in lines[start + 1..] {
-    match line.emphasis {
-      :heading => break
-      :title => warnings.push(false)
-      :warning => warnings[warnings.size - 1] = true
-      :plain => {}
-    }
-  }
-
-  warnings
 }
 
 // What an order has been promised: its lines, with as many first choices as it's shown to get.
