@@ -5,8 +5,6 @@
   Where substitutes tangle many flowers together, the cheapest list may then change by a few percent
   either way, and ask for a flower that I've already passed. It could be saved with the sheet, and
   only change when a price, a stall or an order does, or when I buy something else.
-- **Does the next day count what has a warning on the bench list as made?** It does, so those stems
-  are gone, though an unfinished order was to have them. They could go in the cooler instead.
 - **May "Rose" and "Roses" be two flowers?** They may, if I add both on the Market tab, and their
   stems aren't pooled. An order gets the one that it spells exactly. The second could be refused.
 - **Where should a sheet go if it can't be saved?** It's only printed at the end, so it's lost if the
@@ -29,6 +27,8 @@
    for.
 9. No order that could be finished is given up to get another its first choice. So a higher order
    does take an allowed substitute where that's the only way to finish a lower one.
+10. Starting the next day never drops an order that I was warned not to make, and every stem that
+    wasn't made up is in the cooler.
 
 ## Other rules
 - An order is one arrangement, and its priority is its place in the list, so there are no ties.
@@ -53,6 +53,8 @@
 - The Market and Orders tabs look ahead to when the list is bought. The bench list only counts the
   stems in hand. So it has a warning under any order or shop bouquet that takes stems which an order
   is to get once the list is bought, and whatever has no warning can be made at once.
+- The next day counts whatever has no warning as made, and its question says how many orders and
+  batches have one. It's refused if the cooler can't hold a flower's stems, counting theirs too.
 - As many as possible are made of the top shop bouquet, and then of the next. Their lines then
   take turns at what the orders leave, as the orders' lines do.
 - In an order, a flower's name is matched whatever its capitals or kind of space, and as a singular

@@ -15,7 +15,7 @@ the table and `q` quits.
 |-|-|
 | Market | `p` price, `b` bunches just bought, Space buy as listed, `+` `-` one bunch, `s` sold out, `l` bunches left, `c` cooler, `m` first choices or cheapest, `a` `e` `d` add, edit or delete a flower |
 | Orders, Bouquets | `a` `e` `c` `d` add, edit, copy or delete, `+` `-` raise or lower priority. The top one is filled first |
-| Bench | `n` start the next day, with the leftovers in the cooler |
+| Bench | `n` start the next day, with the leftovers in the cooler. What has a warning is kept back |
 
 An order's stems are typed as `18 white roses, 6 peonies or ranunculus`. Each flower after an `or`
 is a substitute that the customer allows. If a flower isn't on the sheet yet, you're asked for it.
@@ -56,8 +56,9 @@ and for those after the list is bought:
 - No order or bouquet refers to a flower that isn't on the sheet. Deleting a flower is refused just
   when one names it, and otherwise they all ask for and allow the same flowers as before. Adding,
   removing or moving an order or a bouquet changes nothing else.
-- The next day has every leftover stem in the cooler, and the unfinished orders in the same order.
-  It's refused just when a flower has more left over than the cooler can hold.
+- The next day counts as made just what that check lets go ahead. Every other stem is in the cooler,
+  and every other order stays, in the same order. It's refused just when the cooler can't hold a
+  flower's stems.
 - The plan behind the screen is always that of the sheet as it is now.
 - What a save writes reads back as the same sheet, provided that no two flowers share a name. A file
   where they do is refused, and no edit of a sheet leads to that.

@@ -1,10 +1,9 @@
 // The state of the interface. Every change to the sheet goes through `App.show`, so the plan is
 // never out of date.
-import ./allocation { stems_used }
 import ./entry { UnknownFlower }
 import ./flower { Bunches, bunches_in, cents_after, max_bunches, max_stems, stems_after }
 import ./forms { Form, WrongField }
-import ./plan { Plan, follows_from }
+import ./plan { Plan, follows_from, stems_not_made_up, unfinished }
 import ./report
 import ./sheet { Kind, Sheet }
 
@@ -192,18 +191,21 @@ pub fn App.move_recipe(edit self, kind: Kind, from: Size, to: Int) {
 }
 
 pub fn App.start_next_day(edit self) {
-  // Unless the cooler can't hold them, she has all of today's stems but those on the bench list.
+  // Unless the cooler can't hold them, she has all of today's stems and orders but those that have
+  // no warning on the bench list.
+  spec today = (old self).sheet.value
   spec bench = (old self).plan.bench
-  claim @sheet.flowers.size == old @sheet.flowers.size
-  claim if any stems in bench.shop.batches.leftover { stems > max_stems } {
-    @sheet.value == old @sheet.value
+  spec made = (old self).plan.head_start()
+  claim @sheet.flowers.size == today.flowers.size
+  claim if any index in 0..today.flowers.size {
+    stems_not_made_up(today, bench, made, index) > max_stems
+  } {
+    @sheet.value == today
   } else {
-    every index, flower in @sheet.flowers {
-      stems_after(flower, 0)
-          + stems_used(bench.orders.outcomes, index)
-          + stems_used(bench.shop.batches.outcomes, index)
-        == stems_after((old self).sheet.flowers[index], 0)
-    }
+    @sheet.orders == unfinished(today.orders, made.orders, 0)
+      and every index, flower in @sheet.flowers {
+        stems_after(flower, 0) == stems_not_made_up(today, bench, made, index)
+      }
   }
 
   @dialog = none

@@ -1,6 +1,6 @@
 // Decides what on the bench list can be made before the shopping list is bought. The bench only
 // knows the stems in hand, so it may give out some that the list is counting on for another order.
-import ./allocation { Outcome, stems_given }
+import ./allocation { Outcome, stems_given, stems_used }
 
 // `now` has what each arrangement gets on the bench, and `later` what it gets once the list is
 // bought, when `spare` is left over. From the top, one may go ahead if there are enough spare stems
@@ -54,4 +54,24 @@ spec fn extra_stems(
       0
     }
   })
+}
+
+// The stems of a flower in the arrangements that don't go ahead.
+pub fn stems_kept_back(now: [Outcome], goes_ahead: [Bool], flower: Size) -> Int {
+  require now.size == goes_ahead.size
+
+  claim result >= 0 and result + stems_gone(now, goes_ahead, flower) == stems_used(now, flower)
+
+  var total = 0
+  for index, outcome in now {
+    if not goes_ahead[index] { total += outcome.stems_of(flower) }
+  }
+
+  total
+}
+
+// The stems of a flower in the arrangements that do.
+pub spec fn stems_gone(now: [Outcome], goes_ahead: [Bool], flower: Int) -> Int {
+  range_list(0, now.size)
+    .sum(index => if goes_ahead[index] { stems_given(now[index], flower) } else { 0 })
 }

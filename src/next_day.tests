@@ -64,6 +64,16 @@ test "a batch of bouquets with a warning goes in the cooler, and one with none i
   expect cooler(state) == [10, 0, 1] and state.plan.after_list.bunches == [0, 1, 0]
 }
 
+test "the question says how many orders and batches will be kept back" {
+  (sheet, counts) = each(
+    (with_cafe(waiting_bride()), "1 order"),
+    (with_bouquets(waiting_bride()), "1 batch of bouquets"),
+  )
+
+  var state = App(sheet)
+  expect type_keys(edit state, "4n").contains("But {counts} will be kept back.")
+}
+
 test "the day doesn't end if the cooler can't hold the stems that are kept back" {
   var sheet = with_cafe(waiting_bride())
   sheet.change_flower(white_rose, flower => {
@@ -107,5 +117,15 @@ test "the next day has just the orders and stems that she has, if she heeds ever
   expect state.sheet.orders == waiting
   for index, flower in sheet.flowers {
     expect cooler(state)[index] == flower.in_hand() - made.sum(outcome => outcome.stems_of(index))
+  }
+}
+
+test "the question counts just the bench list's warnings" (seed: u32) {
+  state = App(model.contested_sheet(seed))
+  (heading, noun) = each(("ORDERS TO MAKE", "order"), ("SHOP BOUQUETS", "batch"))
+  warnings = warnings_under(heading, report.bench_list(state.sheet, state.plan))
+  question = report.kept_back(state.plan) else ""
+  for told in 1..=5 {
+    expect question.contains(" {told} {noun}") == (told == warnings.count(is_warned => is_warned))
   }
 }

@@ -201,6 +201,12 @@ table status(is_made_now: Bool, is_made_after_list: Bool) -> Status {
 pub data HeadStart { orders: List<Bool>, bouquets: List<Bool> }
 
 pub fn Plan.head_start(self) -> HeadStart {
+  claim result.orders.size == @bench.orders.outcomes.size
+  claim result.bouquets.size == @bench.shop.batches.outcomes.size
+  claim every index, outcome in @bench.orders.outcomes {
+    if result.orders[index] { outcome is :filled(_) }
+  }
+
   (orders, batches) = (@bench.orders.outcomes, @bench.shop.batches.outcomes)
 
   // Nothing is promised to a shop bouquet.
@@ -209,37 +215,72 @@ pub fn Plan.head_start(self) -> HeadStart {
   HeadStart { orders: copy answers[..orders.size], bouquets: copy answers[orders.size..] }
 }
 
+// How many orders, and how many batches of shop bouquets, have a warning on the bench list.
+pub fn Plan.kept_back(self) -> (Size, Size) {
+  made = @head_start()
+  on_bench = @bench.orders.outcomes.count(outcome => outcome is :filled(_))
+  (on_bench - made.orders.count(is_made => is_made), made.bouquets.count(is_made => not is_made))
+}
+
+// For each flower, the leftovers and the stems of whatever isn't made after all.
+fn Outlook.unused_stems(self, made: HeadStart) -> List<Int> {
+  require made.orders.size == @orders.outcomes.size
+  require made.bouquets.size == @shop.batches.outcomes.size
+
+  claim result.size == @shop.batches.leftover.size
+  claim every flower, stems in result {
+    stems >= 0
+      and stems + stems_made_up(self, made, flower)
+        == stems_used(@orders.outcomes, flower)
+          + stems_used(@shop.batches.outcomes, flower)
+          + @shop.batches.leftover[flower]
+  }
+
+  List.filled_by(@shop.batches.leftover.size, flower => {
+    @shop.batches.leftover[flower]
+      + head_start.stems_kept_back(@orders.outcomes, made.orders, flower)
+      + head_start.stems_kept_back(@shop.batches.outcomes, made.bouquets, flower)
+  })
+}
+
 pub data CoolerFull { flower: Text }
 
-// The sheet after everything on the bench list has been made. Prices stay, as tomorrow's guesses.
+// The sheet after she has made all that has no warning on the bench list. Prices stay, as
+// tomorrow's guesses.
 pub fn Plan.next_day(self, take sheet: Sheet) -> Sheet {
-  require @bench.shop.batches.leftover.size == sheet.flowers.size
-  require @bench.orders.outcomes.size == sheet.orders.size
+  proved require follows_from(sheet, self)
 
   spec today = old sheet
-  spec leftover = @bench.shop.batches.leftover
-  claim fails == any stems in leftover { stems > max_stems }
+  claim fails == any index in 0..today.flowers.size {
+    stems_not_made_up(today, @bench, @head_start(), index) > max_stems
+  }
 
-  // Every leftover stem goes in the cooler, and nothing of today's buying stays.
+  // Every stem that wasn't made up goes in the cooler, and nothing of today's buying stays.
   claim if succeeds {
     result.flowers.size == today.flowers.size and every index, flower in result.flowers {
-      starts_afresh(flower, today.flowers[index], leftover[index])
+      starts_afresh(
+        flower,
+        today.flowers[index],
+        stems_not_made_up(today, @bench, @head_start(), index),
+      )
     }
   }
 
   // The orders that weren't made stay, in the same order.
   claim if succeeds {
-    result.orders == unfinished(today.orders, @bench.orders.outcomes, 0)
+    result.orders == unfinished(today.orders, @head_start().orders, 0)
       and result.bouquets == today.bouquets
       and result.buying == today.buying
   }
 
-  for index, stems in @bench.shop.batches.leftover {
+  made = @head_start()
+  unused = @bench.unused_stems(made)
+  for index, stems in unused {
     invariant every done in 0..index {
-      starts_afresh(sheet.flowers[done], today.flowers[done], leftover[done])
+      starts_afresh(sheet.flowers[done], today.flowers[done], unused[done])
     }
 
-    invariant every later in index..leftover.size { sheet.flowers[later] == today.flowers[later] }
+    invariant every later in index..unused.size { sheet.flowers[later] == today.flowers[later] }
 
     cooler = Stems.of(stems) else fail CoolerFull { flower: sheet.flowers[index].name }
     sheet.change_flower(index, flower => {
@@ -253,10 +294,9 @@ pub fn Plan.next_day(self, take sheet: Sheet) -> Sheet {
   }
 
   for order in reverse 0..sheet.orders.size {
-    invariant sheet.orders
-      == today.orders[..order] + unfinished(today.orders, @bench.orders.outcomes, order)
+    invariant sheet.orders == today.orders[..order] + unfinished(today.orders, made.orders, order)
 
-    if @bench.makes(order) { _ = sheet.remove_recipe(:order, order) }
+    if made.orders[order] { _ = sheet.remove_recipe(:order, order) }
   }
 
   sheet

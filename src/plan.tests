@@ -69,6 +69,7 @@ test "following the list, a bunch at a time, makes the orders that it promised" 
   expect plan.bench.spent() == promised.after_list.spent()
 }
 
+// On this bench list, the spray and the jam jars have warnings.
 test "the next day starts with the leftovers and the unfinished orders" {
   var sheet = sample.morning()
   for index, bunches in [2, 2, 2, 0, 2, 1, 1] {
@@ -76,9 +77,9 @@ test "the next day starts with the leftovers and the unfinished orders" {
   }
 
   tomorrow = Plan(sheet).next_day(sheet)
-  expect tomorrow.flowers.map(flower => flower.in_hand()) == [0, 0, 0, 0, 1, 0, 3]
+  expect tomorrow.flowers.map(flower => flower.in_hand()) == [8, 20, 0, 0, 4, 15, 13]
   expect tomorrow.flowers.all(flower => flower.spent() == 0 and flower.supply is none)
-  expect tomorrow.orders.map(order => order.name) == ["Mrs Lind, anniversary"]
+  expect tomorrow.orders.map(order => order.name) == ["Hale funeral spray", "Mrs Lind, anniversary"]
 }
 
 test "leftovers that the cooler can't hold aren't dropped" {

@@ -93,14 +93,24 @@ spec fn starts_afresh(flower: Flower, yesterday: Flower, leftover: Int) -> Bool 
     and flower.price == yesterday.price
 }
 
+// The stems of a flower that are in hand, less those in what goes ahead at the bench.
+pub spec fn stems_not_made_up(sheet: Sheet, bench: Outlook, made: HeadStart, flower: Int) -> Int {
+  stems_after(sheet.flowers[flower], 0) - stems_made_up(bench, made, flower)
+}
+
+spec fn stems_made_up(bench: Outlook, made: HeadStart, flower: Int) -> Int {
+  head_start.stems_gone(bench.orders.outcomes, made.orders, flower)
+    + head_start.stems_gone(bench.shop.batches.outcomes, made.bouquets, flower)
+}
+
 // The orders from this one on that aren't made.
-spec fn unfinished(orders: [Recipe], outcomes: [Outcome], from: Int) -> [Recipe] {
-  require 0 <= from, orders.size == outcomes.size
+pub spec fn unfinished(orders: [Recipe], is_made: [Bool], from: Int) -> [Recipe] {
+  require 0 <= from, orders.size == is_made.size
   decreases orders.size - from
 
   if from >= orders.size { return [] }
-  rest = unfinished(orders, outcomes, from + 1)
-  if outcomes[from] is :filled(_) { rest } else { [orders[from]] + rest }
+  rest = unfinished(orders, is_made, from + 1)
+  if is_made[from] { rest } else { [orders[from]] + rest }
 }
 
 // Once she has the stems that the list would give her, the bench makes just the orders that it

@@ -158,6 +158,20 @@ fn takings(sheet: Sheet, bench: Outlook) -> List<Line> {
   }))
 }
 
+// What the question before the next day says of the bench list's warnings, if it has any.
+pub fn kept_back(plan: Plan) -> Text? {
+  (order_count, batch_count) = plan.kept_back()
+  var counts = List<Text>()
+  if order_count > 0 { counts.push(order_count.with_noun("order", "orders")) }
+  if batch_count > 0 {
+    counts.push("{batch_count.with_noun("batch", "batches")} of bouquets")
+  }
+
+  if counts.is_empty() { return none }
+
+  "But {counts.join(" and ")} will be kept back. What has a warning counts as not made, so such an order stays, and the stems go in the cooler."
+}
+
 // What a change to the sheet did to the plan, as sentences that each begin with a space. Rows are
 // only compared if they're still the same rows.
 pub fn changes(before: Sheet, old_plan: Plan, after: Sheet, new_plan: Plan) -> Text {
