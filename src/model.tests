@@ -125,3 +125,31 @@ pub fn contested_sheet(seed: u32) -> Sheet {
 
   made
 }
+
+// A sheet whose substitutes tangle its flowers together. It has few prices, so many lists tie.
+pub fn tangled_sheet(edit rng: random.Rng, rows: Size, order_count: Size) -> Sheet {
+  var made = Sheet.new()
+  for index in 0..rows {
+    var flower = Flower {
+      name: "Flower {index}",
+      bunch_size: [5, 10][rng.below(2)],
+      price: Money.units([800, 1000][rng.below(2)]),
+      cooler: rng.below(3),
+    }
+
+    if rng.below(4) == 0 { flower.set_left(rng.below(4)) }
+    made.put_flower(index, flower)
+  }
+
+  for _ in 0..order_count {
+    needs = List.filled_by(1 + rng.below(2), _ => {
+      var choices = List<Size>()
+      for _ in 0..3 { choices.push_unique(rng.below(rows)) }
+      Need { stems: 1 + rng.below(20), choices }
+    })
+
+    made.insert_recipe(:order, 0, Recipe { name: "Recipe", price: 50, needs })
+  }
+
+  made
+}
