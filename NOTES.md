@@ -1,10 +1,6 @@
 # Notes
 
 ## Open questions
-- **Should the list stay as it is while I follow it?** It's worked out again after each purchase.
-  Where substitutes tangle many flowers together, the cheapest list may then change by a few percent
-  either way, and ask for a flower that I've already passed. It could be saved with the sheet, and
-  only change when a price, a stall or an order does, or when I buy something else.
 - **May "Rose" and "Roses" be two flowers?** They may, if I add both on the Market tab, and their
   stems aren't pooled. An order gets the one that it spells exactly. The second could be refused.
 - **Where should a sheet go if it can't be saved?** It's only printed at the end, so it's lost if the
@@ -19,8 +15,8 @@
 3. An order never loses out to a lower one, and is only turned down if there's no way to make it
    along with the higher orders that are being made.
 4. An arrangement gets all of its stems or none, so one that can't be finished holds nothing back.
-5. If I buy what the list says, I can make every order that it promised. The list is in whole
-   bunches, and never asks for more than the stall has.
+5. If I buy just what the list says, I visit each stall once, pay what it said, and can make every
+   order that it promised. The list is in whole bunches, and never asks for more than the stall has.
 6. Every cent that I spend is charged to one arrangement or to the leftovers.
 7. What I typed is still there after a crash, and a file that can't be read is never overwritten.
 8. An order never gets a substitute just so that a lower order can have the flower that it asked
@@ -41,6 +37,12 @@
   bench, for what the orders get once either list is bought, and for what the first-choice list buys.
 - The list buys first choices unless I switch it. The cheapest list is chosen by cost alone, so it
   may not buy what would let a higher order have its first choice.
+- When I buy some or all of a flower's listed bunches at the sheet's price, either list loses just
+  those. It's the same list when I print it or open the sheet again, and undo brings back the one
+  that I had. Any other change to a flower, an order or the choice of list works it out afresh.
+- A sheet that I've edited by hand has a list that keeps every rule. It's only held if the list for
+  the edited sheet would have had all that I've bought from it.
+- The saving in the market's title compares what's left of my list with what `m` would give me.
 - Nothing is bought for an order that the market can't complete, or for shop bouquets.
 - On the first-choice list, a substitute that's already in hand doesn't stop the flower that was
   asked for from being bought. On the cheapest list it does.

@@ -17,6 +17,8 @@ the table and `q` quits.
 | Orders, Bouquets | `a` `e` `c` `d` add, edit, copy or delete, `+` `-` raise or lower priority. The top one is filled first |
 | Bench | `n` start the next day, with the leftovers in the cooler. What has a warning is kept back |
 
+While you buy what's listed, at the sheet's prices, the rest of the list stays as it is.
+
 An order's stems are typed as `18 white roses, 6 peonies or ranunculus`. Each flower after an `or`
 is a substitute that the customer allows. If a flower isn't on the sheet yet, you're asked for it.
 
@@ -72,6 +74,7 @@ and for those after the list is bought:
   9,200 flowers.
 - That the list is the cheapest and has no spare bunch, against trying every way on small sheets,
   and what switching lists would save. Larger sheets are compared with the lists for their parts.
+- That the list is held while you follow it, also after the file is edited by hand.
 - Reading what's typed, which edit each key and form makes, taking back a purchase, and undo.
 - The words and numbers on the screen and in the printed list, including each order's status, and
   that each warning is under the order or bouquet that it's about.

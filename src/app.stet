@@ -3,6 +3,7 @@
 import ./entry { UnknownFlower }
 import ./flower { Bunches, bunches_in, cents_after, max_bunches, max_stems, stems_after }
 import ./forms { Form, WrongField }
+import ./held_list
 import ./plan { Plan, follows_from, stems_not_made_up, unfinished }
 import ./report
 import ./sheet { Kind, Sheet }
@@ -55,9 +56,13 @@ pub fn App.change<E>(edit self, notice: Str, change: fn(edit Sheet) fails E) {
 }
 
 fn App.commit(edit self, take changed: Sheet, notice: Str) {
-  claim @sheet.value == old changed
+  claim @sheet.flowers == (old changed).flowers and @sheet.buying == (old changed).buying
+  claim @sheet.orders == (old changed).orders and @sheet.bouquets == (old changed).bouquets
 
   if changed == @sheet.value { return }
+
+  is_followed = held_list.is_followed(@plan.after_list.bunches, @sheet, changed)
+  changed.purchases_before_list = if is_followed { @plan.purchases_before_list } else { none }
 
   @earlier.push(@sheet)
   @show(Frozen.of(changed), notice)

@@ -81,6 +81,11 @@ pub fn Flower.stems_with(self, bunches: Size) -> Size {
   @in_hand() + bunches * @bunch_size
 }
 
+// The flower as it was when she had made only so many of its purchases.
+pub fn Flower.after_purchases(self, count: Size) -> Flower {
+  Flower { ..self, purchases: @purchases.first_items(count) }
+}
+
 // How many more bunches she could buy.
 pub fn Flower.on_sale(self) -> Bunches {
   claim if @is_sold_out { result == 0 }
@@ -119,7 +124,8 @@ pub fn Flower.set_bought(edit self, bunches: Bunches) {
     }
 
     kept = min(purchase.bunches, missing)
-    if kept > 0 { purchases.push(Purchase { ..purchase, bunches: kept }) }
+    is_taken_back = kept == 0 and purchase.bunches > 0
+    if not is_taken_back { purchases.push(Purchase { ..purchase, bunches: kept }) }
     missing -= kept
   }
 

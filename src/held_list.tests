@@ -1,27 +1,15 @@
 import json
 import random
 import ./app { App }
-import ./entry
-import ./flower { Flower }
+import ./flower { Flower, Purchase }
 import ./model
+import ./money { Money }
 import ./screen { down, type_keys }
-import ./sheet { Buying, Recipe, Sheet }
+import ./sheet { Buying, Sheet }
 import ./sheet_file
 
-// A tulip or an iris is as cheap as the other, so the search may settle on either.
-fn lobby_morning() -> Sheet {
-  var sheet = Sheet.new()
-  sheet.buying = :cheapest
-  sheet.put_flower(0, Flower { name: "Tulip", bunch_size: 10, price: 10 })
-  sheet.put_flower(1, Flower { name: "Freesia", bunch_size: 5, price: 8 })
-  sheet.put_flower(2, Flower { name: "Iris", bunch_size: 10, price: 10 })
-  needs = entry.needs(sheet, "12 Tulip or Iris or Freesia")
-  sheet.insert_recipe(:order, 0, Recipe { name: "Lobby", price: 50, needs })
-  sheet
-}
-
 fn list_after(keys: Str) -> List<Size> {
-  var state = App(lobby_morning())
+  var state = App(model.lobby_morning())
   _ = type_keys(edit state, keys)
   state.plan.after_list.bunches
 }
@@ -38,6 +26,23 @@ test "undo brings back the list that she had" {
 
 test "a flower that sells out reworks the list that she was following" {
   expect list_after("{down} {down}s") == [1, 0, 0]
+}
+
+test "so does buying more than is listed, or at another price" {
+  expect list_after("{down}b3\r\r") == [0, 0, 0]
+
+  var state = App(model.lobby_morning())
+  _ = type_keys(edit state, each("+", "{down}b1\r9\r", "{down} +", "{down} -"))
+  expect state.sheet.purchases_before_list is none
+}
+
+test "a purchase of no bunches, from a file, doesn't make her lose her place" {
+  var sheet = model.lobby_morning()
+  nothing = Purchase { bunches: 0, bunch_size: 5, price: 8 }
+  sheet.change_flower(1, flower => flower.purchases = [nothing])
+  var state = App(sheet)
+  state.buy_as_listed(1)
+  expect state.plan.after_list.bunches == [0, 0, 1]
 }
 
 fn reopened(state: App) -> App {
@@ -84,5 +89,57 @@ test "one walk past 40 stalls buys the list, for what it said, and makes its 40 
   expect state.plan.bench.spent() == promised.spent()
   for order in 0..40 {
     expect (state.plan.status(order) is :ready) == promised.makes(order)
+  }
+}
+
+test "what switching lists would save is right while she follows one" (seed: u32, buying: Buying) {
+  var rng = random.new(seed), sheet = model.tangled_sheet(edit rng, 6, 4)
+  sheet.buying = buying
+  var state = App(sheet)
+  for row in 0..3 { state.buy_as_listed(row) }
+
+  before = copy state.plan.value
+  state.switch_buying()
+  rise = state.plan.after_list.spent() - before.after_list.spent()
+  expect before.saving == if buying is :cheapest { rise } else { -rise }
+}
+
+fn edit_by_hand(edit sheet: Sheet, edit rng: random.Rng) {
+  (row, few) = (rng.below(sheet.flowers.size), rng.below(4))
+  match rng.below(11) {
+    0 => sheet.change_flower(row, flower => flower.price = Money.units(500 * few))
+    1 => sheet.change_flower(row, flower => flower.bunch_size = 1 + 4 * few)
+    2 => sheet.change_flower(row, flower => flower.cooler = 5 * few)
+    3 => sheet.change_flower(row, flower => flower.supply = few)
+    4 => sheet.change_flower(row, flower => flower.is_sold_out = true)
+    5 => sheet.change_flower(row, flower => flower.set_bought(few))
+    6 => sheet.put_flower(sheet.flowers.size, Flower { name: "Fern", bunch_size: 1, price: 1 })
+    7 => { _ = sheet.remove_recipe(:order, few) }
+    8 => sheet.insert_recipe(:order, 0, sheet.orders[few])
+    9 => sheet.buying = Buying.all[few % 2]
+    else => sheet.purchases_before_list = sheet.flowers.map(_ => Size(rng.below(3)))
+  }
+}
+
+test "a sheet that's edited by hand has as good a list as a new one, and it's then held" (
+  seed: u32,
+  buying: Buying,
+) {
+  var rng = random.new(seed), sheet = model.tangled_sheet(edit rng, 6, 4)
+  sheet.buying = buying
+  var state = App(sheet)
+  for _ in 0..3 { state.buy_as_listed(rng.below(6)) }
+
+  sheet = state.sheet.value
+  edit_by_hand(edit sheet, edit rng)
+  state = App(sheet)
+  sheet.purchases_before_list = none
+  expect state.plan.after_list.spent() == App(sheet).plan.after_list.spent()
+
+  var list = copy state.plan.after_list.bunches
+  for row in 0..6 {
+    state.buy_as_listed(row)
+    list[row] = 0
+    expect state.plan.after_list.bunches == list
   }
 }

@@ -1,5 +1,6 @@
 // Small markets for generated tests, and a slow model that's written from the spec's words.
 import random
+import ./entry
 import ./flower { Bunches, Flower }
 import ./money { Money }
 import ./needs { Need }
@@ -151,5 +152,17 @@ pub fn tangled_sheet(edit rng: random.Rng, rows: Size, order_count: Size) -> She
     made.insert_recipe(:order, 0, Recipe { name: "Recipe", price: 50, needs })
   }
 
+  made
+}
+
+// A tulip or an iris is as cheap as the other, so the search may settle on either.
+pub fn lobby_morning() -> Sheet {
+  var made = Sheet.new()
+  made.buying = :cheapest
+  made.put_flower(0, Flower { name: "Tulip", bunch_size: 10, price: 10 })
+  made.put_flower(1, Flower { name: "Freesia", bunch_size: 5, price: 8 })
+  made.put_flower(2, Flower { name: "Iris", bunch_size: 10, price: 10 })
+  needs = entry.needs(made, "12 Tulip or Iris or Freesia")
+  made.insert_recipe(:order, 0, Recipe { name: "Lobby", price: 50, needs })
   made
 }

@@ -4,6 +4,7 @@ import ./bouquets { Bouquets, follows_recipes, lines_take_turns, makes_the_most 
 import ./costs { Costs, is_fair }
 import ./flower { Flower, Stems, bunches_in, cents_after, max_bunches, max_stems, stems_after }
 import ./head_start
+import ./held_list
 import ./money { Cents, Money }
 import ./needs { Need }
 import ./sheet { Recipe, Sheet }
@@ -25,6 +26,9 @@ pub data Plan {
   after_list: Outlook,
   whole_market: Allocation,  // If she bought everything on sale.
   saving: Money,             // How much less the cheapest list costs than the first-choice one.
+
+  // What the sheet has to note, for this list to be held.
+  purchases_before_list: List<Size>,
 }
 
 // An order is `outranked` if it could be made now, but a higher one will take its stems once the
@@ -73,7 +77,7 @@ pub fn Plan.new(sheet: Sheet) -> Plan {
   (market, orders) = (shopping.stock_with_all_on_sale(sheet.flowers), needs_of(sheet.orders))
   whole_market = allocation.allocate(market, orders)
 
-  lists = shopping.lists(sheet.flowers, filled_needs(sheet.orders, whole_market))
+  (lists, purchases_before_list) = held_list.lists(sheet, filled_needs(sheet.orders, whole_market))
   bunches = match sheet.buying {
     :first_choice => lists.first_choice
     :cheapest => lists.cheapest
@@ -102,6 +106,7 @@ pub fn Plan.new(sheet: Sheet) -> Plan {
     whole_market,
     saving: shopping.cost(sheet.flowers, lists.first_choice)
       - shopping.cost(sheet.flowers, lists.cheapest),
+    purchases_before_list,
   }
 }
 

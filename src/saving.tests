@@ -5,6 +5,7 @@ import server/scenarios {
 }
 import sim
 import ./main
+import ./model
 import ./sample
 import ./sheet_file
 
@@ -150,5 +151,19 @@ test "a file that's spoiled while the sheet is open is left alone" with scenario
 
     app.type_text("q")
     expect app.wait_for_exit(5s) == 1 and read_file("day.json") == "shopping list"
+  })
+}
+
+test "the list that she's following is the same when it's printed or opened again" with scenarios {
+  on_sample_morning(() => {
+    write_file("day.json", sheet_file.encode(model.lobby_morning()))
+    first = start()
+    first.type_text("\x1b[B q")
+    expect first.wait_for_exit(5s) == 0
+    expect run_command("day.json --print").stdout.ends_with("BUY\n1 bunch of Iris: 10.00\n")
+
+    second = start()
+    second.type_text("\x1b[B\x1b[B ")
+    expect shows(second, "Bought 1 bunch of Iris at 10.00. To buy: Iris 1→0.")
   })
 }

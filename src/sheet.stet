@@ -22,6 +22,9 @@ pub type Sheet {
   pub readonly orders: List<Recipe> = [],
   pub readonly bouquets: List<Recipe> = [],
   pub buying: Buying = :first_choice,
+
+  // While she's following the list, how many purchases of each flower came before it.
+  pub purchases_before_list: List<Size>? = none,
 }
   claim every recipe in @orders { recipe.names_only_first(@flowers.size) }
   claim every recipe in @bouquets { recipe.names_only_first(@flowers.size) }

@@ -22,9 +22,13 @@ pub data Lists { first_choice: List<Size>, cheapest: List<Size> }
 
 // The needs have to be ones that the market can meet, in order of priority.
 pub fn lists(flowers: [Flower], needs: [Need]) -> Lists {
-  all_on_sale = flowers.map(flower => Size(flower.on_sale()))
-  first_choice = improve(flowers, pin_first_choices(flowers, needs), all_on_sale)
+  first_choice = first_choice_list(flowers, needs)
   Lists { first_choice, cheapest: improve(flowers, needs, first_choice) }
+}
+
+pub fn first_choice_list(flowers: [Flower], needs: [Need]) -> List<Size> {
+  all_on_sale = flowers.map(flower => Size(flower.on_sale()))
+  improve(flowers, pin_first_choices(flowers, needs), all_on_sale)
 }
 
 pub fn cost(flowers: [Flower], bunches: [Size]) -> Money {

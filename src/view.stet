@@ -8,7 +8,7 @@ import ./money { Money }
 import ./plan { Status }
 import ./report { Emphasis, Line, amount }
 import ./sample
-import ./sheet { Kind }
+import ./sheet { Buying, Kind }
 
 part view_dialogs, view_forms, view_market, view_recipes
 

@@ -175,6 +175,11 @@ test "what the cheapest list saves is shown on either list" {
   expect screen_after("mm").contains("To buy 216.50")
 }
 
+test "a list that costs more isn't said to save anything" {
+  expect market_title(:first_choice, -2) == "Buying first choices"
+  expect market_title(:cheapest, -2).ends_with("first choices would save 2.00 (m)")
+}
+
 test "a shop bouquet shows the stems that it will get once the list is bought" {
   screen = screen_after("3")
   expect screen.contains("these leftovers make 1: │\n│ 5 Tulip │\n│ 2 Freesia │\n│ 1 Eucalyptus │")

@@ -24,7 +24,8 @@ fn market(edit state: App) {
 
   ui.with_size((width, rows) => {
     shown = FlowerColumn.all.filter(column => width >= full_width or narrow_columns.has(column))
-    ui.panel(market_title(state), height: :fill, () => flower_table(edit state, shown))
+    title = market_title(state.sheet.buying, state.plan.saving)
+    ui.panel(title, height: :fill, () => flower_table(edit state, shown))
 
     // Both panels have a border and a heading. The flowers get at least half of the room.
     wanted = max(state.sheet.orders.size, 1) + 3
@@ -57,12 +58,14 @@ fn welcome(edit state: App) {
   }
 }
 
-fn market_title(state: App) -> Text {
-  saving = amount(state.plan.saving)
-  match state.sheet.buying {
-    :first_choice if state.plan.saving == 0 => "Buying first choices"
-    :first_choice => "Buying first choices · substitutes would save {saving} (m)"
-    :cheapest => "Buying the cheapest allowed · saves {saving} on first choices (m)"
+// A list that's held is compared with a new search, so on a large sheet the saving can be negative.
+fn market_title(buying: Buying, saving: Money) -> Text {
+  match buying {
+    :first_choice if saving <= 0 => "Buying first choices"
+    :first_choice => "Buying first choices · substitutes would save {amount(saving)} (m)"
+    :cheapest if saving < 0 =>
+      "Buying the cheapest found · first choices would save {amount(-saving)} (m)"
+    :cheapest => "Buying the cheapest allowed · saves {amount(saving)} on first choices (m)"
   }
 }
 

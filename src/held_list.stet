@@ -1,0 +1,63 @@
+// Keeps the shopping list as it is while she follows it.
+//
+// A new search after each purchase could settle on another list. So the sheet notes how many
+// purchases of each flower she had made when the list was worked out. The search is run again from
+// there, which gives the same list, and what she has bought since is ticked off. The list itself
+// isn't saved, so no edit of the file can make it out of date.
+import ./flower { Flower }
+import ./needs { Need }
+import ./sheet { Buying, Sheet }
+import ./shopping { Lists }
+
+// Returns the list that she's following and the one that she'd get by switching, along with how
+// many purchases of each flower came before hers. If she has left it, it starts again from here.
+pub fn lists(sheet: Sheet, needs: [Need]) -> (Lists, List<Size>) {
+  flowers = sheet.flowers
+  if sheet.purchases_before_list is some(counts) and counts.size == flowers.size {
+    start = List.filled_by(flowers.size, index => flowers[index].after_purchases(counts[index]))
+    if tick_off(search(start, needs, sheet.buying), start, flowers) is some(rest) {
+      held = match sheet.buying {
+        :first_choice => Lists { first_choice: rest, cheapest: search(flowers, needs, :cheapest) }
+        :cheapest => Lists { first_choice: search(flowers, needs, :first_choice), cheapest: rest }
+      }
+
+      return (held, purchase_counts(start))
+    }
+  }
+
+  (shopping.lists(flowers, needs), purchase_counts(flowers))
+}
+
+// Whether all that has changed, of what the list depends on, is that some of it has been bought.
+pub fn is_followed(list: [Size], before: Sheet, after: Sheet) -> Bool {
+  after.orders == before.orders
+    and after.buying == before.buying
+    and tick_off(list, before.flowers, after.flowers) is not none
+}
+
+// What's left of a list, or none if the flowers have changed in any way but by buying from it.
+fn tick_off(list: [Size], before: [Flower], after: [Flower]) -> List<Size>? {
+  if after.size != before.size { return none }
+
+  var rest = List<Size>()
+  for index, earlier in before {
+    later = after[index]
+    if later.after_purchases(earlier.purchases.size) != earlier { return none }
+    more = later.bought() - earlier.bought()
+    if more > list[index] or later.in_hand() != earlier.stems_with(more) { return none }
+    rest.push(list[index] - more)
+  }
+
+  rest
+}
+
+fn search(flowers: [Flower], needs: [Need], buying: Buying) -> List<Size> {
+  match buying {
+    :first_choice => shopping.first_choice_list(flowers, needs)
+    :cheapest => shopping.lists(flowers, needs).cheapest
+  }
+}
+
+fn purchase_counts(flowers: [Flower]) -> List<Size> {
+  flowers.map(flower => Size(flower.purchases.size))
+}
