@@ -52,6 +52,8 @@ and for those after the list is bought:
   to a cent, and nothing if it isn't made. It earns its price less that. The takings are the prices
   of the orders and bouquets that are made.
 - Buying adds just the new bunches' stems and price, and changes no order and no other flower.
+- Buying some or all of a flower's listed bunches at the sheet's price takes just those off the list,
+  and changes nothing else on it. That `b` makes such a purchase is only tested.
 - Counting a stall leaves just that many bunches on sale, up to the most that the sheet holds.
 - The check behind the bench list's warnings only lets an order or a batch of bouquets go ahead if
   there are still the stems that the other orders were promised.
@@ -74,7 +76,7 @@ and for those after the list is bought:
   9,200 flowers.
 - That the list is the cheapest and has no spare bunch, against trying every way on small sheets,
   and what switching lists would save. Larger sheets are compared with the lists for their parts.
-- That the list is held while you follow it, also after the file is edited by hand.
+- That a sheet that's edited by hand gets as good a list as a new one, on small sheets.
 - Reading what's typed, which edit each key and form makes, taking back a purchase, and undo.
 - The words and numbers on the screen and in the printed list, including each order's status, and
   that each warning is under the order or bouquet that it's about.

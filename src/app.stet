@@ -3,8 +3,8 @@
 import ./entry { UnknownFlower }
 import ./flower { Bunches, bunches_in, cents_after, max_bunches, max_stems, stems_after }
 import ./forms { Form, WrongField }
-import ./held_list
-import ./plan { Plan, follows_from, stems_not_made_up, unfinished }
+import ./held_list { is_bought_from, loses_just_those }
+import ./plan { Plan, follows_from, has_the_held_list, stems_not_made_up, unfinished }
 import ./report
 import ./sheet { Kind, Sheet }
 
@@ -38,6 +38,7 @@ pub type App {
 }
   claim @plan.value == Plan(@sheet.value)
   claim follows_from(@sheet.value, @plan.value)
+  claim has_the_held_list(@sheet.value, @plan.value)
 
   // The sheet is only saved when its revision changes.
   claim every method {
@@ -59,6 +60,15 @@ fn App.commit(edit self, take changed: Sheet, notice: Str) {
   claim @sheet.flowers == (old changed).flowers and @sheet.buying == (old changed).buying
   claim @sheet.orders == (old changed).orders and @sheet.bouquets == (old changed).bouquets
 
+  // If all that she did was to buy from the list, it loses just those bunches.
+  spec before = (old self).sheet.value
+  spec list = (old self).plan.after_list.bunches
+  claim if @sheet.orders == before.orders
+      and @sheet.buying == before.buying
+      and is_bought_from(list, before.flowers, @sheet.flowers) {
+    loses_just_those(list, before.flowers, @sheet.flowers, @plan.after_list.bunches)
+  }
+
   if changed == @sheet.value { return }
 
   is_followed = held_list.is_followed(@plan.after_list.bunches, @sheet, changed)
@@ -66,6 +76,9 @@ fn App.commit(edit self, take changed: Sheet, notice: Str) {
 
   @earlier.push(@sheet)
   @show(Frozen.of(changed), notice)
+  if is_followed {
+    proof plan.buying_only_ticks_off(before, (old self).plan.value, @sheet.value, @plan.value)
+  }
 }
 
 pub fn App.undo(edit self) {
@@ -92,6 +105,12 @@ pub fn App.buy(edit self, row: Size, more: Int) {
   claim if more >= 0 and bunches_in(before.purchases) + more <= max_bunches {
     stems_after(@sheet.flowers[row], 0) == stems_after(before, more)
       and cents_after(@sheet.flowers[row], 0) == cents_after(before, more)
+  }
+
+  // Buying what's listed never sends her to another stall, or back to this one for more.
+  spec list = (old self).plan.after_list.bunches
+  claim if 0 <= more <= list[row] {
+    @plan.after_list.bunches == list.with_item_at(row, list[row] - more)
   }
 
   flower = @sheet.flowers[row]
@@ -122,6 +141,7 @@ pub fn App.buy_as_listed(edit self, row: Size) {
   claim stems_after(@sheet.flowers[row], 0) == promised.stock[row]
   claim cents_after(@sheet.flowers[row], 0)
     == cents_after((old self).sheet.flowers[row], promised.bunches[row])
+  claim @plan.after_list.bunches == promised.bunches.with_item_at(row, 0)
 
   listed = @plan.after_list.bunches[row]
   if listed > 0 {

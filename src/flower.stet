@@ -112,15 +112,14 @@ pub fn Flower.set_bought(edit self, bunches: Bunches) {
   claim if more >= 0 {
     stems_after(self, 0) == stems_after(old self, more)
       and cents_after(self, 0) == cents_after(old self, more)
+      and @purchases.first_items((old @purchases).size) == old @purchases
   }
 
   var purchases = List<Purchase>(), missing = Int(bunches)
   for at, purchase in @purchases {
     invariant missing >= 0 and bunches_in(purchases) + missing == bunches
     invariant if more >= 0 {
-      missing == more + bunches_in(@purchases[at..])
-        and stems_in(purchases) == stems_in(@purchases[..at])
-        and cents_in(purchases) == cents_in(@purchases[..at])
+      missing == more + bunches_in(@purchases[at..]) and purchases == @purchases[..at]
     }
 
     kept = min(purchase.bunches, missing)

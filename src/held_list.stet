@@ -4,7 +4,7 @@
 // purchases of each flower she had made when the list was worked out. The search is run again from
 // there, which gives the same list, and what she has bought since is ticked off. The list itself
 // isn't saved, so no edit of the file can make it out of date.
-import ./flower { Flower }
+import ./flower { Flower, bunches_in, stems_after }
 import ./needs { Need }
 import ./sheet { Buying, Sheet }
 import ./shopping { Lists }
@@ -37,6 +37,11 @@ pub fn is_followed(list: [Size], before: Sheet, after: Sheet) -> Bool {
 
 // What's left of a list, or none if the flowers have changed in any way but by buying from it.
 fn tick_off(list: [Size], before: [Flower], after: [Flower]) -> List<Size>? {
+  require list.size == before.size
+
+  claim (result is not none) == is_bought_from(list, before, after)
+  claim if result is some(rest) { loses_just_those(list, before, after, rest) }
+
   if after.size != before.size { return none }
 
   var rest = List<Size>()
@@ -60,4 +65,51 @@ fn search(flowers: [Flower], needs: [Need], buying: Buying) -> List<Size> {
 
 fn purchase_counts(flowers: [Flower]) -> List<Size> {
   flowers.map(flower => Size(flower.purchases.size))
+}
+
+// Whether each flower only has new purchases, in today's bunches and of no more than are listed.
+pub spec fn is_bought_from(list: [Size], before: [Flower], after: [Flower]) -> Bool {
+  list.size == before.size
+    and after.size == before.size
+    and every index, earlier in before { only_buys(earlier, after[index], list[index]) }
+}
+
+spec fn only_buys(earlier: Flower, later: Flower, listed: Int) -> Bool {
+  earlier.purchases.size <= later.purchases.size
+    and later.purchases[..earlier.purchases.size] == earlier.purchases
+    and Flower { ..later, purchases: earlier.purchases } == earlier
+    and bought_between(earlier, later) <= listed
+    and stems_after(later, 0) == stems_after(earlier, bought_between(earlier, later))
+}
+
+pub spec fn loses_just_those(
+  list: [Size],
+  before: [Flower],
+  after: [Flower],
+  rest: [Size],
+) -> Bool {
+  rest.size == list.size and every index, listed in list {
+    rest[index] == listed - bought_between(before[index], after[index])
+  }
+}
+
+spec fn bought_between(earlier: Flower, later: Flower) -> Int {
+  bunches_in(later.purchases) - bunches_in(earlier.purchases)
+}
+
+// With the counts that came with a list, the search starts from the same flowers as it did then.
+pub proof fn the_list_is_held(sheet: Sheet, later: Sheet, needs: [Need]) {
+  require later.buying == sheet.buying
+
+  claim if lists(sheet, needs) returns (had, counts)
+      and lists(later, needs) returns (has, _)
+      and later.purchases_before_list == counts
+      and is_bought_from(had.chosen(sheet.buying), sheet.flowers, later.flowers) {
+    loses_just_those(
+      had.chosen(sheet.buying),
+      sheet.flowers,
+      later.flowers,
+      has.chosen(sheet.buying),
+    )
+  }
 }

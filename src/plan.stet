@@ -4,11 +4,11 @@ import ./bouquets { Bouquets, follows_recipes, lines_take_turns, makes_the_most 
 import ./costs { Costs, is_fair }
 import ./flower { Flower, Stems, bunches_in, cents_after, max_bunches, max_stems, stems_after }
 import ./head_start
-import ./held_list
+import ./held_list { is_bought_from, loses_just_those }
 import ./money { Cents, Money }
 import ./needs { Need }
 import ./sheet { Recipe, Sheet }
-import ./shopping
+import ./shopping { Lists }
 
 part plan_rules
 
@@ -74,15 +74,11 @@ pub fn Plan.new(sheet: Sheet) -> Plan {
   // Both outlooks keep all the rules.
   claim follows_from(sheet, result)
 
-  (market, orders) = (shopping.stock_with_all_on_sale(sheet.flowers), needs_of(sheet.orders))
-  whole_market = allocation.allocate(market, orders)
+  claim has_the_held_list(sheet, result)
 
-  (lists, purchases_before_list) = held_list.lists(sheet, filled_needs(sheet.orders, whole_market))
-  bunches = match sheet.buying {
-    :first_choice => lists.first_choice
-    :cheapest => lists.cheapest
-  }
-
+  whole_market = buy_everything(sheet)
+  (lists, purchases_before_list) = lists_for(sheet, whole_market)
+  bunches = lists.chosen(sheet.buying)
   after_list = outlook(sheet, bunches)
   for index, flower in sheet.flowers {
     if bunches[index] > flower.on_sale() { panic("the list has bunches that aren't on sale") }
@@ -95,6 +91,7 @@ pub fn Plan.new(sheet: Sheet) -> Plan {
     }
   }
 
+  (market, orders) = (shopping.stock_with_all_on_sale(sheet.flowers), needs_of(sheet.orders))
   if sheet.buying is :first_choice
       and not allocation.is_in_turn(market, orders, after_list.orders.outcomes) {
     panic("the list leaves out a first choice that the market has")
@@ -108,6 +105,14 @@ pub fn Plan.new(sheet: Sheet) -> Plan {
       - shopping.cost(sheet.flowers, lists.cheapest),
     purchases_before_list,
   }
+}
+
+fn buy_everything(sheet: Sheet) -> Allocation {
+  allocation.allocate(shopping.stock_with_all_on_sale(sheet.flowers), needs_of(sheet.orders))
+}
+
+fn lists_for(sheet: Sheet, whole_market: Allocation) -> (Lists, List<Size>) {
+  held_list.lists(sheet, filled_needs(sheet.orders, whole_market))
 }
 
 fn outlook(sheet: Sheet, bunches: [Size]) -> Outlook {

@@ -151,3 +151,33 @@ proof fn same_stock_fills_the_same(sheet: Sheet, one: Outlook, other: Outlook, c
 
   if count > 0 { same_stock_fills_the_same(sheet, one, other, count - 1) }
 }
+
+// Buying from the list takes just those bunches off it, once the sheet has the plan's note.
+pub proof fn buying_only_ticks_off(sheet: Sheet, had: Plan, later: Sheet, has: Plan) {
+  require has_the_held_list(sheet, had), has_the_held_list(later, has)
+  require later.orders == sheet.orders, later.buying == sheet.buying
+  require later.purchases_before_list == had.purchases_before_list
+  require is_bought_from(had.after_list.bunches, sheet.flowers, later.flowers)
+
+  claim loses_just_those(
+    had.after_list.bunches, sheet.flowers, later.flowers, has.after_list.bunches,
+  )
+
+  // What she buys only moves from the stall to her hands, so the same orders can be made.
+  prove shopping.stock_with_all_on_sale(later.flowers)
+    == shopping.stock_with_all_on_sale(sheet.flowers)
+
+  held_list.the_list_is_held(sheet, later, filled_needs(sheet.orders, had.whole_market))
+}
+
+// Where a plan's list comes from, so that the lists of two plans can be compared.
+pub spec fn has_the_held_list(sheet: Sheet, plan: Plan) -> Bool {
+  list = plan.after_list.bunches
+  buy_everything(sheet) returns _
+    and plan.whole_market == buy_everything(sheet)
+    and lists_for(sheet, plan.whole_market) returns _
+    and list == lists_for(sheet, plan.whole_market).0.chosen(sheet.buying)
+    and plan.purchases_before_list == lists_for(sheet, plan.whole_market).1
+    and list.size == sheet.flowers.size
+    and every index, flower in sheet.flowers { list[index] <= flower.on_sale() }
+}

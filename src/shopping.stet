@@ -7,6 +7,7 @@ import ./flower { Flower }
 import ./flows
 import ./money { Money }
 import ./needs { Need }
+import ./sheet { Buying }
 import ./trades
 
 // The search runs after every key that changes the sheet, so it stops when it has done this much.
@@ -19,6 +20,13 @@ fn work_limit(flower_count: Size) -> Int {
 // `first_choice` only has substitutes for flowers that can't be had. `cheapest` has any that are
 // allowed and save money, and never costs more.
 pub data Lists { first_choice: List<Size>, cheapest: List<Size> }
+
+pub fn Lists.chosen(self, buying: Buying) -> [Size] {
+  match buying {
+    :first_choice => @first_choice
+    :cheapest => @cheapest
+  }
+}
 
 // The needs have to be ones that the market can meet, in order of priority.
 pub fn lists(flowers: [Flower], needs: [Need]) -> Lists {
