@@ -1,0 +1,61 @@
+// Reads an order's or a bouquet's details off a screen of 80 by 24.
+import ./app { App }
+import ./entry
+import ./flower { Flower }
+import ./screen { type_keys }
+import ./sheet { Recipe, Sheet }
+
+// The rows inside the lowest panel.
+fn details_rows(screen: Str) -> List<Text> {
+  lines = screen.lines()
+  top = lines.find_last_where(line => line.starts_with("╭")) else panic("there's a panel")
+  bottom = lines.find_last_where(line => line.starts_with("╰")) else panic("it has an end")
+  lines[top + 1..bottom].map(line => {
+    var row = ""
+    for char in line.chars {
+      if char.utf8_size() == 1 { row.push_char(char) }  // This leaves out borders and scrollbars.
+    }
+
+    Text(row.trim())
+  })
+}
+
+// Presses ] until nothing new appears, and joins up what was shown.
+fn read_details(edit state: App, tab: Str) -> Text {
+  var seen = List<Text>(), keys = Text(tab)
+  loop {
+    rows = details_rows(type_keys(edit state, keys))
+    var overlap = min(seen.size, rows.size)
+    while seen.last_items(overlap) != rows[..overlap] { overlap -= 1 }
+    if overlap == rows.size { return seen.join(" ") }
+    seen.extend(rows[overlap..])
+    keys.add("]")
+  }
+}
+
+const bridal_stems = "3 White rose, 4 Spray rose, 5 Peony, 6 Ranunculus, 7 Lisianthus, 8 Astilbe, 9 Waxflower, 10 Eucalyptus or Ruscus, 11 Ruscus"
+
+fn bridal_morning() -> Sheet {
+  var sheet = Sheet.new()
+  names = [
+    "White rose", "Spray rose", "Peony", "Ranunculus", "Lisianthus", "Astilbe", "Waxflower",
+    "Eucalyptus", "Ruscus",
+  ]
+  for index, name in names {
+    flower = Flower { name, bunch_size: 10, price: 12, is_sold_out: name == "Eucalyptus" }
+    sheet.put_flower(index, flower)
+  }
+
+  needs = entry.needs(sheet, bridal_stems)
+  sheet.insert_recipe(:order, 0, Recipe { name: "Bridal", price: 180, needs })
+  sheet
+}
+
+test "all nine lines of a bridal bouquet can be read" {
+  var state = App(bridal_morning())
+  seen = read_details(edit state, "2")
+  expect seen.starts_with("Asks for {bridal_stems} After the list")
+  expect seen.ends_with(
+    ": 3 White rose 4 Spray rose 5 Peony 6 Ranunculus 7 Lisianthus 8 Astilbe 9 Waxflower 10 Ruscus (for Eucalyptus) 11 Ruscus"
+  )
+}
