@@ -2,8 +2,10 @@
 import ./app { App }
 import ./entry
 import ./flower { Flower }
+import ./needs { Need }
+import ./report
 import ./screen { type_keys }
-import ./sheet { Recipe, Sheet }
+import ./sheet { Kind, Recipe, Sheet }
 
 // The rows inside the lowest panel.
 fn details_rows(screen: Str) -> List<Text> {
@@ -58,4 +60,29 @@ test "all nine lines of a bridal bouquet can be read" {
   expect seen.ends_with(
     ": 3 White rose 4 Spray rose 5 Peony 6 Ranunculus 7 Lisianthus 8 Astilbe 9 Waxflower 10 Ruscus (for Eucalyptus) 11 Ruscus"
   )
+}
+
+type LineCount = Int where 1 <= it <= 25
+type NameLength = Int where 1 <= it <= 90
+
+// Each line has a flower of its own. With none in the cooler or on sale, the recipe isn't made.
+test "all of the details can be read, however many lines they have and however those wrap" (
+  kind: Kind,
+  line_count: LineCount,
+  name_length: NameLength,
+  is_made: Bool,
+) {
+  var sheet = Sheet.new()
+  for index in 0..line_count {
+    (name, cooler) = ("{index}{"x".repeat(name_length)}{index}", if is_made { 3 } else { 0 })
+    sheet.put_flower(index, Flower { name, bunch_size: 1, price: 1, cooler, is_sold_out: true })
+  }
+
+  needs = List.filled_by(line_count, index => Need { stems: 3, choices: [index] })
+  sheet.insert_recipe(kind, 0, Recipe { name: "Large", price: 9, needs })
+
+  var state = App(sheet)
+  wanted = report.details(sheet, state.plan, kind, 0).map(line => line.text).join("")
+  seen = read_details(edit state, if kind is :order { "2" } else { "3" })
+  expect seen.replace(" ", "") == wanted.replace(" ", "")
 }
