@@ -6,8 +6,6 @@
 - **Where should a sheet go if it can't be saved?** It's only printed at the end, so it's lost if the
   terminal is closed first, as with a second window. It could be saved beside the file, which needs
   leave to write in that folder.
-- **Should an order's details scroll?** At 80 by 24 they show about six of its lines, and a mark for
-  the rest. The bench list has them all once the stems are in hand.
 
 ## Rules that must always hold
 1. Every stem is in one arrangement or is counted as left over. None is promised twice.

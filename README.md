@@ -14,7 +14,7 @@ the table and `q` quits.
 | Tab | Keys |
 |-|-|
 | Market | `p` price, `b` bunches just bought, Space buy as listed, `+` `-` one bunch, `s` sold out, `l` bunches left, `c` cooler, `m` first choices or cheapest, `a` `e` `d` add, edit or delete a flower |
-| Orders, Bouquets | `a` `e` `c` `d` add, edit, copy or delete, `+` `-` raise or lower priority. The top one is filled first |
+| Orders, Bouquets | `a` `e` `c` `d` add, edit, copy or delete, `+` `-` raise or lower priority, `[` `]` scroll the details. The top one is filled first |
 | Bench | `n` start the next day, with the leftovers in the cooler. What has a warning is kept back |
 
 While you buy what's listed, at the sheet's prices, the rest of the list stays as it is.

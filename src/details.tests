@@ -86,3 +86,15 @@ test "all of the details can be read, however many lines they have and however t
   seen = read_details(edit state, if kind is :order { "2" } else { "3" })
   expect seen.replace(" ", "") == wanted.replace(" ", "")
 }
+
+test "the keys are on the screen, and [ goes back up" {
+  var state = App(bridal_morning())
+  expect type_keys(edit state, each("2", "3")).replace("\u{a0}", " ").contains("[ ] scroll details")
+  expect type_keys(edit state, "2]]]][") == type_keys(edit state, "2")
+}
+
+test "the arrows still choose an order, and its details start at their top" {
+  var state = App(bridal_morning())
+  state.copy_recipe(:order, 0)
+  expect type_keys(edit state, "2]\x1b[A").contains("Asks for") and state.recipe_row(:order) == 0
+}

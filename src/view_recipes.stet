@@ -57,8 +57,23 @@ fn recipe_table(edit state: App, kind: Kind) {
 
 fn details(state: App, kind: Kind, max_rows: Size) {
   row = state.recipe_row(kind)
-  ui.panel(state.sheet.recipes(kind)[row].name, height: :at_most(max_rows), padding: (1, 0), () => {
-    for line in report.details(state.sheet, state.plan, kind, row) { show_line(line) }
+  name = state.sheet.recipes(kind)[row].name
+  lines = report.details(state.sheet, state.plan, kind, row)
+
+  // The border takes two rows, and one row stays in view from page to page.
+  room = max(max_rows - 2, 1)
+  page = max(room - 1, 1)
+
+  // Each recipe is its own component, so that it starts at its top.
+  ui.component("details of {kind.name} {row} {name}", () => {
+    ui.panel(name, height: :at_most(max_rows), padding: (1, 0), () => {
+      ui.scroll("details", takes_focus: false, height: :at_most(room), () => {
+        for line in lines { show_line(line) }
+      })
+    })
+
+    if ui.is_pressed(:char(']')) { ui.scroll_by("details", page) }
+    if ui.is_pressed(:char('[')) { ui.scroll_by("details", -page) }
   })
 }
 
