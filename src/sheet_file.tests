@@ -3,6 +3,11 @@ import ./sample
 
 with Fs, Disk = FakeDisk.new()
 
+test "a sheet that has both Rose and Roses still opens" {
+  saved = `{"flowers":[{"name":"Rose","bunch_size":1,"price":5},{"name":"Roses","bunch_size":1,"price":5}]}`
+  expect decode(saved).flowers.size == 2
+}
+
 test "a save that failed after it reached the file isn't taken for another program's" {
   run_as_written()
   var (file, _) = open("day.json")

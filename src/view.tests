@@ -229,3 +229,31 @@ test "the totals go on to a second row if they have to" {
   state.buy(0, 1)
   expect type_keys(edit state, "3").words().has("-900,000.00")
 }
+
+fn with_flowers(names: [Str]) -> App {
+  var sheet = Sheet.new()
+  for index, name in names {
+    sheet.put_flower(index, Flower { name, bunch_size: 10, price: 5 })
+  }
+
+  App(sheet)
+}
+
+test "Roses can't join Rose, as a new flower or by renaming another" {
+  var state = with_flowers(["Rose", "Tulip"])
+  keys = each("aRoses\r10\r5\r\r", "{down}e{clear}roses\r\r\r\r")
+  expect type_keys(edit state, keys).contains("Rose is already on the sheet.")
+  expect state.revision == 0
+}
+
+test "Rose itself can become Roses, and Spray rose is another flower" {
+  var state = with_flowers(["Rose", "Tulip"])
+  _ = type_keys(edit state, "aSpray rose\r10\r5\r\r\x1b[He{clear}Roses\r\r\r\r")
+  expect state.sheet.flowers.map(flower => flower.name) == ["Roses", "Tulip", "Spray rose"]
+}
+
+test "if a sheet already has both, either can be changed in its form" {
+  var state = with_flowers(each(["Rose", "Roses"], ["Tea rose", "Tea\u{a0}rose"]))
+  _ = type_keys(edit state, "e\r\r{clear}7\r\r{down}e\r\r{clear}8\r\r")
+  expect state.sheet.flowers.map(flower => flower.price) == [7, 8]
+}
