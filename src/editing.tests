@@ -1,6 +1,7 @@
 // Edits a sheet through the interface's forms, beside a model that knows flowers only by name.
 import random
 import ./app { App }
+import ./flower { Flower }
 import ./forms { Form }
 import ./sheet { Kind, Sheet }
 
@@ -56,6 +57,11 @@ fn Model.rename(edit self, row: Size, name: Str) {
   @flowers[row] = name
 }
 
+// The row that an order would find by this name.
+fn Model.find(self, name: Text) -> Size? {
+  @flowers.find(name) else @flowers.find_where(other => other == "{name}s" or name == "{other}s")
+}
+
 fn Model.is_wanted(self, name: Text) -> Bool {
   @recipes.any(all => all.any(recipe => recipe.lines.any(line => line.flowers.has(name))))
 }
@@ -79,7 +85,7 @@ fn take_step(edit state: App, edit model: Model, edit rng: random.Rng) {
   name = names[rng.below(names.size)]
   if step is :add_flower or model.flowers.is_empty() {
     submit(edit state, forms.new_flower(state.sheet), [name, "5", "4"])
-    model.flowers.push_unique(name)
+    if model.find(name) is none { model.flowers.push(name) }
     return
   }
 
@@ -90,7 +96,7 @@ fn take_step(edit state: App, edit model: Model, edit rng: random.Rng) {
   match step {
     :rename_flower => {
       submit(edit state, forms.edit_flower(state.sheet, flower), [name])
-      if not model.flowers.has(name) { model.rename(flower, name) }
+      if (model.find(name) else flower) == flower { model.rename(flower, name) }
     }
     :remove_flower => {
       state.remove_flower(flower)
@@ -122,9 +128,20 @@ fn take_step(edit state: App, edit model: Model, edit rng: random.Rng) {
   }
 }
 
-test "no edit changes what another customer asked for, and each can be undone" (seed: u32) {
-  var rng = random.new(seed), state = App(Sheet.new())
-  var model = Model { flowers: [], recipes: [[], []] }, earlier = List<Sheet>()
+test "no edit changes what another customer asked for, and each can be undone" (
+  seed: u32,
+  has_both_roses: Bool,
+) {
+  // No edit leads to both Rose and Roses, but a saved sheet may have them.
+  var start = Sheet.new()
+  if has_both_roses {
+    for index, name in names[..2] {
+      start.put_flower(index, Flower { name, bunch_size: 5, price: 4 })
+    }
+  }
+
+  var rng = random.new(seed), state = App(start)
+  var model = by_names(start), earlier = List<Sheet>()
   for _ in 0..40 {
     before = copy state.sheet.value
     take_step(edit state, edit model, edit rng)

@@ -1,4 +1,5 @@
 import ./flower { Flower }
+import ./forms { WrongField }
 import ./model { Lines }
 
 fn sheet_of(names: [Str]) -> Sheet {
@@ -87,4 +88,14 @@ test "whichever way a flower is on the sheet, it's found both ways, and no other
   for index, (singular, plural) in singulars_and_plurals {
     expect needs(sheet, "1 {singular} or {plural}")[0].choices == [index]
   }
+}
+
+test "no way of writing a flower's name can be given to a second flower" {
+  (singular, plural) = each(singulars_and_plurals)
+  (saved, typed) = each((singular, plural), (plural, singular), (singular, singular))
+  var sheet = sheet_of([saved.replace(" ", each(" ", "\u{a0}")), "Fern"])
+  var form = each(forms.new_flower(sheet), forms.edit_flower(sheet, 1))
+  for field, text in [typed.upper_ascii(), "10", "5"] { form.fields[field].text = text }
+
+  expect form.apply(edit sheet) fails WrongField { field: 0, .. }
 }
