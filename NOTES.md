@@ -1,11 +1,10 @@
 # Notes
 
 ## Open questions
-- **May "Rose" and "Roses" be two flowers?** They may, if I add both on the Market tab, and their
-  stems aren't pooled. An order gets the one that it spells exactly. The second could be refused.
-- **Where should a sheet go if it can't be saved?** It's only printed at the end, so it's lost if the
-  terminal is closed first, as with a second window. It could be saved beside the file, which needs
-  leave to write in that folder.
+- **Should correcting a misspelled name be refused if it makes a pair?** With "Peonys" and "Peonies"
+  on the sheet, an order for "Peony" finds the first, so that one may be renamed "Peony". The new
+  name could be compared with the other flowers alone, but then I couldn't even change the capitals
+  of a "Roses" that was saved beside "Rose".
 
 ## Rules that must always hold
 1. Every stem is in one arrangement or is counted as left over. None is promised twice.
@@ -60,6 +59,9 @@
 - In an order, a flower's name is matched whatever its capitals or kind of space, and as a singular
   or a plural, but never in part. It can't have a comma or the word "or". A flower can't be
   deleted while an order or a bouquet names it.
+- A flower can't be added or renamed if an order would find another flower by the new name. A saved
+  sheet may already have both "Rose" and "Roses". Then their stems aren't pooled, an order gets the
+  one that it spells exactly, and I can edit either if I leave its name alone.
 - The largest numbers are 1,000,000 for a price, 999 stems in a bunch, 99,999 stems in a line or
   in the cooler, and 9,999 bunches of a flower in a day, which is also what "plenty" means.
 - A change is saved 20 ms after its key. If that fails, the screen says so and it's tried again.

@@ -77,9 +77,11 @@ and for those after the list is bought:
 - That the list is the cheapest and has no spare bunch, against trying every way on small sheets,
   and what switching lists would save. Larger sheets are compared with the lists for their parts.
 - That a sheet that's edited by hand gets as good a list as a new one, on small sheets.
+- That a new name is refused if an order would find another flower by it.
 - Reading what's typed, which edit each key and form makes, taking back a purchase, and undo.
 - The words and numbers on the screen and in the printed list, including each order's status, and
-  that each warning is under the order or bouquet that it's about.
+  that each warning is under the order or bouquet that it's about. That includes the count of what's
+  kept back, and that all of an order's details can be read at 80 by 24.
 - That each change is saved, and when, under kills, disk faults and a second window.
 
 Where substitutes tangle more than about 15 flowers together, the list is the cheapest that a limited

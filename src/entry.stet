@@ -63,7 +63,8 @@ fn need(sheet: Sheet, text: Str) -> Need {
       fail Mistake { message: "A flower is missing in \"{text.trim()}\"." }
     }
 
-    choices.push_unique(find_flower(sheet, flower_name(name.join(" "))))
+    typed = flower_name(name.join(" "))
+    choices.push_unique(find_flower(sheet, typed) else fail UnknownFlower { name: typed })
   }
 
   Need { stems, choices }
@@ -71,7 +72,7 @@ fn need(sheet: Sheet, text: Str) -> Need {
 
 // A plural finds its flower, but nothing looser does, since a wrong guess would be a substitute
 // that nobody allowed.
-fn find_flower(sheet: Sheet, name: Name) -> Size {
+pub fn find_flower(sheet: Sheet, name: Name) -> Size? {
   if sheet.find_flower(name) is some(index) { return index }
 
   // A name in a file may have any kind of space in it.
@@ -80,7 +81,7 @@ fn find_flower(sheet: Sheet, name: Name) -> Size {
     if keys.find(key) is some(index) { return index }
   }
 
-  fail UnknownFlower { name }
+  none
 }
 
 // Each has the ending of a singular, and that of its plural.

@@ -1,7 +1,7 @@
 // The forms that the florist fills in, and what each does to the sheet.
 import unicode
 import ./entry { Mistake }
-import ./flower { Bunches, Flower, max_bunch_size, max_bunches, max_stems }
+import ./flower { Bunches, Flower, Name, max_bunch_size, max_bunches, max_stems }
 import ./report { amount }
 import ./sheet { Kind, Recipe, Sheet }
 
@@ -148,7 +148,7 @@ pub fn Form.apply(self, edit sheet: Sheet) -> Text {
 }
 
 fn Form.apply_flower(self, edit sheet: Sheet, row: Size) -> Text {
-  name = @read(0, entry.flower_name)
+  name = @read(0, text => name_for_flower(sheet, row, text))
   bunch_size = @read(1, text => entry.number(text, 1, max_bunch_size))
   cost = @read(2, entry.price)
   stems = @read_optional(3, text => entry.number(text, 0, max_stems)) else 0
@@ -158,11 +158,20 @@ fn Form.apply_flower(self, edit sheet: Sheet, row: Size) -> Text {
   var flower = sheet.flowers.get(row) else Flower { name, bunch_size, price: cost }
   (flower.name, flower.bunch_size, flower.price, flower.cooler) = (name, bunch_size, cost, stems)
 
-  sheet.put_flower(row, flower) catch taken {
-    fail WrongField { field: 0, message: "{taken.name} is already on the sheet." }
+  sheet.put_flower(row, flower) catch _ { panic("no other flower has this name") }
+  "Saved {name}."
+}
+
+// A new name mustn't be one by which an order would find another flower. A name that's left alone
+// isn't checked, since a saved sheet may have both Rose and Roses.
+fn name_for_flower(sheet: Sheet, row: Size, text: Str) -> Name {
+  name = entry.flower_name(text)
+  if sheet.flowers.get(row) is some(flower) and flower.name == text { return flower.name }
+  if entry.find_flower(sheet, name) is some(other) and other != row {
+    fail Mistake { message: "{sheet.flowers[other].name} is already on the sheet." }
   }
 
-  "Saved {name}."
+  name
 }
 
 fn Form.apply_recipe(self, edit sheet: Sheet, kind: Kind, row: Size) -> Text {
