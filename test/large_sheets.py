@@ -9,6 +9,7 @@ import subprocess
 
 
 def check(sheet):
+    """Returns the lines of the shopping list."""
     with open("sheet.json", "w") as file:
         json.dump(sheet, file)
     command = [os.environ["PROGRAM"], "sheet.json", "--print"]
@@ -49,11 +50,13 @@ def check(sheet):
 
     spent = 0
     for index, flower in enumerate(sheet["flowers"]):
-        [purchase] = flower["purchases"]
-        assert counted[index] == flower["cooler"] + purchase["bunches"] * purchase["bunch_size"]
-        spent += purchase["bunches"] * purchase["price"]
+        purchases = flower["purchases"]
+        bought = sum(purchase["bunches"] * purchase["bunch_size"] for purchase in purchases)
+        assert counted[index] == flower["cooler"] + bought
+        spent += sum(purchase["bunches"] * purchase["price"] for purchase in purchases)
     amounts = [from_orders, from_shop, -spent, from_orders + from_shop - spent]
     assert [line.split()[-1] for line in sections["MONEY"]] == [f"{each:,}.00" for each in amounts]
+    return sections.get("STILL TO BUY")
 
 
 def make_sheet(flower_count, order_count, bunch_size, bunches, price, stems):
@@ -94,7 +97,16 @@ def exactly(number):
 random.seed(1)
 
 # Far more orders than a shop has, with the buying half done.
-check(make_sheet(200, 600, between(5, 25), between(1, 8), between(5, 40), between(1, 15)))
+busy = make_sheet(200, 600, between(5, 25), between(1, 8), between(5, 40), between(1, 15))
+listed = check(busy)
+
+# Buying every other line of that list leaves just the rest.
+busy["purchases_before_list"] = [len(flower["purchases"]) for flower in busy["flowers"]]
+for line in listed[::2]:
+    bunches, index = map(int, re.match(r"(\d+) \w+ of F(\d+)", line).groups())
+    purchases = busy["flowers"][index]["purchases"]
+    purchases.append({**purchases[0], "bunches": bunches})
+assert check(busy) == listed[1::2]
 
 # Every number at its limit, and then the longest shopping list.
 check(make_sheet(30, 100, exactly(999), exactly(9_999), exactly(1_000_000), exactly(99_999)))
