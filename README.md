@@ -62,7 +62,7 @@ and for those after the list is bought:
   removing or moving an order or a bouquet changes nothing else.
 - The next day counts as made just what that check lets go ahead. Every other stem is in the cooler,
   and every other order stays, in the same order. It's refused just when the cooler can't hold a
-  flower's stems.
+  flower's stems. That the bench list warns of just the rest is only tested.
 - The plan behind the screen is always that of the sheet as it is now.
 - What a save writes reads back as the same sheet, provided that no two flowers share a name. A file
   where they do is refused, and no edit of a sheet leads to that.

@@ -122,6 +122,7 @@ pub fn Flower.set_bought(edit self, bunches: Bunches) {
       missing == more + bunches_in(@purchases[at..]) and purchases == @purchases[..at]
     }
 
+    // A file may have a purchase of no bunches. It stays, since a held list counts the purchases.
     kept = min(purchase.bunches, missing)
     is_taken_back = kept == 0 and purchase.bunches > 0
     if not is_taken_back { purchases.push(Purchase { ..purchase, bunches: kept }) }

@@ -74,6 +74,7 @@ pub fn Plan.new(sheet: Sheet) -> Plan {
   // Both outlooks keep all the rules.
   claim follows_from(sheet, result)
 
+  // If she has been following a list, this is what's left of it.
   claim has_the_held_list(sheet, result)
 
   whole_market = buy_everything(sheet)
