@@ -5,6 +5,7 @@ import ./entry
 import ./flower { Flower }
 import ./money { Cents, Money }
 import ./needs { Need, Pick, Shortage }
+import ./pieces
 import ./plan { Outlook, Plan }
 import ./sheet { Kind, Recipe, Sheet }
 
@@ -53,11 +54,25 @@ pub fn share(sheet: Sheet, need: Need, picks: [Pick]) -> Text {
 // Lists the stems that an arrangement gets, or those that it lacks.
 pub fn stems(sheet: Sheet, recipe: Recipe, outcome: Outcome) -> List<Line> {
   match outcome {
-    :filled(shares) => List.filled_by(shares.size, line => {
-      Line { text: "    {share(sheet, recipe.needs[line], shares[line])}" }
-    })
+    :filled(shares) => piece(sheet, recipe, shares)
     :short(all) => [Line { text: "    short of {shortages(sheet, all)}", emphasis: :warning }]
   }
+}
+
+fn piece(sheet: Sheet, recipe: Recipe, shares: [List<Pick>]) -> List<Line> {
+  List.filled_by(shares.size, line => {
+    Line { text: "    {share(sheet, recipe.needs[line], shares[line])}" }
+  })
+}
+
+// Lists the stems that each of so many pieces gets, with like pieces together.
+fn batch(sheet: Sheet, recipe: Recipe, outcome: Outcome, count: Size) -> List<Line> {
+  :filled(shares) = outcome else panic("a batch is filled")
+  if count == 1 { return piece(sheet, recipe, shares) }
+
+  pieces.deal(shares, count).flat_map(group => {
+    [Line { text: "  {group.count} like this:" }] + piece(sheet, recipe, group.shares)
+  })
 }
 
 pub fn shopping_list(sheet: Sheet, plan: Plan) -> List<Line> {
@@ -122,10 +137,8 @@ fn shop_bouquets(sheet: Sheet, bench: Outlook, may_go_ahead: [Bool]) -> List<Lin
   for index, bouquet in sheet.bouquets {
     count = bench.shop.counts[index]
     if count == 0 { continue }
-    between = if count > 1 { ", from these stems in all" } else { "" }
-    text = "{count} × {bouquet.name} at {amount(bouquet.price)}{between}"
-    lines.push(title(text))
-    lines.append(stems(sheet, bouquet, bench.shop.batches.outcomes[index]))
+    lines.push(title("{count} × {bouquet.name} at {amount(bouquet.price)}"))
+    lines.append(batch(sheet, bouquet, bench.shop.batches.outcomes[index], count))
     if not may_go_ahead[index] { lines.push(must_wait) }
   }
 
@@ -233,7 +246,7 @@ pub fn details(sheet: Sheet, plan: Plan, kind: Kind, row: Size) -> List<Line> {
     }
     :bouquet if day.shop.counts[row] > 0 => {
       lines.push(title("After the list, these leftovers make {day.shop.counts[row]}:"))
-      lines.append(stems(sheet, recipe, day.shop.batches.outcomes[row]))
+      lines.append(batch(sheet, recipe, day.shop.batches.outcomes[row], day.shop.counts[row]))
     }
     :bouquet => lines.push(title("After the list, the leftovers won't make one."))
   }

@@ -1,3 +1,4 @@
+import json
 import ./model
 import ./sample
 import ./screen { warnings_under }
@@ -44,8 +45,13 @@ test "the bench list accounts for the whole morning" {
         5 Tulip
         2 Freesia
         1 Eucalyptus
-    6 × Jam jar at 9.00, from these stems in all
-        7 Freesia (for Tulip) + 8 Lisianthus (for Tulip) + 3 Peony (for Tulip)
+    6 × Jam jar at 9.00
+      1 like this:
+        2 Freesia (for Tulip) + 1 Lisianthus (for Tulip)
+      2 like this:
+        1 Freesia (for Tulip) + 2 Lisianthus (for Tulip)
+      3 like this:
+        1 Freesia (for Tulip) + 1 Lisianthus (for Tulip) + 1 Peony (for Tulip)
         an order will need some of these stems once the list is bought
 
     LEFT OVER
@@ -62,6 +68,24 @@ test "the bench list accounts for the whole morning" {
     1 bunch of White rose: 24.00
     3 bunches of Ranunculus: 43.50
     """
+}
+
+test "a sheet from before there were pieces opens, and its jam jars are dealt out" {
+  sheet = json.decode_saved<Sheet>("""
+    \{"flowers": [
+      \{"name": "Tulip", "bunch_size": 10, "price": 9, "cooler": 4},
+      \{"name": "Freesia", "bunch_size": 10, "price": 8, "cooler": 5}
+    ], "bouquets": [\{"name": "Jam jar", "price": 9, "needs": [\{"stems": 3, "choices": [0, 1]}]}]}
+    """)
+  jars = """
+      1 like this:
+        2 Tulip + 1 Freesia (for Tulip)
+      2 like this:
+        1 Tulip + 2 Freesia (for Tulip)
+    """
+
+  expect bench_text(sheet).contains("3 × Jam jar at 9.00\n{jars}\n\n")
+  expect details(sheet, Plan(sheet), :bouquet, 0).map(line => line.text).join("\n").ends_with(jars)
 }
 
 test "an order that will lose its stems has a warning" {

@@ -17,17 +17,21 @@ def check(sheet):
     sections = {part.splitlines()[0]: part.splitlines()[1:] for part in printed.split("\n\n")}
     counted = collections.Counter()
 
-    def picks(line):
+    def picks(line, pieces=1):
         found = [(int(stems), int(flower)) for stems, flower in re.findall(r"(\d+) F(\d+)", line)]
         for stems, flower in found:
-            counted[flower] += stems
+            counted[flower] += stems * pieces
         return found
 
-    def check_stems(lines, recipe, count):
-        for need in recipe["needs"]:
-            found = picks(next(lines))
-            assert sum(stems for stems, _ in found) == need["stems"] * count, recipe
-            assert all(flower in need["choices"] for _, flower in found), recipe
+    def check_stems(lines, recipe, count, is_dealt):
+        while count > 0:
+            alike = int(re.fullmatch(r"  (\d+) like this:", next(lines))[1]) if is_dealt else 1
+            for need in recipe["needs"]:
+                found = picks(next(lines), alike)
+                assert sum(stems for stems, _ in found) == need["stems"], recipe
+                assert all(flower in need["choices"] for _, flower in found), recipe
+            count -= alike
+        assert count == 0, recipe
 
     def without_warnings(heading):
         return (line for line in sections[heading] if "order will need" not in line)
@@ -36,13 +40,13 @@ def check(sheet):
     lines = without_warnings("ORDERS TO MAKE")
     for title in lines:
         order = sheet["orders"][int(title.split(".")[0]) - 1]
-        check_stems(lines, order, 1)
+        check_stems(lines, order, 1, False)
         from_orders += order["price"]
 
     lines = without_warnings("SHOP BOUQUETS")
     for title in lines:
         count, index = re.match(r"(\d+) × R(\d+)", title).groups()
-        check_stems(lines, sheet["bouquets"][int(index)], int(count))
+        check_stems(lines, sheet["bouquets"][int(index)], int(count), int(count) > 1)
         from_shop += sheet["bouquets"][int(index)]["price"] * int(count)
 
     for line in sections.get("LEFT OVER", []):
