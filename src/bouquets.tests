@@ -1,15 +1,22 @@
+// Shop bouquets are arrangements that have no most.
+import ./allocation { Allocation, allocate }
 import ./model { Few, Lines }
+import ./needs { Arrangement, Need }
 
 fn need(stems: Size, choices: [Size]) -> Need { Need { stems, choices } }
 
+fn make(spare: [Size], kinds: [List<Need>]) -> Allocation {
+  allocate(spare, kinds.map(needs => Arrangement { needs, most: none }))
+}
+
 test "the first kind has first pick, and the next uses what it leaves" {
   made = make([11, 7], [[need(3, [0]), need(1, [1])], [need(2, [1, 0])]])
-  expect made.counts == [3, 3] and made.batches.leftover == [0, 0]
+  expect made.counts() == [3, 3] and made.leftover == [0, 0]
 }
 
 test "a bouquet that lacks one flower takes none of the others" {
   made = make([9, 0], [[need(3, [0]), need(1, [1])], [need(4, [0])]])
-  expect made.counts == [0, 2] and made.batches.leftover == [1, 0]
+  expect made.counts() == [0, 2] and made.leftover == [1, 0]
 }
 
 test "every bouquet can be made, and one more can't" (cooler: [Few; 3], kinds: List<Lines>) {
@@ -18,25 +25,14 @@ test "every bouquet can be made, and one more can't" (cooler: [Few; 3], kinds: L
 
   var needs = List<Need>()
   for index, lines in kinds {
-    for _ in 0..made.counts[index] { needs.extend(lines.needs()) }
+    for _ in 0..made.counts()[index] { needs.extend(lines.needs()) }
     expect model.can_make(spare, needs) and not model.can_make(spare, needs + lines.needs())
   }
 
-  expect needs.sum(each_need => each_need.stems) + made.batches.leftover.sum() == spare.sum()
-}
-
-test "the check refuses a count that leaves a bouquet unmade" {
-  kinds: List<List<Need>> = [[need(3, [0])], [need(2, [0, 1])]]
-  expect is_the_most([7, 4], kinds, [], 2, [0])
-  expect is_the_most([7, 4], kinds, [2], 2, [0, 1])
-
-  // No choice of flowers excuses it.
-  flowers: List<Size> = each([], [0], [1], [0, 1], [0, 0], [0, 9])
-  expect not is_the_most([7, 4], kinds, [], 1, flowers)
-  expect not is_the_most([7, 4], kinds, [2], 1, flowers)
+  expect needs.sum(each_need => each_need.stems) + made.leftover.sum() == spare.sum()
 }
 
 test "a flower that a saved line names twice only has its stems once" {
   made = make([7, 1], [[need(2, [0, 1, 0])]])
-  expect made.counts == [4] and made.batches.leftover == [0, 0]
+  expect made.counts() == [4] and made.leftover == [0, 0]
 }

@@ -19,7 +19,7 @@ pub fn charge(shared_out: Allocation, spent: [Money]) -> Costs {
   }
 
   claim every index, outcome in shared_out.outcomes {
-    result.arrangements[index] >= 0 and (outcome is :filled(_) or result.arrangements[index] == 0)
+    result.arrangements[index] >= 0 and (outcome.count > 0 or result.arrangements[index] == 0)
   }
 
   count = shared_out.outcomes.size

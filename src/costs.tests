@@ -1,9 +1,12 @@
-import ./needs { Need }
+import ./needs { Arrangement, Need }
 
-fn order(stems: Size, flower: Size) -> List<Need> { [Need { stems, choices: [flower] }] }
+fn order(stems: Size, flower: Size) -> Arrangement {
+  Arrangement { needs: [Need { stems, choices: [flower] }] }
+}
 
 test "an arrangement pays for its stems, and the leftovers for the rest" {
-  shared_out = allocation.allocate([10, 5], [order(4, 0) + order(5, 1), order(99, 0), order(1, 0)])
+  both = Arrangement { needs: order(4, 0).needs + order(5, 1).needs }
+  shared_out = allocation.allocate([10, 5], [both, order(99, 0), order(1, 0)])
   expect charge(shared_out, [20, 7]) == Costs { arrangements: [15, 0, 2], leftover: 10 }
 }
 

@@ -16,7 +16,7 @@ pub fn may_go_ahead(now: [Outcome], later: [Outcome], spare: [Size]) -> List<Boo
 
   // Only one that's made can go ahead, and it does if it would get the same stems by waiting.
   claim every index, outcome in now {
-    if outcome is :short(_) { not result[index] } else { result[index] or outcome != later[index] }
+    if outcome.count == 0 { not result[index] } else { result[index] or outcome != later[index] }
   }
 
   var left = spare.map(stems => Int(stems)), answers = List<Bool>()
@@ -31,7 +31,7 @@ pub fn may_go_ahead(now: [Outcome], later: [Outcome], spare: [Size]) -> List<Boo
       left[flower] + later[index].stems_of(flower) - outcome.stems_of(flower)
     })
 
-    goes_ahead = outcome is :filled(_) and after.all(stems => stems >= 0)
+    goes_ahead = outcome.count > 0 and after.all(stems => stems >= 0)
     if goes_ahead { left = after }
     answers.push(goes_ahead)
   }

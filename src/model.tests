@@ -28,6 +28,29 @@ pub fn Lines.needs(self) -> List<Need> {
   if @second is some(line) { [@first.need(), line.need()] } else { [@first.need()] }
 }
 
+// The lines of so many pieces, one piece after another.
+pub fn repeated(needs: [Need], count: Int) -> List<Need> {
+  List.filled(count, List<Need>() + needs).flat_map(lines => lines)
+}
+
+// The most that any set of flowers is overdrawn by the needs that allow no others.
+pub fn stems_missing(stock: [Size], needs: [Need]) -> Int {
+  var worst = 0
+  for set in 0..(1 << stock.size) {
+    var missing = needs.sum(need => {
+      if need.choices.all(flower => (set >> flower) % 2 == 1) { need.stems } else { 0 }
+    })
+
+    for flower, stems in stock {
+      if (set >> flower) % 2 == 1 { missing -= stems }
+    }
+
+    worst = max(worst, missing)
+  }
+
+  worst
+}
+
 // Tries every flower for every stem, and keeps each stock that could remain.
 pub fn can_make(stock: [Size], needs: [Need]) -> Bool {
   var possible = Set<List<Size>>()

@@ -5,6 +5,11 @@
 // the others are the substitutes that she allowed. They may be mixed.
 pub data Need { stems: Size, choices: List<Size> } where stems > 0, choices.size > 0
 
+// An order or a kind of shop bouquet, with the needs of one piece. Either none is made, or from the
+// fewest up to the most, where there is a most.
+pub data Arrangement { needs: List<Need>, fewest: Size = 1, most: Size? = 1 }
+  where needs.size > 0, fewest > 0
+
 // Some stems of one flower, which are given to a need.
 pub data Pick { flower: Size, stems: Size }
 
@@ -16,4 +21,13 @@ pub fn Need.asked_for(self) -> Size { @choices[0] }
 // Whether nothing but these flowers will do.
 pub fn Need.is_confined_to(self, flowers: [Size]) -> Bool {
   @choices.all(flower => flowers.has(flower))
+}
+
+// The lines of so many pieces together.
+pub fn times(needs: [Need], count: Size) -> List<Need> {
+  if count == 0 {
+    []
+  } else {
+    needs.map(need => Need { ..need, stems: need.stems * count })
+  }
 }

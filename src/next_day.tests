@@ -109,8 +109,8 @@ test "the next day has just the orders and stems that she has, if she heeds ever
   }
 
   warnings = warnings_under("SHOP BOUQUETS", lines)
-  for index, count in bench.shop.counts {
-    if count > 0 and not warnings.remove(0) { made.push(bench.shop.batches.outcomes[index]) }
+  for index, count in bench.shop.counts() {
+    if count > 0 and not warnings.remove(0) { made.push(bench.shop.outcomes[index]) }
   }
 
   state.start_next_day()

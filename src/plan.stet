@@ -1,12 +1,11 @@
 // All that follows from a sheet: what to buy, what can be made, and what it earns.
-import ./allocation { Allocation, Outcome, improves, is_possible, stems_used, takes_turns }
-import ./bouquets { Bouquets, follows_recipes, lines_take_turns, makes_the_most }
+import ./allocation { Allocation, Outcome, is_possible, makes_the_most, stems_used, takes_turns }
 import ./costs { Costs, is_fair }
 import ./flower { Flower, Stems, bunches_in, cents_after, max_bunches, max_stems, stems_after }
 import ./head_start
 import ./held_list { is_bought_from, loses_just_those }
 import ./money { Cents, Money }
-import ./needs { Need }
+import ./needs { Arrangement, Need, times }
 import ./sheet { Recipe, Sheet }
 import ./shopping { Lists }
 
@@ -17,7 +16,7 @@ pub data Outlook {
   bunches: List<Size>,
   stock: List<Size>,
   orders: Allocation,
-  shop: Bouquets,
+  shop: Allocation,
   costs: Costs,
 }
 
@@ -41,32 +40,23 @@ pub fn Plan.new(sheet: Sheet) -> Plan {
     result.after_list.bunches[index] <= sheet.flowers[index].on_sale()
   }
 
-  // It completes the same orders as buying the whole market would.
+  // It completes the same pieces as buying the whole market would.
   claim every index in 0..sheet.orders.size {
-    (result.after_list.orders.outcomes[index] is :filled(_))
-      == (result.whole_market.outcomes[index] is :filled(_))
+    result.after_list.orders.outcomes[index].count == result.whole_market.outcomes[index].count
   }
 
-  // So no order is given up that more buying could have made, along with the higher ones.
-  claim every index, outcome in result.after_list.orders.outcomes {
-    if outcome is :short(_) {
-      every rival: List<Outcome> {
-        if is_possible(
-          sheet.flowers.map(flower => flower.stems_with(flower.on_sale())),
-          sheet.orders.map(order => order.needs),
-          rival,
-        ) {
-          not improves(rival, result.after_list.orders.outcomes, index)
-        }
-      }
-    }
-  }
+  // So no piece is given up that more buying could have made, along with the higher orders'.
+  claim makes_the_most(
+    sheet.flowers.map(flower => flower.stems_with(flower.on_sale())),
+    ordered(sheet.orders),
+    result.after_list.orders.outcomes,
+  )
 
   // On the first-choice list, more buying couldn't get a line more of what it asked for, either.
   claim if sheet.buying is :first_choice {
     takes_turns(
       sheet.flowers.map(flower => flower.stems_with(flower.on_sale())),
-      sheet.orders.map(order => order.needs),
+      ordered(sheet.orders),
       result.after_list.orders.outcomes,
     )
   }
@@ -86,13 +76,12 @@ pub fn Plan.new(sheet: Sheet) -> Plan {
   }
 
   for index, outcome in whole_market.outcomes {
-    is_same = (outcome is :filled(_)) == (after_list.orders.outcomes[index] is :filled(_))
-    if not is_same {
-      panic("the list doesn't complete the orders that the market could")
+    if outcome.count != after_list.orders.outcomes[index].count {
+      panic("the list doesn't complete the pieces that the market could")
     }
   }
 
-  (market, orders) = (shopping.stock_with_all_on_sale(sheet.flowers), needs_of(sheet.orders))
+  (market, orders) = (shopping.stock_with_all_on_sale(sheet.flowers), as_orders(sheet.orders))
   if sheet.buying is :first_choice
       and not allocation.is_in_turn(market, orders, after_list.orders.outcomes) {
     panic("the list leaves out a first choice that the market has")
@@ -109,7 +98,7 @@ pub fn Plan.new(sheet: Sheet) -> Plan {
 }
 
 fn buy_everything(sheet: Sheet) -> Allocation {
-  allocation.allocate(shopping.stock_with_all_on_sale(sheet.flowers), needs_of(sheet.orders))
+  allocation.allocate(shopping.stock_with_all_on_sale(sheet.flowers), as_orders(sheet.orders))
 }
 
 fn lists_for(sheet: Sheet, whole_market: Allocation) -> (Lists, List<Size>) {
@@ -126,7 +115,7 @@ fn outlook(sheet: Sheet, bunches: [Size]) -> Outlook {
   claim charges_every_cent(sheet, result)
 
   stock = shopping.stock_with(sheet.flowers, bunches)
-  orders = allocation.allocate(stock, needs_of(sheet.orders))
+  orders = allocation.allocate(stock, as_orders(sheet.orders))
   spent = List.filled_by(sheet.flowers.size, index => {
     sheet.flowers[index].spent() + sheet.flowers[index].price * bunches[index]
   })
@@ -134,28 +123,38 @@ fn outlook(sheet: Sheet, bunches: [Size]) -> Outlook {
   Outlook {
     bunches,
     stock,
-    shop: bouquets.make(orders.leftover, needs_of(sheet.bouquets)),
+    shop: allocation.allocate(orders.leftover, as_bouquets(sheet.bouquets)),
     costs: costs.charge(orders, spent),
     orders,
   }
 }
 
-fn needs_of(recipes: [Recipe]) -> List<List<Need>> { recipes.map(recipe => recipe.needs) }
+fn as_orders(recipes: [Recipe]) -> List<Arrangement> {
+  claim result == ordered(recipes)
+
+  recipes.map(order => Arrangement { needs: order.needs })
+}
+
+fn as_bouquets(recipes: [Recipe]) -> List<Arrangement> {
+  claim result == unlimited(recipes)
+
+  recipes.map(bouquet => Arrangement { needs: bouquet.needs, most: none })
+}
 
 fn filled_needs(orders: [Recipe], shared_out: Allocation) -> List<Need> {
   var all = List<Need>()
   for index, order in orders {
-    if shared_out.outcomes[index] is :filled(_) { all.extend(order.needs) }
+    all.extend(times(order.needs, shared_out.outcomes[index].count))
   }
 
   all
 }
 
-pub fn Outlook.makes(self, order: Size) -> Bool { @orders.outcomes[order] is :filled(_) }
+pub fn Outlook.makes(self, order: Size) -> Bool { @orders.outcomes[order].count > 0 }
 
 // An order's price less the cost of its stems, or none if it isn't made.
 pub fn Outlook.earnings(self, sheet: Sheet, order: Size) -> Money? {
-  claim (result is not none) == (@orders.outcomes[order] is :filled(_))
+  claim (result is not none) == (@orders.outcomes[order].count > 0)
   claim if result is some(earned) {
     earned + @costs.arrangements[order] == sheet.orders[order].price
   }
@@ -173,7 +172,7 @@ pub fn Outlook.order_takings(self, sheet: Sheet) -> Money {
   require @orders.outcomes.size == sheet.orders.size
 
   claim result.units == range_list(0, sheet.orders.size).sum(index => {
-    if @orders.outcomes[index] is :filled(_) { sheet.orders[index].price.units } else { 0 }
+    if @orders.outcomes[index].count > 0 { sheet.orders[index].price.units } else { 0 }
   })
 
   var total: Money = 0
@@ -186,13 +185,17 @@ pub fn Outlook.order_takings(self, sheet: Sheet) -> Money {
 
 // Each stem can be a bouquet at the highest price, so this can be far more than the other totals.
 pub fn Outlook.shop_takings(self, sheet: Sheet) -> Cents {
-  require @shop.counts.size == sheet.bouquets.size
+  require @shop.outcomes.size == sheet.bouquets.size
 
-  claim result == range_list(0, sheet.bouquets.size)
-    .sum(index => { sheet.bouquets[index].price.units * @shop.counts[index] })
+  claim result == range_list(0, sheet.bouquets.size).sum(index => {
+    sheet.bouquets[index].price.units * @shop.outcomes[index].count
+  })
 
   var total: Cents = 0
-  for index, bouquet in sheet.bouquets { total += Cents(bouquet.price.units) * @shop.counts[index] }
+  for index, bouquet in sheet.bouquets {
+    total += Cents(bouquet.price.units) * @shop.outcomes[index].count
+  }
+
   total
 }
 
@@ -213,15 +216,15 @@ pub data HeadStart { orders: List<Bool>, bouquets: List<Bool> }
 
 pub fn Plan.head_start(self) -> HeadStart {
   claim result.orders.size == @bench.orders.outcomes.size
-  claim result.bouquets.size == @bench.shop.batches.outcomes.size
+  claim result.bouquets.size == @bench.shop.outcomes.size
   claim every index, outcome in @bench.orders.outcomes {
-    if result.orders[index] { outcome is :filled(_) }
+    if result.orders[index] { outcome.count > 0 }
   }
 
-  (orders, batches) = (@bench.orders.outcomes, @bench.shop.batches.outcomes)
+  (orders, batches) = (@bench.orders.outcomes, @bench.shop.outcomes)
 
   // Nothing is promised to a shop bouquet.
-  promised = @after_list.orders.outcomes + List.filled(batches.size, Outcome.short([]))
+  promised = @after_list.orders.outcomes + List.filled(batches.size, Outcome {})
   answers = head_start.may_go_ahead(orders + batches, promised, @after_list.orders.leftover)
   HeadStart { orders: copy answers[..orders.size], bouquets: copy answers[orders.size..] }
 }
@@ -229,28 +232,31 @@ pub fn Plan.head_start(self) -> HeadStart {
 // How many orders, and how many batches of shop bouquets, have a warning on the bench list.
 pub fn Plan.kept_back(self) -> (Size, Size) {
   made = @head_start()
-  on_bench = @bench.orders.outcomes.count(outcome => outcome is :filled(_))
-  (on_bench - made.orders.count(is_made => is_made), made.bouquets.count(is_made => not is_made))
+  (count_warned(@bench.orders, made.orders), count_warned(@bench.shop, made.bouquets))
+}
+
+fn count_warned(on_bench: Allocation, goes_ahead: [Bool]) -> Size {
+  on_bench.outcomes.count(outcome => outcome.count > 0) - goes_ahead.count(does => does)
 }
 
 // For each flower, the leftovers and the stems of whatever isn't made after all.
 fn Outlook.unused_stems(self, made: HeadStart) -> List<Int> {
   require made.orders.size == @orders.outcomes.size
-  require made.bouquets.size == @shop.batches.outcomes.size
+  require made.bouquets.size == @shop.outcomes.size
 
-  claim result.size == @shop.batches.leftover.size
+  claim result.size == @shop.leftover.size
   claim every flower, stems in result {
     stems >= 0
       and stems + stems_made_up(self, made, flower)
         == stems_used(@orders.outcomes, flower)
-          + stems_used(@shop.batches.outcomes, flower)
-          + @shop.batches.leftover[flower]
+          + stems_used(@shop.outcomes, flower)
+          + @shop.leftover[flower]
   }
 
-  List.filled_by(@shop.batches.leftover.size, flower => {
-    @shop.batches.leftover[flower]
+  List.filled_by(@shop.leftover.size, flower => {
+    @shop.leftover[flower]
       + head_start.stems_kept_back(@orders.outcomes, made.orders, flower)
-      + head_start.stems_kept_back(@shop.batches.outcomes, made.bouquets, flower)
+      + head_start.stems_kept_back(@shop.outcomes, made.bouquets, flower)
   })
 }
 

@@ -129,8 +129,8 @@ fn morning_with_no_substitutes_in_hand() -> Sheet {
 // What each line gets, from the top. Every arrangement has to be filled.
 fn stems_by_line(shared_out: Allocation) -> List<Text> {
   shared_out.outcomes.flat_map(outcome => {
-    :filled(shares) = outcome else panic("an arrangement is short")
-    shares.map(picks => {
+    if outcome.count == 0 { panic("an arrangement is short") }
+    outcome.shares.map(picks => {
       picks.map(pick => "{pick.stems} {scarce_flowers[pick.flower].name}").join(" + ")
     })
   })
@@ -193,15 +193,14 @@ test "the lines of one order take their turn as typed" {
 
 test "shop bouquets take their turns as orders do" {
   shop = Plan(scarce_morning(:bouquet, [rivals.join(", ")])).bench.shop
-  expect shop.counts == [1] and stems_by_line(shop.batches) == roses_at_the_top
+  expect shop.counts() == [1] and stems_by_line(shop) == roses_at_the_top
 }
 
 // For each line of the arrangements that are made, the stems that it gets of its first choice.
 fn first_choices(recipes: [Recipe], outcomes: [Outcome]) -> List<Int> {
   var counts = List<Int>()
   for index, outcome in outcomes {
-    :filled(shares) = outcome else continue
-    for line, picks in shares {
+    for line, picks in outcome.shares {
       asked_for = recipes[index].needs[line].choices[0]
       counts.push(picks.sum(pick => if pick.flower == asked_for { pick.stems } else { 0 }))
     }
@@ -222,14 +221,14 @@ test "each line in turn gets as much of its first choice as by trying every way"
       == model.best_first_choices(day.stock, filled_needs(sheet.orders, day.orders))
 
     var batches = List<Need>()
-    for index, count in day.shop.counts {
+    for index, count in day.shop.counts() {
       if count == 0 { continue }
       for need in sheet.bouquets[index].needs {
         batches.push(Need { ..need, stems: need.stems * count })
       }
     }
 
-    expect first_choices(sheet.bouquets, day.shop.batches.outcomes)
+    expect first_choices(sheet.bouquets, day.shop.outcomes)
       == model.best_first_choices(day.orders.leftover, batches)
   }
 }
@@ -271,7 +270,7 @@ test "one line of a bouquet can take every stem of 450 flowers that are at their
   any_stem = Need { stems: 1, choices: List.filled_by(450, flower => Size(flower)) }
   sheet.insert_recipe(:bouquet, 0, Recipe { name: "Single stem", price: 2, needs: [any_stem] })
   shop = Plan(sheet).bench.shop
-  expect shop.counts == [450 * 10_089_000] and shop.batches.leftover.sum() == 0
+  expect shop.counts() == [450 * 10_089_000] and shop.leftover.sum() == 0
 }
 
 // A list that bought the whole market would meet every claim.

@@ -27,44 +27,45 @@ spec fn counts_the_stems(sheet: Sheet, day: Outlook) -> Bool {
     }
 }
 
+pub spec fn ordered(orders: [Recipe]) -> [Arrangement] {
+  orders.map(order => Arrangement { needs: order.needs, fewest: 1, most: 1 })
+}
+
+// The shop can sell any number of a bouquet.
+spec fn unlimited(bouquets: [Recipe]) -> [Arrangement] {
+  bouquets.map(bouquet => Arrangement { needs: bouquet.needs, fewest: 1, most: none })
+}
+
 spec fn keeps_the_rules(sheet: Sheet, day: Outlook) -> Bool {
-  orders = sheet.orders.map(order => order.needs)
+  orders = ordered(sheet.orders)
   day.stock.size == sheet.flowers.size
-    and day.shop.batches.leftover.size == sheet.flowers.size
+    and day.shop.leftover.size == sheet.flowers.size
     // The orders that are made have the stems that the sheet says.
     and is_possible(day.stock, orders, day.orders.outcomes)
     // Every stem is in one order, is in one batch of shop bouquets, or is left over.
     and every flower, stems in day.stock {
       stems
         == stems_used(day.orders.outcomes, flower)
-          + stems_used(day.shop.batches.outcomes, flower)
-          + day.shop.batches.leftover[flower]
+          + stems_used(day.shop.outcomes, flower)
+          + day.shop.leftover[flower]
     }
-    // No other order could be made without giving up a higher one.
-    and every index, outcome in day.orders.outcomes {
-      if outcome is :short(_) {
-        every rival: List<Outcome> {
-          if is_possible(day.stock, orders, rival) {
-            not improves(rival, day.orders.outcomes, index)
-          }
-        }
-      }
-    }
+    // No order could have more pieces without a higher one having fewer.
+    and makes_the_most(day.stock, orders, day.orders.outcomes)
     // No order has a substitute so that a lower one can have the flower that it asked for.
     and takes_turns(day.stock, orders, day.orders.outcomes)
 }
 
 spec fn makes_bouquets(sheet: Sheet, day: Outlook) -> Bool {
-  (spare, kinds) = (day.orders.leftover, sheet.bouquets.map(bouquet => bouquet.needs))
+  (spare, kinds) = (day.orders.leftover, unlimited(sheet.bouquets))
   spare.size == day.stock.size
     // They're made from just what the orders leave.
     and every flower, stems in day.stock {
       spare[flower] == stems - stems_used(day.orders.outcomes, flower)
     }
     // Each batch is its count times its recipe, from the flowers that the recipe allows.
-    and follows_recipes(spare, kinds, day.shop)
-    and makes_the_most(spare, kinds, day.shop.counts)
-    and lines_take_turns(spare, kinds, day.shop)
+    and is_possible(spare, kinds, day.shop.outcomes)
+    and makes_the_most(spare, kinds, day.shop.outcomes)
+    and takes_turns(spare, kinds, day.shop.outcomes)
 }
 
 spec fn charges_every_cent(sheet: Sheet, day: Outlook) -> Bool {
@@ -79,7 +80,7 @@ spec fn charges_every_cent(sheet: Sheet, day: Outlook) -> Bool {
       is_fair(day.costs.arrangements[index], outcome, day.orders, cents)
         // No order is paid to take its stems, and none pays for stems that it doesn't get.
         and day.costs.arrangements[index] >= 0
-        and (outcome is :filled(_) or day.costs.arrangements[index] == 0)
+        and (outcome.count > 0 or day.costs.arrangements[index] == 0)
     }
 }
 
@@ -100,7 +101,7 @@ pub spec fn stems_not_made_up(sheet: Sheet, bench: Outlook, made: HeadStart, flo
 
 spec fn stems_made_up(bench: Outlook, made: HeadStart, flower: Int) -> Int {
   head_start.stems_gone(bench.orders.outcomes, made.orders, flower)
-    + head_start.stems_gone(bench.shop.batches.outcomes, made.bouquets, flower)
+    + head_start.stems_gone(bench.shop.outcomes, made.bouquets, flower)
 }
 
 // The orders from this one on that aren't made.
@@ -140,7 +141,7 @@ spec fn has_bought(sheet: Sheet, bunches: [Size], later: Sheet) -> Bool {
 }
 
 spec fn fills_the_same(one: [Outcome], other: [Outcome], count: Int) -> Bool {
-  every index in 0..count { (one[index] is :filled(_)) == (other[index] is :filled(_)) }
+  every index in 0..count { one[index].count == other[index].count }
 }
 
 // At the first order where they differed, one would improve on the other.

@@ -53,10 +53,8 @@ pub fn share(sheet: Sheet, need: Need, picks: [Pick]) -> Text {
 
 // Lists the stems that an arrangement gets, or those that it lacks.
 pub fn stems(sheet: Sheet, recipe: Recipe, outcome: Outcome) -> List<Line> {
-  match outcome {
-    :filled(shares) => piece(sheet, recipe, shares)
-    :short(all) => [Line { text: "    short of {shortages(sheet, all)}", emphasis: :warning }]
-  }
+  if outcome.count > 0 { return piece(sheet, recipe, outcome.shares) }
+  [Line { text: "    short of {shortages(sheet, outcome.lacks)}", emphasis: :warning }]
 }
 
 fn piece(sheet: Sheet, recipe: Recipe, shares: [List<Pick>]) -> List<Line> {
@@ -65,12 +63,11 @@ fn piece(sheet: Sheet, recipe: Recipe, shares: [List<Pick>]) -> List<Line> {
   })
 }
 
-// Lists the stems that each of so many pieces gets, with like pieces together.
-fn batch(sheet: Sheet, recipe: Recipe, outcome: Outcome, count: Size) -> List<Line> {
-  :filled(shares) = outcome else panic("a batch is filled")
-  if count == 1 { return piece(sheet, recipe, shares) }
+// Lists the stems that each piece gets, with like pieces together.
+fn batch(sheet: Sheet, recipe: Recipe, outcome: Outcome) -> List<Line> {
+  if outcome.count == 1 { return piece(sheet, recipe, outcome.shares) }
 
-  pieces.deal(shares, count).flat_map(group => {
+  pieces.deal(outcome.shares, outcome.count).flat_map(group => {
     [Line { text: "  {group.count} like this:" }] + piece(sheet, recipe, group.shares)
   })
 }
@@ -93,7 +90,7 @@ pub fn bench_list(sheet: Sheet, plan: Plan) -> List<Line> {
     orders(sheet, plan, head_start.orders),
     unfinished(sheet, plan.bench),
     shop_bouquets(sheet, plan.bench, head_start.bouquets),
-    leftovers(sheet, plan.bench.shop.batches),
+    leftovers(sheet, plan.bench.shop),
     takings(sheet, plan.bench),
     shopping_list(sheet, plan),
   ]
@@ -135,10 +132,10 @@ fn unfinished(sheet: Sheet, bench: Outlook) -> List<Line> {
 fn shop_bouquets(sheet: Sheet, bench: Outlook, may_go_ahead: [Bool]) -> List<Line> {
   var lines = List<Line>()
   for index, bouquet in sheet.bouquets {
-    count = bench.shop.counts[index]
+    count = bench.shop.outcomes[index].count
     if count == 0 { continue }
     lines.push(title("{count} × {bouquet.name} at {amount(bouquet.price)}"))
-    lines.append(batch(sheet, bouquet, bench.shop.batches.outcomes[index], count))
+    lines.append(batch(sheet, bouquet, bench.shop.outcomes[index]))
     if not may_go_ahead[index] { lines.push(must_wait) }
   }
 
@@ -213,9 +210,10 @@ fn sentence(opening: Str, items: [Text]) -> Text {
 
 // What to add to an order's status: the stems that the market lacks, or the substitutes it'll have.
 pub fn remark(sheet: Sheet, plan: Plan, order: Size) -> Text {
-  if plan.whole_market.outcomes[order] is :short(all) { return ": needs {shortages(sheet, all)}" }
-  :filled(shares) = plan.after_list.orders.outcomes[order] else panic("the list completes it")
+  lacks = plan.whole_market.outcomes[order].lacks
+  if not lacks.is_empty() { return ": needs {shortages(sheet, lacks)}" }
 
+  shares = plan.after_list.orders.outcomes[order].shares
   var substitutes = List<Text>()
   for line, need in sheet.orders[order].needs {
     for pick in shares[line] {
@@ -244,9 +242,9 @@ pub fn details(sheet: Sheet, plan: Plan, kind: Kind, row: Size) -> List<Line> {
       lines.push(title("With all that's on sale, and the higher orders filled first, it's:"))
       lines.append(stems(sheet, recipe, plan.whole_market.outcomes[row]))
     }
-    :bouquet if day.shop.counts[row] > 0 => {
-      lines.push(title("After the list, these leftovers make {day.shop.counts[row]}:"))
-      lines.append(batch(sheet, recipe, day.shop.batches.outcomes[row], day.shop.counts[row]))
+    :bouquet if day.shop.outcomes[row].count > 0 => {
+      lines.push(title("After the list, these leftovers make {day.shop.outcomes[row].count}:"))
+      lines.append(batch(sheet, recipe, day.shop.outcomes[row]))
     }
     :bouquet => lines.push(title("After the list, the leftovers won't make one."))
   }

@@ -115,10 +115,10 @@ test "a lower order or a shop bouquet isn't given the bride's roses without a wa
 
 // What an order has been promised: its lines, with as many first choices as it's shown to get.
 fn promised_needs(order: Recipe, outcome: Outcome) -> List<Need> {
-  :filled(shares) = outcome else return []
   var promised = List<Need>()
-  for line, need in order.needs {
-    for pick in shares[line] {
+  for line, picks in outcome.shares {
+    need = order.needs[line]
+    for pick in picks {
       choices: List<Size> = if pick.flower == need.choices[0] {
         [pick.flower]
       } else {
@@ -152,8 +152,8 @@ test "making all that has no warning, and then buying the list, breaks no promis
   }
 
   warnings = warnings_under("SHOP BOUQUETS", lines)
-  for index, count in bench.shop.counts {
-    if count > 0 and not warnings.remove(0) { made.push(bench.shop.batches.outcomes[index]) }
+  for index, count in bench.shop.counts() {
+    if count > 0 and not warnings.remove(0) { made.push(bench.shop.outcomes[index]) }
   }
 
   left = List.filled_by(sheet.flowers.size, flower => {

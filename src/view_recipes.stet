@@ -83,7 +83,7 @@ fn bouquet_cell(state: App, row: Size, column: Size) -> (Text, Style) {
     0 => ("{row + 1}", muted)
     1 => (bouquet.name, Style {})
     2 => (amount(bouquet.price), Style {})
-    3 => count_cell(state.plan.bench.shop.counts[row], good)
-    else => count_cell(state.plan.after_list.shop.counts[row], attention)
+    3 => count_cell(state.plan.bench.shop.outcomes[row].count, good)
+    else => count_cell(state.plan.after_list.shop.outcomes[row].count, attention)
   }
 }
