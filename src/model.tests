@@ -123,7 +123,7 @@ pub fn flowers(stalls: [Stall]) -> List<Flower> {
 
 // A sheet whose orders compete for scarce flowers, through chains of substitutes. Generated values
 // lean toward sheets that are too short or too empty for that.
-pub fn contested_sheet(seed: u32) -> Sheet {
+pub fn contested_sheet(seed: u32, most_pieces: Size = 1) -> Sheet {
   var rng = random.new(seed), made = Sheet.new()
   for index in 0..5 {
     flower = Flower {
@@ -144,7 +144,13 @@ pub fn contested_sheet(seed: u32) -> Sheet {
       Need { stems: 1 + rng.below(2), choices }
     })
 
-    made.insert_recipe(kind, 0, Recipe { name: "Recipe", price: 9, needs })
+    var recipe = Recipe { name: "Recipe", price: 9, needs }
+    if kind is :order and most_pieces > 1 {
+      recipe.pieces = 1 + rng.below(most_pieces)
+      if rng.below(4) > 0 { recipe.fewest = 1 + rng.below(recipe.pieces) }
+    }
+
+    made.insert_recipe(kind, 0, recipe)
   }
 
   made

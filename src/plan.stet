@@ -30,8 +30,8 @@ pub data Plan {
   purchases_before_list: List<Size>,
 }
 
-// An order is `outranked` if it could be made now, but a higher one will take its stems once the
-// list is bought.
+// An order is `outranked` if it gets more pieces now than once the list is bought, when a higher
+// one will take their stems.
 pub type Status = ready | to_buy | outranked | short
 
 pub fn Plan.new(sheet: Sheet) -> Plan {
@@ -132,7 +132,11 @@ fn outlook(sheet: Sheet, bunches: [Size]) -> Outlook {
 fn as_orders(recipes: [Recipe]) -> List<Arrangement> {
   claim result == ordered(recipes)
 
-  recipes.map(order => Arrangement { needs: order.needs })
+  recipes.map(order => Arrangement {
+    needs: order.needs,
+    fewest: order.fewest else order.pieces,
+    most: order.pieces,
+  })
 }
 
 fn as_bouquets(recipes: [Recipe]) -> List<Arrangement> {
@@ -150,16 +154,24 @@ fn filled_needs(orders: [Recipe], shared_out: Allocation) -> List<Need> {
   all
 }
 
-pub fn Outlook.makes(self, order: Size) -> Bool { @orders.outcomes[order].count > 0 }
+pub fn Outlook.pieces(self, order: Size) -> Size { @orders.outcomes[order].count }
+pub fn Outlook.makes(self, order: Size) -> Bool { @pieces(order) > 0 }
 
-// An order's price less the cost of its stems, or none if it isn't made.
+pub fn Outlook.sells_for(self, sheet: Sheet, order: Size) -> Money {
+  claim result.units == sheet.orders[order].price.units * @orders.outcomes[order].count
+
+  sheet.orders[order].price * @pieces(order)
+}
+
+// What an order's pieces sell for less the cost of their stems, or none if none is made.
 pub fn Outlook.earnings(self, sheet: Sheet, order: Size) -> Money? {
   claim (result is not none) == (@orders.outcomes[order].count > 0)
   claim if result is some(earned) {
-    earned + @costs.arrangements[order] == sheet.orders[order].price
+    earned.units + @costs.arrangements[order].units
+      == sheet.orders[order].price.units * @orders.outcomes[order].count
   }
 
-  if @makes(order) { sheet.orders[order].price - @costs.arrangements[order] } else { none }
+  if @makes(order) { @sells_for(sheet, order) - @costs.arrangements[order] } else { none }
 }
 
 pub fn Outlook.spent(self) -> Money {
@@ -172,14 +184,11 @@ pub fn Outlook.order_takings(self, sheet: Sheet) -> Money {
   require @orders.outcomes.size == sheet.orders.size
 
   claim result.units == range_list(0, sheet.orders.size).sum(index => {
-    if @orders.outcomes[index].count > 0 { sheet.orders[index].price.units } else { 0 }
+    sheet.orders[index].price.units * @orders.outcomes[index].count
   })
 
   var total: Money = 0
-  for index, order in sheet.orders {
-    if @makes(index) { total += order.price }
-  }
-
+  for order in 0..sheet.orders.size { total += @sells_for(sheet, order) }
   total
 }
 
@@ -200,14 +209,10 @@ pub fn Outlook.shop_takings(self, sheet: Sheet) -> Cents {
 }
 
 pub fn Plan.status(self, order: Size) -> Status {
-  status(@bench.makes(order), @after_list.makes(order))
-}
-
-table status(is_made_now: Bool, is_made_after_list: Bool) -> Status {
-  true  | true  => :ready
-  false | true  => :to_buy
-  true  | false => :outranked
-  false | false => :short
+  (now, later) = (@bench.pieces(order), @after_list.pieces(order))
+  if later > now { return :to_buy }
+  if later < now { return :outranked }
+  if later > 0 { :ready } else { :short }
 }
 
 // Whether each order and each batch of shop bouquets can be made as the bench list says, without

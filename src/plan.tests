@@ -213,7 +213,7 @@ test "each line in turn gets as much of its first choice as by trying every way"
   seed: u32,
   buying: Buying,
 ) {
-  var sheet = model.contested_sheet(seed)
+  var sheet = model.contested_sheet(seed, each(1, 3))
   sheet.buying = buying
   plan = Plan(sheet)
   for day in [plan.bench, plan.after_list] {
@@ -233,8 +233,32 @@ test "each line in turn gets as much of its first choice as by trying every way"
   }
 }
 
+test "once the list is bought, each order has the most pieces that the market could give it" (
+  seed: u32,
+  buying: Buying,
+) {
+  var sheet = model.contested_sheet(seed, 4)
+  sheet.buying = buying
+  plan = Plan(sheet)
+  market = sheet.flowers.map(flower => flower.stems_with(flower.on_sale()))
+  var accepted = List<Need>()
+  for index, order in sheet.orders {
+    var count = Int(order.pieces)
+    while not model.can_make(market, accepted + model.repeated(order.needs, count)) { count -= 1 }
+    if count < (order.fewest else order.pieces) { count = 0 }
+    expect plan.after_list.pieces(index) == count
+    accepted.extend(model.repeated(order.needs, count))
+  }
+
+  for index, listed in plan.after_list.bunches {
+    sheet.change_flower(index, flower => flower.set_bought(listed))
+  }
+
+  expect Plan(sheet).bench == Outlook { ..plan.after_list, bunches: [0, 0, 0, 0, 0] }
+}
+
 test "the first-choice list gets each line all that the whole market could" (seed: u32) {
-  sheet = model.contested_sheet(seed)
+  sheet = model.contested_sheet(seed, each(1, 3))
   orders = Plan(sheet).after_list.orders
   market = sheet.flowers.map(flower => flower.stems_with(flower.on_sale()))
   expect first_choices(sheet.orders, orders.outcomes)
@@ -243,7 +267,7 @@ test "the first-choice list gets each line all that the whole market could" (see
 
 // It allows the same flowers as before, so only its preference has changed.
 test "what a lower order would prefer never costs a higher one its first choice" (seed: u32) {
-  sheet = model.contested_sheet(seed)
+  sheet = model.contested_sheet(seed, each(1, 3))
   plan = Plan(sheet)
   for lower, order in sheet.orders {
     var changed = copy sheet
@@ -278,7 +302,7 @@ test "every bunch on the list finishes an order or gets a line its first choice"
   seed: u32,
   buying: Buying,
 ) {
-  var sheet = model.contested_sheet(seed)
+  var sheet = model.contested_sheet(seed, each(1, 3))
   sheet.buying = buying
   day = Plan(sheet).after_list
   needs = filled_needs(sheet.orders, day.orders)

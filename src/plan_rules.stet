@@ -28,7 +28,11 @@ spec fn counts_the_stems(sheet: Sheet, day: Outlook) -> Bool {
 }
 
 pub spec fn ordered(orders: [Recipe]) -> [Arrangement] {
-  orders.map(order => Arrangement { needs: order.needs, fewest: 1, most: 1 })
+  orders.map(order => Arrangement {
+    needs: order.needs,
+    fewest: order.fewest else order.pieces,
+    most: order.pieces,
+  })
 }
 
 // The shop can sell any number of a bouquet.
@@ -49,7 +53,7 @@ spec fn keeps_the_rules(sheet: Sheet, day: Outlook) -> Bool {
           + stems_used(day.shop.outcomes, flower)
           + day.shop.leftover[flower]
     }
-    // No order could have more pieces without a higher one having fewer.
+    // Each gets none, or from its fewest up to all, and only a higher order keeps it from more.
     and makes_the_most(day.stock, orders, day.orders.outcomes)
     // No order has a substitute so that a lower one can have the flower that it asked for.
     and takes_turns(day.stock, orders, day.orders.outcomes)
@@ -114,7 +118,7 @@ pub spec fn unfinished(orders: [Recipe], is_made: [Bool], from: Int) -> [Recipe]
   if is_made[from] { rest } else { [orders[from]] + rest }
 }
 
-// Once she has the stems that the list would give her, the bench makes just the orders that it
+// Once she has the stems that the list would give her, the bench makes just the pieces that it
 // promised. `Flower.set_bought` claims that buying the listed bunches gives her those stems.
 pub proof fn the_list_keeps_its_promise(sheet: Sheet, later: Sheet) {
   require later.orders == sheet.orders, later.flowers.size == sheet.flowers.size
@@ -164,7 +168,7 @@ pub proof fn buying_only_ticks_off(sheet: Sheet, had: Plan, later: Sheet, has: P
     had.after_list.bunches, sheet.flowers, later.flowers, has.after_list.bunches,
   )
 
-  // What she buys only moves from the stall to her hands, so the same orders can be made.
+  // What she buys only moves from the stall to her hands, so the same pieces can be made.
   prove shopping.stock_with_all_on_sale(later.flowers)
     == shopping.stock_with_all_on_sale(sheet.flowers)
 

@@ -7,9 +7,23 @@ import ./needs { Need }
 
 pub type Title = Text where not it.is_blank(), "can't be blank"
 
-// An order for one arrangement, or a kind of shop bouquet.
-pub data Recipe { name: Title, price: Price, needs: List<Need> }
-  where needs.size > 0, needs.all(need => need.stems <= max_stems)
+pub const max_pieces = 999
+
+pub type Pieces = Int where 1 <= it <= max_pieces
+
+// An order, or a kind of shop bouquet. The price and the needs are for one piece.
+pub data Recipe {
+  name: Title,
+  price: Price,
+  needs: List<Need>,
+
+  // Only an order has a use for these. With no fewest, the customer only takes all of them.
+  pieces: Pieces = 1,
+  fewest: Pieces? = none,
+}
+  where needs.size > 0,
+    needs.all(need => need.stems <= max_stems / pieces),
+    (fewest else pieces) <= pieces
 
 pub type Kind = order | bouquet
 
@@ -129,6 +143,8 @@ spec fn ask_for_the_same(
   after.size == before.size and every index, recipe in before {
     after[index].name == recipe.name
       and after[index].price == recipe.price
+      and after[index].pieces == recipe.pieces
+      and after[index].fewest == recipe.fewest
       and after[index].needs.size == recipe.needs.size
       and every line, need in recipe.needs {
         asks_for_the_same(need, old_flowers, after[index].needs[line], flowers)
