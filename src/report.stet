@@ -51,10 +51,13 @@ pub fn share(sheet: Sheet, need: Need, picks: [Pick]) -> Text {
     .join(" + ")
 }
 
-// Lists the stems that an arrangement gets, or those that it lacks.
-pub fn stems(sheet: Sheet, recipe: Recipe, outcome: Outcome) -> List<Line> {
-  if outcome.count > 0 { return piece(sheet, recipe, outcome.shares) }
-  [Line { text: "    short of {shortages(sheet, outcome.lacks)}", emphasis: :warning }]
+// How many of an order's pieces, as in ", 8 of 12". An order of one piece isn't counted.
+fn count_of(order: Recipe, count: Int) -> Text {
+  if order.pieces == 1 { "" } else { ", {count} of {order.pieces}" }
+}
+
+fn short_of(sheet: Sheet, outcome: Outcome) -> Line {
+  Line { text: "    short of {shortages(sheet, outcome.lacks)}", emphasis: :warning }
 }
 
 fn piece(sheet: Sheet, recipe: Recipe, shares: [List<Pick>]) -> List<Line> {
@@ -64,8 +67,8 @@ fn piece(sheet: Sheet, recipe: Recipe, shares: [List<Pick>]) -> List<Line> {
 }
 
 // Lists the stems that each piece gets, with like pieces together.
-fn batch(sheet: Sheet, recipe: Recipe, outcome: Outcome) -> List<Line> {
-  if outcome.count == 1 { return piece(sheet, recipe, outcome.shares) }
+fn stems(sheet: Sheet, recipe: Recipe, outcome: Outcome) -> List<Line> {
+  if outcome.count == 1 and recipe.pieces == 1 { return piece(sheet, recipe, outcome.shares) }
 
   pieces.deal(outcome.shares, outcome.count).flat_map(group => {
     [Line { text: "  {group.count} like this:" }] + piece(sheet, recipe, group.shares)
@@ -107,8 +110,9 @@ fn orders(sheet: Sheet, plan: Plan, may_go_ahead: [Bool]) -> List<Line> {
   var lines = List<Line>()
   for index, order in sheet.orders {
     earnings = plan.bench.earnings(sheet, index) else continue
-    text = "{index + 1}. {order.name}: sells for {amount(order.price)}, earns {amount(earnings)}"
-    lines.push(title(text))
+    name = "{index + 1}. {order.name}{count_of(order, plan.bench.pieces(index))}"
+    sells_for = plan.bench.sells_for(sheet, index)
+    lines.push(title("{name}: sells for {amount(sells_for)}, earns {amount(earnings)}"))
     lines.append(stems(sheet, order, plan.bench.orders.outcomes[index]))
     if not may_go_ahead[index] {
       lines.push(if plan.status(index) is :outranked { outranked } else { must_wait })
@@ -121,9 +125,10 @@ fn orders(sheet: Sheet, plan: Plan, may_go_ahead: [Bool]) -> List<Line> {
 fn unfinished(sheet: Sheet, bench: Outlook) -> List<Line> {
   var lines = List<Line>()
   for index, order in sheet.orders {
-    if bench.makes(index) { continue }
-    lines.push(title("{index + 1}. {order.name}"))
-    lines.append(stems(sheet, order, bench.orders.outcomes[index]))
+    remaining = order.pieces - bench.pieces(index)
+    if remaining == 0 { continue }
+    lines.push(title("{index + 1}. {order.name}{count_of(order, remaining)}"))
+    lines.push(short_of(sheet, bench.orders.outcomes[index]))
   }
 
   section("CAN'T BE FINISHED FROM THE STEMS IN HAND", lines)
@@ -135,7 +140,7 @@ fn shop_bouquets(sheet: Sheet, bench: Outlook, may_go_ahead: [Bool]) -> List<Lin
     count = bench.shop.outcomes[index].count
     if count == 0 { continue }
     lines.push(title("{count} × {bouquet.name} at {amount(bouquet.price)}"))
-    lines.append(batch(sheet, bouquet, bench.shop.outcomes[index]))
+    lines.append(stems(sheet, bouquet, bench.shop.outcomes[index]))
     if not may_go_ahead[index] { lines.push(must_wait) }
   }
 
@@ -230,23 +235,41 @@ pub fn remark(sheet: Sheet, plan: Plan, order: Size) -> Text {
 pub fn details(sheet: Sheet, plan: Plan, kind: Kind, row: Size) -> List<Line> {
   recipe = sheet.recipes(kind)[row]
   day = plan.after_list
-  var lines: List<Line> = [Line { text: "Asks for {entry.needs_text(sheet, recipe.needs)}" }]
+  var lines: List<Line> = [Line { text: "Asks for {request(sheet, kind, recipe)}" }]
   match kind {
-    :order if day.makes(row) => {
-      lines.push(
-        title("After the list, it gets these, costing {amount(day.costs.arrangements[row])}:")
-      )
-      lines.append(stems(sheet, recipe, day.orders.outcomes[row]))
-    }
-    :order => {
-      lines.push(title("With all that's on sale, and the higher orders filled first, it's:"))
-      lines.append(stems(sheet, recipe, plan.whole_market.outcomes[row]))
-    }
+    :order => lines.append(order_details(sheet, plan, row))
     :bouquet if day.shop.outcomes[row].count > 0 => {
       lines.push(title("After the list, these leftovers make {day.shop.outcomes[row].count}:"))
-      lines.append(batch(sheet, recipe, day.shop.outcomes[row]))
+      lines.append(stems(sheet, recipe, day.shop.outcomes[row]))
     }
     :bouquet => lines.push(title("After the list, the leftovers won't make one."))
+  }
+
+  lines
+}
+
+fn request(sheet: Sheet, kind: Kind, recipe: Recipe) -> Text {
+  each_piece = entry.needs_text(sheet, recipe.needs)
+  if kind is :bouquet or recipe.pieces == 1 { return each_piece }
+
+  fewest = if recipe.fewest is some(count) { "fewest {count}" } else { "all or none" }
+  "{recipe.pieces} at {amount(recipe.price)} ({fewest}), each of {each_piece}"
+}
+
+// What the rest lack comes first, since the pieces may take more rows than the screen has.
+fn order_details(sheet: Sheet, plan: Plan, row: Size) -> List<Line> {
+  (order, day) = (sheet.orders[row], plan.after_list)
+  var lines = List<Line>()
+  if day.pieces(row) < order.pieces {
+    what = if day.makes(row) { "the rest is" } else { "it's" }
+    lines.push(title("With all that's on sale, and the higher orders filled first, {what}:"))
+    lines.push(short_of(sheet, plan.whole_market.outcomes[row]))
+  }
+
+  if day.makes(row) {
+    (count, cost) = (count_of(order, day.pieces(row)), amount(day.costs.arrangements[row]))
+    lines.push(title("After the list, it gets these{count}, costing {cost}:"))
+    lines.append(stems(sheet, order, day.orders.outcomes[row]))
   }
 
   lines

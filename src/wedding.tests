@@ -4,6 +4,7 @@ import ./entry
 import ./flower { Flower }
 import ./money { Price }
 import ./plan { Plan }
+import ./report
 import ./sheet { Pieces, Recipe, Sheet }
 import ./sheet_file
 
@@ -119,4 +120,96 @@ test "a file keeps both numbers, and can't have any that the form would refuse" 
 
   numbers = each(`,"pieces":0`, `,"pieces":991`, `,"fewest":0`, `,"pieces":12,"fewest":13`)
   expect saved_order(numbers) fails json.Error { .. }
+}
+
+fn bench_text(sheet: Sheet) -> Text {
+  report.bench_list(sheet, Plan(sheet)).map(line => line.text).join("\n")
+}
+
+fn details_text(sheet: Sheet) -> Text {
+  report.details(sheet, Plan(sheet), :order, 0).map(line => line.text).join("\n")
+}
+
+test "the bench list shows twelve like centres once" {
+  expect bench_text(with_list_bought(centres())) == """
+    ORDERS TO MAKE
+    1. Centres, 12 of 12: sells for 420.00, earns 288.00
+      12 like this:
+        5 Rose
+        2 Eucalyptus
+
+    LEFT OVER
+        6 Eucalyptus
+
+    MONEY
+        Orders                            420.00
+        Shop bouquets, if they sell         0.00
+        Spent at the market              -135.00
+        The day earns                     285.00
+    """
+}
+
+test "a partly made order is also among those that can't be finished" {
+  expect bench_text(with_list_bought(scarce_centres(8))).starts_with("""
+    ORDERS TO MAKE
+    1. Centres, 8 of 12: sells for 280.00, earns 192.00
+      8 like this:
+        5 Rose
+        2 Eucalyptus
+
+    CAN'T BE FINISHED FROM THE STEMS IN HAND
+    1. Centres, 4 of 12
+        short of 20 Rose
+    2. Cafe
+        short of 6 Rose
+
+    """)
+  expect bench_text(jars(none)).starts_with("""
+    CAN'T BE FINISHED FROM THE STEMS IN HAND
+    1. Jars, 12 of 12
+        short of 40 Rose
+
+    """)
+}
+
+test "the bridesmaids share the roses, on the bench list and in the details" {
+  var sheet = Sheet.new()
+  stock = [("Rose", 14), ("Lisianthus", 20), ("Eucalyptus", 3), ("Ruscus", 5)]
+  for index, (name, cooler) in stock {
+    sheet.put_flower(index, Flower { name, bunch_size: 10, price: 9, cooler, is_sold_out: true })
+  }
+
+  add(edit sheet, "Maids", 60, "6 Rose or Lisianthus, 2 Eucalyptus or Ruscus", 4)
+  maids = """
+      2 like this:
+        4 Rose + 2 Lisianthus (for Rose)
+        1 Eucalyptus + 1 Ruscus (for Eucalyptus)
+      1 like this:
+        3 Rose + 3 Lisianthus (for Rose)
+        1 Eucalyptus + 1 Ruscus (for Eucalyptus)
+      1 like this:
+        3 Rose + 3 Lisianthus (for Rose)
+        2 Ruscus (for Eucalyptus)
+    """
+
+  title = "1. Maids, 4 of 4: sells for 240.00, earns 240.00"
+  expect bench_text(sheet).contains("{title}\n{maids}\n\nLEFT OVER\n    10 Lisianthus\n\n")
+  expect details_text(sheet).ends_with("it gets these, 4 of 4, costing 0.00:\n{maids}")
+}
+
+test "the details have both numbers, what the rest lack and what each piece gets" {
+  expect details_text(scarce_centres(8)) == """
+    Asks for 12 at 35.00 (fewest 8), each of 5 Rose, 2 Eucalyptus
+    With all that's on sale, and the higher orders filled first, the rest is:
+        short of 20 Rose
+    After the list, it gets these, 8 of 12, costing 88.00:
+      8 like this:
+        5 Rose
+        2 Eucalyptus
+    """
+  expect details_text(scarce_centres(none)) == """
+    Asks for 12 at 35.00 (all or none), each of 5 Rose, 2 Eucalyptus
+    With all that's on sale, and the higher orders filled first, it's:
+        short of 20 Rose
+    """
 }
