@@ -190,12 +190,18 @@ pub fn kept_back(plan: Plan) -> Text? {
 // What a change to the sheet did to the plan, as sentences that each begin with a space. Rows are
 // only compared if they're still the same rows.
 pub fn changes(before: Sheet, old_plan: Plan, after: Sheet, new_plan: Plan) -> Text {
-  var lost = List<Text>(), gained = List<Text>(), moved = List<Text>()
+  var lost = List<Text>(), gained = List<Text>(), resized = List<Text>(), moved = List<Text>()
   if before.orders == after.orders {
     for index, order in after.orders {
-      (was_made, is_made) = (old_plan.after_list.makes(index), new_plan.after_list.makes(index))
-      if was_made and not is_made { lost.push(order.name) }
-      if is_made and not was_made { gained.push(order.name) }
+      (from, to) = (old_plan.after_list.pieces(index), new_plan.after_list.pieces(index))
+      if from == to { continue }
+      if to == 0 {
+        lost.push(order.name)
+      } else if from == 0 {
+        gained.push(order.name + count_of(order, to))
+      } else {
+        resized.push("{order.name} {from}→{to}")
+      }
     }
   }
 
@@ -206,17 +212,22 @@ pub fn changes(before: Sheet, old_plan: Plan, after: Sheet, new_plan: Plan) -> T
     }
   }
 
-  sentence("Now short", lost) + sentence("Now possible", gained) + sentence("To buy", moved)
+  sentence("Now short", lost)
+    + sentence("Now possible", gained)
+    + sentence("Pieces", resized)
+    + sentence("To buy", moved)
 }
 
 fn sentence(opening: Str, items: [Text]) -> Text {
   if items.is_empty() { "" } else { " {opening}: {items.join("; ")}." }
 }
 
-// What to add to an order's status: the stems that the market lacks, or the substitutes it'll have.
+// What to add to an order's status: its pieces, and then the stems that the market lacks for all of
+// them, or else the substitutes that it'll have.
 pub fn remark(sheet: Sheet, plan: Plan, order: Size) -> Text {
+  count = count_of(sheet.orders[order], plan.after_list.pieces(order))
   lacks = plan.whole_market.outcomes[order].lacks
-  if not lacks.is_empty() { return ": needs {shortages(sheet, lacks)}" }
+  if not lacks.is_empty() { return "{count}: needs {shortages(sheet, lacks)}" }
 
   shares = plan.after_list.orders.outcomes[order].shares
   var substitutes = List<Text>()
@@ -228,7 +239,7 @@ pub fn remark(sheet: Sheet, plan: Plan, order: Size) -> Text {
     }
   }
 
-  if substitutes.is_empty() { "" } else { ", with {substitutes.join(", ")}" }
+  if substitutes.is_empty() { count } else { "{count}, with {substitutes.join(", ")}" }
 }
 
 // What a recipe asks for, and what it will get once the list is bought.

@@ -1,4 +1,5 @@
 // The frame of the screen: the tabs, the day's totals and the keys that work everywhere.
+import unicode
 import extra/term_ui as ui
 import extra/tui { Run, Style }
 import ./app { App, Tab }

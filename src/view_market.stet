@@ -30,7 +30,11 @@ fn market(edit state: App) {
     // Both panels have a border and a heading. The flowers get at least half of the room.
     wanted = max(state.sheet.orders.size, 1) + 3
     room = max(rows - state.sheet.flowers.size - 3, rows * 2 / 5)
-    ui.panel(orders_title(state), height: :fixed(min(wanted, room)), () => order_summary(state))
+    ui.panel(
+      orders_title(state),
+      height: :fixed(min(wanted, room)),
+      () => order_summary(state, width),
+    )
   })
 
   row = state.flower_row
@@ -138,17 +142,36 @@ fn orders_title(state: App) -> Text {
 }
 
 // The market draws its orders without a table, so their numbers' widths are measured here.
-fn order_columns(state: App) -> List<ui.TableColumn> {
+fn order_columns(state: App, width: Size) -> List<ui.TableColumn> {
   orders = state.sheet.orders
   earnings =
     List.filled_by(orders.size, order => state.plan.after_list.earnings(state.sheet, order))
-  [
-    rank_column(orders.size),
-    ui.TableColumn { title: "Arrangement", width: :weighted(2) },
-    ui.TableColumn { title: "Status", width: :weighted(3) },
-    amount_column("Price", orders.map(order => Money(order.price))),
-    amount_column("Earns", earnings.filter_map(earned => earned)),
-  ]
+  rank = rank_column(orders.size)
+  prices = amount_column("Price", List.filled_by(orders.size, order => order_price(state, order)))
+  earned = amount_column("Earns", earnings.filter_map(money => money))
+  var names = ui.TableColumn { title: "Arrangement", width: :weighted(2) }
+
+  // A status that counts pieces is longer, so it gets the room that the names don't need. The
+  // border and the gaps take six columns.
+  if orders.any(order => order.pieces > 1) {
+    room = width - 6 - [rank, prices, earned].sum(column => fixed_width(column))
+    var longest = names.title.size
+    for order in orders { longest = max(longest, unicode.display_width(order.name)) }
+    if longest < room * 2 / 5 { names.width = :fixed(longest) }
+  }
+
+  [rank, names, ui.TableColumn { title: "Status", width: :weighted(3) }, prices, earned]
+}
+
+fn fixed_width(column: ui.TableColumn) -> Size {
+  :fixed(width) = column.width else panic("a column of numbers is measured")
+  width
+}
+
+// That of the pieces that are made once the list is bought, or of the whole order if none is.
+fn order_price(state: App, row: Size) -> Money {
+  (order, day) = (state.sheet.orders[row], state.plan.after_list)
+  if day.makes(row) { day.sells_for(state.sheet, row) } else { order.price * order.pieces }
 }
 
 fn rank_column(count: Size) -> ui.TableColumn {
@@ -163,10 +186,10 @@ fn amount_column(title: Str, amounts: [Money]) -> ui.TableColumn {
 }
 
 // There may not be room for every order, so those in trouble come first.
-fn order_summary(state: App) {
+fn order_summary(state: App, width: Size) {
   if state.sheet.orders.is_empty() { return ui.label(" Press 2 to add the orders.", style: muted) }
 
-  columns = order_columns(state)
+  columns = order_columns(state, width)
   rows = List.filled_by(state.sheet.orders.size, order => Size(order))
   ui.row(gap: 1, style: strong, () => {
     for column in columns {
@@ -175,7 +198,11 @@ fn order_summary(state: App) {
   })
 
   ui.with_size((_, height) => {
-    sorted = rows.sorted_by(order => state.plan.after_list.makes(order))
+    sorted = rows.sorted_by(order => {
+      made = state.plan.after_list.pieces(order)
+      (made > 0, made == state.sheet.orders[order].pieces)
+    })
+
     shown = if sorted.size <= height { sorted.size } else { max(height - 1, 0) }
     for order in sorted[..shown] {
       ui.row(gap: 1, () => {
@@ -199,7 +226,7 @@ fn order_cell(state: App, row: Size, column: Size) -> (Text, Style) {
       (word, style) = status_word(state.plan.status(row))
       (word + report.remark(state.sheet, state.plan, row), style)
     }
-    3 => (amount(order.price), Style {})
+    3 => (amount(order_price(state, row)), Style {})
     else => {
       earnings = state.plan.after_list.earnings(state.sheet, row) else return count_cell(0, muted)
       (amount(earnings), if earnings < 0 { bad } else { good })

@@ -20,8 +20,8 @@ fn recipes(edit state: App, kind: Kind) {
     }))
   }
 
-  ui.with_size((_, rows) => {
-    ui.component(kind.name, () => recipe_table(edit state, kind))
+  ui.with_size((width, rows) => {
+    ui.component(kind.name, () => recipe_table(edit state, kind, width))
     details(state, kind, rows * 3 / 5)
   })
 
@@ -33,9 +33,9 @@ fn recipes(edit state: App, kind: Kind) {
   if ui.is_pressed(:char('-')) { state.move_recipe(kind, row, row + 1) }
 }
 
-fn recipe_table(edit state: App, kind: Kind) {
+fn recipe_table(edit state: App, kind: Kind, width: Size) {
   (title, columns) = match kind {
-    :order => (orders_title(state), order_columns(state))
+    :order => (orders_title(state), order_columns(state, width))
     :bouquet => ("Shop bouquets, from what the orders leave", bouquet_columns(state))
   }
 

@@ -1,10 +1,12 @@
 // Orders of several pieces, from the plan to the screen and the next day.
 import json
+import ./app { App }
 import ./entry
 import ./flower { Flower }
 import ./money { Price }
 import ./plan { Plan }
 import ./report
+import ./screen { type_keys }
 import ./sheet { Pieces, Recipe, Sheet }
 import ./sheet_file
 
@@ -212,4 +214,46 @@ test "the details have both numbers, what the rest lack and what each piece gets
     With all that's on sale, and the higher orders filled first, it's:
         short of 20 Rose
     """
+}
+
+// The screen after these keys, with each run of spaces as one.
+fn screen_after(sheet: Sheet, keys: Str) -> Text {
+  var state = App(sheet)
+  type_keys(edit state, keys).lines().map(line => line.words().list().join(" ")).join("\n")
+}
+
+test "a row has the pieces after the list, what the rest lack, and the price of those made" {
+  (sheet, row) = each(
+    (centres(), "1 Centres to buy, 12 of 12 420.00 288.00"),
+    (scarce_centres(none), "1 Centres short, 0 of 12: needs 20 Rose 420.00 ·"),
+    (scarce_centres(9), "1 Centres short, 0 of 12: needs 20 Rose 420.00 ·"),
+    (scarce_centres(9), "2 Cafe to buy 30.00 18.00"),
+    (scarce_centres(8), "1 Centres to buy, 8 of 12: needs 20 Rose 280.00 192.00"),
+    (scarce_centres(8), "2 Cafe short: needs 6 Rose 30.00 ·"),
+    (scarce_centres(8), "To buy 95.00 Then orders 280.00 − flowers = 185.00"),
+    (with_list_bought(scarce_centres(8)), "1 Centres ready, 8 of 12: needs 20 Rose 280.00 192.00"),
+    (jars_below_bridal(), "2 Jars outranked, 2 of 12: needs 50 Rose 30.00 30.00"),
+  )
+
+  expect screen_after(sheet, each("1", "2")).contains(row)
+}
+
+test "a status takes the room that the names leave" {
+  var sheet = scarce_centres(8)
+  sheet.put_flower(rose, Flower { ..sheet.flowers[rose], name: "White garden rose" })
+  expect screen_after(sheet, each("1", "2")).contains("8 of 12: needs 20 White garden rose 280.00")
+}
+
+test "the market lists a partly made order before those that are whole" {
+  var sheet = market()
+  sheet.change_flower(rose, flower => flower.set_left(4))
+  for _ in 0..30 { add(edit sheet, "Garland", 9, "1 Eucalyptus") }
+  add(edit sheet, "Centres", 35, "5 Rose", 12, 8)
+  expect screen_after(sheet, "1").contains("31 Centres to buy, 8 of 12")
+}
+
+test "counting a stall says how many pieces were lost or gained" {
+  expect screen_after(centres(8), "l4\r").contains("Pieces: Centres 12→8. To buy: Rose 6→4.")
+  expect screen_after(centres(8), "l3\r").contains("Now short: Centres.")
+  expect screen_after(centres(8), "sl5\r").contains("Now possible: Centres, 10 of 12.")
 }
