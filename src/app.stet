@@ -220,7 +220,7 @@ pub fn App.start_next_day(edit self) {
   // no warning on the bench list.
   spec today = (old self).sheet.value
   spec bench = (old self).plan.bench
-  spec made = (old self).plan.head_start()
+  spec made = (old self).plan.head_start(today)
   claim @sheet.flowers.size == today.flowers.size
   claim if any index in 0..today.flowers.size {
     stems_not_made_up(today, bench, made, index) > max_stems

@@ -1,59 +1,110 @@
 // Decides what on the bench list can be made before the shopping list is bought. The bench only
-// knows the stems in hand, so it may give out some that the list is counting on for another order.
-import ./allocation { Outcome, stems_given, stems_used }
+// knows the stems in hand, so it may give out some that the list is counting on for other pieces.
+import ./allocation { Outcome, completes, stems_given, stems_used }
+import ./needs { Arrangement, Need }
+
+// One that goes ahead comes with the stems that are kept for the rest of its promised pieces.
+pub type Answer = wait | go_ahead(Outcome)
 
 // `now` has what each arrangement gets on the bench, and `later` what it gets once the list is
-// bought, when `spare` is left over. From the top, one may go ahead if there are enough spare stems
-// for it to have the first in place of the second.
-pub fn may_go_ahead(now: [Outcome], later: [Outcome], spare: [Size]) -> List<Bool> {
-  require now.size == later.size
+// bought, when `spare` is left over. From the top, one may go ahead if it can have the first, and
+// still finish the second's pieces, from its own stems and the spare ones.
+pub fn may_go_ahead(
+  arrangements: [Arrangement],
+  now: [Outcome],
+  later: [Outcome],
+  spare: [Size],
+) -> List<Answer> {
+  require now.size == arrangements.size, later.size == arrangements.size
 
-  // If those are made now, there are still the stems that all the others were promised.
+  // If those are made now, there are still the stems that all the others were promised, and those
+  // for their own remaining pieces.
   claim result.size == now.size
   claim every flower in 0..spare.size {
     extra_stems(now, later, result, flower, now.size) <= spare[flower]
   }
 
-  // Only one that's made can go ahead, and it does if it would get the same stems by waiting.
-  claim every index, outcome in now {
-    if outcome.count == 0 { not result[index] } else { result[index] or outcome != later[index] }
+  claim every index, answer in result {
+    is_sound_answer(answer, arrangements[index].needs, now[index], later[index])
   }
 
-  var left = spare.map(stems => Int(stems)), answers = List<Bool>()
+  var left = copy spare, answers = List<Answer>()
   for index, outcome in now {
     invariant answers.size == index and left.size == spare.size
     invariant every flower in 0..spare.size {
-      left[flower] >= 0
-        and left[flower] == spare[flower] - extra_stems(now, later, answers, flower, index)
+      left[flower] == spare[flower] - extra_stems(now, later, answers, flower, index)
     }
 
-    after = List.filled_by(left.size, flower => {
-      left[flower] + later[index].stems_of(flower) - outcome.stems_of(flower)
-    })
+    invariant every done, answer in answers {
+      is_sound_answer(answer, arrangements[done].needs, now[done], later[done])
+    }
 
-    goes_ahead = outcome.count > 0 and after.all(stems => stems >= 0)
-    if goes_ahead { left = after }
-    answers.push(goes_ahead)
+    answers.push(decide(arrangements[index].needs, outcome, later[index], edit left))
   }
 
   answers
 }
 
-// How many more stems of a flower the first `count` arrangements take, for those that go ahead.
+// If the arrangement goes ahead, `spare` becomes what's then spare.
+fn decide(needs: [Need], now: Outcome, later: Outcome, edit spare: List<Size>) -> Answer {
+  claim is_sound_answer(result, needs, now, later)
+  claim spare.size == (old spare).size and every flower, stems in spare {
+    stems == (old spare)[flower] - extra_for(result, now, later, flower)
+  }
+
+  if now.count == 0 { return :wait }
+
+  unused = List.filled_by(spare.size, flower => later.stems_of(flower) - now.stems_of(flower))
+  after = List.filled_by(spare.size, flower => spare[flower] + unused[flower])
+  if after.any(stems => stems < 0) { return :wait }
+
+  free = after.map(stems => Size(stems))
+  if later.count <= now.count {
+    spare = free
+    return :go_ahead(Outcome {})
+  }
+
+  // The rest are made from its own stems if they can be, which leaves the spare ones for others.
+  remaining: Size = later.count - now.count
+  own = unused.map(stems => Size(max(stems, 0)))
+  rest = (exactly(remaining, needs, own) else exactly(remaining, needs, free)) else return :wait
+  spare = List.filled_by(free.size, flower => Size(free[flower] - rest.stems_of(flower)))
+  :go_ahead(rest)
+}
+
+// The stems for just so many pieces, if this stock has them.
+fn exactly(count: Size, needs: [Need], stock: [Size]) -> Outcome? {
+  claim if result is some(made) { made.count == count and completes(made, needs) }
+
+  made = allocation.allocate(stock, [Arrangement { needs, fewest: count, most: count }]).outcomes[0]
+  if made.count == count { made } else { none }
+}
+
+// Only one that's made can go ahead, and it then still gets every piece that it was promised. It
+// never waits if it would get the same stems by waiting.
+pub spec fn is_sound_answer(answer: Answer, needs: [Need], now: Outcome, later: Outcome) -> Bool {
+  match answer {
+    :go_ahead(rest) =>
+      now.count > 0 and completes(rest, needs) and now.count + rest.count >= later.count
+    :wait => now.count == 0 or now.count != later.count or now.shares != later.shares
+  }
+}
+
+// How many more stems of a flower an arrangement takes than it was promised.
+spec fn extra_for(answer: Answer, now: Outcome, later: Outcome, flower: Int) -> Int {
+  :go_ahead(rest) = answer else return 0
+  stems_given(now, flower) + stems_given(rest, flower) - stems_given(later, flower)
+}
+
+// The same for the first `count` arrangements.
 spec fn extra_stems(
   now: [Outcome],
   later: [Outcome],
-  goes_ahead: [Bool],
+  answers: [Answer],
   flower: Int,
   count: Int,
 ) -> Int {
-  range_list(0, count).sum(index => {
-    if goes_ahead[index] {
-      stems_given(now[index], flower) - stems_given(later[index], flower)
-    } else {
-      0
-    }
-  })
+  range_list(0, count).sum(index => extra_for(answers[index], now[index], later[index], flower))
 }
 
 // The stems of a flower in the arrangements that don't go ahead.

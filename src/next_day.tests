@@ -121,10 +121,10 @@ test "the next day has just the orders and stems that she has, if she heeds ever
 }
 
 test "the question counts just the bench list's warnings" (seed: u32) {
-  state = App(model.contested_sheet(seed))
+  state = App(model.contested_sheet(seed, each(1, 3)))
   (heading, noun) = each(("ORDERS TO MAKE", "order"), ("SHOP BOUQUETS", "batch"))
   warnings = warnings_under(heading, report.bench_list(state.sheet, state.plan))
-  question = report.kept_back(state.plan) else ""
+  question = report.kept_back(state.sheet, state.plan) else ""
   for told in 1..=5 {
     expect question.contains(" {told} {noun}") == (told == warnings.count(is_warned => is_warned))
   }

@@ -216,10 +216,10 @@ pub fn Plan.status(self, order: Size) -> Status {
 }
 
 // Whether each order and each batch of shop bouquets can be made as the bench list says, without
-// taking stems that an order is to have once the list is bought.
+// costing an order its stems or its pieces once the list is bought.
 pub data HeadStart { orders: List<Bool>, bouquets: List<Bool> }
 
-pub fn Plan.head_start(self) -> HeadStart {
+pub fn Plan.head_start(self, sheet: Sheet) -> HeadStart {
   claim result.orders.size == @bench.orders.outcomes.size
   claim result.bouquets.size == @bench.shop.outcomes.size
   claim every index, outcome in @bench.orders.outcomes {
@@ -230,13 +230,19 @@ pub fn Plan.head_start(self) -> HeadStart {
 
   // Nothing is promised to a shop bouquet.
   promised = @after_list.orders.outcomes + List.filled(batches.size, Outcome {})
-  answers = head_start.may_go_ahead(orders + batches, promised, @after_list.orders.leftover)
+  arrangements = as_orders(sheet.orders) + as_bouquets(sheet.bouquets)
+  answers = head_start.may_go_ahead(
+    arrangements,
+    orders + batches,
+    promised,
+    @after_list.orders.leftover,
+  ).map(answer => answer is :go_ahead(_))
   HeadStart { orders: copy answers[..orders.size], bouquets: copy answers[orders.size..] }
 }
 
 // How many orders, and how many batches of shop bouquets, have a warning on the bench list.
-pub fn Plan.kept_back(self) -> (Size, Size) {
-  made = @head_start()
+pub fn Plan.kept_back(self, sheet: Sheet) -> (Size, Size) {
+  made = @head_start(sheet)
   (count_warned(@bench.orders, made.orders), count_warned(@bench.shop, made.bouquets))
 }
 
@@ -274,7 +280,7 @@ pub fn Plan.next_day(self, take sheet: Sheet) -> Sheet {
 
   spec today = old sheet
   claim fails == any index in 0..today.flowers.size {
-    stems_not_made_up(today, @bench, @head_start(), index) > max_stems
+    stems_not_made_up(today, @bench, @head_start(today), index) > max_stems
   }
 
   // Every stem that wasn't made up goes in the cooler, and nothing of today's buying stays.
@@ -283,19 +289,19 @@ pub fn Plan.next_day(self, take sheet: Sheet) -> Sheet {
       starts_afresh(
         flower,
         today.flowers[index],
-        stems_not_made_up(today, @bench, @head_start(), index),
+        stems_not_made_up(today, @bench, @head_start(today), index),
       )
     }
   }
 
   // The orders that weren't made stay, in the same order.
   claim if succeeds {
-    result.orders == unfinished(today.orders, @head_start().orders, 0)
+    result.orders == unfinished(today.orders, @head_start(today).orders, 0)
       and result.bouquets == today.bouquets
       and result.buying == today.buying
   }
 
-  made = @head_start()
+  made = @head_start(sheet)
   unused = @bench.unused_stems(made)
   for index, stems in unused {
     invariant every done in 0..index {

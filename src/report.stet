@@ -88,7 +88,7 @@ pub fn shopping_list(sheet: Sheet, plan: Plan) -> List<Line> {
 
 // What to make from the stems in hand, and then what's still to buy.
 pub fn bench_list(sheet: Sheet, plan: Plan) -> List<Line> {
-  head_start = plan.head_start()
+  head_start = plan.head_start(sheet)
   sections = [
     orders(sheet, plan, head_start.orders),
     unfinished(sheet, plan.bench),
@@ -174,8 +174,8 @@ fn takings(sheet: Sheet, bench: Outlook) -> List<Line> {
 }
 
 // What the question before the next day says of the bench list's warnings, if it has any.
-pub fn kept_back(plan: Plan) -> Text? {
-  (order_count, batch_count) = plan.kept_back()
+pub fn kept_back(sheet: Sheet, plan: Plan) -> Text? {
+  (order_count, batch_count) = plan.kept_back(sheet)
   var counts = List<Text>()
   if order_count > 0 { counts.push(order_count.with_noun("order", "orders")) }
   if batch_count > 0 {

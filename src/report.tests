@@ -136,7 +136,7 @@ test "making all that has no warning, and then buying the list, breaks no promis
   seed: u32,
   buying: Buying,
 ) {
-  var sheet = model.contested_sheet(seed)
+  var sheet = model.contested_sheet(seed, each(1, 3))
   sheet.buying = buying
   plan = Plan(sheet)
   (bench, lines) = (plan.bench, bench_list(sheet, plan))
@@ -146,6 +146,9 @@ test "making all that has no warning, and then buying the list, breaks no promis
   for index, order in sheet.orders {
     if bench.makes(index) and not warnings.remove(0) {
       made.push(bench.orders.outcomes[index])
+      waiting.append(
+        model.repeated(order.needs, plan.after_list.pieces(index) - bench.pieces(index))
+      )
     } else {
       waiting.append(promised_needs(order, plan.after_list.orders.outcomes[index]))
     }
@@ -164,7 +167,7 @@ test "making all that has no warning, and then buying the list, breaks no promis
 }
 
 test "nothing has to wait once the list is bought" (seed: u32, buying: Buying) {
-  var sheet = model.contested_sheet(seed)
+  var sheet = model.contested_sheet(seed, each(1, 3))
   sheet.buying = buying
   for index, listed in Plan(sheet).after_list.bunches {
     sheet.change_flower(index, flower => flower.set_bought(listed))

@@ -39,7 +39,7 @@ fn next_day_dialog(edit state: App) {
       ui.text(
         "The orders and bouquets on the bench list count as made, and what's left over goes in the cooler. Unfinished orders stay."
       )
-      if report.kept_back(state.plan) is some(text) { ui.text(text, style: attention) }
+      if report.kept_back(state.sheet, state.plan) is some(text) { ui.text(text, style: attention) }
       ui.label("y starts it, Esc cancels", style: muted)
     })
 

@@ -3,10 +3,11 @@ import json
 import ./app { App }
 import ./entry
 import ./flower { Flower }
+import ./model
 import ./money { Price }
 import ./plan { Plan }
 import ./report
-import ./screen { type_keys }
+import ./screen { type_keys, warnings_under }
 import ./sheet { Pieces, Recipe, Sheet }
 import ./sheet_file
 
@@ -256,4 +257,78 @@ test "counting a stall says how many pieces were lost or gained" {
   expect screen_after(centres(8), "l4\r").contains("Pieces: Centres 12→8. To buy: Rose 6→4.")
   expect screen_after(centres(8), "l3\r").contains("Now short: Centres.")
   expect screen_after(centres(8), "sl5\r").contains("Now possible: Centres, 10 of 12.")
+}
+
+fn warnings(heading: Str, sheet: Sheet) -> List<Bool> {
+  warnings_under(heading, report.bench_list(sheet, Plan(sheet)))
+}
+
+fn pews() -> Sheet {
+  var sheet = market()
+  sheet.put_flower(2, Flower {
+    name: "Tulip",
+    bunch_size: 10,
+    price: 9,
+    cooler: 10,
+    is_sold_out: true,
+  })
+
+  add(edit sheet, "Pews", 25, "5 Rose or Tulip, 5 Tulip", 2, 1)
+  sheet
+}
+
+test "a piece has a warning if making it would cost its own order the next one" {
+  expect screen_after(pews(), "1").contains("1 Pews to buy, 2 of 2 50.00")
+  expect Plan(pews()).after_list.bunches == [1, 0, 0]
+  expect bench_text(pews()).starts_with("""
+    ORDERS TO MAKE
+    1. Pews, 1 of 2: sells for 25.00, earns 25.00
+      1 like this:
+        5 Tulip (for Rose)
+        5 Tulip
+        an order will need some of these stems once the list is bought
+
+    """)
+}
+
+test "four jars have no warning, until a higher order will take their roses" {
+  expect bench_text(jars(1)).contains("1. Jars, 4 of 12: sells for 60.00")
+  expect warnings("ORDERS TO MAKE", jars(1)) == [false]
+  expect bench_text(jars_below_bridal()).starts_with("""
+    ORDERS TO MAKE
+    2. Jars, 4 of 12: sells for 60.00, earns 60.00
+      4 like this:
+        5 Rose
+        a higher order will need these stems once the list is bought
+
+    """)
+}
+
+// The first pew takes the tulips that the second was to have, which can have the spare ruscus.
+fn pews_with_ruscus() -> Sheet {
+  var sheet = market()
+  sheet.put_flower(2, Flower { name: "Tulip", bunch_size: 10, price: 9, cooler: 10, supply: 0 })
+  sheet.put_flower(3, Flower { name: "Ruscus", bunch_size: 10, price: 9, cooler: 5, supply: 0 })
+  add(edit sheet, "Pews", 25, "6 Rose or Tulip, 4 Tulip or Ruscus", 2, 1)
+  sheet
+}
+
+test "the remaining pieces may count on spare stems, which a bouquet then has to leave" {
+  var sheet = pews_with_ruscus()
+  posy = Recipe { name: "Posy", price: 9, needs: entry.needs(sheet, "5 Ruscus") }
+  sheet.insert_recipe(:bouquet, 0, posy)
+  expect Plan(sheet).bench.pieces(0) == 1 and Plan(sheet).after_list.pieces(0) == 2
+  expect warnings("ORDERS TO MAKE", sheet) == [false] and warnings("SHOP BOUQUETS", sheet) == [true]
+}
+
+test "an order that's alone only has a warning if its other pieces couldn't be made" (seed: u32) {
+  var sheet = model.contested_sheet(seed, 6)
+  while sheet.orders.size > 1 { _ = sheet.remove_recipe(:order, 0) }
+  plan = Plan(sheet)
+  if not plan.bench.makes(0) { return }
+
+  made = plan.bench.orders.outcomes[0]
+  left = List.filled_by(5, flower => Size(plan.after_list.stock[flower] - made.stems_of(flower)))
+  rest = model.repeated(sheet.orders[0].needs, plan.after_list.pieces(0) - made.count)
+  expect warnings("ORDERS TO MAKE", sheet) == [not model.can_make(left, rest)]
 }
