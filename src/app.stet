@@ -216,7 +216,7 @@ pub fn App.move_recipe(edit self, kind: Kind, from: Size, to: Int) {
 }
 
 pub fn App.start_next_day(edit self) {
-  // Unless the cooler can't hold them, she has all of today's stems and orders but those that have
+  // Unless the cooler can't hold them, she has all of today's stems and pieces but those that have
   // no warning on the bench list.
   spec today = (old self).sheet.value
   spec bench = (old self).plan.bench
@@ -227,7 +227,7 @@ pub fn App.start_next_day(edit self) {
   } {
     @sheet.value == today
   } else {
-    @sheet.orders == unfinished(today.orders, made.orders, 0)
+    @sheet.orders == unfinished(today.orders, bench, made, 0)
       and every index, flower in @sheet.flowers {
         stems_after(flower, 0) == stems_not_made_up(today, bench, made, index)
       }

@@ -92,7 +92,7 @@ test "the next day has just the orders and stems that she has, if she heeds ever
   seed: u32,
   buying: Buying,
 ) {
-  var sheet = model.contested_sheet(seed)
+  var sheet = model.contested_sheet(seed, each(1, 3))
   sheet.buying = buying
   sheet.change_flower(seed % 5, flower => flower.set_bought(1))
   var state = App(sheet)
@@ -103,6 +103,10 @@ test "the next day has just the orders and stems that she has, if she heeds ever
   for index, order in sheet.orders {
     if bench.makes(index) and not warnings.remove(0) {
       made.push(bench.orders.outcomes[index])
+      remaining = order.pieces - bench.pieces(index)
+      if remaining > 0 {
+        waiting.push(Recipe { ..order, pieces: remaining, fewest: 1 })
+      }
     } else {
       waiting.push(order)
     }

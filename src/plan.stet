@@ -294,11 +294,17 @@ pub fn Plan.next_day(self, take sheet: Sheet) -> Sheet {
     }
   }
 
-  // The orders that weren't made stay, in the same order.
+  // The pieces that weren't made stay, in the same order.
   claim if succeeds {
-    result.orders == unfinished(today.orders, @head_start(today).orders, 0)
+    result.orders == unfinished(today.orders, @bench, @head_start(today), 0)
       and result.bouquets == today.bouquets
       and result.buying == today.buying
+  }
+
+  // No piece is lost or repeated.
+  claim if succeeds {
+    result.orders.sum(order => order.pieces) + pieces_made_up(@bench, @head_start(today), 0)
+      == today.orders.sum(order => order.pieces)
   }
 
   made = @head_start(sheet)
@@ -322,9 +328,14 @@ pub fn Plan.next_day(self, take sheet: Sheet) -> Sheet {
   }
 
   for order in reverse 0..sheet.orders.size {
-    invariant sheet.orders == today.orders[..order] + unfinished(today.orders, made.orders, order)
+    invariant sheet.orders == today.orders[..order] + unfinished(today.orders, @bench, made, order)
 
-    if made.orders[order] { _ = sheet.remove_recipe(:order, order) }
+    if not made.orders[order] { continue }
+    recipe = sheet.remove_recipe(:order, order)
+    remaining = recipe.pieces - @bench.pieces(order)
+    if remaining > 0 {
+      sheet.insert_recipe(:order, order, Recipe { ..recipe, pieces: remaining, fewest: 1 })
+    }
   }
 
   sheet

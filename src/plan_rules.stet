@@ -108,14 +108,27 @@ spec fn stems_made_up(bench: Outlook, made: HeadStart, flower: Int) -> Int {
     + head_start.stems_gone(bench.shop.outcomes, made.bouquets, flower)
 }
 
-// The orders from this one on that aren't made.
-pub spec fn unfinished(orders: [Recipe], is_made: [Bool], from: Int) -> [Recipe] {
-  require 0 <= from, orders.size == is_made.size
+// What remains of the orders from this one on. One that doesn't go ahead stays as it is.
+pub spec fn unfinished(orders: [Recipe], bench: Outlook, made: HeadStart, from: Int) -> [Recipe] {
+  require 0 <= from, orders.size == made.orders.size, orders.size == bench.orders.outcomes.size
   decreases orders.size - from
 
   if from >= orders.size { return [] }
-  rest = unfinished(orders, is_made, from + 1)
-  if is_made[from] { rest } else { [orders[from]] + rest }
+  (order, count) = (orders[from], bench.orders.outcomes[from].count)
+  rest = unfinished(orders, bench, made, from + 1)
+  if not made.orders[from] { return [order] + rest }
+  if count >= order.pieces { return rest }
+  [Recipe { ..order, pieces: order.pieces - count, fewest: 1 }] + rest
+}
+
+// The pieces that go ahead at the bench, of the orders from this one on.
+spec fn pieces_made_up(bench: Outlook, made: HeadStart, from: Int) -> Int {
+  require 0 <= from, made.orders.size == bench.orders.outcomes.size
+  decreases made.orders.size - from
+
+  if from >= made.orders.size { return 0 }
+  count = if made.orders[from] { bench.orders.outcomes[from].count } else { 0 }
+  count + pieces_made_up(bench, made, from + 1)
 }
 
 // Once she has the stems that the list would give her, the bench makes just the pieces that it

@@ -37,7 +37,7 @@ fn next_day_dialog(edit state: App) {
   ui.dialog("next day", "Start the next day?", width: :fixed(60), () => {
     ui.column(gap: 1, padding: (1, 0), () => {
       ui.text(
-        "The orders and bouquets on the bench list count as made, and what's left over goes in the cooler. Unfinished orders stay."
+        "The orders and bouquets on the bench list count as made, and what's left over goes in the cooler. Unfinished orders stay, with the pieces that remain."
       )
       if report.kept_back(state.sheet, state.plan) is some(text) { ui.text(text, style: attention) }
       ui.label("y starts it, Esc cancels", style: muted)

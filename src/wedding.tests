@@ -332,3 +332,40 @@ test "an order that's alone only has a warning if its other pieces couldn't be m
   rest = model.repeated(sheet.orders[0].needs, plan.after_list.pieces(0) - made.count)
   expect warnings("ORDERS TO MAKE", sheet) == [not model.can_make(left, rest)]
 }
+
+fn numbers(state: App) -> List<Text> {
+  state.sheet.orders.map(order => "{order.name} {order.pieces} {order.fewest else 0}")
+}
+
+fn cooler(state: App) -> List<Int> { state.sheet.flowers.map(flower => Int(flower.cooler)) }
+
+test "the next day has the four centres that remain, and undo has all twelve" {
+  var state = App(with_list_bought(scarce_centres(8)))
+  _ = type_keys(edit state, "4ny")
+  expect numbers(state) == ["Centres 4 1", "Cafe 1 0"] and cooler(state) == [0, 14]
+  expect state.plan.after_list.bunches == [3, 0]
+
+  _ = type_keys(edit state, "u")
+  expect numbers(state) == ["Centres 12 8", "Cafe 1 0"]
+}
+
+test "an order with a warning has all its pieces the next day" {
+  var state = App(pews())
+  expect type_keys(edit state, "4n").contains("But 1 order will be kept back.")
+  _ = type_keys(edit state, "y")
+  expect state.sheet.orders == pews().orders and cooler(state) == [0, 0, 10]
+}
+
+test "however many days an order takes, each piece is made once" (sent: [model.Left; 6]) {
+  var sheet = centres(1), made = 0
+  for bunches in sent.map(few => Int(few)) + [6] {
+    sheet.change_flower(rose, flower => flower.set_left(bunches))
+    sheet = with_list_bought(sheet)
+    plan = Plan(sheet)
+    made += plan.bench.orders.counts().sum()
+    sheet = plan.next_day(sheet)
+    expect made + sheet.orders.sum(order => Int(order.pieces)) == 12
+  }
+
+  expect sheet.orders.is_empty()
+}
