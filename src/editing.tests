@@ -9,7 +9,7 @@ import ./sheet { Kind, Sheet }
 const names: List<Text> = ["Rose", "Roses", "Iris", "Œillet", "3 leaf fern", "Tulip"]
 
 data NamedLine { stems: Int, flowers: List<Text> }
-data NamedRecipe { name: Text, lines: List<NamedLine> }
+data NamedRecipe { name: Text, lines: List<NamedLine>, pieces: Int = 1, fewest: Int? = none }
 
 // `recipes` has the orders and then the bouquets.
 data Model { flowers: List<Text>, recipes: List<List<NamedRecipe>> }
@@ -28,6 +28,8 @@ type Step =
 fn by_names(saved: Sheet) -> Model {
   recipes = Kind.all.map(kind => saved.recipes(kind).map(recipe => NamedRecipe {
     name: recipe.name,
+    pieces: recipe.pieces,
+    fewest: recipe.fewest.map(fewest => Int(fewest)),
     lines: recipe.needs.map(need => NamedLine {
       stems: need.stems,
       flowers: need.choices.map(flower => Text(saved.flowers[flower].name)),
@@ -66,18 +68,26 @@ fn Model.is_wanted(self, name: Text) -> Bool {
   @recipes.any(all => all.any(recipe => recipe.lines.any(line => line.flowers.has(name))))
 }
 
-fn draw_recipe(edit rng: random.Rng, flowers: [Text]) -> NamedRecipe {
+fn draw_recipe(edit rng: random.Rng, kind: Kind, flowers: [Text]) -> NamedRecipe {
   lines = List.filled_by(1 + rng.below(2), _ => {
     var choices = List<Text>()
     for _ in 0..2 { choices.push_unique(flowers[rng.below(flowers.size)]) }
     NamedLine { stems: 1 + rng.below(9), flowers: choices }
   })
 
-  NamedRecipe { name: "Recipe {rng.below(99)}", lines }
+  var recipe = NamedRecipe { name: "Recipe {rng.below(99)}", lines }
+  if kind is :order {
+    recipe.pieces = 1 + rng.below(3)
+    if rng.below(2) == 0 { recipe.fewest = 1 + rng.below(recipe.pieces) }
+  }
+
+  recipe
 }
 
-fn NamedRecipe.typed(self) -> List<Text> {
-  [@name, "9", @lines.map(line => "{line.stems} {line.flowers.join(" or ")}").join(", ")]
+fn NamedRecipe.typed(self, kind: Kind) -> List<Text> {
+  stems = @lines.map(line => "{line.stems} {line.flowers.join(" or ")}").join(", ")
+  if kind is :bouquet { return [@name, "9", stems] }
+  [@name, "9", stems, "{@pieces}", if @fewest is some(fewest) { "{fewest}" } else { "" }]
 }
 
 fn take_step(edit state: App, edit model: Model, edit rng: random.Rng) {
@@ -90,7 +100,7 @@ fn take_step(edit state: App, edit model: Model, edit rng: random.Rng) {
   }
 
   kind = Kind.all[rng.below(2)]
-  (flower, recipe) = (rng.below(model.flowers.size), draw_recipe(edit rng, model.flowers))
+  (flower, recipe) = (rng.below(model.flowers.size), draw_recipe(edit rng, kind, model.flowers))
   count = model.recipes[Int(kind)].size
   row = rng.below(max(count, 1))
   match step {
@@ -103,11 +113,11 @@ fn take_step(edit state: App, edit model: Model, edit rng: random.Rng) {
       if not model.is_wanted(model.flowers[flower]) { model.flowers.remove(flower) }
     }
     :add_recipe => {
-      submit(edit state, forms.new_recipe(state.sheet, kind), recipe.typed())
+      submit(edit state, forms.new_recipe(state.sheet, kind), recipe.typed(kind))
       model.recipes[Int(kind)].push(recipe)
     }
     :retype_recipe if count > 0 => {
-      submit(edit state, forms.edit_recipe(state.sheet, kind, row), recipe.typed())
+      submit(edit state, forms.edit_recipe(state.sheet, kind, row), recipe.typed(kind))
       model.recipes[Int(kind)][row] = recipe
     }
     :resave_recipe if count > 0 => submit(edit state, forms.edit_recipe(state.sheet, kind, row), [])

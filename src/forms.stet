@@ -2,8 +2,9 @@
 import unicode
 import ./entry { Mistake }
 import ./flower { Bunches, Flower, Name, max_bunch_size, max_bunches, max_stems }
+import ./needs { Need }
 import ./report { amount }
-import ./sheet { Kind, Recipe, Sheet }
+import ./sheet { Kind, Pieces, Recipe, Sheet, max_pieces }
 
 // Each holds the row that the form is about. A new row is the one just past the last.
 pub type Purpose =
@@ -75,19 +76,28 @@ fn price_field(sheet: Sheet, row: Size) -> Field {
 }
 
 pub const stems_field = 2
+const pieces_field = 3
+const fewest_field = 4
 
 pub fn new_recipe(sheet: Sheet, kind: Kind) -> Form {
-  recipe_form("New {kind.name}", kind, sheet.recipes(kind).size, ["", "", ""])
+  recipe_form("New {kind.name}", kind, sheet.recipes(kind).size, ["", "", "", "", ""])
 }
 
 pub fn edit_recipe(sheet: Sheet, kind: Kind, row: Size) -> Form {
   recipe = sheet.recipes(kind)[row]
-  texts: List<Text> = [recipe.name, recipe.price.text(), entry.needs_text(sheet, recipe.needs)]
+  texts: List<Text> = [
+    recipe.name,
+    recipe.price.text(),
+    entry.needs_text(sheet, recipe.needs),
+    if recipe.pieces > 1 { "{recipe.pieces}" } else { "" },
+    if recipe.fewest is some(fewest) { "{fewest}" } else { "" },
+  ]
+
   recipe_form("Change {recipe.name}", kind, row, texts)
 }
 
 fn recipe_form(title: Str, kind: Kind, row: Size, texts: [Text]) -> Form {
-  fields: List<Field> = [
+  var fields: List<Field> = [
     Field { label: "Name", text: texts[0] },
     Field { label: "Sells for", text: texts[1] },
     Field {
@@ -96,6 +106,12 @@ fn recipe_form(title: Str, kind: Kind, row: Size, texts: [Text]) -> Form {
       hint: "12 roses or tulips, 5 eucalyptus",
     },
   ]
+
+  if kind is :order {
+    hint = "1 (the price and stems are for one)"
+    fields.push(Field { label: "How many", text: texts[pieces_field], hint })
+    fields.push(Field { label: "Fewest they'll take", text: texts[fewest_field], hint: "all" })
+  }
 
   Form { title, purpose: :recipe(kind, row), fields }
 }
@@ -181,11 +197,26 @@ fn Form.apply_recipe(self, edit sheet: Sheet, kind: Kind, row: Size) -> Text {
     fail WrongField { field: stems_field, message: mistake.message }
   }
 
+  (pieces, fewest) = if kind is :order { @read_pieces(sheet, needs) } else { (1, none) }
+
   // allow(slow-guard): a recipe has only a few needs to check.
-  recipe = Recipe { name, price: sells_for, needs }
+  recipe = Recipe { name, price: sells_for, needs, pieces, fewest }
   if row < sheet.recipes(kind).size { _ = sheet.remove_recipe(kind, row) }
 
   // allow(slow-guard): as above.
   sheet.insert_recipe(kind, row, recipe)
   "Saved {name}."
+}
+
+// Returns how many pieces an order has, and the fewest that the customer will take.
+fn Form.read_pieces(self, sheet: Sheet, needs: [Need]) -> (Pieces, Pieces?) {
+  pieces = @read_optional(pieces_field, text => entry.number(text, 1, max_pieces)) else 1
+  fewest = @read_optional(fewest_field, text => Pieces(entry.number(text, 1, pieces)))
+  if needs.first_where(need => need.stems * pieces > max_stems) is some(need) {
+    line = entry.need_text(sheet, need)
+    message = "{pieces} pieces of \"{line}\" are over {max_stems.with_commas()} stems in all."
+    fail WrongField { field: stems_field, message }
+  }
+
+  (pieces, fewest)
 }

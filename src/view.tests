@@ -6,6 +6,9 @@ import ./sheet { Recipe, Sheet }
 const escape = "\x1b"
 const clear = "\x15"
 
+// From an order's stems, this goes past its two numbers.
+const save = "\r\r\r"
+
 // The screen after these keys on the sample morning, with each run of spaces as one.
 fn screen_after(keys: Str) -> Text {
   var state = App(sample.morning())
@@ -82,15 +85,16 @@ test "only a flower that nothing uses can be removed" {
 
 test "an order is typed in, and its flowers are added as they come up" {
   var state = App(Sheet.new())
-  screen = type_keys(edit state, "2aPosy\r25\r7 iris or tulip\r\r5\r4\r\r\r\r10\r3\r2\r\r")
+  screen =
+    type_keys(edit state, "2aPosy\r25\r7 iris or tulip{save}\r5\r4\r\r{save}\r10\r3\r2\r{save}")
   expect screen.contains("Asks for 7 iris or tulip") and state.forms.is_empty()
   expect state.plan.after_list.bunches == [2, 0]
 }
 
 test "a misspelled flower can be corrected without typing the order again" {
-  keys = "2aPosy\r25\r7 tulipz\r"
+  keys = "2aPosy\r25\r7 tulipz{save}"
   expect screen_after(keys).contains("\"tulipz\" isn't on the sheet.")
-  expect screen_after("{keys}{escape}\x7fs\r").contains("Asks for 7 Tulip")
+  expect screen_after("{keys}{escape}\x7fs{save}").contains("Asks for 7 Tulip")
 }
 
 test "raising an order takes the scarce roses from a lower one" {
@@ -103,7 +107,7 @@ test "raising an order takes the scarce roses from a lower one" {
 }
 
 test "an order is changed, copied and removed in its place" {
-  expect screen_after("2{down}e\r{clear}200\r\r")
+  expect screen_after("2{down}e\r{clear}200\r{save}")
     .contains("2 Hale funeral spray to buy, with Lisianthus 200.00")
   expect screen_after("2{down}c").contains("3 Hale funeral spray")
   expect screen_after("2d").contains("1 Hale funeral spray")

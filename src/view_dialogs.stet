@@ -2,15 +2,20 @@
 part of view
 
 const help: List<(Text, Text)> = [
-  ("Need", "Stems for all the orders that can be made, with substitutes."),
+  ("Need", "Stems for all the pieces that can be made, with substitutes."),
   ("Bought, Buy", "Bunches that you have bought, and that are still on the list."),
   ("Spare", "Stems that the orders will leave, once the list is bought."),
-  ("Earns", "An order's price, less its share of what's spent today."),
+  ("Price", "For the pieces made after the list, or for all if none is."),
+  ("Earns", "That price, less the order's share of what's spent today."),
   ("", ""),
-  ("ready", "It can be made from the stems in hand."),
-  ("to buy", "It can be made once the list is bought."),
-  ("outranked", "It could be made now, but a higher order will get its stems."),
-  ("short", "The market can't complete it, so nothing is bought for it."),
+  ("How many", "An order's like pieces. Type the price and stems of one."),
+  ("Fewest", "If fewer can be made, it gets none. Blank means all of them."),
+  ("8 of 12", "Pieces made after the list. It \"needs\" what the rest lack."),
+  ("", ""),
+  ("ready", "The stems in hand make all the pieces that it will get."),
+  ("to buy", "It gets more pieces once the list is bought."),
+  ("outranked", "It could be made now, but a higher order will cost it pieces."),
+  ("short", "Its fewest can't be made, so nothing is bought for it."),
   ("", ""),
   ("l", "Says how many bunches are left, when a flower is scarce."),
   ("m", "Buys first choices, or the cheapest that customers allow."),

@@ -3,6 +3,7 @@ import json
 import ./app { App }
 import ./entry
 import ./flower { Flower }
+import ./forms
 import ./model
 import ./money { Price }
 import ./plan { Plan }
@@ -368,4 +369,63 @@ test "however many days an order takes, each piece is made once" (sent: [model.L
   }
 
   expect sheet.orders.is_empty()
+}
+
+test "both numbers are typed after the stems, and a copy keeps them" {
+  (typed, wanted) = each(("12\r8", "12 8"), ("12\r", "12 0"), ("\r", "1 0"), (" \r1", "1 1"))
+  var state = App(market())
+  _ = type_keys(edit state, "2aCentres\r35\r5 roses\r{typed}\rc")
+  expect numbers(state) == ["Centres {wanted}", "Centres {wanted}"]
+}
+
+test "only an order's form has them" {
+  for label in ["How many", "Fewest they'll take"] {
+    expect screen_after(market(), "2a").contains(label)
+    expect not screen_after(market(), "3a").contains(label)
+  }
+}
+
+test "a number that's out of range is refused at its field" {
+  (stems, pieces, fewest, label) = each(
+    ("5 Rose", "0", "", "How many"),
+    ("5 Rose", "1000", "", "How many"),
+    ("5 Rose", "2.5", "", "How many"),
+    ("5 Rose", "12", "0", "Fewest they'll take"),
+    ("5 Rose", "12", "13", "Fewest they'll take"),
+    ("5 Rose", "", "2", "Fewest they'll take"),
+    ("101 Rose", "999", "", "Stems or substitutes"),
+    ("1 Eucalyptus, 50000 Rose", "2", "1", "Stems or substitutes"),
+  )
+
+  var state = App(market()), form = forms.new_recipe(market(), :order)
+  for field, text in ["Centres", "35", stems, pieces, fewest] { form.fields[field].text = text }
+  state.open(form)
+  expect state.submit_form().map(field => form.fields[field].label) == label
+  expect state.revision == 0
+}
+
+test "a line may have just 99,999 stems over its pieces, and the form says so" {
+  expect screen_after(market(), "2aArch\r9\r33333 Rose\r3\r\r").contains("Saved Arch.")
+  expect screen_after(market(), "2aArch\r9\r101 Rose\r999\r\r")
+    .contains(`999 pieces of "101 Rose" are over 99,999 stems in all.`)
+}
+
+test "the largest order is saved, and its amounts are shown in full" {
+  var state = App(market())
+  _ = type_keys(edit state, "2aGala\r1000000\r100 Rose\r999\r\r")
+  row = "1 Gala to buy, 999 of 999 999,000,000.00 998,800,200.00"
+  expect screen_after(state.sheet, "1").contains("· 9990 199,800.00 ·")
+  expect screen_after(state.sheet, each("1", "2")).contains(row)
+  expect screen_after(state.sheet, "1")
+    .replace("\n", " ")
+    .contains("To buy 199,800.00 Then orders 999,000,000.00 − flowers = 998,800,200.00")
+  expect screen_after(with_list_bought(state.sheet), "4")
+    .contains("1. Gala, 999 of 999: sells for 999,000,000.00, earns 998,800,200.00")
+}
+
+test "the help explains the numbers, and all of it is on the screen" {
+  screen = screen_after(market(), "?")
+  for text in ["How many An order's", "Fewest If fewer", "8 of 12 Pieces", "Esc closes this"] {
+    expect screen.contains(text)
+  }
 }
