@@ -17,10 +17,10 @@ def check(sheet):
     sections = {part.splitlines()[0]: part.splitlines()[1:] for part in printed.split("\n\n")}
     counted = collections.Counter()
 
-    def picks(line, pieces=1):
+    def picks(line, alike=1):
         found = [(int(stems), int(flower)) for stems, flower in re.findall(r"(\d+) F(\d+)", line)]
         for stems, flower in found:
-            counted[flower] += stems * pieces
+            counted[flower] += stems * alike
         return found
 
     def check_stems(lines, recipe, count, is_dealt):
@@ -37,11 +37,23 @@ def check(sheet):
         return (line for line in sections[heading] if "order will need" not in line)
 
     from_orders = from_shop = 0
+    pieces = collections.Counter()
+
+    def count_pieces(title):
+        index, count = re.match(r"\d+\. R(\d+)(?:, (\d+) of)?", title).groups("1")
+        pieces[int(index)] += int(count)
+        return sheet["orders"][int(index)], int(count)
+
     lines = without_warnings("ORDERS TO MAKE")
     for title in lines:
-        order = sheet["orders"][int(title.split(".")[0]) - 1]
-        check_stems(lines, order, 1, False)
-        from_orders += order["price"]
+        order, count = count_pieces(title)
+        assert count >= order.get("fewest", order.get("pieces", 1)), order
+        check_stems(lines, order, count, "pieces" in order)
+        from_orders += order["price"] * count
+
+    for title in sections.get("CAN'T BE FINISHED FROM THE STEMS IN HAND", [])[::2]:
+        count_pieces(title)
+    assert all(pieces[at] == order.get("pieces", 1) for at, order in enumerate(sheet["orders"]))
 
     lines = without_warnings("SHOP BOUQUETS")
     for title in lines:
@@ -86,6 +98,12 @@ def make_sheet(flower_count, order_count, bunch_size, bunches, price, stems):
     }
 
 
+def with_pieces(sheet, pieces):
+    for order in sheet["orders"]:
+        order.update(pieces=pieces, fewest=random.choice([1, pieces // 2, pieces]))
+    return sheet
+
+
 def single_stem(index, price, choices):
     return {"name": f"R{index}", "price": price, "needs": [{"stems": 1, "choices": list(choices)}]}
 
@@ -123,6 +141,15 @@ for flower in scarce["flowers"][::2]:
 for flower in scarce["flowers"][1::2]:
     flower["cooler"] += 150
 check({**scarce, "buying": "first_choice"})
+
+# Orders of twelve pieces, and then of the most, for which many flowers run out.
+weddings = make_sheet(200, 600, between(5, 25), between(9, 60), between(5, 40), between(1, 15))
+for flower in weddings["flowers"][::2]:
+    flower["is_sold_out"] = True
+check(with_pieces(weddings, 12))
+galas = make_sheet(30, 100, exactly(25), exactly(5_000), exactly(1_000_000), exactly(100))
+galas["bouquets"] = [single_stem(0, 2, range(30))]  # Too few flowers are left for any other.
+check(with_pieces(galas, 999))
 
 # One line of a bouquet takes more stems than fit in 32 bits.
 wide = make_sheet(450, 1, exactly(999), exactly(9_999), exactly(5), exactly(99_999))
