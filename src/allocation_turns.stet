@@ -12,8 +12,9 @@ pub fn is_in_turn(stock: [Size], arrangements: [Arrangement], outcomes: [Outcome
 
   contested = contested_flowers(stock, arrangements, outcomes)
   var turn = 0
-  for index, outcome in outcomes {
-    for line in 0..outcome.shares.size {
+  for index, wanted in arrangements {
+    if outcomes[index].count == 0 { continue }
+    for line in 0..wanted.needs.size {
       if not has_its_most(stock, arrangements, outcomes, index, line, contested[turn]) {
         return false
       }

@@ -329,11 +329,14 @@ pub fn Plan.next_day(self, take sheet: Sheet) -> Sheet {
 
   for order in reverse 0..sheet.orders.size {
     invariant sheet.orders == today.orders[..order] + unfinished(today.orders, @bench, made, order)
+    invariant sheet.orders.sum(recipe => recipe.pieces) + pieces_made_up(@bench, made, order)
+      == today.orders.sum(recipe => recipe.pieces)
 
     if not made.orders[order] { continue }
     recipe = sheet.remove_recipe(:order, order)
     remaining = recipe.pieces - @bench.pieces(order)
     if remaining > 0 {
+      // allow(slow-guard): a recipe has only a few needs to check.
       sheet.insert_recipe(:order, order, Recipe { ..recipe, pieces: remaining, fewest: 1 })
     }
   }
