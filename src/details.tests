@@ -87,6 +87,24 @@ test "all of the details can be read, however many lines they have and however t
   expect seen.replace(" ", "") == wanted.replace(" ", "")
 }
 
+test "every group of an order's like pieces can be read" {
+  var sheet = bridal_morning()
+  for index in 0..6 {
+    sheet.change_flower(index, flower => flower.cooler = index + 1)
+  }
+
+  for index in 0..8 {
+    sheet.change_flower(index, flower => flower.is_sold_out = true)
+  }
+
+  needs = List.filled_by(6, index => Need { stems: 2, choices: [index, 8] })
+  sheet.insert_recipe(:order, 0, Recipe { name: "Centres", price: 35, needs, pieces: 12 })
+
+  var state = App(sheet)
+  wanted = report.details(sheet, state.plan, :order, 0).map(line => line.text.trim()).join(" ")
+  expect wanted.count("like this") == 7 and read_details(edit state, "2") == wanted
+}
+
 test "the keys are on the screen, and [ goes back up" {
   var state = App(bridal_morning())
   expect type_keys(edit state, each("2", "3")).replace("\u{a0}", " ").contains("[ ] scroll details")

@@ -79,7 +79,8 @@ test "however she buys what's listed, the list loses just that" (seed: u32, buyi
 
 test "one walk past 40 stalls buys the list, for what it said, and makes its 40 orders" {
   set_time_limit(120s)
-  var rng = random.new(each(0..3)), sheet = model.tangled_sheet(edit rng, 40, 40)
+  (seed, pieces) = each((0, 1), (1, 1), (2, 1), (3, 12))
+  var rng = random.new(seed), sheet = model.tangled_sheet(edit rng, 40, 40, pieces)
   sheet.buying = :cheapest
   var state = App(sheet)
   promised = copy state.plan.after_list
@@ -89,6 +90,7 @@ test "one walk past 40 stalls buys the list, for what it said, and makes its 40 
   expect state.plan.bench.spent() == promised.spent()
   for order in 0..40 {
     expect (state.plan.status(order) is :ready) == promised.makes(order)
+    expect state.plan.bench.pieces(order) == promised.pieces(order)
   }
 }
 

@@ -4,7 +4,7 @@ import ./entry
 import ./flower { Bunches, Flower }
 import ./money { Money }
 import ./needs { Need }
-import ./sheet { Recipe, Sheet }
+import ./sheet { Pieces, Recipe, Sheet }
 
 pub const flower_count = 3
 
@@ -157,7 +157,12 @@ pub fn contested_sheet(seed: u32, most_pieces: Size = 1) -> Sheet {
 }
 
 // A sheet whose substitutes tangle its flowers together. It has few prices, so many lists tie.
-pub fn tangled_sheet(edit rng: random.Rng, rows: Size, order_count: Size) -> Sheet {
+pub fn tangled_sheet(
+  edit rng: random.Rng,
+  rows: Size,
+  order_count: Size,
+  pieces: Pieces = 1,
+) -> Sheet {
   var made = Sheet.new()
   for index in 0..rows {
     var flower = Flower {
@@ -178,7 +183,8 @@ pub fn tangled_sheet(edit rng: random.Rng, rows: Size, order_count: Size) -> She
       Need { stems: 1 + rng.below(20), choices }
     })
 
-    made.insert_recipe(:order, 0, Recipe { name: "Recipe", price: 50, needs })
+    fewest = Pieces.of(pieces / 2)
+    made.insert_recipe(:order, 0, Recipe { name: "Recipe", price: 50, needs, pieces, fewest })
   }
 
   made
