@@ -37,6 +37,7 @@
   Otherwise it's "ready", or "short" if it gets none.
 - What an order lacks is always for all of its pieces, and not for its fewest. Its row says that in
   place of its substitutes, and the market lists it among the first.
+- When a change to a flower gives an order more or fewer pieces, the notice says how many.
 - Each line's stems are dealt round the pieces one at a time, from the first piece: the flower asked
   for, then the substitutes as typed. So are those of a batch of two or more shop bouquets.
 - Among those that can't be finished, "4 of 12" counts the pieces that remain, even if that's all.

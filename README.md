@@ -22,47 +22,75 @@ While you buy what's listed, at the sheet's prices, the rest of the list stays a
 An order's stems are typed as `18 white roses, 6 peonies or ranunculus`. Each flower after an `or`
 is a substitute that the customer allows. If a flower isn't on the sheet yet, you're asked for it.
 
+## Several pieces alike
+One order can be twelve table centres. Type the price and the stems of one piece, and then:
+
+- **How many**, from 1 to 999, or blank for 1. A line may have 99,999 stems over all the pieces.
+- **Fewest they'll take**, from 1 up to that, or blank for all.
+
+From the top, each order gets the most whole pieces that can be made, or none if that's below its
+fewest. A row such as `to buy, 8 of 12: needs 20 Rose` says that it gets 8 once the list is bought,
+and that the market is 20 roses short for the other 4. Its price and earnings are for those 8. If it
+gets none, the price is the whole order's.
+
+The bench list and the details deal each line's stems round the pieces, so that they share a scarce
+flower, and show like pieces together. They do the same for a batch of shop bouquets.
+
+    1. Maids, 4 of 4: sells for 240.00, earns 240.00
+      2 like this:
+        4 Rose + 2 Lisianthus (for Rose)
+      2 like this:
+        3 Rose + 3 Lisianthus (for Rose)
+
+A partly made order is also among those that can't be finished, with the number remaining. The next
+day keeps those pieces in its place, with a fewest of 1. An order with a warning stays unchanged.
+
 ## How sure it is
-**Checked on every call.** The searches that share out stems, count shop bouquets and make the list
+**Checked on every call.** The searches that count pieces, share out stems and make the list
 aren't proved. Their answers are checked each time, and a wrong one would be an error, not a plan.
 It's proved that any plan that gets past the checks keeps these rules, both for the stems in hand
 and for those after the list is bought:
 
 - Every stem from the cooler, the purchases and the list is in one order, is in one batch of shop
   bouquets, or is left over.
-- An order that's made gets exactly its stems, from the flowers asked for and allowed. One that
-  isn't made gets none.
-- An order is only turned down if there's no way at all to make it along with the higher orders
-  that are made.
-- No other way of making the same orders gives a line more of the flower that it asked for, without
+- An order gets none of its pieces, or from its fewest up to all. It gets exactly the stems for
+  those, from the flowers asked for and allowed.
+- There's no way at all to give an order more pieces, in a number that it takes, along with the
+  higher orders' pieces.
+- No other way of making the same pieces gives a line more of the flower that it asked for, without
   giving less to a line above it, in its own order or a higher one.
 - A batch of shop bouquets has exactly its count times its recipe, from the flowers that the recipe
   allows and the stems that the orders leave. From those stems, nobody could make more of one kind
   without making fewer of a higher one. The batches' lines take turns as the orders' do.
-- The list has no more bunches than are on sale. An order that it leaves short couldn't be made
-  along with the higher ones even by buying the whole market. On the first-choice list, buying the
-  whole market wouldn't get a line more of its first choice either, unless a line above it got less.
-- Once you have just the stems that the list would give you, the bench makes just the orders that
+- The list has no more bunches than are on sale. Even buying the whole market wouldn't get an order
+  more pieces, in a number that it takes, along with the higher orders' pieces. On the first-choice
+  list, it wouldn't get a line more of its first choice either, unless a line above it got less.
+- Once you have just the stems that the list would give you, the bench makes just the pieces that
   it promised.
 
 **Proved.** These hold of every step that finishes.
 
 - The costs of the orders and the leftovers add up to the purchases, each at its own price, and to
   the list too when looking ahead. An order pays its stems' share of each flower, rounded up or down
-  to a cent, and nothing if it isn't made. It earns its price less that. The takings are the prices
-  of the orders and bouquets that are made.
+  to a cent, and nothing if it isn't made. It earns its price times its pieces, less that. The
+  takings are the prices of the pieces and bouquets that are made.
+- Dealing gives each piece the same number of a line's stems, and only flowers that the line was
+  given. The pieces add up to those stems, and within a line two differ by at most one stem of any
+  flower. Which piece gets which, and that like ones are together, is only tested.
 - Buying adds just the new bunches' stems and price, and changes no order and no other flower.
 - Buying some or all of a flower's listed bunches at the sheet's price takes just those off the list,
   and changes nothing else on it. That `b` makes such a purchase is only tested.
 - Counting a stall leaves just that many bunches on sale, up to the most that the sheet holds.
 - The check behind the bench list's warnings only lets an order or a batch of bouquets go ahead if
-  there are still the stems that the other orders were promised.
+  there are still the stems that the other orders were promised, and those for the rest of its own
+  promised pieces.
 - No order or bouquet refers to a flower that isn't on the sheet. Deleting a flower is refused just
   when one names it, and otherwise they all ask for and allow the same flowers as before. Adding,
   removing or moving an order or a bouquet changes nothing else.
 - The next day counts as made just what that check lets go ahead. Every other stem is in the cooler,
-  and every other order stays, in the same order. It's refused just when the cooler can't hold a
-  flower's stems. That the bench list warns of just the rest is only tested.
+  and every other piece stays in its order, in its place, so none is lost or repeated. It's refused
+  just when the cooler can't hold a flower's stems. That the bench list warns of just the rest is
+  only tested.
 - The plan behind the screen is always that of the sheet as it is now.
 - What a save writes reads back as the same sheet, provided that no two flowers share a name. A file
   where they do is refused, and no edit of a sheet leads to that.
@@ -79,12 +107,12 @@ and for those after the list is bought:
 - That a sheet that's edited by hand gets as good a list as a new one, on small sheets.
 - That a new name is refused if an order would find another flower by it.
 - Reading what's typed, which edit each key and form makes, taking back a purchase, and undo.
-- The words and numbers on the screen and in the printed list, including each order's status, and
-  that each warning is under the order or bouquet that it's about. That includes the count of what's
-  kept back, and that all of an order's details can be read at 80 by 24.
+- The words and numbers on the screen and in the printed list, including each order's status, what
+  it lacks, and that each warning is under the order or bouquet that it's about. That includes the
+  count of what's kept back, and that all of an order's details can be read at 80 by 24.
 - That each change is saved, and when, under kills, disk faults and a second window.
 
 Where substitutes tangle more than about 15 flowers together, the list is the cheapest that a limited
 search finds. On trial mornings of up to 40 flowers, that was under 1% above the best list known on
-average, and under 4% at worst. A change takes under 0.1 s with 40 flowers and 40 orders, and a few
-seconds with 1,000 orders.
+average, and under 4% at worst. A change takes under 0.1 s with 40 flowers and 40 orders, even of
+twelve pieces each, and a few seconds with 1,000 orders.
