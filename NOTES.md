@@ -1,12 +1,17 @@
 # Notes
 
 ## Open questions
-- **Should an order of one piece say "1 of 1"?** Each row is to say how many it gets, but orders of
-  one piece are to be printed as before. So only an order of two or more pieces is counted, in its
-  row too.
+- **Should typing replace the number that `x` opens with?** It's to open "as the cooler's does", and
+  blank is to mean 0. But `c` only shows its number as a hint, and blank leaves it alone. With such a
+  hint, Enter alone would put the thrown-out stems back in hand. So `x` is like the cooler's field
+  under `e`: the number is there to edit, and Enter keeps it.
+- **What if I lower the cooler, or take back a bunch, to fewer stems than I've thrown out?** It's
+  refused until I lower that number. Lowering it for me would forget the snapped stems when I take a
+  bunch back to correct its price, and buy it again.
 
 ## Rules that must always hold
-1. Every stem is in one arrangement or is counted as left over. None is promised twice.
+1. Every stem is in one arrangement, is counted as left over, or was thrown out. None is promised
+   twice.
 2. A customer only gets the flowers that she asked for, or substitutes that she allowed.
 3. An order gets none of its pieces, or from its fewest up to all. It never loses a piece to a lower
    order, and gets the most that can be made along with the higher orders' pieces.
@@ -20,14 +25,17 @@
 9. No piece that could be finished is given up to get a line its first choice. So a higher order
    does take an allowed substitute where that's the only way to finish a lower one's piece.
 10. Starting the next day never drops an order that I was warned not to make, and every stem that
-    wasn't made up is in the cooler. The pieces made and those remaining add up to what was ordered.
+    wasn't made up or thrown out is in the cooler. The pieces made and those remaining add up to
+    what was ordered.
 11. Each piece has exactly its recipe, and the pieces add up to the stems that their order or batch
     was given. Within a line, two pieces differ by at most one stem of any flower.
 12. Whatever has no warning on the bench list can be made at once, without costing any order, itself
     included, a piece that the list promised.
+13. A stem that I've thrown out never goes into an order, a shop bouquet or the next day's cooler.
 
 ## Other rules
 - An order's priority is its place in the list, so there are no ties.
+- An order of one piece doesn't say "1 of 1".
 - A fewest that's left blank stays blank, so it still means all if I change how many. A shop bouquet
   has neither number.
 - A line with too many stems over all the pieces is refused at the stems' field.
@@ -63,8 +71,11 @@
   it again. A purchase is recorded even if the stall was marked sold out.
 - Stems from the cooler cost nothing today, since they were paid for on another day. So earnings
   add up to the day's cash, and aren't a bookkeeper's margin.
-- All the stems of a flower, including the cooler's, share what's spent on it equally. So an
-  order's earnings can change when more of its flowers are bought.
+- All the good stems of a flower, including the cooler's, share what's spent on it equally. So an
+  order's earnings can change when more of its flowers are bought or thrown out. If every stem is
+  thrown out, no order pays for them, and the day still does.
+- No more of a flower can be thrown out than its stems in the cooler and bought. Both of those go on
+  counting the stems that were thrown out. A file that has more thrown out is refused.
 - The Market and Orders tabs look ahead to when the list is bought. The bench list only counts the
   stems in hand. So it has a warning under any order or shop bouquet that takes stems which an order
   is to get once the list is bought. An order also has one if its own remaining pieces couldn't then
