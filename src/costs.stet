@@ -4,7 +4,8 @@ import ./money { Money }
 
 pub data Costs { arrangements: List<Money>, leftover: Money }
 
-// `spent` has an amount for each flower, and all of that flower's stems share it equally.
+// `spent` has an amount for each flower, and all of that flower's stems share it equally. If it has
+// none, because they were all thrown out, the leftovers bear it.
 pub fn charge(shared_out: Allocation, spent: [Money]) -> Costs {
   require spent.size == shared_out.leftover.size, spent.all(amount => amount >= 0)
 
@@ -70,8 +71,9 @@ fn split(shared_out: Allocation, flower: Size, amount: Money) -> List<Money> {
   }
 
   var stems: List<Int> = shared_out.outcomes.map(outcome => outcome.stems_of(flower))
-  stems.push(shared_out.leftover[flower])
-  shares = amount.split_by_weights(stems) else panic("money is only spent on stems")
+  has_no_stems = stems.sum() + shared_out.leftover[flower] == 0
+  stems.push(if has_no_stems { 1 } else { shared_out.leftover[flower] })
+  shares = amount.split_by_weights(stems) else panic("some weight is above 0")
   prove stems.sum() == sharing_stems(shared_out, flower)
   shares
 }

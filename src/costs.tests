@@ -18,3 +18,8 @@ test "an odd cent goes to an arrangement that has stems" {
 test "a flower with no stems costs nothing" {
   expect charge(allocation.allocate([0], []), [0]) == Costs { arrangements: [], leftover: 0 }
 }
+
+test "what was spent on a flower that has no stems left is charged to no arrangement" {
+  shared_out = allocation.allocate([0, 5], [order(1, 0), order(4, 1)])
+  expect charge(shared_out, [20, 5]) == Costs { arrangements: [0, 4], leftover: 21 }
+}
