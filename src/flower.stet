@@ -33,7 +33,12 @@ pub data Flower {
   // How many bunches can be had today, counting those that were bought. None means plenty.
   supply: Bunches? = none,
   is_sold_out: Bool = false,
-} where purchases.sum(purchase => Int(purchase.bunches)) <= max_bunches
+
+  // Today's snapped or mouldy stems. The cooler and the purchases still count them.
+  thrown_out: Size = 0,
+}
+  where purchases.sum(purchase => Int(purchase.bunches)) <= max_bunches,
+    thrown_out <= cooler + purchases.sum(purchase => purchase.bunches * purchase.bunch_size)
 
 // The claims count with these, and not with the code's own helpers.
 pub spec fn bunches_in(purchases: [Purchase]) -> Int { purchases.sum(purchase => purchase.bunches) }
@@ -46,9 +51,9 @@ spec fn cents_in(purchases: [Purchase]) -> Int {
   purchases.sum(purchase => purchase.bunches * purchase.price.units)
 }
 
-// Her stems, if she buys so many more bunches at today's size.
+// Her good stems, if she buys so many more bunches at today's size.
 pub spec fn stems_after(flower: Flower, more: Int) -> Int {
-  flower.cooler + stems_in(flower.purchases) + more * flower.bunch_size
+  flower.cooler + stems_in(flower.purchases) - flower.thrown_out + more * flower.bunch_size
 }
 
 // What she has spent, if she buys so many more bunches at today's price.
@@ -68,10 +73,17 @@ pub fn Flower.spent(self) -> Money {
   @purchases.sum(purchase => purchase.price * purchase.bunches)
 }
 
+// The stems in the cooler and bought, whether or not they're good.
+pub fn Flower.all_stems(self) -> Size {
+  claim result == @cooler + stems_in(@purchases)
+
+  @cooler + @purchases.sum(purchase => purchase.bunches * purchase.bunch_size)
+}
+
 pub fn Flower.in_hand(self) -> Size {
   claim result == stems_after(self, 0)
 
-  @cooler + @purchases.sum(purchase => purchase.bunches * purchase.bunch_size)
+  @all_stems() - @thrown_out
 }
 
 // The stems that she'd have after buying so many more bunches.
@@ -81,9 +93,12 @@ pub fn Flower.stems_with(self, bunches: Size) -> Size {
   @in_hand() + bunches * @bunch_size
 }
 
-// The flower as it was when she had made only so many of its purchases.
-pub fn Flower.after_purchases(self, count: Size) -> Flower {
-  Flower { ..self, purchases: @purchases.first_items(count) }
+// The flower as it was when she had made only so many of its purchases, or none if she didn't then
+// have all the stems that are thrown out.
+pub fn Flower.after_purchases(self, count: Size) -> Flower? {
+  earlier = Flower { ..self, purchases: @purchases.first_items(count), thrown_out: 0 }
+  if earlier.all_stems() < @thrown_out { return none }
+  Flower { ..earlier, thrown_out: @thrown_out }
 }
 
 // How many more bunches she could buy.

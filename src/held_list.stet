@@ -13,8 +13,7 @@ import ./shopping { Lists }
 // many purchases of each flower came before hers. If she has left it, it starts again from here.
 pub fn lists(sheet: Sheet, needs: [Need]) -> (Lists, List<Size>) {
   flowers = sheet.flowers
-  if sheet.purchases_before_list is some(counts) and counts.size == flowers.size {
-    start = List.filled_by(flowers.size, index => flowers[index].after_purchases(counts[index]))
+  if sheet.purchases_before_list is some(counts) and rewound(flowers, counts) is some(start) {
     if tick_off(search(start, needs, sheet.buying), start, flowers) is some(rest) {
       held = match sheet.buying {
         :first_choice => Lists { first_choice: rest, cheapest: search(flowers, needs, :cheapest) }
@@ -26,6 +25,15 @@ pub fn lists(sheet: Sheet, needs: [Need]) -> (Lists, List<Size>) {
   }
 
   (shopping.lists(flowers, needs), purchase_counts(flowers))
+}
+
+// The flowers after so many purchases of each, or none if a file has counts that don't fit them.
+fn rewound(flowers: [Flower], counts: [Size]) -> List<Flower>? {
+  if counts.size != flowers.size { return none }
+
+  var start = List<Flower>()
+  for index, flower in flowers { start.push(try flower.after_purchases(counts[index])) }
+  start
 }
 
 // Whether all that has changed, of what the list depends on, is that some of it has been bought.

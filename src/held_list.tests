@@ -108,7 +108,7 @@ test "what switching lists would save is right while she follows one" (seed: u32
 
 fn edit_by_hand(edit sheet: Sheet, edit rng: random.Rng) {
   (row, few) = (rng.below(sheet.flowers.size), rng.below(4))
-  match rng.below(11) {
+  match rng.below(12) {
     0 => sheet.change_flower(row, flower => flower.price = Money.units(500 * few))
     1 => sheet.change_flower(row, flower => flower.bunch_size = 1 + 4 * few)
     2 => sheet.change_flower(row, flower => flower.cooler = 5 * few)
@@ -119,6 +119,7 @@ fn edit_by_hand(edit sheet: Sheet, edit rng: random.Rng) {
     7 => { _ = sheet.remove_recipe(:order, few) }
     8 => sheet.insert_recipe(:order, 0, sheet.orders[few])
     9 => sheet.buying = Buying.all[few % 2]
+    10 => sheet.change_flower(row, flower => flower.thrown_out = flower.all_stems() * few / 3)
     else => sheet.purchases_before_list = sheet.flowers.map(_ => Size(rng.below(3)))
   }
 }

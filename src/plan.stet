@@ -283,7 +283,7 @@ pub fn Plan.next_day(self, take sheet: Sheet) -> Sheet {
     stems_not_made_up(today, @bench, @head_start(today), index) > max_stems
   }
 
-  // Every stem that wasn't made up goes in the cooler, and nothing of today's buying stays.
+  // Every good stem that wasn't made up goes in the cooler, and nothing of today's buying stays.
   claim if succeeds {
     result.flowers.size == today.flowers.size and every index, flower in result.flowers {
       starts_afresh(
@@ -323,6 +323,7 @@ pub fn Plan.next_day(self, take sheet: Sheet) -> Sheet {
         bunch_size: flower.bunch_size,
         price: flower.price,
         cooler,
+        thrown_out: 0,
       }
     })
   }

@@ -18,7 +18,8 @@ spec fn is_right(sheet: Sheet, day: Outlook) -> Bool {
     and charges_every_cent(sheet, day)
 }
 
-// The stock is the cooler, the purchases so far, and the bunches that the outlook goes on to buy.
+// The stock is the cooler, the purchases so far, and the bunches that the outlook goes on to buy,
+// less what's thrown out.
 spec fn counts_the_stems(sheet: Sheet, day: Outlook) -> Bool {
   day.bunches.size == sheet.flowers.size
     and day.stock.size == sheet.flowers.size
@@ -91,6 +92,7 @@ spec fn charges_every_cent(sheet: Sheet, day: Outlook) -> Bool {
 spec fn starts_afresh(flower: Flower, yesterday: Flower, leftover: Int) -> Bool {
   flower.cooler == leftover
     and flower.purchases.size == 0
+    and flower.thrown_out == 0
     and flower.supply is none
     and not flower.is_sold_out
     and flower.name == yesterday.name
