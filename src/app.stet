@@ -124,6 +124,11 @@ pub fn App.buy(edit self, row: Size, more: Int) {
     return
   }
 
+  if more < 0 and not flower.can_set_bought(total) {
+    @notice = report.below_thrown_out(flower)
+    return
+  }
+
   notice = if more < 0 {
     "Took back {report.bunches(-more)} of {flower.name}."
   } else {

@@ -151,6 +151,18 @@ pub fn Flower.set_bought(edit self, bunches: Bunches) {
   @purchases = purchases
 }
 
+// Whether she'd still have had all the stems that are thrown out, with only so many bunches bought.
+pub fn Flower.can_set_bought(self, bunches: Bunches) -> Bool {
+  var changed = Flower { ..self, thrown_out: 0 }
+  changed.set_bought(bunches)
+  changed.all_stems() >= @thrown_out
+}
+
+// The same, with so many stems in the cooler.
+pub fn Flower.can_set_cooler(self, stems: Stems) -> Bool {
+  @all_stems() - @cooler + stems >= @thrown_out
+}
+
 // Notes how many bunches the stall has left, where none means plenty.
 pub fn Flower.set_left(edit self, left: Bunches?) {
   // The list may then ask for just that many, up to the most that the sheet holds.

@@ -1,7 +1,7 @@
 // The forms that the florist fills in, and what each does to the sheet.
 import unicode
 import ./entry { Mistake }
-import ./flower { Bunches, Flower, Name, max_bunch_size, max_bunches, max_stems }
+import ./flower { Bunches, Flower, Name, Stems, max_bunch_size, max_bunches, max_stems }
 import ./needs { Need }
 import ./report { amount }
 import ./sheet { Kind, Pieces, Recipe, Sheet, max_pieces }
@@ -157,6 +157,7 @@ pub fn Form.apply(self, edit sheet: Sheet) -> Text {
     }
     :cooler(row) => {
       stems = @read_optional(0, text => entry.number(text, 0, max_stems)) else return ""
+      check_cooler(sheet.flowers[row], stems, 0)
       sheet.change_flower(row, flower => flower.cooler = stems)
       "The cooler has {stems} {sheet.flowers[row].name}."
     }
@@ -169,13 +170,20 @@ fn Form.apply_flower(self, edit sheet: Sheet, row: Size) -> Text {
   cost = @read(2, entry.price)
   stems = @read_optional(3, text => entry.number(text, 0, max_stems)) else 0
 
-  // What's been bought and what the stall has left aren't on this form, and stay as they are.
+  // What's bought, thrown out or left at the stall isn't on this form, and stays as it is.
   // allow(slow-guard): a new flower has no purchases to add up.
   var flower = sheet.flowers.get(row) else Flower { name, bunch_size, price: cost }
+  check_cooler(flower, stems, 3)
   (flower.name, flower.bunch_size, flower.price, flower.cooler) = (name, bunch_size, cost, stems)
 
   sheet.put_flower(row, flower) catch _ { panic("no other flower has this name") }
   "Saved {name}."
+}
+
+fn check_cooler(flower: Flower, stems: Stems, field: Size) {
+  if not flower.can_set_cooler(stems) {
+    fail WrongField { field, message: report.below_thrown_out(flower) }
+  }
 }
 
 // A new name mustn't be one by which an order would find another flower. A name that's left alone

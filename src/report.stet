@@ -32,6 +32,11 @@ pub fn purchase(flower: Flower, count: Int) -> Text {
   "Bought {bunches(count)} of {flower.name} at {amount(flower.price)}."
 }
 
+// Why the cooler can't be lowered, or a bunch taken back.
+pub fn below_thrown_out(flower: Flower) -> Text {
+  "That's fewer {flower.name} than the {flower.thrown_out} thrown out. Lower those first, with x."
+}
+
 pub fn shortages(sheet: Sheet, all: [Shortage]) -> Text {
   all
     .map(shortage => {

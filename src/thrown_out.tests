@@ -5,8 +5,11 @@ import ./entry
 import ./flower { Bunches, Flower, Stems }
 import ./money { Price }
 import ./plan { Plan }
+import ./screen { type_keys }
 import ./sheet { Kind, Recipe, Sheet }
 import ./sheet_file
+
+const clear = "\x15"
 
 fn add(edit sheet: Sheet, kind: Kind, name: Str, price: Price, stems: Str) {
   recipe = Recipe { name, price, needs: entry.needs(sheet, stems) }
@@ -82,4 +85,25 @@ test "a held list starts again if a file throws out stems that were bought from 
   sheet = throwing_out(5, bridal_and_cafe())
   expect sheet.purchases_before_list == [0]
   expect Plan(sheet).after_list.bunches == [1] and Plan(sheet).purchases_before_list == [1]
+}
+
+test "she can't be left with fewer stems than she has thrown out" {
+  var state = App(throwing_out(22, roses(3, 2)))
+  keys = each("-", "c1\r", "e\r\r\r{clear}1\r", "e\r\r\r{clear}\r")
+  expect type_keys(edit state, keys).contains("That's fewer Rose than the 22 thrown out.")
+  expect state.revision == 0
+}
+
+test "she can be left with just that many" {
+  var state = App(throwing_out(13, roses(13, 1)))
+  _ = type_keys(edit state, each("-", "c3\r", "e\r\r\r{clear}3\r"))
+  expect state.sheet.flowers[0].in_hand() == 0 and state.sheet.flowers[0].thrown_out == 13
+}
+
+test "a bunch is taken back at the size that it was bought at" {
+  var sheet = throwing_out(11, roses(0, 2))
+  sheet.change_flower(0, rose => rose.bunch_size = 5)
+  var state = App(sheet)
+  expect type_keys(edit state, "-").contains("That's fewer Rose") and state.revision == 0
+  expect type_keys(edit state, "+-").contains("Took back 1 bunch")
 }
