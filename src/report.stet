@@ -1,6 +1,6 @@
 // The plan in words, for the screen and for printing.
 import decimal
-import ./allocation { Allocation, Outcome }
+import ./allocation { Outcome }
 import ./entry
 import ./flower { Flower }
 import ./money { Cents, Money }
@@ -98,7 +98,8 @@ pub fn bench_list(sheet: Sheet, plan: Plan) -> List<Line> {
     orders(sheet, plan, head_start.orders),
     unfinished(sheet, plan.bench),
     shop_bouquets(sheet, plan.bench, head_start.bouquets),
-    leftovers(sheet, plan.bench.shop),
+    stem_counts("LEFT OVER", sheet, plan.bench.shop.leftover),
+    stem_counts("THROWN OUT", sheet, sheet.flowers.map(flower => flower.thrown_out)),
     takings(sheet, plan.bench),
     shopping_list(sheet, plan),
   ]
@@ -152,15 +153,16 @@ fn shop_bouquets(sheet: Sheet, bench: Outlook, may_go_ahead: [Bool]) -> List<Lin
   section("SHOP BOUQUETS", lines)
 }
 
-fn leftovers(sheet: Sheet, shared_out: Allocation) -> List<Line> {
+// `counts` has a number for each flower.
+fn stem_counts(heading: Str, sheet: Sheet, counts: [Size]) -> List<Line> {
   var lines = List<Line>()
-  for index, count in shared_out.leftover {
+  for index, count in counts {
     if count > 0 {
       lines.push(Line { text: "    {count} {sheet.flowers[index].name}" })
     }
   }
 
-  section("LEFT OVER", lines)
+  section(heading, lines)
 }
 
 fn takings(sheet: Sheet, bench: Outlook) -> List<Line> {

@@ -5,6 +5,8 @@ import ./entry
 import ./flower { Bunches, Flower, Stems }
 import ./money { Price }
 import ./plan { Plan }
+import ./report
+import ./sample
 import ./screen { type_keys }
 import ./sheet { Kind, Recipe, Sheet }
 import ./sheet_file
@@ -106,4 +108,17 @@ test "a bunch is taken back at the size that it was bought at" {
   var state = App(sheet)
   expect type_keys(edit state, "-").contains("That's fewer Rose") and state.revision == 0
   expect type_keys(edit state, "+-").contains("Took back 1 bunch")
+}
+
+fn bench_text(sheet: Sheet) -> Text {
+  report.bench_list(sheet, Plan(sheet)).map(line => line.text).join("\n")
+}
+
+test "the bench list has what's thrown out just before the money, in the market's order" {
+  var sheet = sample.morning()
+  expect not bench_text(sheet).contains("THROWN OUT")
+
+  sheet.change_flower(6, eucalyptus => eucalyptus.thrown_out = 7)
+  expect bench_text(throwing_out(1, sheet))
+    .contains("\n\nTHROWN OUT\n    1 White rose\n    7 Eucalyptus\n\nMONEY\n")
 }
