@@ -13,6 +13,7 @@ pub type Purpose =
   | purchase(Size)
   | left(Size)
   | cooler(Size)
+  | thrown_out(Size)
   | recipe(Kind, Size)
 
 // The hint is shown while the field is blank.
@@ -69,6 +70,14 @@ pub fn left(sheet: Sheet, row: Size) -> Form {
 pub fn cooler(sheet: Sheet, row: Size) -> Form {
   field = Field { label: "Stems in the cooler", hint: "{sheet.flowers[row].cooler}" }
   Form { title: sheet.flowers[row].name, purpose: :cooler(row), fields: [field] }
+}
+
+// Blank means 0 here, so any other number has to be in the field, or Enter alone would lose it.
+pub fn thrown_out(sheet: Sheet, row: Size) -> Form {
+  flower = sheet.flowers[row]
+  text = if flower.thrown_out > 0 { "{flower.thrown_out}" } else { "" }
+  field = Field { label: "Stems thrown out", text, hint: "0" }
+  Form { title: flower.name, purpose: :thrown_out(row), fields: [field] }
 }
 
 fn price_field(sheet: Sheet, row: Size) -> Field {
@@ -160,6 +169,12 @@ pub fn Form.apply(self, edit sheet: Sheet) -> Text {
       check_cooler(sheet.flowers[row], stems, 0)
       sheet.change_flower(row, flower => flower.cooler = stems)
       "The cooler has {stems} {sheet.flowers[row].name}."
+    }
+    :thrown_out(row) => {
+      most = sheet.flowers[row].all_stems()
+      stems = @read_optional(0, text => entry.number(text, 0, most)) else 0
+      sheet.change_flower(row, flower => flower.thrown_out = stems)
+      "{stems} {sheet.flowers[row].name} thrown out today."
     }
   }
 }

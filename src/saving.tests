@@ -167,3 +167,26 @@ test "the list that she's following is the same when it's printed or opened agai
     expect shows(second, "Bought 1 bunch of Iris at 10.00. To buy: Iris 1→0.")
   })
 }
+
+test "what's thrown out is the same when the sheet is printed or opened again" with scenarios {
+  on_sample_morning(() => {
+    write_file(
+      "day.json",
+      """
+        \{"flowers": [\{"name": "Tulip", "bunch_size": 10, "price": 8, "cooler": 14}],
+        "bouquets": [\{"name": "Jam jar", "price": 9, "needs": [\{"stems": 3, "choices": [0]}]}]}
+        """,
+    )
+    first = start()
+    first.type_text("x6\rq")
+    expect first.wait_for_exit(5s) == 0
+
+    printed = run_command("day.json --print").stdout
+    expect printed.contains("2 × Jam jar")
+    expect printed.contains("LEFT OVER\n    2 Tulip\n\nTHROWN OUT\n    6 Tulip\n\nMONEY")
+
+    second = start()
+    second.type_text("4")
+    expect shows(second, "2 × Jam jar") and shows(second, "THROWN OUT")
+  })
+}

@@ -3,8 +3,8 @@ import json
 import ./app { App }
 import ./entry
 import ./flower { Bunches, Flower, Stems }
-import ./money { Price }
-import ./plan { Plan }
+import ./money { Money, Price }
+import ./plan { Plan, Status }
 import ./report
 import ./sample
 import ./screen { type_keys }
@@ -121,4 +121,118 @@ test "the bench list has what's thrown out just before the money, in the market'
   sheet.change_flower(6, eucalyptus => eucalyptus.thrown_out = 7)
   expect bench_text(throwing_out(1, sheet))
     .contains("\n\nTHROWN OUT\n    1 White rose\n    7 Eucalyptus\n\nMONEY\n")
+}
+
+// The screen after these keys, with each run of spaces as one.
+fn screen_after(edit state: App, keys: Str) -> Text {
+  type_keys(edit state, keys).lines().map(line => line.words().list().join(" ")).join("\n")
+}
+
+fn statuses(state: App) -> List<Status> { [state.plan.status(0), state.plan.status(1)] }
+
+fn earnings(state: App) -> List<Money?> {
+  [state.plan.bench.earnings(state.sheet, 0), state.plan.bench.earnings(state.sheet, 1)]
+}
+
+fn day_earns(state: App) -> Text {
+  line = bench_text(state.sheet).lines().first_where(text => text.contains("The day earns"))
+  line?.words().last() else panic("the bench list has the day's earnings")
+}
+
+test "four spare roses are thrown out, and the orders pay for them" {
+  var state = App(bridal_and_cafe())
+  expect earnings(state) == [80, 18] and state.plan.bench.shop.leftover == [4]
+  expect screen_after(edit state, "x").contains("Stems thrown out 0 ")
+
+  _ = type_keys(edit state, "4\r")
+  expect state.notice == "4 Rose thrown out today."
+  expect statuses(state) == [:ready, :ready] and state.plan.after_list.bunches == [0]
+  expect bench_text(state.sheet) == """
+    ORDERS TO MAKE
+    1. Bridal: sells for 100.00, earns 75.00
+        10 Rose
+    2. Cafe: sells for 30.00, earns 15.00
+        6 Rose
+
+    THROWN OUT
+        4 Rose
+
+    MONEY
+        Orders                            130.00
+        Shop bouquets, if they sell         0.00
+        Spent at the market               -40.00
+        The day earns                      90.00
+    """
+}
+
+test "a fifth sends her back for another bunch" {
+  var state = App(bridal_and_cafe())
+  expect screen_after(edit state, "x4\rx").contains("Stems thrown out 4 ")
+
+  _ = type_keys(edit state, "\x7f5\r")
+  expect state.notice == "5 Rose thrown out today. To buy: Rose 0→1."
+  expect statuses(state) == [:ready, :to_buy] and state.plan.after_list.bunches == [1]
+
+  _ = type_keys(edit state, " ")
+  expect earnings(state) == [76, 15.60] and day_earns(state) == "70.00"
+  expect bench_text(state.sheet).contains("LEFT OVER\n    9 Rose\n\nTHROWN OUT\n    5 Rose\n")
+}
+
+test "if the stall has no more, the lower order is short until undo" {
+  var state = App(bridal_and_cafe(supply: 2))
+  screen = screen_after(edit state, "x5\r")
+  expect screen.contains("Rose 10 20.00 sold out 10 · 2 ")
+  expect screen.contains("2 Cafe short: needs 1 Rose") and screen.contains("Now short: Cafe.")
+  expect state.plan.bench.shop.leftover == [5] and day_earns(state) == "60.00"
+
+  _ = type_keys(edit state, "u")
+  expect statuses(state) == [:ready, :ready] and not bench_text(state.sheet).contains("THROWN OUT")
+}
+
+test "tulips from the cooler make fewer jam jars, and the next day has none thrown out" {
+  var state = App(jam_jars())
+  expect state.plan.bench.shop.counts() == [4]
+  expect screen_after(edit state, "x6\r").contains("Tulip 10 8.00 plenty · 14 ")
+  expect state.plan.bench.shop.counts() == [2] and state.plan.bench.shop.leftover == [2]
+
+  expect screen_after(edit state, "4nyx").contains("Stems thrown out 0 ")
+  expect state.sheet.flowers[0].cooler == 2
+}
+
+test "twelve centres lose a piece, and then fall below their fewest" {
+  var state = App(roses(60))
+  _ = type_keys(edit state, "s2aCentres\r35\r5 Rose\r12\r8\r1")
+  screen = screen_after(edit state, "x1\r")
+  expect screen.contains("Centres ready, 11 of 12: needs 1 Rose")
+  expect screen.contains("Pieces: Centres 12→11.")
+
+  expect screen_after(edit state, "x{clear}21\r").contains("Centres short")
+  expect state.plan.bench.shop.leftover == [39]
+}
+
+test "the field refuses all but a whole number, up to the stems in the cooler and bought" {
+  var state = App(roses(3, 2))
+  screen = type_keys(edit state, "x{each("24", "-1", "2.5", "four")}\r")
+  expect screen.contains("Type a whole number from 0 to 23.")
+  expect state.revision == 0 and state.forms.size == 1
+}
+
+test "the number is today's total, which Enter keeps and a blank makes 0" {
+  var state = App(roses(3, 2))
+  steps: List<(Text, Int)> = [("22", 1), ("", 1), ("{clear}23", 0), (clear, 23)]
+  for (typed, in_hand) in steps {
+    _ = type_keys(edit state, "x{typed}\r")
+    expect state.forms.is_empty() and state.plan.bench.stock == [in_hand]
+  }
+}
+
+test "the key is in the hints and the help, and both still fit" {
+  var state = App(roses())
+  hints = type_keys(edit state, "").replace("\u{a0}", " ").lines().last_items(2).join("\n")
+  expect hints.starts_with("p price")
+    and hints.contains("x thrown out")
+    and hints.contains("q quit")
+
+  help = screen_after(edit state, "?")
+  expect help.contains("x Says how many stems you've thrown out") and help.contains("Esc closes")
 }

@@ -117,7 +117,7 @@ fn totals(state: App) {
 }
 
 table tab_keys(tab: Tab) -> Str {
-  :market              => "p:price|b:bought|space:buy as listed|+ -:bunch|s:sold out|l:left|c:cooler|m:mode|a:add|e:edit|d:delete"
+  :market              => "p:price|b:bought|space:buy as listed|+ -:bunch|s:sold out|l:left|c:cooler|x:thrown out|m:mode|a:add|e:edit|d:delete"
   :orders or :bouquets => "a:add|e:edit|c:copy|d:delete|+ -:raise or lower priority|[ ]:scroll details"
   :bench               => "↑ ↓:scroll|n:start the next day"
 }

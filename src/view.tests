@@ -147,7 +147,7 @@ test "help explains the table, and no key changes the sheet behind it" {
 
 test "a narrow screen still names the flowers" {
   var state = App(sample.morning())
-  screen = type_keys(edit state, "", (50, 24))
+  screen = type_keys(edit state, down.repeat(6), (50, 24))
   expect screen.contains("│Eucalyptus") and screen.contains("Buy") and not screen.contains("Spare")
 }
 

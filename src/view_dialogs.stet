@@ -19,6 +19,7 @@ const help: List<(Text, Text)> = [
   ("", ""),
   ("l", "Says how many bunches are left, when a flower is scarce."),
   ("m", "Buys first choices, or the cheapest that customers allow."),
+  ("x", "Says how many stems you've thrown out today, in all."),
   ("-", "Takes back the last bunch, as when its price was wrong."),
 ]
 

@@ -47,6 +47,7 @@ fn market(edit state: App) {
   if ui.is_pressed(:char('b')) { state.open(forms.purchase(state.sheet, row)) }
   if ui.is_pressed(:char('l')) { state.open(forms.left(state.sheet, row)) }
   if ui.is_pressed(:char('c')) { state.open(forms.cooler(state.sheet, row)) }
+  if ui.is_pressed(:char('x')) { state.open(forms.thrown_out(state.sheet, row)) }
   if is_edit_pressed() { state.open(forms.edit_flower(state.sheet, row)) }
   if is_delete_pressed() { state.remove_flower(row) }
 }
