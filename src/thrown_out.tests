@@ -7,7 +7,7 @@ import ./money { Money, Price }
 import ./plan { Plan, Status }
 import ./report
 import ./sample
-import ./screen { type_keys }
+import ./screen { down, type_keys }
 import ./sheet { Kind, Recipe, Sheet }
 import ./sheet_file
 
@@ -235,4 +235,34 @@ test "the key is in the hints and the help, and both still fit" {
 
   help = screen_after(edit state, "?")
   expect help.contains("x Says how many stems you've thrown out") and help.contains("Esc closes")
+}
+
+test "once any are thrown out, the market shows the selected flower's number" {
+  var state = App(sample.morning())
+  size = each((80, 24), (50, 24))
+  expect not type_keys(edit state, "", size).contains("Thrown out:")
+  expect type_keys(edit state, "x4\r", size).contains("│Thrown out: 4 White rose ")
+  expect type_keys(edit state, down, size).contains("│Thrown out: 0 Lisianthus ")
+}
+
+test "the largest number is shown in full, under the last of many flowers with a long name" {
+  var sheet = Sheet.new()
+  for index in 0..40 {
+    name = "Flower {index}{" long".repeat(20)}"
+    var flower = Flower { name, bunch_size: 999, price: 1_000_000, cooler: 99_999 }
+    flower.set_bought(9_999)
+    sheet.put_flower(index, flower)
+  }
+
+  var state = App(sheet)
+  screen = type_keys(edit state, "{down.repeat(39)}x10089000\r")
+  expect screen.contains("│Flower 39") and screen.contains("│Thrown out: 10089000 Flower 39")
+}
+
+test "the flower whose number is shown can be deleted, and brought back" {
+  var sheet = roses(5)
+  sheet.put_flower(1, Flower { name: "Iris", bunch_size: 5, price: 4, cooler: 3, thrown_out: 2 })
+  var state = App(throwing_out(1, sheet))
+  expect type_keys(edit state, "{down}d").contains("Thrown out: 1 Rose")
+  expect type_keys(edit state, "duu{down}").contains("Thrown out: 2 Iris")
 }

@@ -25,11 +25,16 @@ fn market(edit state: App) {
   ui.with_size((width, rows) => {
     shown = FlowerColumn.all.filter(column => width >= full_width or narrow_columns.has(column))
     title = market_title(state.sheet.buying, state.plan.saving)
-    ui.panel(title, height: :fill, () => flower_table(edit state, shown))
+    has_thrown_out = state.sheet.flowers.any(flower => flower.thrown_out > 0)
+    ui.panel(title, height: :fill, () => {
+      flower_table(edit state, shown)
+      if has_thrown_out { thrown_out_line(state.sheet.flowers[state.flower_row]) }
+    })
 
     // Both panels have a border and a heading. The flowers get at least half of the room.
     wanted = max(state.sheet.orders.size, 1) + 3
-    room = max(rows - state.sheet.flowers.size - 3, rows * 2 / 5)
+    flower_rows = state.sheet.flowers.size + if has_thrown_out { 4 } else { 3 }
+    room = max(rows - flower_rows, rows * 2 / 5)
     ui.panel(
       orders_title(state),
       height: :fixed(min(wanted, room)),
@@ -113,6 +118,12 @@ fn flower_cell(state: App, row: Size, column: FlowerColumn) -> (Text, Style) {
     }
     :spare => count_cell(spare, muted)
   }
+}
+
+// This is under the table, since another column would cut the flowers' names short.
+fn thrown_out_line(flower: Flower) {
+  style = if flower.thrown_out > 0 { attention } else { muted }
+  ui.label("Thrown out: {flower.thrown_out} {flower.name}", style: style)
 }
 
 fn count_cell(count: Int, style: Style) -> (Text, Style) {
