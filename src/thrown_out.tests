@@ -1,14 +1,16 @@
 // Stems that are thrown out, from the plan to the screen and the next day.
 import json
+import random
 import ./app { App }
 import ./entry
 import ./flower { Bunches, Flower, Stems }
+import ./model
 import ./money { Money, Price }
 import ./plan { Plan, Status }
 import ./report
 import ./sample
 import ./screen { down, type_keys }
-import ./sheet { Kind, Recipe, Sheet }
+import ./sheet { Buying, Kind, Recipe, Sheet }
 import ./sheet_file
 
 const clear = "\x15"
@@ -265,4 +267,81 @@ test "the flower whose number is shown can be deleted, and brought back" {
   var state = App(throwing_out(1, sheet))
   expect type_keys(edit state, "{down}d").contains("Thrown out: 1 Rose")
   expect type_keys(edit state, "duu{down}").contains("Thrown out: 2 Iris")
+}
+
+// What she has of one flower, counted apart from the sheet.
+data Bucket { cooler: Int, bunches: Int = 0, bunch_size: Int, thrown_out: Int = 0 }
+
+fn Bucket.good(self) -> Int { @cooler + @bunches * @bunch_size - @thrown_out }
+
+// Returns some keys, and what she has if they aren't refused.
+fn draw_keys(edit rng: random.Rng, had: Bucket, listed: Int) -> (Text, Bucket) {
+  number = rng.below(8)
+  match rng.below(7) {
+    0 => ("+", Bucket { ..had, bunches: had.bunches + 1 })
+    1 => ("-", Bucket { ..had, bunches: had.bunches - 1 })
+    2 => (" ", Bucket { ..had, bunches: had.bunches + listed })
+    3 => ("c{number}\r", Bucket { ..had, cooler: number })
+    4 => ("e\r\r\r{clear}{number}\r", Bucket { ..had, cooler: number })
+    else => ("x{clear}{number}\r", Bucket { ..had, thrown_out: number })
+  }
+}
+
+test "whatever she buys, takes back or recounts, only good stems are used or kept" (
+  seed: u32,
+  buying: Buying,
+) {
+  var rng = random.new(seed), sheet = model.contested_sheet(seed, 3)
+  sheet.buying = buying
+  var state = App(sheet)
+  var buckets =
+    sheet.flowers.map(flower => Bucket { cooler: flower.cooler, bunch_size: flower.bunch_size })
+  for _ in 0..12 {
+    row = rng.below(3)
+    (keys, bucket) = draw_keys(edit rng, buckets[row], state.plan.after_list.bunches[row])
+    state.flower_row = row
+    _ = type_keys(edit state, keys)
+    state.forms.clear()
+    if bucket.bunches >= 0 and bucket.good() >= 0 { buckets[row] = bucket }
+
+    bench = state.plan.bench
+    for index, has in buckets {
+      used = (bench.orders.outcomes + bench.shop.outcomes).sum(outcome => outcome.stems_of(index))
+      expect used + bench.shop.leftover[index] == has.good()
+      expect state.sheet.flowers[index].thrown_out == has.thrown_out
+    }
+
+    paid = List.filled_by(buckets.size, at => sheet.flowers[at].price * buckets[at].bunches)
+    expect bench.spent() == paid.sum()
+  }
+
+  state.start_next_day()
+  for index, has in buckets { expect state.sheet.flowers[index].cooler <= has.good() }
+}
+
+test "the plan is the same as if the thrown-out stems had never been in the cooler" (
+  seed: u32,
+  buying: Buying,
+) {
+  var rng = random.new(seed), sheet = model.contested_sheet(seed, 3)
+  sheet.buying = buying
+  var without = copy sheet
+  for index, flower in copy sheet.flowers {
+    stems = rng.below(flower.cooler + 1)
+    sheet.change_flower(index, changed => changed.thrown_out = stems)
+    without.change_flower(index, changed => changed.cooler -= stems)
+  }
+
+  expect Plan(sheet) == Plan(without)
+  expect Plan(sheet).next_day(sheet) == Plan(without).next_day(without)
+}
+
+test "throwing out reworks a held list, and the new one is held in its turn" {
+  var state = App(model.lobby_morning())
+  _ = type_keys(edit state, "{down} x4\r")
+  expect state.sheet.purchases_before_list is none and state.plan.after_list.bunches == [0, 1, 1]
+
+  _ = type_keys(edit state, " ")
+  expect state.sheet.purchases_before_list == [0, 1, 0]
+  expect Plan(state.sheet).after_list.bunches == [0, 0, 1]
 }

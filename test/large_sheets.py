@@ -64,15 +64,22 @@ def check(sheet):
     for line in sections.get("LEFT OVER", []):
         picks(line)
 
+    spoiled = [flower for flower in sheet["flowers"] if flower.get("thrown_out")]
+    thrown_out = [f"    {flower['thrown_out']} {flower['name']}" for flower in spoiled]
+    assert sections.get("THROWN OUT") == (thrown_out or None)
+
     spent = 0
     for index, flower in enumerate(sheet["flowers"]):
-        purchases = flower["purchases"]
-        bought = sum(purchase["bunches"] * purchase["bunch_size"] for purchase in purchases)
-        assert counted[index] == flower["cooler"] + bought
-        spent += sum(purchase["bunches"] * purchase["price"] for purchase in purchases)
+        assert counted[index] == all_stems(flower) - flower.get("thrown_out", 0)
+        spent += sum(purchase["bunches"] * purchase["price"] for purchase in flower["purchases"])
     amounts = [from_orders, from_shop, -spent, from_orders + from_shop - spent]
     assert [line.split()[-1] for line in sections["MONEY"]] == [f"{each:,}.00" for each in amounts]
     return sections.get("STILL TO BUY")
+
+
+def all_stems(flower):
+    bought = sum(purchase["bunches"] * purchase["bunch_size"] for purchase in flower["purchases"])
+    return flower["cooler"] + bought
 
 
 def make_sheet(flower_count, order_count, bunch_size, bunches, price, stems):
@@ -101,6 +108,14 @@ def make_sheet(flower_count, order_count, bunch_size, bunches, price, stems):
 def with_pieces(sheet, pieces):
     for order in sheet["orders"]:
         order.update(pieces=pieces, fewest=random.choice([1, pieces // 2, pieces]))
+    return sheet
+
+
+def with_thrown_out(sheet):
+    """Throws out all of every tenth flower, and up to half of each of the rest."""
+    for index, flower in enumerate(sheet["flowers"]):
+        stems = all_stems(flower)
+        flower["thrown_out"] = stems if index % 10 == 0 else random.randint(0, stems // 2)
     return sheet
 
 
@@ -162,3 +177,7 @@ dear["bouquets"] = [
     single_stem(index, 1_000_000, range(400 * index, 400 * (index + 1))) for index in range(23)
 ]
 check(dear)
+
+# Stems are thrown out while a list is held, and then with every number at its limit.
+check(with_thrown_out(busy))
+check(with_thrown_out(dear))
