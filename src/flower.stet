@@ -43,7 +43,7 @@ pub data Flower {
 // The claims count with these, and not with the code's own helpers.
 pub spec fn bunches_in(purchases: [Purchase]) -> Int { purchases.sum(purchase => purchase.bunches) }
 
-spec fn stems_in(purchases: [Purchase]) -> Int {
+pub spec fn stems_in(purchases: [Purchase]) -> Int {
   purchases.sum(purchase => purchase.bunches * purchase.bunch_size)
 }
 
@@ -54,6 +54,11 @@ spec fn cents_in(purchases: [Purchase]) -> Int {
 // Her good stems, if she buys so many more bunches at today's size.
 pub spec fn stems_after(flower: Flower, more: Int) -> Int {
   flower.cooler + stems_in(flower.purchases) - flower.thrown_out + more * flower.bunch_size
+}
+
+// Whether the cooler and the first so many purchases have all the stems that are thrown out.
+pub spec fn had_enough(flower: Flower, count: Size) -> Bool {
+  flower.cooler + stems_in(flower.purchases.first_items(count)) >= flower.thrown_out
 }
 
 // What she has spent, if she buys so many more bunches at today's price.
@@ -96,6 +101,11 @@ pub fn Flower.stems_with(self, bunches: Size) -> Size {
 // The flower as it was when she had made only so many of its purchases, or none if she didn't then
 // have all the stems that are thrown out.
 pub fn Flower.after_purchases(self, count: Size) -> Flower? {
+  claim (result is not none) == had_enough(self, count)
+  claim if result is some(then) {
+    then == Flower { ..self, purchases: @purchases.first_items(count) }
+  }
+
   earlier = Flower { ..self, purchases: @purchases.first_items(count), thrown_out: 0 }
   if earlier.all_stems() < @thrown_out { return none }
   Flower { ..earlier, thrown_out: @thrown_out }

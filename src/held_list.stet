@@ -4,7 +4,7 @@
 // purchases of each flower she had made when the list was worked out. The search is run again from
 // there, which gives the same list, and what she has bought since is ticked off. The list itself
 // isn't saved, so no edit of the file can make it out of date.
-import ./flower { Flower, bunches_in, stems_after }
+import ./flower { Flower, bunches_in, had_enough, stems_after }
 import ./needs { Need }
 import ./sheet { Buying, Sheet }
 import ./shopping { Lists }
@@ -29,6 +29,16 @@ pub fn lists(sheet: Sheet, needs: [Need]) -> (Lists, List<Size>) {
 
 // The flowers after so many purchases of each, or none if a file has counts that don't fit them.
 fn rewound(flowers: [Flower], counts: [Size]) -> List<Flower>? {
+  claim (result is not none)
+    == (counts.size == flowers.size
+      and every index, flower in flowers { had_enough(flower, counts[index]) })
+
+  claim if result is some(start) {
+    start.size == flowers.size and every index, flower in flowers {
+      start[index] == Flower { ..flower, purchases: flower.purchases.first_items(counts[index]) }
+    }
+  }
+
   if counts.size != flowers.size { return none }
 
   var start = List<Flower>()
@@ -85,6 +95,9 @@ pub spec fn is_bought_from(list: [Size], before: [Flower], after: [Flower]) -> B
 spec fn only_buys(earlier: Flower, later: Flower, listed: Int) -> Bool {
   earlier.purchases.size <= later.purchases.size
     and later.purchases[..earlier.purchases.size] == earlier.purchases
+    // Without these, the next line's flower might have more thrown out than it has.
+    and later.cooler == earlier.cooler
+    and later.thrown_out == earlier.thrown_out
     and Flower { ..later, purchases: earlier.purchases } == earlier
     and bought_between(earlier, later) <= listed
     and stems_after(later, 0) == stems_after(earlier, bought_between(earlier, later))
@@ -119,5 +132,30 @@ pub proof fn the_list_is_held(sheet: Sheet, later: Sheet, needs: [Need]) {
       later.flowers,
       has.chosen(sheet.buying),
     )
+  }
+
+  if lists(sheet, needs) returns (had, counts)
+      and lists(later, needs) returns _
+      and later.purchases_before_list == counts
+      and is_bought_from(had.chosen(sheet.buying), sheet.flowers, later.flowers) {
+    prove every index, flower in sheet.flowers { counts[index] <= flower.purchases.size }
+    prove every index, flower in sheet.flowers { had_enough(flower, counts[index]) }
+    prove every index, flower in later.flowers {
+      flower.purchases.first_items(counts[index])
+        == sheet.flowers[index].purchases.first_items(counts[index])
+    }
+
+    prove every index, flower in later.flowers { had_enough(flower, counts[index]) }
+    prove rewound(later.flowers, counts) is not none
+    start = rewound(later.flowers, counts) else return
+    if sheet.purchases_before_list is some(first_counts)
+        and rewound(sheet.flowers, first_counts) is some(first)
+        and tick_off(search(first, needs, sheet.buying), first, sheet.flowers) is not none {
+      prove start == first
+    } else {
+      prove start == sheet.flowers
+    }
+
+    prove is_bought_from(search(start, needs, sheet.buying), start, later.flowers)
   }
 }

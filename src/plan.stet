@@ -1,7 +1,9 @@
 // All that follows from a sheet: what to buy, what can be made, and what it earns.
 import ./allocation { Allocation, Outcome, is_possible, makes_the_most, stems_used, takes_turns }
 import ./costs { Costs, is_fair }
-import ./flower { Flower, Stems, bunches_in, cents_after, max_bunches, max_stems, stems_after }
+import ./flower {
+  Flower, Stems, bunches_in, cents_after, max_bunches, max_stems, stems_after, stems_in,
+}
 import ./head_start
 import ./held_list { is_bought_from, loses_just_those }
 import ./money { Cents, Money }

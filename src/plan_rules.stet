@@ -133,6 +133,28 @@ spec fn pieces_made_up(bench: Outlook, made: HeadStart, from: Int) -> Int {
   count + pieces_made_up(bench, made, from + 1)
 }
 
+// However the good stems are counted, there are always enough that nothing uses to be those that
+// were thrown out: on the bench, once the list is bought, and when the next day starts.
+pub proof fn thrown_out_stems_go_nowhere(sheet: Sheet, plan: Plan, index: Size) {
+  require follows_from(sheet, plan), index < sheet.flowers.size
+
+  spec flower = sheet.flowers[index]
+  spec had = flower.cooler + stems_in(flower.purchases)
+  claim stems_arranged(plan.bench, index) + flower.thrown_out <= had
+  claim stems_arranged(plan.after_list, index) + flower.thrown_out
+    <= had + plan.after_list.bunches[index] * flower.bunch_size
+  claim if plan.next_day(sheet) returns tomorrow {
+    tomorrow.flowers[index].cooler
+        + stems_made_up(plan.bench, plan.head_start(sheet), index)
+        + flower.thrown_out
+      == had
+  }
+}
+
+spec fn stems_arranged(day: Outlook, flower: Int) -> Int {
+  stems_used(day.orders.outcomes, flower) + stems_used(day.shop.outcomes, flower)
+}
+
 // Once she has the stems that the list would give her, the bench makes just the pieces that it
 // promised. `Flower.set_bought` claims that buying the listed bunches gives her those stems.
 pub proof fn the_list_keeps_its_promise(sheet: Sheet, later: Sheet) {
