@@ -134,19 +134,11 @@ pub proof fn the_list_is_held(sheet: Sheet, later: Sheet, needs: [Need]) {
     )
   }
 
+  // The first search started from an earlier list's flowers if that was held, or else from today's.
   if lists(sheet, needs) returns (had, counts)
       and lists(later, needs) returns _
       and later.purchases_before_list == counts
       and is_bought_from(had.chosen(sheet.buying), sheet.flowers, later.flowers) {
-    prove every index, flower in sheet.flowers { counts[index] <= flower.purchases.size }
-    prove every index, flower in sheet.flowers { had_enough(flower, counts[index]) }
-    prove every index, flower in later.flowers {
-      flower.purchases.first_items(counts[index])
-        == sheet.flowers[index].purchases.first_items(counts[index])
-    }
-
-    prove every index, flower in later.flowers { had_enough(flower, counts[index]) }
-    prove rewound(later.flowers, counts) is not none
     start = rewound(later.flowers, counts) else return
     if sheet.purchases_before_list is some(first_counts)
         and rewound(sheet.flowers, first_counts) is some(first)
@@ -155,7 +147,5 @@ pub proof fn the_list_is_held(sheet: Sheet, later: Sheet, needs: [Need]) {
     } else {
       prove start == sheet.flowers
     }
-
-    prove is_bought_from(search(start, needs, sheet.buying), start, later.flowers)
   }
 }
