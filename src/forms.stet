@@ -167,12 +167,16 @@ pub fn Form.apply(self, edit sheet: Sheet) -> Text {
     :cooler(row) => {
       stems = @read_optional(0, text => entry.number(text, 0, max_stems)) else return ""
       check_cooler(sheet.flowers[row], stems, 0)
+
+      // allow(slow-guard): a flower has only a few purchases to add up.
       sheet.change_flower(row, flower => flower.cooler = stems)
       "The cooler has {stems} {sheet.flowers[row].name}."
     }
     :thrown_out(row) => {
       most = sheet.flowers[row].all_stems()
       stems = @read_optional(0, text => entry.number(text, 0, most)) else 0
+
+      // allow(slow-guard): as above.
       sheet.change_flower(row, flower => flower.thrown_out = stems)
       "{stems} {sheet.flowers[row].name} thrown out today."
     }
@@ -189,6 +193,8 @@ fn Form.apply_flower(self, edit sheet: Sheet, row: Size) -> Text {
   // allow(slow-guard): a new flower has no purchases to add up.
   var flower = sheet.flowers.get(row) else Flower { name, bunch_size, price: cost }
   check_cooler(flower, stems, 3)
+
+  // allow(slow-guard): a flower has only a few purchases to add up.
   (flower.name, flower.bunch_size, flower.price, flower.cooler) = (name, bunch_size, cost, stems)
 
   sheet.put_flower(row, flower) catch _ { panic("no other flower has this name") }
