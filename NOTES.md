@@ -75,7 +75,8 @@
   order's earnings can change when more of its flowers are bought or thrown out. If every stem is
   thrown out, no order pays for them, and the day still does.
 - No more of a flower can be thrown out than its stems in the cooler and bought. Both of those go on
-  counting the stems that were thrown out. A file that has more thrown out is refused.
+  counting the stems that were thrown out, so I include them if I recount the cooler. A file that has
+  more thrown out is refused.
 - The Market and Orders tabs look ahead to when the list is bought. The bench list only counts the
   stems in hand. So it has a warning under any order or shop bouquet that takes stems which an order
   is to get once the list is bought. An order also has one if its own remaining pieces couldn't then

@@ -13,7 +13,7 @@ the table and `q` quits.
 
 | Tab | Keys |
 |-|-|
-| Market | `p` price, `b` bunches just bought, Space buy as listed, `+` `-` one bunch, `s` sold out, `l` bunches left, `c` cooler, `m` first choices or cheapest, `a` `e` `d` add, edit or delete a flower |
+| Market | `p` price, `b` bunches just bought, Space buy as listed, `+` `-` one bunch, `s` sold out, `l` bunches left, `c` cooler, `x` stems thrown out, `m` first choices or cheapest, `a` `e` `d` add, edit or delete a flower |
 | Orders, Bouquets | `a` `e` `c` `d` add, edit, copy or delete, `+` `-` raise or lower priority, `[` `]` scroll the details. The top one is filled first |
 | Bench | `n` start the next day, with the leftovers in the cooler. What has a warning is kept back |
 
@@ -21,6 +21,17 @@ While you buy what's listed, at the sheet's prices, the rest of the list stays a
 
 An order's stems are typed as `18 white roses, 6 peonies or ranunculus`. Each flower after an `or`
 is a substitute that the customer allows. If a flower isn't on the sheet yet, you're asked for it.
+
+## Snapped or mouldy stems
+On the Market tab, `x` asks how many of the selected flower you've thrown out today, in all. Blank
+means 0. Those stems are no longer in hand, so the list is worked out afresh. The Cooler, Bought and
+Stall columns stay as they are, and the flower's good stems share what you spent on it.
+
+Once any are thrown out, the market shows the selected flower's number under the table, and the bench
+list has them all under THROWN OUT. The next day starts with none.
+
+You can't lower the cooler, or take back a bunch, to fewer stems than you've thrown out. Lower that
+number first.
 
 ## Several pieces alike
 One order can be twelve table centres. Type the price and the stems of one piece, and then:
@@ -52,7 +63,7 @@ It's proved that any plan that gets past the checks keeps these rules, both for 
 and for those after the list is bought:
 
 - Every stem from the cooler, the purchases and the list is in one order, is in one batch of shop
-  bouquets, or is left over.
+  bouquets, is left over, or was thrown out. Those that were thrown out are in nothing else.
 - An order gets none of its pieces, or from its fewest up to all. It gets exactly the stems for
   those, from the flowers asked for and allowed.
 - There's no way at all to give an order more pieces, in a number that it takes, along with the
@@ -71,9 +82,10 @@ and for those after the list is bought:
 **Proved.** These hold of every step that finishes.
 
 - The costs of the orders and the leftovers add up to the purchases, each at its own price, and to
-  the list too when looking ahead. An order pays its stems' share of each flower, rounded up or down
-  to a cent, and nothing if it isn't made. It earns its price times its pieces, less that. The
-  takings are the prices of the pieces and bouquets that are made.
+  the list too when looking ahead. Throwing stems out takes nothing off that. An order pays its
+  share of each flower's good stems, rounded up or down to a cent, and nothing if it isn't made. It
+  earns its price times its pieces, less that. The takings are the prices of the pieces and bouquets
+  that are made.
 - Dealing gives each piece the same number of a line's stems, and only flowers that the line was
   given. The pieces add up to those stems, and within a line two differ by at most one stem of any
   flower. Which piece gets which, and that like ones are together, is only tested.
@@ -87,10 +99,10 @@ and for those after the list is bought:
 - No order or bouquet refers to a flower that isn't on the sheet. Deleting a flower is refused just
   when one names it, and otherwise they all ask for and allow the same flowers as before. Adding,
   removing or moving an order or a bouquet changes nothing else.
-- The next day counts as made just what that check lets go ahead. Every other stem is in the cooler,
-  and every other piece stays in its order, in its place, so none is lost or repeated. It's refused
-  just when the cooler can't hold a flower's stems. That the bench list warns of just the rest is
-  only tested.
+- The next day counts as made just what that check lets go ahead. The cooler has every other good
+  stem and none that was thrown out, and every other piece stays in its order, in its place, so none
+  is lost or repeated. The day starts with none thrown out. It's refused just when the cooler can't
+  hold a flower's stems. That the bench list warns of just the rest is only tested.
 - The plan behind the screen is always that of the sheet as it is now.
 - What a save writes reads back as the same sheet, provided that no two flowers share a name. A file
   where they do is refused, and no edit of a sheet leads to that.
@@ -107,6 +119,7 @@ and for those after the list is bought:
 - That a sheet that's edited by hand gets as good a list as a new one, on small sheets.
 - That a new name is refused if an order would find another flower by it.
 - Reading what's typed, which edit each key and form makes, taking back a purchase, and undo.
+  That includes `x`, and refusing a change that would leave fewer stems than are thrown out.
 - The words and numbers on the screen and in the printed list, including each order's status, what
   it lacks, and that each warning is under the order or bouquet that it's about. That includes the
   count of what's kept back, and that all of an order's details can be read at 80 by 24.
