@@ -58,7 +58,7 @@ day keeps those pieces in its place, with a fewest of 1. An order with a warning
 
 ## How sure it is
 **Checked on every call.** The searches that count pieces, share out stems and make the list
-aren't proved. Their answers are checked each time, and a wrong one would be an error, not a plan.
+aren't proved. Their answers are checked each time, and one that fails gives an error, not a plan.
 It's proved that any plan that gets past the checks keeps these rules, both for the stems in hand
 and for those after the list is bought:
 
@@ -79,7 +79,7 @@ and for those after the list is bought:
 - Once you have just the stems that the list would give you, the bench makes just the pieces that
   it promised.
 
-**Proved.** These hold of every step that finishes.
+**Proved.** These always hold, unless the program gives an error in place of an answer.
 
 - The costs of the orders and the leftovers add up to the purchases, each at its own price, and to
   the list too when looking ahead. Throwing stems out takes nothing off that. An order pays its
@@ -89,26 +89,24 @@ and for those after the list is bought:
 - Dealing gives each piece the same number of a line's stems, and only flowers that the line was
   given. The pieces add up to those stems, and within a line two differ by at most one stem of any
   flower. Which piece gets which, and that like ones are together, is only tested.
-- Buying adds just the new bunches' stems and price, and changes no order and no other flower.
-- Buying some or all of a flower's listed bunches at the sheet's price takes just those off the list,
-  and changes nothing else on it. That `b` makes such a purchase is only tested.
+- Buying with Space or `+` adds just the new bunches' stems and price, and changes no order and no
+  other flower. If they were listed, the list loses just those. Buying with `b` is only tested.
 - Counting a stall leaves just that many bunches on sale, up to the most that the sheet holds.
-- The check behind the bench list's warnings only lets an order or a batch of bouquets go ahead if
-  there are still the stems that the other orders were promised, and those for the rest of its own
-  promised pieces.
+- The rule for the bench list's warnings only clears an order or a batch of bouquets to be made now
+  if that leaves the stems for every piece that the list promised. That the bench list and the next
+  day follow this rule is only tested.
 - No order or bouquet refers to a flower that isn't on the sheet. Deleting a flower is refused just
   when one names it, and otherwise they all ask for and allow the same flowers as before. Adding,
-  removing or moving an order or a bouquet changes nothing else.
-- The next day counts as made just what that check lets go ahead. The cooler has every other good
-  stem and none that was thrown out, and every other piece stays in its order, in its place, so none
-  is lost or repeated. The day starts with none thrown out. It's refused just when the cooler can't
-  hold a flower's stems. That the bench list warns of just the rest is only tested.
+  removing or moving an order or a bouquet changes nothing else that you typed.
+- When the next day starts, each good stem is in something that counts as made, or goes in the
+  cooler. Each piece counts as made, or stays in its order, in its place. No thrown-out stem is
+  carried over. The next day is refused just when the cooler can't hold a flower's stems. That just
+  the things with no warning count as made is only tested.
 - The plan behind the screen is always that of the sheet as it is now.
 - What a save writes reads back as the same sheet, provided that no two flowers share a name. A file
   where they do is refused, and no edit of a sheet leads to that.
-- Only a save changes a file, and it only replaces one that it finds missing, read as a sheet, or
-  holding what this program writes. That it notices a change at the last moment rests on Stet's
-  library.
+- Only a save changes a file, and only after it finds that the file is missing or holds a sheet. What
+  another program writes in the instant between that look and the save could be lost.
 
 **Only tested.** The proofs stop at the plan and at the sheet's own edits, so these are tested:
 
@@ -123,7 +121,8 @@ and for those after the list is bought:
 - The words and numbers on the screen and in the printed list, including each order's status, what
   it lacks, and that each warning is under the order or bouquet that it's about. That includes the
   count of what's kept back, and that all of an order's details can be read at 80 by 24.
-- That each change is saved, and when, under kills, disk faults and a second window.
+- That each change is saved, and when, under kills and disk faults, and that a second window doesn't
+  overwrite the first one's work.
 
 Where substitutes tangle more than about 15 flowers together, the list is the cheapest that a limited
 search finds. On trial mornings of up to 40 flowers, that was under 1% above the best list known on
