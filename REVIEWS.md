@@ -67,3 +67,49 @@ Each of these may be deliberate, but could hurt.
 - **Should a sheet that can't be saved be kept somewhere else?** If its file is moved, or a second
   window changes it, the screen says NOT SAVED, and the only copy is what's printed on quitting. I
   closed the terminal instead, and what I'd bought since was lost.
+
+## 2027-01-07, a second look, at 3e4fbd5
+The code is as it was for the review above, so its bugs stand. With the built program, I tried:
+
+- 30,000 small sheets, making all that had no warning and buying the list. No promised piece was
+  lost, and nothing more had to be bought.
+- 4,000 bench lists against the program from before thrown-out stems, and 1,000 against the one from
+  before orders had pieces. All were the same.
+- 5,000 cheapest lists of 2 to 4 flowers, some with thousands of stems, against trying every way.
+  None was too dear.
+- 32 sessions of 50 actions at the market, checking the file and the totals after each against a
+  separate count, and then undoing them all from two days on. All agreed.
+- Plurals, long and wide names, keys behind dialogs, scrolling, small windows, a missing folder, an
+  empty file, and a private file, which stayed private.
+- Orders of many lines. A key took 0.07 s with 40 orders of 12 lines, and 4 to 7 s with 1,000 orders
+  of 6 to 9. A held key lost nothing. Only with 1,000 orders did a hangup or SIGTERM drop keys from
+  the seconds before it.
+
+### Bug 3, a small one: some common plurals become a second flower
+Lily of the valley, Gladiolus, Bird of paradise and Narcissus are each 20.00 for 10, with 12 in the
+cooler. I add an order of `12 lilies of the valley, 5 gladioli, 3 birds of paradise, 10 narcissi`.
+
+- **It did:** it says `"lilies of the valley" isn't on the sheet`, and offers to add it, and then the
+  other three. I add each at 20.00 for 10, and none is refused. The order is "to buy", and the list
+  is 5 bunches for 100.00, while all 48 stems in the cooler are spare.
+- **It should** be "ready", with nothing to buy. NOTES.md says that a name is matched "as a singular
+  or a plural", and gives no exception. The owner called the same thing a fault for Rose and Roses.
+
+### For the owner to decide
+Each of these may be deliberate, but could hurt.
+
+- **Should an order have a warning if the list is about to change its stems?** The cooler has 10
+  Lisianthus, Rose is 20.00 for 10, and Bridal is `10 Rose or Lisianthus`. It's "ready", and the bench
+  list says to make it of 10 Lisianthus, with no warning. Yet the list buys 1 Rose for it. If I make
+  it at once, as rule 12 allows, and then buy the list, the roses are wasted, and the sheet takes it
+  to be made of them. So the next day's cooler has 10 Lisianthus and no Rose, the opposite of mine.
+- **Should correcting a bunch's size say that it leaves what's bought alone?** I buy 2 bunches of
+  Peony, listed as 10 each, for an order of 20. They turn out to have 5, so I correct that under `e`.
+  The row shows Bunch 5 and Bought 2, but the order is still "ready" with 20, and nothing is listed.
+  NOTES.md has the rule, but the notice is only "Saved Peony." For a price, `p` does say so.
+- **Should two short orders both count on the same spare stems?** With 6 Rose in the cooler, sold
+  out, and two orders of `10 Rose`, the bench list has each `short of 4 Rose`. That reads as 8 to
+  find, but both together take 14, which isn't shown.
+- **Should the market show the selected flower's whole name?** At 80 by 24, with a cost of 1,200.00
+  and a flower sold out, "Eucalyptus parvifolia 60cm" and "Eucalyptus parvifolia 80cm" are both
+  `Eucalyptus parvi…`. The table doesn't say which of them to buy.
