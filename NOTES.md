@@ -1,14 +1,5 @@
 # Notes
 
-## Open questions
-- **Should typing replace the number that `x` opens with?** It's to open "as the cooler's does", and
-  blank is to mean 0. But `c` only shows its number as a hint, and blank leaves it alone. With such a
-  hint, Enter alone would put the thrown-out stems back in hand. So `x` is like the cooler's field
-  under `e`: the number is there to edit, and Enter keeps it.
-- **What if I lower the cooler, or take back a bunch, to fewer stems than I've thrown out?** It's
-  refused until I lower that number. Lowering it for me would forget the snapped stems when I take a
-  bunch back to correct its price, and buy it again.
-
 ## Rules that must always hold
 1. Every stem is in one arrangement, is counted as left over, or was thrown out. None is promised
    twice.
@@ -77,6 +68,7 @@
 - No more of a flower can be thrown out than its stems in the cooler and bought. Both of those go on
   counting the stems that were thrown out, so I include them if I recount the cooler. A file that has
   more thrown out is refused.
+- The field under `x` opens with its number there to edit, so Enter alone keeps it.
 - The Market and Orders tabs look ahead to when the list is bought. The bench list only counts the
   stems in hand. So it has a warning under any order or shop bouquet that takes stems which an order
   is to get once the list is bought. An order also has one if its own remaining pieces couldn't then
