@@ -2,6 +2,10 @@
 import ./app { App }
 import ./entry
 import ./flower { Flower, Stems }
+import ./model
+import ./needs { Need }
+import ./plan { Plan }
+import ./report { Line }
 import ./screen { down, type_keys }
 import ./sheet { Recipe, Sheet }
 
@@ -60,4 +64,94 @@ test "lines with as many choices are filled as typed, and only then added togeth
   stems = "2 Rose or Tulip, 4 Iris or Tulip, 3 Tulip or Rose"
   sheet = sold_out([("Rose", 0), ("Tulip", 5), ("Iris", 0)], [("Arch", stems)])
   expect screen_after(sheet, "4").contains("│ short of 3 Rose or Tulip, 1 Tulip or Iris │")
+}
+
+// What the words say that an order lacks, with the stock and the higher orders' pieces behind them.
+data Told { lacks: List<Need>, stock: List<Size>, higher: List<Need>, lines: List<Need> }
+
+fn stems_after(opening: Str, sheet: Sheet, text: Str) -> List<Need> {
+  (_, some(stems)) = text.cut_text(opening) else return []
+  entry.needs(sheet, stems)
+}
+
+fn short_of(sheet: Sheet, lines: [Line]) -> List<Need> {
+  lines.flat_map(line => stems_after("short of ", sheet, line.text))
+}
+
+// Reads every place that shows a shortage, on a sheet where one order has three to six lines.
+fn all_that_is_told(seed: u32) -> List<Told> {
+  var sheet = model.contested_sheet(seed, 3)
+  needs = sheet.bouquets.flat_map(bouquet => bouquet.needs) + sheet.orders[0].needs
+  sheet.insert_recipe(:order, seed % 6, Recipe { name: "Arch", price: 9, needs, pieces: 2 })
+
+  plan = Plan(sheet)
+  bench_list = report.bench_list(sheet, plan)
+  in_hand = sheet.flowers.map(flower => flower.in_hand())
+  market = sheet.flowers.map(flower => flower.stems_with(flower.on_sale()))
+  var all = List<Told>(), now = List<Need>(), later = List<Need>()
+  for index, order in sheet.orders {
+    lines = order.needs.map(need => Need { ..need, stems: need.stems * order.pieces })
+    title = bench_list.find_last_where(line => line.text.starts_with("{index + 1}. "))
+      else panic("every order is on the bench list")
+    on_bench = short_of(sheet, bench_list[title + 1..=title + 1])
+    all.push(Told { lacks: on_bench, stock: in_hand, higher: now, lines })
+
+    in_details = short_of(sheet, report.details(sheet, plan, :order, index))
+    expect stems_after(": needs ", sheet, report.remark(sheet, plan, index)) == in_details
+    all.push(Told { lacks: in_details, stock: market, higher: later, lines })
+
+    now.extend(model.repeated(order.needs, plan.bench.pieces(index)))
+    later.extend(model.repeated(order.needs, plan.after_list.pieces(index)))
+  }
+
+  all
+}
+
+// Each stock that she could have after finding these stems.
+fn every_mix(stock: [Size], found: [Need]) -> Set<List<Size>> {
+  var mixes = Set<List<Size>>()
+  mixes.add(copy stock)
+  for need in found {
+    for _ in 0..need.stems {
+      var next = Set<List<Size>>()
+      for before in mixes {
+        for flower in need.choices {
+          var after = copy before
+          after[flower] += 1
+          next.add(after)
+        }
+      }
+
+      mixes = next
+    }
+  }
+
+  mixes
+}
+
+test "any mix of what an order is said to lack finishes it, and no fewer stems would" (seed: u32) {
+  for told in all_that_is_told(seed) {
+    wanted = told.higher + told.lines
+    expect told.lacks.sum(need => need.stems) == model.stems_missing(told.stock, wanted)
+    for stock in every_mix(told.stock, told.lacks) {
+      expect model.stems_missing(stock, wanted) == 0
+    }
+  }
+}
+
+test "an order lacks what's left after filling its lines a stem at a time" (seed: u32) {
+  for told in all_that_is_told(seed) {
+    var filled = copy told.higher, lacking = Map<List<Size>, Size>()
+    for line in told.lines.sorted_by(need => need.choices.size) {
+      for _ in 0..line.stems {
+        filled.push(Need { ..line, stems: 1 })
+        if model.stems_missing(told.stock, filled) == 0 { continue }
+        _ = filled.pop()
+        lacking.get_or_insert(line.choices.sorted(), 0) += 1
+      }
+    }
+
+    expect told.lacks
+      == lacking.keys().sorted().map(choices => Need { stems: lacking[choices], choices })
+  }
 }
