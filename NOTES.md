@@ -23,6 +23,8 @@
 12. Whatever has no warning on the bench list can be made at once, without costing any order, itself
     included, a piece that the list promised.
 13. A stem that I've thrown out never goes into an order, a shop bouquet or the next day's cooler.
+14. The stems that an order lacks, in any mix that the words allow, are enough for all its pieces
+    along with the higher orders' present pieces. No fewer would be.
 
 ## Other rules
 - An order's priority is its place in the list, so there are no ties.
@@ -36,6 +38,10 @@
   Otherwise it's "ready", or "short" if it gets none.
 - What an order lacks is always for all of its pieces, and not for its fewest. Its row says that in
   place of its substitutes, and the market lists it among the first.
+- What it lacks goes by its own lines. The higher orders keep their pieces, though they may move to
+  flowers that they allow. Its lines are filled as far as they can be, those with the fewest flowers
+  to choose from first, and then as typed. Each lacks the rest, and those that allow the same flowers
+  are then added together. Flowers and parts are in the market's order: "Rose", then "Rose or Tulip".
 - When a change to a flower gives an order more or fewer pieces, the notice says how many.
 - Each line's stems are dealt round the pieces one at a time, from the first piece: the flower asked
   for, then the substitutes as typed. So are those of a batch of two or more shop bouquets.

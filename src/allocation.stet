@@ -1,13 +1,13 @@
 // Decides how many pieces of each arrangement are made from a stock, and which stems go in them.
 import ./flows
-import ./needs { Arrangement, Need, Pick, Shortage, times }
+import ./needs { Arrangement, Need, Pick, Pool, Shortage, times }
 import ./turns
 
 part allocation_check, allocation_turns
 
 // How many pieces are made, with each line's picks for all of them together. If the arrangement has
-// a most that isn't reached, `lacks` says what that would take.
-pub data Outcome { count: Size = 0, shares: List<List<Pick>> = [], lacks: List<Shortage> = [] }
+// a most that isn't reached, `lacks` has the stems that its lines are short of, in any mix.
+pub data Outcome { count: Size = 0, shares: List<List<Pick>> = [], lacks: List<Need> = [] }
   where count > 0 or shares.is_empty()
 
 // There's an outcome for each arrangement, and a number left over for each flower.
@@ -166,9 +166,12 @@ pub spec fn stems_as_asked(needs: [Need], outcome: Outcome, line: Int) -> Int {
 // early can still move to its substitutes. Each outcome comes with its scarce flowers.
 fn propose(stock: [Size], arrangements: [Arrangement]) -> (List<Outcome>, List<List<Size>>) {
   var accepted = List<Need>(), outcomes = List<Outcome>(), all_scarce = List<List<Size>>()
+  var pool = Pool([])  // The same needs as fewer lines, which makes each try quicker.
   for wanted in arrangements {
-    (outcome, scarce) = most_that_fit(stock, edit accepted, wanted)
-    accepted.extend(times(wanted.needs, outcome.count))
+    (outcome, scarce) = most_that_fit(stock, pool.needs, wanted)
+    lines = times(wanted.needs, outcome.count)
+    accepted.extend(lines)
+    pool.add(lines)
     outcomes.push(outcome)
     all_scarce.push(scarce)
   }
@@ -186,25 +189,23 @@ fn propose(stock: [Size], arrangements: [Arrangement]) -> (List<Outcome>, List<L
 
 // Returns how many can be made along with the accepted needs, as an outcome that has no stems yet,
 // and some flowers that any more would run out of.
-fn most_that_fit(
-  stock: [Size],
-  edit accepted: List<Need>,
-  wanted: Arrangement,
-) -> (Outcome, List<Size>) {
+fn most_that_fit(stock: [Size], accepted: [Need], wanted: Arrangement) -> (Outcome, List<Size>) {
   needs = wanted.needs
   limits = needs.map(need => need.choices.sum(flower => stock[flower]) / need.stems)
   tightest = limits.find_min_by(limit => limit) else panic("an arrangement has stems")
-  var high = limits[tightest], scarce = copy needs[tightest].choices, lacks = List<Shortage>()
+  var high = limits[tightest], scarce = copy needs[tightest].choices, lacks = List<Need>()
   if wanted.most is some(most) {
-    lacks = shortages_with(stock, edit accepted, times(needs, most))
-    shortage = lacks.first() else return (Outcome { count: most }, [])
+    all_pieces = times(needs, most)
+    shortages = flows.shortages(stock, accepted + all_pieces)
+    shortage = shortages.first() else return (Outcome { count: most }, [])
+    lacks = flows.lacks(stock, accepted, all_pieces, shortages)
     if most <= high { (high, scarce) = (most - 1, shortage.flowers) }
   }
 
   var low = wanted.fewest - 1
   while low < high {
     middle = (low + high + 1) / 2
-    if shortages_with(stock, edit accepted, times(needs, middle)).first() is some(shortage) {
+    if flows.shortages(stock, accepted + times(needs, middle)).first() is some(shortage) {
       (high, scarce) = (middle - 1, shortage.flowers)
     } else {
       low = middle
@@ -212,12 +213,4 @@ fn most_that_fit(
   }
 
   (Outcome { count: if low < wanted.fewest { 0 } else { low }, lacks }, scarce)
-}
-
-// This leaves `accepted` as it was. It's only edited to save copying it for each try.
-fn shortages_with(stock: [Size], edit accepted: List<Need>, more: [Need]) -> List<Shortage> {
-  accepted.extend(more)
-  shortages = flows.shortages(stock, accepted)
-  accepted.truncate(accepted.size - more.size)
-  shortages
 }

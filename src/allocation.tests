@@ -18,7 +18,7 @@ fn Allocation.filled(self) -> List<Bool> { @outcomes.map(outcome => outcome.coun
 test "a higher order is filled first, even if two lower ones could have been" {
   allocation = allocate_singles([10], [[need(8, [rose])], [need(5, [rose])], [need(5, [rose])]])
   expect allocation.filled() == [true, false, false] and allocation.leftover == [2]
-  expect allocation.outcomes[1] == Outcome { lacks: [Shortage { flowers: [rose], stems: 3 }] }
+  expect allocation.outcomes[1] == Outcome { lacks: [need(3, [rose])] }
 }
 
 test "an order that can't be finished holds nothing back" {
@@ -72,7 +72,7 @@ test "an order gets the most pieces that fit, or none if that's below its fewest
   centres = Arrangement { needs: [need(5, [rose])], fewest, most: 12 }
   allocation = allocate([44], [centres, Arrangement { needs: [need(6, [rose])] }])
   expect allocation.counts() == counts
-  expect allocation.outcomes[0].lacks == [Shortage { flowers: [rose], stems: 16 }]
+  expect allocation.outcomes[0].lacks == [need(16, [rose])]
 }
 
 data Order { lines: Lines, fewest: model.Count, more: model.Left }

@@ -1,7 +1,7 @@
 // Shares stems among needs, as a flow from each need to the flowers that it allows. A flow can move
 // one need to its substitute to make room for another, which taking stems in turn can't.
 import graph { Graph, Network }
-import ./needs { Need, Pick, Shortage }
+import ./needs { Need, Pick, Pool, Shortage }
 import ./turns
 
 const source = 0
@@ -13,7 +13,7 @@ const first_flower = 2
 const max_capacity = Int(u32.max_value())
 
 // The edges of a network. Those from needs to flowers come first, in the order of the needs and
-// then of their choices.
+// then of their choices. Those from the source to the needs come next.
 type Edges {
   node_count: Size,
   ends: List<(Int, Int)> = [],
@@ -70,6 +70,38 @@ pub fn shortages(stock: [Size], needs: [Need]) -> List<Shortage> {
     wanted = stuck.sum(need => if flowers.has(need.asked_for()) { need.stems } else { 0 })
     Shortage { flowers, stems: wanted - flowers.sum(flower => stock[flower]) }
   })
+}
+
+// Returns what an order's lines lack, given the shortages that they have along with the higher
+// needs. Those are all met, and then each line is filled as far as it can be, starting with those
+// that have the fewest choices. So any mix of these stems would meet them all, and no fewer would.
+pub fn lacks(stock: [Size], higher: [Need], lines: [Need], found: [Shortage]) -> List<Need> {
+  require lines.all(line => line.stems <= max_capacity)
+
+  // A need that allows any other flower is met without taking these.
+  var is_short = List.filled(stock.size, false)
+  for flower in found.flat_map(shortage => shortage.flowers) { is_short[flower] = true }
+  rivals = higher.filter(need => need.choices.all(flower => is_short[flower]))
+  stuck = lines
+    .filter(line => line.choices.all(flower => is_short[flower]))
+    .sorted_by(line => line.allowed().size)
+
+  // A stem costs more the later its line's turn, so the cheapest flow fills them in turn.
+  needs = stuck + rivals
+  var edges = Edges(stock, needs)
+  first_line = needs.sum(need => need.choices.size)
+  edges.costs = List.filled(edges.ends.size, u32(0))
+  for turn in 0..stuck.size { edges.costs[first_line + turn] = u32(turn + 1) }
+
+  wanted = needs.sum(need => need.stems)
+  flow = edges.network().min_cost_flow(source, sink, edges.capacities, edges.costs, wanted)
+  var lacking = List<Need>()
+  for turn, line in stuck {
+    stems = line.stems - flow.edge_flows[first_line + turn]
+    if stems > 0 { lacking.push(Need { ..line, stems }) }
+  }
+
+  Pool(lacking).needs.sorted_by(need => need.choices)
 }
 
 // Returns the flowers that these needs name, in groups that no need has a choice between.

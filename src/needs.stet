@@ -13,10 +13,17 @@ pub data Arrangement { needs: List<Need>, fewest: Size = 1, most: Size? = 1 }
 // Some stems of one flower, which are given to a need.
 pub data Pick { flower: Size, stems: Size }
 
-// Between them, these flowers are so many stems short.
+// Between them, these flowers are so many stems short. Not every mix of them would make that up.
 pub data Shortage { flowers: List<Size>, stems: Size }
 
 pub fn Need.asked_for(self) -> Size { @choices[0] }
+
+// In the market's order. A file may name a flower twice in a line, but it's only here once.
+pub fn Need.allowed(self) -> List<Size> {
+  var flowers = @choices.sorted()
+  flowers.dedup()
+  flowers
+}
 
 // Whether nothing but these flowers will do.
 pub fn Need.is_confined_to(self, flowers: [Size]) -> Bool {
@@ -29,5 +36,27 @@ pub fn times(needs: [Need], count: Size) -> List<Need> {
     []
   } else {
     needs.map(need => Need { ..need, stems: need.stems * count })
+  }
+}
+
+// Needs, with those that allow the same flowers added together. Their choices are in the market's
+// order.
+pub type Pool { pub readonly needs: List<Need> = [], places: Map<List<Size>, Size> = Map() }
+
+pub fn Pool.new(needs: [Need]) -> Pool {
+  var pool = Pool {}
+  pool.add(needs)
+  pool
+}
+
+pub fn Pool.add(edit self, needs: [Need]) {
+  for need in needs {
+    choices = need.allowed()
+    if @places.get(choices) is some(place) {
+      @needs[place].stems += need.stems
+    } else {
+      @places[choices] = @needs.size
+      @needs.push(Need { ..need, choices })
+    }
   }
 }

@@ -4,7 +4,7 @@ import ./allocation { Outcome }
 import ./entry
 import ./flower { Flower }
 import ./money { Cents, Money }
-import ./needs { Need, Pick, Shortage }
+import ./needs { Need, Pick }
 import ./pieces
 import ./plan { Outlook, Plan }
 import ./sheet { Kind, Recipe, Sheet }
@@ -37,14 +37,6 @@ pub fn below_thrown_out(flower: Flower) -> Text {
   "That's fewer {flower.name} than the {flower.thrown_out} thrown out. Lower those first, with x."
 }
 
-pub fn shortages(sheet: Sheet, all: [Shortage]) -> Text {
-  all
-    .map(shortage => {
-      "{shortage.stems} {shortage.flowers.map(flower => sheet.flowers[flower].name).join(" or ")}"
-    })
-    .join(", ")
-}
-
 // One line of an arrangement, as in "8 White rose + 12 Lisianthus (for White rose)".
 pub fn share(sheet: Sheet, need: Need, picks: [Pick]) -> Text {
   picks
@@ -62,7 +54,7 @@ fn count_of(order: Recipe, count: Int) -> Text {
 }
 
 fn short_of(sheet: Sheet, outcome: Outcome) -> Line {
-  Line { text: "    short of {shortages(sheet, outcome.lacks)}", emphasis: :warning }
+  Line { text: "    short of {entry.needs_text(sheet, outcome.lacks)}", emphasis: :warning }
 }
 
 fn piece(sheet: Sheet, recipe: Recipe, shares: [List<Pick>]) -> List<Line> {
@@ -234,7 +226,7 @@ fn sentence(opening: Str, items: [Text]) -> Text {
 pub fn remark(sheet: Sheet, plan: Plan, order: Size) -> Text {
   count = count_of(sheet.orders[order], plan.after_list.pieces(order))
   lacks = plan.whole_market.outcomes[order].lacks
-  if not lacks.is_empty() { return "{count}: needs {shortages(sheet, lacks)}" }
+  if not lacks.is_empty() { return "{count}: needs {entry.needs_text(sheet, lacks)}" }
 
   shares = plan.after_list.orders.outcomes[order].shares
   var substitutes = List<Text>()

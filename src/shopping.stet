@@ -6,7 +6,7 @@
 import ./flower { Flower }
 import ./flows
 import ./money { Money }
-import ./needs { Need }
+import ./needs { Need, Pool }
 import ./sheet { Buying }
 import ./trades
 
@@ -68,16 +68,10 @@ fn pin_first_choices(flowers: [Flower], needs: [Need]) -> List<Need> {
   pinned
 }
 
-// Needs that allow the same flowers are one need, as far as buying goes.
-fn pool(needs: [Need]) -> List<Need> {
-  var totals = Map<List<Size>, Size>()
-  for need in needs { totals.get_or_insert(need.choices.sorted(), 0) += need.stems }
-  totals.map((choices, stems) => Need { stems, choices })
-}
-
 // Starts from a list that meets the needs, and returns one that does too and costs no more.
 fn improve(flowers: [Flower], needs: [Need], start: [Size]) -> List<Size> {
-  pooled = pool(needs)
+  // Needs that allow the same flowers are one need, as far as buying goes.
+  pooled = Pool(needs).needs
   var bunches = List.filled(flowers.size, Size(0))
 
   // Each group is searched by itself, or their choices would multiply.

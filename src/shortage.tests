@@ -155,3 +155,10 @@ test "an order lacks what's left after filling its lines a stem at a time" (seed
       == lacking.keys().sorted().map(choices => Need { stems: lacking[choices], choices })
   }
 }
+
+test "a flower that a file names twice in a line counts as one choice" {
+  var sheet = sold_out([("Rose", 5), ("Tulip", 0)], [])
+  needs = [Need { stems: 5, choices: [1, 0] }, Need { stems: 6, choices: [0, 0] }]
+  sheet.insert_recipe(:order, 0, Recipe { name: "Arch", price: 9, needs })
+  expect screen_after(sheet, "4").contains("│ short of 1 Rose, 5 Rose or Tulip │")
+}
