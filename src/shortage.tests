@@ -162,3 +162,15 @@ test "a flower that a file names twice in a line counts as one choice" {
   sheet.insert_recipe(:order, 0, Recipe { name: "Arch", price: 9, needs })
   expect screen_after(sheet, "4").contains("│ short of 1 Rose, 5 Rose or Tulip │")
 }
+
+test "a shortage of several parts takes the room that the names leave on its row" {
+  sheet = sold_out([("Rose", 0), ("Tulip", 0)], [("Bridal", "2 Tulip or Rose, 18 Rose")])
+  expect screen_after(sheet, each("1", "2")).contains("needs 18 Rose, 2 Rose or Tulip 100.00")
+}
+
+test "a shortage that's too long for one row is wrapped in the details and on the bench list" {
+  stems = "18 White garden rose, 2 White garden rose or Lisianthus, 7 Lisianthus or Ranunculus"
+  flowers: List<(Str, Stems)> = [("White garden rose", 0), ("Lisianthus", 0), ("Ranunculus", 0)]
+  screen = screen_after(sold_out(flowers, [("Bridal", stems)]), each("2", "4"))
+  expect screen.replace(" │\n│", "").contains("short of {stems}")
+}

@@ -163,9 +163,10 @@ fn order_columns(state: App, width: Size) -> List<ui.TableColumn> {
   earned = amount_column("Earns", earnings.filter_map(money => money))
   var names = ui.TableColumn { title: "Arrangement", width: :weighted(2) }
 
-  // A status that counts pieces is longer, so it gets the room that the names don't need. The
-  // border and the gaps take six columns.
-  if orders.any(order => order.pieces > 1) {
+  // A status that counts pieces, or lacks several things, is longer. So it gets the room that the
+  // names don't need. The border and the gaps take six columns.
+  if orders.any(order => order.pieces > 1)
+      or state.plan.whole_market.outcomes.any(outcome => outcome.lacks.size > 1) {
     room = width - 6 - [rank, prices, earned].sum(column => fixed_width(column))
     var longest = names.title.size
     for order in orders { longest = max(longest, unicode.display_width(order.name)) }
