@@ -1,0 +1,98 @@
+// Orders that could be made now, but of other stems than they get once the list is bought.
+import ./app { App }
+import ./entry
+import ./flower { Flower, Stems }
+import ./plan { Plan }
+import ./report
+import ./screen { type_keys, warnings_under }
+import ./sheet { Kind, Pieces, Recipe, Sheet }
+
+const other_stems = "    it gets other stems once the list is bought"
+
+fn market(cooler: [(Str, Stems)]) -> Sheet {
+  var sheet = Sheet.new()
+  for index, (name, stems) in cooler {
+    sheet.put_flower(index, Flower { name, bunch_size: 10, price: 20, cooler: stems })
+  }
+
+  sheet
+}
+
+fn add(edit sheet: Sheet, kind: Kind, name: Str, stems: Str, pieces: Pieces = 1) {
+  recipe = Recipe { name, price: 100, needs: entry.needs(sheet, stems), pieces, fewest: 1 }
+  sheet.insert_recipe(kind, sheet.recipes(kind).size, recipe)
+}
+
+fn bridal() -> Sheet {
+  var sheet = market([("Rose", 0), ("Lisianthus", 10)])
+  add(edit sheet, :order, "Bridal", "10 Rose or Lisianthus")
+  sheet
+}
+
+fn bench_text(sheet: Sheet) -> Text {
+  report.bench_list(sheet, Plan(sheet)).map(line => line.text).join("\n")
+}
+
+fn warnings(heading: Str, sheet: Sheet) -> List<Bool> {
+  warnings_under(heading, report.bench_list(sheet, Plan(sheet)))
+}
+
+test "a bouquet of lisianthus has a warning while the list buys roses for it" {
+  var state = App(bridal())
+  expect state.plan.after_list.bunches == [1, 0]
+  expect bench_text(bridal()).starts_with("""
+    ORDERS TO MAKE
+    1. Bridal: sells for 100.00, earns 100.00
+        10 Lisianthus (for Rose)
+    {other_stems}
+
+    """)
+  expect type_keys(edit state, "4").contains(other_stems)
+}
+
+test "the next day keeps it back" {
+  var state = App(bridal())
+  expect type_keys(edit state, "4n").contains("But 1 order will be kept back.")
+  _ = type_keys(edit state, "y")
+  expect state.sheet.orders == bridal().orders and state.sheet.flowers[1].cooler == 10
+}
+
+test "it has no warning once the roses are bought, sold out or off the list" {
+  (keys, stems) =
+    each((" ", "10 Rose"), ("s", "10 Lisianthus (for Rose)"), ("m", "10 Lisianthus (for Rose)"))
+  var state = App(bridal())
+  _ = type_keys(edit state, keys)
+  expect bench_text(state.sheet).contains("\n    {stems}\n\n")
+  expect warnings("ORDERS TO MAKE", state.sheet) == [false]
+}
+
+test "two of four centres only have the warning if they're of the substitute" {
+  (roses, listed, is_warned) = each((10, 1, false), (0, 2, true))
+  var sheet = market([("Rose", roses), ("Lisianthus", 10 - roses)])
+  add(edit sheet, :order, "Centres", "5 Rose or Lisianthus", 4)
+  expect Plan(sheet).after_list.bunches == [listed, 0]
+  expect bench_text(sheet).contains("1. Centres, 2 of 4: sells")
+  expect warnings("ORDERS TO MAKE", sheet) == [is_warned]
+  expect bench_text(sheet).contains(other_stems) == is_warned
+}
+
+// The lisianthus is sold out, and the arch can only have its ten once the peonies are bought.
+fn bridal_below_arch(lisianthus: Stems) -> Sheet {
+  var sheet = market([("Rose", 0), ("Lisianthus", lisianthus), ("Peony", 0)])
+  sheet.change_flower(1, flower => flower.is_sold_out = true)
+  add(edit sheet, :order, "Arch", "10 Lisianthus, 5 Peony")
+  add(edit sheet, :order, "Bridal", "10 Rose or Lisianthus")
+  sheet
+}
+
+test "if another order will need the stems, that's the only warning" {
+  expect bench_text(bridal_below_arch(10))
+    .contains("(for Rose)\n    an order will need some of these stems once the list is bought\n\n")
+}
+
+test "a shop bouquet may have spare stems, which an order that's kept back doesn't use up" {
+  var sheet = bridal_below_arch(20)
+  add(edit sheet, :bouquet, "Posy", "10 Lisianthus")
+  expect bench_text(sheet).contains("(for Rose)\n{other_stems}\n\n")
+  expect warnings("SHOP BOUQUETS", sheet) == [false]
+}
