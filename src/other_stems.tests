@@ -2,10 +2,11 @@
 import ./app { App }
 import ./entry
 import ./flower { Flower, Stems }
+import ./model
 import ./plan { Plan }
 import ./report
 import ./screen { type_keys, warnings_under }
-import ./sheet { Kind, Pieces, Recipe, Sheet }
+import ./sheet { Buying, Kind, Pieces, Recipe, Sheet }
 
 const other_stems = "    it gets other stems once the list is bought"
 
@@ -95,4 +96,21 @@ test "a shop bouquet may have spare stems, which an order that's kept back doesn
   add(edit sheet, :bouquet, "Posy", "10 Lisianthus")
   expect bench_text(sheet).contains("(for Rose)\n{other_stems}\n\n")
   expect warnings("SHOP BOUQUETS", sheet) == [false]
+}
+
+test "what she makes with no warning is still on the bench list once she has bought the list" (
+  seed: u32,
+  buying: Buying,
+) {
+  var sheet = model.contested_sheet(seed, each(1, 3))
+  sheet.buying = buying
+  var state = App(sheet), is_warned = warnings("ORDERS TO MAKE", sheet)
+  for row in 0..sheet.flowers.size { state.buy_as_listed(row) }
+
+  for index, made in Plan(sheet).bench.orders.outcomes {
+    if made.count == 0 or is_warned.remove(0) { continue }
+    for flower in 0..sheet.flowers.size {
+      expect made.stems_of(flower) <= state.plan.bench.orders.outcomes[index].stems_of(flower)
+    }
+  }
 }

@@ -1,5 +1,5 @@
 // All that follows from a sheet: what to buy, what can be made, and what it earns.
-import ./allocation { Allocation, Outcome, is_possible, makes_the_most, stems_used, takes_turns }
+import ./allocation { Allocation, Outcome, is_possible, makes_the_most, stems_given, stems_used, takes_turns }
 import ./costs { Costs, is_fair }
 import ./flower {
   Flower, Stems, bunches_in, cents_after, max_bunches, max_stems, stems_after, stems_in,
@@ -226,6 +226,15 @@ pub fn Plan.head_start(self, sheet: Sheet) -> HeadStart {
   claim result.bouquets.size == @bench.shop.outcomes.size
   claim every index, outcome in @bench.orders.outcomes {
     if result.orders[index] { outcome.count > 0 }
+  }
+
+  // An order with no warning uses only stems that it would still get once the list is bought.
+  claim every index, now in @bench.orders.outcomes {
+    if result.orders[index] {
+      every flower in 0..@after_list.orders.leftover.size {
+        stems_given(now, flower) <= stems_given(@after_list.orders.outcomes[index], flower)
+      }
+    }
   }
 
   (orders, batches) = (@bench.orders.outcomes, @bench.shop.outcomes)
