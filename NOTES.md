@@ -25,6 +25,7 @@
 13. A stem that I've thrown out never goes into an order, a shop bouquet or the next day's cooler.
 14. The stems that an order lacks, in any mix that the words allow, are enough for all its pieces
     along with the higher orders' present pieces. No fewer would be.
+15. An order with no warning uses only stems that it would still get once the list is bought.
 
 ## Other rules
 - An order's priority is its place in the list, so there are no ties.
@@ -79,6 +80,10 @@
   stems in hand. So it has a warning under any order or shop bouquet that takes stems which an order
   is to get once the list is bought. An order also has one if its own remaining pieces couldn't then
   be made from the stems that no other is to get. One warning covers all of an order's pieces.
+- Failing those, an order that takes more of any flower now than it gets once the list is bought has
+  "it gets other stems once the list is bought". A shop bouquet never has that one.
+- The warnings are decided from the top, as if each were heeded. So an order that has one keeps the
+  stems that it's to get, and the spare ones that it would have taken are free for what's below it.
 - The next day counts whatever has no warning as made, and its question says how many orders and
   batches have one. It's refused if the cooler can't hold a flower's stems, counting theirs too.
   A partly made order stays in its place with the remaining pieces, and its fewest becomes 1.

@@ -3,14 +3,21 @@
 import ./allocation { Outcome, completes, stems_given, stems_used }
 import ./needs { Arrangement, Need }
 
-// One that goes ahead comes with the stems that are kept for the rest of its promised pieces.
-pub type Answer = wait | go_ahead(Outcome)
+pub type Answer =
+  | wait  // It can't be made yet, or an order will need its stems.
+  // It would cost nobody a piece, but the list is counting on other stems for it.
+  | gets_other_stems
+  | go_ahead(Outcome)  // This has the stems that are kept for the rest of its promised pieces.
+
+pub fn Answer.goes_ahead(self) -> Bool { self is :go_ahead(_) }
 
 // `now` has what each arrangement gets on the bench, and `later` what it gets once the list is
 // bought, when `spare` is left over. From the top, one may go ahead if it can have the first, and
-// still finish the second's pieces, from its own stems and the spare ones.
+// still finish the second's pieces, from its own stems and the spare ones. The first `order_count`
+// are orders, which also mustn't take more of any flower now than later.
 pub fn may_go_ahead(
   arrangements: [Arrangement],
+  order_count: Size,
   now: [Outcome],
   later: [Outcome],
   spare: [Size],
@@ -26,6 +33,7 @@ pub fn may_go_ahead(
 
   claim every index, answer in result {
     is_sound_answer(answer, arrangements[index].needs, now[index], later[index])
+      and heeds_the_list(answer, index < order_count, now[index], later[index], spare.size)
   }
 
   var left = copy spare, answers = List<Answer>()
@@ -37,17 +45,26 @@ pub fn may_go_ahead(
 
     invariant every done, answer in answers {
       is_sound_answer(answer, arrangements[done].needs, now[done], later[done])
+        and heeds_the_list(answer, done < order_count, now[done], later[done], spare.size)
     }
 
-    answers.push(decide(arrangements[index].needs, outcome, later[index], edit left))
+    is_order = index < order_count
+    answers.push(decide(arrangements[index].needs, is_order, outcome, later[index], edit left))
   }
 
   answers
 }
 
 // If the arrangement goes ahead, `spare` becomes what's then spare.
-fn decide(needs: [Need], now: Outcome, later: Outcome, edit spare: List<Size>) -> Answer {
+fn decide(
+  needs: [Need],
+  is_order: Bool,
+  now: Outcome,
+  later: Outcome,
+  edit spare: List<Size>,
+) -> Answer {
   claim is_sound_answer(result, needs, now, later)
+  claim heeds_the_list(result, is_order, now, later, spare.size)
   claim spare.size == (old spare).size and every flower, stems in spare {
     stems == (old spare)[flower] - extra_for(result, now, later, flower)
   }
@@ -59,15 +76,17 @@ fn decide(needs: [Need], now: Outcome, later: Outcome, edit spare: List<Size>) -
   if after.any(stems => stems < 0) { return :wait }
 
   free = after.map(stems => Size(stems))
-  if later.count <= now.count {
-    spare = free
-    return :go_ahead(Outcome {})
+  rest = if later.count <= now.count {
+    Outcome {}
+  } else {
+    // The rest are made from its own stems if they can be, which leaves the spare ones for others.
+    remaining: Size = later.count - now.count
+    own = unused.map(stems => Size(max(stems, 0)))
+    (exactly(remaining, needs, own) else exactly(remaining, needs, free)) else return :wait
   }
 
-  // The rest are made from its own stems if they can be, which leaves the spare ones for others.
-  remaining: Size = later.count - now.count
-  own = unused.map(stems => Size(max(stems, 0)))
-  rest = (exactly(remaining, needs, own) else exactly(remaining, needs, free)) else return :wait
+  if is_order and unused.any(stems => stems < 0) { return :gets_other_stems }
+
   spare = List.filled_by(free.size, flower => Size(free[flower] - rest.stems_of(flower)))
   :go_ahead(rest)
 }
@@ -86,7 +105,28 @@ pub spec fn is_sound_answer(answer: Answer, needs: [Need], now: Outcome, later: 
   match answer {
     :go_ahead(rest) =>
       now.count > 0 and completes(rest, needs) and now.count + rest.count >= later.count
-    :wait => now.count == 0 or now.count != later.count or now.shares != later.shares
+    :wait | :gets_other_stems =>
+      now.count == 0 or now.count != later.count or now.shares != later.shares
+  }
+}
+
+// An order only goes ahead with stems that it would still get, and is only said to get others if
+// that's so.
+spec fn heeds_the_list(
+  answer: Answer,
+  is_order: Bool,
+  now: Outcome,
+  later: Outcome,
+  flower_count: Int,
+) -> Bool {
+  keeps_its_stems = every flower in 0..flower_count {
+    stems_given(now, flower) <= stems_given(later, flower)
+  }
+
+  match answer {
+    :go_ahead(_) => keeps_its_stems or not is_order
+    :gets_other_stems => is_order and not keeps_its_stems
+    :wait => true
   }
 }
 
@@ -108,21 +148,21 @@ spec fn extra_stems(
 }
 
 // The stems of a flower in the arrangements that don't go ahead.
-pub fn stems_kept_back(now: [Outcome], goes_ahead: [Bool], flower: Size) -> Int {
-  require now.size == goes_ahead.size
+pub fn stems_kept_back(now: [Outcome], answers: [Answer], flower: Size) -> Int {
+  require now.size == answers.size
 
-  claim result >= 0 and result + stems_gone(now, goes_ahead, flower) == stems_used(now, flower)
+  claim result >= 0 and result + stems_gone(now, answers, flower) == stems_used(now, flower)
 
   var total = 0
   for index, outcome in now {
-    if not goes_ahead[index] { total += outcome.stems_of(flower) }
+    if not answers[index].goes_ahead() { total += outcome.stems_of(flower) }
   }
 
   total
 }
 
 // The stems of a flower in the arrangements that do.
-pub spec fn stems_gone(now: [Outcome], goes_ahead: [Bool], flower: Int) -> Int {
+pub spec fn stems_gone(now: [Outcome], answers: [Answer], flower: Int) -> Int {
   range_list(0, now.size)
-    .sum(index => if goes_ahead[index] { stems_given(now[index], flower) } else { 0 })
+    .sum(index => if answers[index].goes_ahead() { stems_given(now[index], flower) } else { 0 })
 }

@@ -1,10 +1,12 @@
 // All that follows from a sheet: what to buy, what can be made, and what it earns.
-import ./allocation { Allocation, Outcome, is_possible, makes_the_most, stems_given, stems_used, takes_turns }
+import ./allocation {
+  Allocation, Outcome, is_possible, makes_the_most, stems_given, stems_used, takes_turns,
+}
 import ./costs { Costs, is_fair }
 import ./flower {
   Flower, Stems, bunches_in, cents_after, max_bunches, max_stems, stems_after, stems_in,
 }
-import ./head_start
+import ./head_start { Answer }
 import ./held_list { is_bought_from, loses_just_those }
 import ./money { Cents, Money }
 import ./needs { Arrangement, Need, times }
@@ -217,20 +219,20 @@ pub fn Plan.status(self, order: Size) -> Status {
   if later > 0 { :ready } else { :short }
 }
 
-// Whether each order and each batch of shop bouquets can be made as the bench list says, without
-// costing an order its stems or its pieces once the list is bought.
-pub data HeadStart { orders: List<Bool>, bouquets: List<Bool> }
+// Whether each order and each batch of shop bouquets can be made as the bench list says, before the
+// list is bought.
+pub data HeadStart { orders: List<Answer>, bouquets: List<Answer> }
 
 pub fn Plan.head_start(self, sheet: Sheet) -> HeadStart {
   claim result.orders.size == @bench.orders.outcomes.size
   claim result.bouquets.size == @bench.shop.outcomes.size
   claim every index, outcome in @bench.orders.outcomes {
-    if result.orders[index] { outcome.count > 0 }
+    if result.orders[index].goes_ahead() { outcome.count > 0 }
   }
 
   // An order with no warning uses only stems that it would still get once the list is bought.
   claim every index, now in @bench.orders.outcomes {
-    if result.orders[index] {
+    if result.orders[index].goes_ahead() {
       every flower in 0..@after_list.orders.leftover.size {
         stems_given(now, flower) <= stems_given(@after_list.orders.outcomes[index], flower)
       }
@@ -244,10 +246,11 @@ pub fn Plan.head_start(self, sheet: Sheet) -> HeadStart {
   arrangements = as_orders(sheet.orders) + as_bouquets(sheet.bouquets)
   answers = head_start.may_go_ahead(
     arrangements,
+    orders.size,
     orders + batches,
     promised,
     @after_list.orders.leftover,
-  ).map(answer => answer is :go_ahead(_))
+  )
   HeadStart { orders: copy answers[..orders.size], bouquets: copy answers[orders.size..] }
 }
 
@@ -257,8 +260,9 @@ pub fn Plan.kept_back(self, sheet: Sheet) -> (Size, Size) {
   (count_warned(@bench.orders, made.orders), count_warned(@bench.shop, made.bouquets))
 }
 
-fn count_warned(on_bench: Allocation, goes_ahead: [Bool]) -> Size {
-  on_bench.outcomes.count(outcome => outcome.count > 0) - goes_ahead.count(does => does)
+fn count_warned(on_bench: Allocation, answers: [Answer]) -> Size {
+  on_bench.outcomes.count(outcome => outcome.count > 0)
+    - answers.count(answer => answer.goes_ahead())
 }
 
 // For each flower, the leftovers and the stems of whatever isn't made after all.
@@ -344,7 +348,7 @@ pub fn Plan.next_day(self, take sheet: Sheet) -> Sheet {
     invariant sheet.orders.sum(recipe => recipe.pieces) + pieces_made_up(@bench, made, order)
       == today.orders.sum(recipe => recipe.pieces)
 
-    if not made.orders[order] { continue }
+    if not made.orders[order].goes_ahead() { continue }
     recipe = sheet.remove_recipe(:order, order)
     remaining = recipe.pieces - @bench.pieces(order)
     if remaining > 0 {

@@ -69,7 +69,7 @@ test "following the list, a bunch at a time, makes the orders that it promised" 
   expect plan.bench.spent() == promised.after_list.spent()
 }
 
-// On this bench list, the spray and the jam jars have warnings.
+// On this bench list, the spray, the hotel and the jam jars have warnings.
 test "the next day starts with the leftovers and the unfinished orders" {
   var sheet = sample.morning()
   for index, bunches in [2, 2, 2, 0, 2, 1, 1] {
@@ -77,9 +77,10 @@ test "the next day starts with the leftovers and the unfinished orders" {
   }
 
   tomorrow = Plan(sheet).next_day(sheet)
-  expect tomorrow.flowers.map(flower => flower.in_hand()) == [8, 20, 0, 0, 4, 15, 13]
+  expect tomorrow.flowers.map(flower => flower.in_hand()) == [8, 20, 24, 0, 4, 15, 19]
   expect tomorrow.flowers.all(flower => flower.spent() == 0 and flower.supply is none)
-  expect tomorrow.orders.map(order => order.name) == ["Hale funeral spray", "Mrs Lind, anniversary"]
+  expect tomorrow.orders.map(order => order.name)
+    == ["Hale funeral spray", "Hotel lobby", "Mrs Lind, anniversary"]
 }
 
 test "leftovers that the cooler can't hold aren't dropped" {

@@ -118,7 +118,7 @@ pub spec fn unfinished(orders: [Recipe], bench: Outlook, made: HeadStart, from: 
   if from >= orders.size { return [] }
   (order, count) = (orders[from], bench.orders.outcomes[from].count)
   rest = unfinished(orders, bench, made, from + 1)
-  if not made.orders[from] { return [order] + rest }
+  if not made.orders[from].goes_ahead() { return [order] + rest }
   if count >= order.pieces { return rest }
   [Recipe { ..order, pieces: order.pieces - count, fewest: 1 }] + rest
 }
@@ -129,7 +129,7 @@ spec fn pieces_made_up(bench: Outlook, made: HeadStart, from: Int) -> Int {
   decreases made.orders.size - from
 
   if from >= made.orders.size { return 0 }
-  count = if made.orders[from] { bench.orders.outcomes[from].count } else { 0 }
+  count = if made.orders[from].goes_ahead() { bench.orders.outcomes[from].count } else { 0 }
   count + pieces_made_up(bench, made, from + 1)
 }
 

@@ -3,6 +3,7 @@ import decimal
 import ./allocation { Outcome }
 import ./entry
 import ./flower { Flower }
+import ./head_start { Answer }
 import ./money { Cents, Money }
 import ./needs { Need, Pick }
 import ./pieces
@@ -21,6 +22,11 @@ const outranked = Line {
 
 const must_wait = Line {
   text: "    an order will need some of these stems once the list is bought",
+  emphasis: :warning,
+}
+
+const other_stems = Line {
+  text: "    it gets other stems once the list is bought",
   emphasis: :warning,
 }
 
@@ -85,11 +91,11 @@ pub fn shopping_list(sheet: Sheet, plan: Plan) -> List<Line> {
 
 // What to make from the stems in hand, and then what's still to buy.
 pub fn bench_list(sheet: Sheet, plan: Plan) -> List<Line> {
-  head_start = plan.head_start(sheet)
+  answers = plan.head_start(sheet)
   sections = [
-    orders(sheet, plan, head_start.orders),
+    orders(sheet, plan, answers.orders),
     unfinished(sheet, plan.bench),
-    shop_bouquets(sheet, plan.bench, head_start.bouquets),
+    shop_bouquets(sheet, plan.bench, answers.bouquets),
     stem_counts("LEFT OVER", sheet, plan.bench.shop.leftover),
     stem_counts("THROWN OUT", sheet, sheet.flowers.map(flower => flower.thrown_out)),
     takings(sheet, plan.bench),
@@ -104,7 +110,7 @@ fn section(heading: Str, take lines: List<Line>) -> List<Line> {
   lines
 }
 
-fn orders(sheet: Sheet, plan: Plan, may_go_ahead: [Bool]) -> List<Line> {
+fn orders(sheet: Sheet, plan: Plan, answers: [Answer]) -> List<Line> {
   var lines = List<Line>()
   for index, order in sheet.orders {
     earnings = plan.bench.earnings(sheet, index) else continue
@@ -112,8 +118,10 @@ fn orders(sheet: Sheet, plan: Plan, may_go_ahead: [Bool]) -> List<Line> {
     sells_for = plan.bench.sells_for(sheet, index)
     lines.push(title("{name}: sells for {amount(sells_for)}, earns {amount(earnings)}"))
     lines.append(stems(sheet, order, plan.bench.orders.outcomes[index]))
-    if not may_go_ahead[index] {
-      lines.push(if plan.status(index) is :outranked { outranked } else { must_wait })
+    match answers[index] {
+      :wait => lines.push(if plan.status(index) is :outranked { outranked } else { must_wait })
+      :gets_other_stems => lines.push(other_stems)
+      :go_ahead(_) => {}
     }
   }
 
@@ -132,14 +140,14 @@ fn unfinished(sheet: Sheet, bench: Outlook) -> List<Line> {
   section("CAN'T BE FINISHED FROM THE STEMS IN HAND", lines)
 }
 
-fn shop_bouquets(sheet: Sheet, bench: Outlook, may_go_ahead: [Bool]) -> List<Line> {
+fn shop_bouquets(sheet: Sheet, bench: Outlook, answers: [Answer]) -> List<Line> {
   var lines = List<Line>()
   for index, bouquet in sheet.bouquets {
     count = bench.shop.outcomes[index].count
     if count == 0 { continue }
     lines.push(title("{count} × {bouquet.name} at {amount(bouquet.price)}"))
     lines.append(stems(sheet, bouquet, bench.shop.outcomes[index]))
-    if not may_go_ahead[index] { lines.push(must_wait) }
+    if not answers[index].goes_ahead() { lines.push(must_wait) }
   }
 
   section("SHOP BOUQUETS", lines)

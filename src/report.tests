@@ -17,7 +17,8 @@ fn after_buying(bought: [Int]) -> Sheet {
   sheet
 }
 
-// Mrs Lind will need 2 of the spray's roses, and the spray 2 of the jam jars' lisianthus.
+// Mrs Lind will need 2 of the spray's roses, and the spray 2 of the jam jars' lisianthus. The
+// list buys ranunculus for the hotel.
 test "the bench list accounts for the whole morning" {
   expect bench_text(after_buying([2, 2, 2, 0, 2, 1, 1])) == """
     ORDERS TO MAKE
@@ -33,6 +34,7 @@ test "the bench list accounts for the whole morning" {
     3. Hotel lobby: sells for 95.00, earns 83.38
         24 Tulip (for Ranunculus)
         6 Eucalyptus
+        it gets other stems once the list is bought
     5. Cafe tables: sells for 40.00, earns 33.86
         15 Tulip
 

@@ -306,23 +306,31 @@ test "four jars have no warning, until a higher order will take their roses" {
 }
 
 // The first pew takes the tulips that the second was to have, which can have the spare ruscus.
-fn pews_with_ruscus() -> Sheet {
+fn pews_with_ruscus(stems: Str) -> Sheet {
   var sheet = market()
   sheet.put_flower(2, Flower { name: "Tulip", bunch_size: 10, price: 9, cooler: 10, supply: 0 })
   sheet.put_flower(3, Flower { name: "Ruscus", bunch_size: 10, price: 9, cooler: 5, supply: 0 })
-  add(edit sheet, "Pews", 25, "6 Rose or Tulip, 4 Tulip or Ruscus", 2, 1)
+  add(edit sheet, "Pews", 25, stems, 2, 1)
+  posy = Recipe { name: "Posy", price: 9, needs: entry.needs(sheet, "5 Ruscus") }
+  sheet.insert_recipe(:bouquet, 0, posy)
   sheet
 }
 
 test "the remaining pieces may count on spare stems, which a bouquet then has to leave" {
-  var sheet = pews_with_ruscus()
-  posy = Recipe { name: "Posy", price: 9, needs: entry.needs(sheet, "5 Ruscus") }
-  sheet.insert_recipe(:bouquet, 0, posy)
+  sheet = pews_with_ruscus("5 Rose or Tulip, 5 Tulip or Ruscus")
   expect Plan(sheet).bench.pieces(0) == 1 and Plan(sheet).after_list.pieces(0) == 2
   expect warnings("ORDERS TO MAKE", sheet) == [false] and warnings("SHOP BOUQUETS", sheet) == [true]
 }
 
-test "an order that's alone only has a warning if its other pieces couldn't be made" (seed: u32) {
+test "pews that would take ten tulips, and are to get eight, wait and leave the spare stems" {
+  sheet = pews_with_ruscus("6 Rose or Tulip, 4 Tulip or Ruscus")
+  expect Plan(sheet).bench.pieces(0) == 1 and Plan(sheet).after_list.pieces(0) == 2
+  expect warnings("ORDERS TO MAKE", sheet) == [true] and warnings("SHOP BOUQUETS", sheet) == [false]
+}
+
+test "an order that's alone only has a warning for its other pieces, or else for other stems" (
+  seed: u32,
+) {
   var sheet = model.contested_sheet(seed, 6)
   while sheet.orders.size > 1 { _ = sheet.remove_recipe(:order, 0) }
   plan = Plan(sheet)
@@ -331,7 +339,11 @@ test "an order that's alone only has a warning if its other pieces couldn't be m
   made = plan.bench.orders.outcomes[0]
   left = List.filled_by(5, flower => Size(plan.after_list.stock[flower] - made.stems_of(flower)))
   rest = model.repeated(sheet.orders[0].needs, plan.after_list.pieces(0) - made.count)
-  expect warnings("ORDERS TO MAKE", sheet) == [not model.can_make(left, rest)]
+  later = plan.after_list.orders.outcomes[0]
+  takes_more = [0, 1, 2, 3, 4].any(flower => made.stems_of(flower) > later.stems_of(flower))
+  can_finish = model.can_make(left, rest)
+  expect warnings("ORDERS TO MAKE", sheet) == [takes_more or not can_finish]
+  expect bench_text(sheet).contains("it gets other stems") == (takes_more and can_finish)
 }
 
 fn numbers(state: App) -> List<Text> {

@@ -34,7 +34,7 @@ def check(sheet):
         assert count == 0, recipe
 
     def without_warnings(heading):
-        return (line for line in sections[heading] if "order will need" not in line)
+        return (line for line in sections[heading] if "once the list is bought" not in line)
 
     from_orders = from_shop = 0
     pieces = collections.Counter()
