@@ -1,0 +1,46 @@
+// Changing the size of a flower's bunches, after some have been bought.
+import ./app { App }
+import ./entry
+import ./flower { Flower }
+import ./screen { type_keys }
+import ./sheet { Recipe, Sheet }
+
+const clear = "\x15"
+
+fn bridal() -> App {
+  var sheet = Sheet.new()
+  sheet.put_flower(0, Flower { name: "Peony", bunch_size: 10, price: 20 })
+  recipe = Recipe { name: "Bridal", price: 100, needs: entry.needs(sheet, "20 Peony") }
+  sheet.insert_recipe(:order, 0, recipe)
+  App(sheet)
+}
+
+// The keys that change the size, and nothing else.
+fn resize(stems: Int) -> Text { "e\r{clear}{stems}\r\r\r" }
+
+test "the notice says that two bought bunches keep their size, and how to correct that" {
+  var state = bridal()
+  screen = type_keys(edit state, " {resize(5)}")
+  notice = "Saved Peony. The 2 bunches already bought still count as 20 stems. To correct that, take them back and buy them again."
+  expect state.notice == notice and screen.words().list().join(" ").contains(notice)
+  expect state.plan.status(0) == :ready
+
+  _ = type_keys(edit state, "--++")
+  expect state.plan.status(0) == :to_buy and state.plan.after_list.bunches == [2]
+}
+
+test "it's worded to suit one bunch, and one stem" {
+  (size, stems) = each((10, "10 stems"), (1, "1 stem"))
+  var state = bridal()
+  _ = type_keys(edit state, "{resize(size)}+{resize(5)}")
+  expect state.notice.starts_with(
+    "Saved Peony. The 1 bunch already bought still counts as {stems}. To correct that, take it back and buy it again."
+  )
+}
+
+test "it adds nothing if none was bought at another size, or the size is left alone" {
+  keys = each(resize(5), " {resize(5)}{resize(10)}", " {resize(5)}e\r\r{clear}25\r\r")
+  var state = bridal()
+  _ = type_keys(edit state, keys)
+  expect state.notice.starts_with("Saved Peony.") and not state.notice.contains("bought")
+}
