@@ -2,6 +2,7 @@
 import ./app { App }
 import ./entry
 import ./flower { Flower }
+import ./model { Count, Left }
 import ./screen { type_keys }
 import ./sheet { Recipe, Sheet }
 
@@ -43,4 +44,24 @@ test "it adds nothing if none was bought at another size, or the size is left al
   var state = bridal()
   _ = type_keys(edit state, keys)
   expect state.notice.starts_with("Saved Peony.") and not state.notice.contains("bought")
+}
+
+data Step { bunches: Left, size: Count }
+
+test "whenever she changes the size, she's told of just the stems that don't go by it" (
+  steps: [Step; 5],
+) {
+  var state = bridal(), size = 10, bought = List<Int>()
+  for step in steps {
+    _ = type_keys(edit state, "b{step.bunches}\r\r")
+    bought.grow_by(step.bunches, size)
+    if step.size == size { continue }
+
+    size = step.size
+    _ = type_keys(edit state, resize(size))
+    others = bought.filter(stems => stems != size)
+    expect state.sheet.flowers[0].in_hand() == bought.sum()
+    expect state.notice.contains("The {others.size} bunch") == not others.is_empty()
+    expect state.notice.contains(" as {others.sum()} stem") == not others.is_empty()
+  }
 }
