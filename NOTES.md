@@ -67,6 +67,8 @@
   asked for from being bought. On the cheapest list it does.
 - A bunch keeps the price and the size that it was bought at. To correct it, take it back and buy
   it again. A purchase is recorded even if the stall was marked sold out.
+- When I change a bunch's size, the notice says how many bunches were bought at any other, how many
+  stems they still count as, and how to correct that.
 - Stems from the cooler cost nothing today, since they were paid for on another day. So earnings
   add up to the day's cash, and aren't a bookkeeper's margin.
 - All the good stems of a flower, including the cooler's, share what's spent on it equally. So an

@@ -193,12 +193,16 @@ fn Form.apply_flower(self, edit sheet: Sheet, row: Size) -> Text {
   // allow(slow-guard): a new flower has no purchases to add up.
   var flower = sheet.flowers.get(row) else Flower { name, bunch_size, price: cost }
   check_cooler(flower, stems, 3)
+  is_resized = bunch_size != flower.bunch_size
 
   // allow(slow-guard): a flower has only a few purchases to add up.
   (flower.name, flower.bunch_size, flower.price, flower.cooler) = (name, bunch_size, cost, stems)
 
+  var notice = "Saved {name}."
+  if is_resized { notice.add(report.bought_at_other_sizes(flower)) }
+
   sheet.put_flower(row, flower) catch _ { panic("no other flower has this name") }
-  "Saved {name}."
+  notice
 }
 
 fn check_cooler(flower: Flower, stems: Stems, field: Size) {

@@ -38,6 +38,17 @@ pub fn purchase(flower: Flower, count: Int) -> Text {
   "Bought {bunches(count)} of {flower.name} at {amount(flower.price)}."
 }
 
+// What to add to the notice when a bunch's size has changed.
+pub fn bought_at_other_sizes(flower: Flower) -> Text {
+  others = flower.purchases.filter(bought => bought.bunch_size != flower.bunch_size)
+  count = others.sum(bought => Int(bought.bunches))
+  if count == 0 { return "" }
+
+  stems = others.sum(bought => bought.bunches * bought.bunch_size).with_noun("stem", "stems")
+  (verb, them) = if count == 1 { ("counts", "it") } else { ("count", "them") }
+  " The {bunches(count)} already bought still {verb} as {stems}. To correct that, take {them} back and buy {them} again."
+}
+
 // Why the cooler can't be lowered, or a bunch taken back.
 pub fn below_thrown_out(flower: Flower) -> Text {
   "That's fewer {flower.name} than the {flower.thrown_out} thrown out. Lower those first, with x."
