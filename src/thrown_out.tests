@@ -228,6 +228,35 @@ test "the number is today's total, which Enter keeps and a blank makes 0" {
   }
 }
 
+const reminder = "Include any of the 6 thrown out that came from the cooler."
+
+test "the forms that count the cooler say to include what's thrown out, even after a mistake" {
+  var state = App(throwing_out(6, jam_jars()))
+  expect type_keys(edit state, each("c", "e", "c2\r", "e\r\r\r{clear}2\r")).contains(reminder)
+}
+
+test "a recount says how many stems that leaves in hand" {
+  (keys, opening) = each(("c", "The cooler has 8 Tulip."), ("e\r\r\r{clear}", "Saved Tulip."))
+  var state = App(throwing_out(6, jam_jars()))
+  notice = "{opening} With 6 thrown out, that leaves 2 in hand."
+  expect type_keys(edit state, "{keys}8\r").contains(notice) and state.notice == notice
+
+  _ = type_keys(edit state, "+{keys}14\r")
+  expect state.notice.ends_with(" With 6 thrown out, that leaves 18 in hand.")
+}
+
+test "nothing is added if none is thrown out, or the cooler is left alone" {
+  var state = App(jam_jars())
+  expect not type_keys(edit state, each("c", "e", "a")).contains("Include any")
+
+  state.forms.clear()
+  _ = type_keys(edit state, "c8\r")
+  expect state.notice == "The cooler has 8 Tulip."
+
+  _ = type_keys(edit state, "x6\re\r\r{clear}9\r\r")
+  expect state.notice == "Saved Tulip."
+}
+
 test "the key is in the hints and the help, and both still fit" {
   var state = App(roses())
   hints = type_keys(edit state, "").replace("\u{a0}", " ").lines().last_items(2).join("\n")
