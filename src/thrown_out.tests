@@ -348,6 +348,24 @@ test "whatever she buys, takes back or recounts, only good stems are used or kep
   for index, has in buckets { expect state.sheet.flowers[index].cooler <= has.good() }
 }
 
+test "whatever changes the cooler tells her what's in hand, just if any are thrown out" (
+  seed: u32,
+) {
+  var rng = random.new(seed), state = App(roses(7)), had = Bucket { cooler: 7, bunch_size: 10 }
+  for _ in 0..12 {
+    (keys, has) = draw_keys(edit rng, had, 0)
+    _ = type_keys(edit state, keys)
+    state.forms.clear()
+    if has.bunches < 0 or has.good() < 0 { continue }
+    if has.cooler != had.cooler {
+      told = "With {has.thrown_out} thrown out, that leaves {has.good()} in hand."
+      expect state.notice.ends_with(told) == (has.thrown_out > 0)
+    }
+
+    had = has
+  }
+}
+
 test "the plan is the same as if the thrown-out stems had never been in the cooler" (
   seed: u32,
   buying: Buying,
