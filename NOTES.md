@@ -74,9 +74,8 @@
 - All the good stems of a flower, including the cooler's, share what's spent on it equally. So an
   order's earnings can change when more of its flowers are bought or thrown out. If every stem is
   thrown out, no order pays for them, and the day still does.
-- No more of a flower can be thrown out than its stems in the cooler and bought. Both of those go on
-  counting the stems that were thrown out, so I include them if I recount the cooler. A file that has
-  more thrown out is refused.
+- No more of a flower can be thrown out than its stems in the cooler and bought. A file that has more
+  thrown out is refused.
 - The field under `x` opens with its number there to edit, so Enter alone keeps it.
 - The Market and Orders tabs look ahead to when the list is bought. The bench list only counts the
   stems in hand. So it has a warning under any order or shop bouquet that takes stems which an order

@@ -30,6 +30,10 @@ Stall columns stay as they are, and the flower's good stems share what you spent
 Once any are thrown out, the market shows the selected flower's number under the table, and the bench
 list has them all under THROWN OUT. The next day starts with none.
 
+If you recount the cooler, include any thrown-out stems that came from it. The sheet can't know where
+they came from, so it always takes them off the cooler and what you bought: 8 in the cooler, with 6
+thrown out, leaves 2 in hand. The forms under `c` and `e` remind you, and the notice says what's left.
+
 You can't lower the cooler, or take back a bunch, to fewer stems than you've thrown out. Lower that
 number first.
 

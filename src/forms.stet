@@ -23,6 +23,7 @@ pub data Form {
   title: Text,
   purpose: Purpose,
   fields: List<Field>,
+  reminder: Text? = none,
   error: Text = "",
 
   // The field that has the cursor when the form appears.
@@ -38,7 +39,7 @@ pub fn new_flower(sheet: Sheet, name: Str = "") -> Form {
 pub fn edit_flower(sheet: Sheet, row: Size) -> Form {
   flower = sheet.flowers[row]
   texts: List<Text> = [flower.name, "{flower.bunch_size}", flower.price.text(), "{flower.cooler}"]
-  flower_form("Change {flower.name}", row, texts)
+  Form { ..flower_form("Change {flower.name}", row, texts), reminder: cooler_reminder(flower) }
 }
 
 fn flower_form(title: Str, row: Size, texts: [Text]) -> Form {
@@ -68,8 +69,20 @@ pub fn left(sheet: Sheet, row: Size) -> Form {
 }
 
 pub fn cooler(sheet: Sheet, row: Size) -> Form {
-  field = Field { label: "Stems in the cooler", hint: "{sheet.flowers[row].cooler}" }
-  Form { title: sheet.flowers[row].name, purpose: :cooler(row), fields: [field] }
+  flower = sheet.flowers[row]
+  field = Field { label: "Stems in the cooler", hint: "{flower.cooler}" }
+  Form {
+    title: flower.name,
+    purpose: :cooler(row),
+    fields: [field],
+    reminder: cooler_reminder(flower),
+  }
+}
+
+// The sheet can't know where the bad stems came from, so it takes them off whatever she counts.
+fn cooler_reminder(flower: Flower) -> Text? {
+  if flower.thrown_out == 0 { return none }
+  "Include any of the {flower.thrown_out} thrown out that came from the cooler."
 }
 
 // Blank means 0 here, so any other number has to be in the field, or Enter alone would lose it.
@@ -170,7 +183,7 @@ pub fn Form.apply(self, edit sheet: Sheet) -> Text {
 
       // allow(slow-guard): a flower has only a few purchases to add up.
       sheet.change_flower(row, flower => flower.cooler = stems)
-      "The cooler has {stems} {sheet.flowers[row].name}."
+      "The cooler has {stems} {sheet.flowers[row].name}.{report.left_in_hand(sheet.flowers[row])}"
     }
     :thrown_out(row) => {
       most = sheet.flowers[row].all_stems()
@@ -193,13 +206,14 @@ fn Form.apply_flower(self, edit sheet: Sheet, row: Size) -> Text {
   // allow(slow-guard): a new flower has no purchases to add up.
   var flower = sheet.flowers.get(row) else Flower { name, bunch_size, price: cost }
   check_cooler(flower, stems, 3)
-  is_resized = bunch_size != flower.bunch_size
+  (is_resized, is_recounted) = (bunch_size != flower.bunch_size, stems != flower.cooler)
 
   // allow(slow-guard): a flower has only a few purchases to add up.
   (flower.name, flower.bunch_size, flower.price, flower.cooler) = (name, bunch_size, cost, stems)
 
   var notice = "Saved {name}."
   if is_resized { notice.add(report.bought_at_other_sizes(flower)) }
+  if is_recounted { notice.add(report.left_in_hand(flower)) }
 
   sheet.put_flower(row, flower) catch _ { panic("no other flower has this name") }
   notice

@@ -49,6 +49,12 @@ pub fn bought_at_other_sizes(flower: Flower) -> Text {
   " The {bunches(count)} already bought still {verb} as {stems}. To correct that, take {them} back and buy {them} again."
 }
 
+// What to add to the notice when the cooler has changed.
+pub fn left_in_hand(flower: Flower) -> Text {
+  if flower.thrown_out == 0 { return "" }
+  " With {flower.thrown_out} thrown out, that leaves {flower.in_hand()} in hand."
+}
+
 // Why the cooler can't be lowered, or a bunch taken back.
 pub fn below_thrown_out(flower: Flower) -> Text {
   "That's fewer {flower.name} than the {flower.thrown_out} thrown out. Lower those first, with x."

@@ -16,6 +16,7 @@ fn form_dialog(edit state: App) {
       }
     }
 
+    if form.reminder is some(text) { ui.text(text, style: attention) }
     ui.text(form.error, style: bad)
     ui.label(
       if last == 0 {
