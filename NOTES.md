@@ -104,4 +104,6 @@
   If it still isn't saved at the end, the sheet is printed as JSON and the exit code is 1. A file
   that another window has changed counts as such a failure.
 - Undo goes back as far as when the sheet was opened.
+- The notice has two rows, and takes more if it needs them to say what was done. What that changed
+  in the plan comes after, and may be cut off.
 - The screen is laid out for 80 by 24. Below 72 columns, the market leaves some columns out.

@@ -17,6 +17,11 @@ pub table Tab | title: Str {
 
 pub type Dialog = help | next_day
 
+// What the last key did, and then what that changed in the plan.
+pub data Notice { done: Text = "", changes: Text = "" }
+
+pub fn Notice.text(self) -> Text { @done + @changes }
+
 // The screen copies this for each key, so its large parts are shared.
 pub type App {
   pub readonly sheet: Frozen<Sheet>,
@@ -32,8 +37,7 @@ pub type App {
   pub forms: List<Form> = [],
   pub dialog: Dialog? = none,
 
-  // What the last key did.
-  pub notice: Text = "",
+  pub notice: Notice = Notice {},
   pub save_problem: Text? = none,
 }
   claim @plan.value == Plan(@sheet.value)
@@ -48,6 +52,8 @@ pub type App {
 pub fn App.new(take sheet: Sheet) -> App {
   App { plan: Frozen.of(Plan(sheet)), sheet: Frozen.of(sheet) }
 }
+
+fn App.say(edit self, done: Str) { @notice = Notice { done } }
 
 // If the change fails, nothing happens.
 pub fn App.change<E>(edit self, notice: Str, change: fn(edit Sheet) fails E) {
@@ -82,14 +88,14 @@ fn App.commit(edit self, take changed: Sheet, notice: Str) {
 }
 
 pub fn App.undo(edit self) {
-  if @earlier.pop() is some(sheet) { @show(sheet, "Undone.") } else { @notice = "Nothing to undo." }
+  if @earlier.pop() is some(sheet) { @show(sheet, "Undone.") } else { @say("Nothing to undo.") }
 }
 
 fn App.show(edit self, take sheet: Frozen<Sheet>, notice: Str) {
   claim @sheet.value == (old sheet).value
 
   plan = Plan(sheet)
-  @notice = notice + report.changes(@sheet, @plan, sheet, plan)
+  @notice = Notice { done: notice, changes: report.changes(@sheet, @plan, sheet, plan) }
   @sheet = sheet
   @plan = Frozen.of(plan)
   @revision += 1
@@ -115,17 +121,19 @@ pub fn App.buy(edit self, row: Size, more: Int) {
 
   flower = @sheet.flowers[row]
   total = Bunches.of(flower.bought() + more) else {
-    @notice = if more < 0 {
-      "No {flower.name} has been bought."
-    } else {
-      "The sheet only holds {report.bunches(max_bunches)} of a flower."
-    }
+    @say(
+      if more < 0 {
+        "No {flower.name} has been bought."
+      } else {
+        "The sheet only holds {report.bunches(max_bunches)} of a flower."
+      }
+    )
 
     return
   }
 
   if more < 0 and not flower.can_set_bought(total) {
-    @notice = report.below_thrown_out(flower)
+    @say(report.below_thrown_out(flower))
     return
   }
 
@@ -149,11 +157,7 @@ pub fn App.buy_as_listed(edit self, row: Size) {
   claim @plan.after_list.bunches == promised.bunches.with_item_at(row, 0)
 
   listed = @plan.after_list.bunches[row]
-  if listed > 0 {
-    @buy(row, listed)
-  } else {
-    @notice = "{@sheet.flowers[row].name} isn't on the list."
-  }
+  if listed > 0 { @buy(row, listed) } else { @say("{@sheet.flowers[row].name} isn't on the list.") }
 }
 
 pub fn App.toggle_sold_out(edit self, row: Size) {
@@ -181,7 +185,7 @@ pub fn App.switch_buying(edit self) {
 pub fn App.remove_flower(edit self, row: Size) {
   name = @sheet.flowers[row].name
   @change("Removed {name}. Press u to undo.", sheet => sheet.remove_flower(row)) catch used {
-    @notice = "{name} can't be removed, since it's in {used.recipe}."
+    @say("{name} can't be removed, since it's in {used.recipe}.")
   }
 }
 
@@ -240,7 +244,7 @@ pub fn App.start_next_day(edit self) {
 
   @dialog = none
   tomorrow = @plan.next_day(@sheet) catch full {
-    @notice = "The sheet can't put over {max_stems.with_commas()} {full.flower} in the cooler."
+    @say("The sheet can't put over {max_stems.with_commas()} {full.flower} in the cooler.")
     return
   }
 

@@ -7,13 +7,13 @@ const eucalyptus = 6
 test "selling out says what was lost and how the list has changed" {
   var app = App(sample.morning())
   app.toggle_sold_out(peony)
-  expect app.notice == "Peony is sold out. To buy: Peony 2→0."
+  expect app.notice.text() == "Peony is sold out. To buy: Peony 2→0."
 
   app.toggle_sold_out(white_rose)
-  expect app.notice.contains("Now short: Okafor bridal bouquet; Mrs Lind, anniversary.")
+  expect app.notice.text().contains("Now short: Okafor bridal bouquet; Mrs Lind, anniversary.")
 
   app.toggle_sold_out(white_rose)
-  expect app.notice.contains("Now possible: Okafor")
+  expect app.notice.text().contains("Now possible: Okafor")
     and app.sheet.flowers[white_rose].on_sale() == 3
 }
 
@@ -30,7 +30,7 @@ test "undo goes back through real changes only" {
   var app = App(sample.morning())
   app.buy(peony, 1)
   app.buy(white_rose, -1)
-  expect app.notice == "No White rose has been bought."
+  expect app.notice.text() == "No White rose has been bought."
 
   app.switch_buying()
   app.buy(peony, 0)
@@ -39,7 +39,7 @@ test "undo goes back through real changes only" {
   expect app.sheet.value == sample.morning() and app.plan.value == Plan(sample.morning())
 
   app.undo()
-  expect app.notice == "Nothing to undo."
+  expect app.notice.text() == "Nothing to undo."
 }
 
 test "the day doesn't end while there are more leftovers than the cooler can hold" {
@@ -48,5 +48,5 @@ test "the day doesn't end while there are more leftovers than the cooler can hol
   today = copy app.sheet.value
   app.start_next_day()
   expect app.sheet.value == today
-  expect app.notice == "The sheet can't put over 99,999 Eucalyptus in the cooler."
+  expect app.notice.text() == "The sheet can't put over 99,999 Eucalyptus in the cooler."
 }

@@ -147,7 +147,7 @@ test "four spare roses are thrown out, and the orders pay for them" {
   expect screen_after(edit state, "x").contains("Stems thrown out 0 ")
 
   _ = type_keys(edit state, "4\r")
-  expect state.notice == "4 Rose thrown out today."
+  expect state.notice.text() == "4 Rose thrown out today."
   expect statuses(state) == [:ready, :ready] and state.plan.after_list.bunches == [0]
   expect bench_text(state.sheet) == """
     ORDERS TO MAKE
@@ -172,7 +172,7 @@ test "a fifth sends her back for another bunch" {
   expect screen_after(edit state, "x4\rx").contains("Stems thrown out 4 ")
 
   _ = type_keys(edit state, "\x7f5\r")
-  expect state.notice == "5 Rose thrown out today. To buy: Rose 0→1."
+  expect state.notice.text() == "5 Rose thrown out today. To buy: Rose 0→1."
   expect statuses(state) == [:ready, :to_buy] and state.plan.after_list.bunches == [1]
 
   _ = type_keys(edit state, " ")
@@ -239,10 +239,10 @@ test "a recount says how many stems that leaves in hand" {
   (keys, opening) = each(("c", "The cooler has 8 Tulip."), ("e\r\r\r{clear}", "Saved Tulip."))
   var state = App(throwing_out(6, jam_jars()))
   notice = "{opening} With 6 thrown out, that leaves 2 in hand."
-  expect type_keys(edit state, "{keys}8\r").contains(notice) and state.notice == notice
+  expect type_keys(edit state, "{keys}8\r").contains(notice) and state.notice.text() == notice
 
   _ = type_keys(edit state, "+{keys}14\r")
-  expect state.notice.ends_with(" With 6 thrown out, that leaves 18 in hand.")
+  expect state.notice.text().ends_with(" With 6 thrown out, that leaves 18 in hand.")
 }
 
 test "nothing is added if none is thrown out, or the cooler is left alone" {
@@ -251,10 +251,10 @@ test "nothing is added if none is thrown out, or the cooler is left alone" {
 
   state.forms.clear()
   _ = type_keys(edit state, "c8\r")
-  expect state.notice == "The cooler has 8 Tulip."
+  expect state.notice.text() == "The cooler has 8 Tulip."
 
   _ = type_keys(edit state, "x6\re\r\r{clear}9\r\r")
-  expect state.notice == "Saved Tulip."
+  expect state.notice.text() == "Saved Tulip."
 }
 
 test "the key is in the hints and the help, and both still fit" {
@@ -359,7 +359,7 @@ test "whatever changes the cooler tells her what's in hand, just if any are thro
     if has.bunches < 0 or has.good() < 0 { continue }
     if has.cooler != had.cooler {
       told = "With {has.thrown_out} thrown out, that leaves {has.good()} in hand."
-      expect state.notice.ends_with(told) == (has.thrown_out > 0)
+      expect state.notice.text().ends_with(told) == (has.thrown_out > 0)
     }
 
     had = has

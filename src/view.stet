@@ -2,7 +2,7 @@
 import unicode
 import extra/term_ui as ui
 import extra/tui { Run, Style }
-import ./app { App, Tab }
+import ./app { App, Notice, Tab }
 import ./flower { Flower }
 import ./forms { Field }
 import ./money { Money }
@@ -30,14 +30,7 @@ pub fn show(edit state: App) {
   }
 
   totals(state)
-  ui.column(height: :fixed(2), () => {
-    if state.save_problem is some(problem) {
-      ui.label("NOT SAVED: {problem}", style: Style { ..bad, bold: true })
-    }
-
-    ui.text(state.notice, style: Style { color: :cyan })
-  })
-
+  notice(state)
   key_hints(state.tab)
 
   if ui.is_pressed(:char('u')) { state.undo() }
@@ -77,7 +70,7 @@ fn tab_bar(edit state: App) {
     chosen = Tab.all[(Int(state.tab) - 1).floor_mod(Tab.all.size)]
   }
 
-  if chosen is some(tab) { (state.tab, state.notice) = (tab, "") }
+  if chosen is some(tab) { (state.tab, state.notice) = (tab, Notice {}) }
 }
 
 fn bench(edit state: App) {
@@ -114,6 +107,22 @@ fn totals(state: App) {
       style: Style { ..if takings < day.spent() { bad } else { good }, bold: true },
     },
   ])
+}
+
+// This has two rows, or as many as it takes to say what was done. The plan's changes may be cut
+// off.
+fn notice(state: App) {
+  ui.with_size(height: :fit, (width, _) => {
+    var rows = tui.wrap([Run { text: state.notice.done }], width).size
+    if state.save_problem is not none { rows += 1 }
+    ui.column(height: :fixed(max(rows, 2)), () => {
+      if state.save_problem is some(problem) {
+        ui.label("NOT SAVED: {problem}", style: Style { ..bad, bold: true })
+      }
+
+      ui.text(state.notice.text(), style: Style { color: :cyan })
+    })
+  })
 }
 
 table tab_keys(tab: Tab) -> Str {

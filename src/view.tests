@@ -261,3 +261,17 @@ test "if a sheet already has both, either can be changed in its form" {
   _ = type_keys(edit state, "e\r\r{clear}7\r\r{down}e\r\r{clear}8\r\r")
   expect state.sheet.flowers.map(flower => flower.price) == [7, 8]
 }
+
+test "however much a key changes the plan, saying so takes no rows from the tables" {
+  var sheet = sample.morning()
+  for _ in 0..20 {
+    sheet.insert_recipe(:order, 0, Recipe {
+      ..sheet.orders[3],
+      needs: entry.needs(sheet, "1 peony"),
+    })
+  }
+
+  var state = App(sheet)
+  lines = type_keys(edit state, "{down.repeat(4)}s").lines()
+  expect lines[20].starts_with("Peony is sold out. Now short:") and lines[21].trim().ends_with("…")
+}
