@@ -65,6 +65,12 @@ test "one iris is found among the irises, and leaves by their leaf" {
   expect needs_text(sheet, needs(sheet, "1 iris, 3 monstera leaves")) == "1 Irises, 3 Monstera leaf"
 }
 
+test "one gladiolus is found among the gladioli, and one bell among the bells of Ireland" {
+  sheet = sheet_of(["Gladioli", "Bells of Ireland"])
+  expect needs_text(sheet, needs(sheet, "5 gladiolus, 1 bell of Ireland"))
+    == "5 Gladioli, 1 Bells of Ireland"
+}
+
 const singulars_and_plurals: List<(Text, Text)> = [
   ("rose", "roses"),
   ("iris", "irises"),

@@ -1,4 +1,5 @@
 import system { FakeDisk }
+import ./entry
 import ./sample
 
 with Fs, Disk = FakeDisk.new()
@@ -6,6 +7,11 @@ with Fs, Disk = FakeDisk.new()
 test "a sheet that has both Rose and Roses still opens" {
   saved = `{"flowers":[{"name":"Rose","bunch_size":1,"price":5},{"name":"Roses","bunch_size":1,"price":5}]}`
   expect decode(saved).flowers.size == 2
+}
+
+test "so does one with Gladiolus and Gladioli, and an order gets the one that it spells" {
+  saved = `{"flowers":[{"name":"Gladiolus","bunch_size":1,"price":5},{"name":"Gladioli","bunch_size":1,"price":5}]}`
+  expect entry.needs(decode(saved), "1 gladioli or gladiolus")[0].choices == [1, 0]
 }
 
 test "a save that failed after it reached the file isn't taken for another program's" {

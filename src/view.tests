@@ -257,7 +257,8 @@ test "Rose itself can become Roses, and Spray rose is another flower" {
 }
 
 test "if a sheet already has both, either can be changed in its form" {
-  var state = with_flowers(each(["Rose", "Roses"], ["Tea rose", "Tea\u{a0}rose"]))
+  var state =
+    with_flowers(each(["Rose", "Roses"], ["Gladiolus", "Gladioli"], ["Tea rose", "Tea\u{a0}rose"]))
   _ = type_keys(edit state, "e\r\r{clear}7\r\r{down}e\r\r{clear}8\r\r")
   expect state.sheet.flowers.map(flower => flower.price) == [7, 8]
 }
@@ -274,4 +275,27 @@ test "however much a key changes the plan, saying so takes no rows from the tabl
   var state = App(sheet)
   lines = type_keys(edit state, "{down.repeat(4)}s").lines()
   expect lines[20].starts_with("Peony is sold out. Now short:") and lines[21].trim().ends_with("…")
+}
+
+fn with_twelve_of_each() -> App {
+  var state = with_flowers(["Lily of the valley", "Gladiolus", "Bird of paradise", "Narcissus"])
+  _ = type_keys(edit state, "c12\r{down}".repeat(4))
+  state
+}
+
+test "lilies of the valley and gladioli are the ones in the cooler" {
+  var state = with_twelve_of_each()
+  stems = "12 lilies of the valley, 5 gladioli, 3 birds of paradise, 10 narcissi"
+  _ = type_keys(edit state, "2aSpring\r90\r{stems}{save}")
+  expect state.forms.is_empty() and state.plan.status(0) == :ready
+  expect state.plan.after_list.bunches == [0, 0, 0, 0]
+  expect type_keys(edit state, "aPosy\r9\r3 lilies{save}")
+    .contains("\"lilies\" isn't on the sheet.")
+}
+
+test "Gladioli can't join Gladiolus, nor Birds of paradise its singular" {
+  (typed, saved) = each(("Gladioli", "Gladiolus"), ("Birds of paradise", "Bird of paradise"))
+  var state = with_twelve_of_each()
+  expect type_keys(edit state, "a{typed}\r10\r20\r\r").contains("{saved} is already on the sheet.")
+  expect state.sheet.flowers.size == 4
 }
