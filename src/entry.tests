@@ -1,3 +1,4 @@
+import random
 import ./flower { Flower }
 import ./forms { WrongField }
 import ./model { Lines }
@@ -82,6 +83,12 @@ const singulars_and_plurals: List<(Text, Text)> = [
   ("galax leaf", "galax leaves"),
   ("olive", "olives"),
   ("œillet", "Œillets"),
+  ("ranunculus", "ranunculi"),
+  ("cactus", "cactuses"),
+  ("paper narcissus", "paper narcissi"),
+  ("lily of the valley", "lilies of the valley"),
+  ("blue bell of Ireland", "blue bells OF Ireland"),
+  ("crown of thorn", "crown of thorns"),
 ]
 
 test "whichever way a flower is on the sheet, it's found both ways, and no other is" {
@@ -104,4 +111,59 @@ test "no way of writing a flower's name can be given to a second flower" {
   for field, text in [typed.upper_ascii(), "10", "5"] { form.fields[field].text = text }
 
   expect form.apply(edit sheet) fails WrongField { field: 0, .. }
+}
+
+// Words that are a singular or a plural of several of the others, and some that aren't.
+const words: List<Text> = [
+  "iris", "iri", "irises", "irus", "iruses", "lily", "lilies", "lilys", "leaf", "leaves", "roof",
+]
+
+fn is_plural(many: Str, one: Str, has_i: Bool) -> Bool {
+  many == "{one}s"
+    or many == "{one}es"
+    or (one.strip_suffix("y") is some(stem) and many == "{stem}ies")
+    or (one.strip_suffix("f") is some(stem) and many == "{stem}ves")
+    or (has_i and one.strip_suffix("us") is some(stem) and many == "{stem}i")
+}
+
+// With `is_plain`, it's only by an English ending on the last word.
+fn is_twin(one: Str, other: Str, is_plain: Bool) -> Bool {
+  (ours, theirs) = (one.words().list(), other.words().list())
+  if ours.size != theirs.size { return false }
+  for at, word in ours {
+    may_differ = at == ours.size - 1 or (not is_plain and ours.find("of") == at + 1)
+    is_alike =
+      is_plural(word, theirs[at], not is_plain) or is_plural(theirs[at], word, not is_plain)
+    if word != theirs[at] and not (may_differ and is_alike) { return false }
+  }
+
+  true
+}
+
+// Returns names of this shape, in which each _ is a word. They mostly share their words' stems.
+fn draw_names(seed: u32, shape: Str) -> List<Text> {
+  var rng = random.new(seed), names = List<Text>()
+  first = rng.below(words.size - 3)
+  for _ in 0..12 {
+    drawn =
+      shape.words().map(word => if word == "_" { words[first + rng.below(4)] } else { Text(word) })
+    names.push_unique(drawn.join(" "))
+  }
+
+  names
+}
+
+test "a name finds its own flower, or else a plain plural, or else any twin, and no other" (
+  seed: u32,
+) {
+  names = draw_names(seed, each("_", "_ _", "_ of _", "_ _ of the _", "_ of _ of _", "of _ of _"))
+  saved = names[..names.size.ceil_div(2)]
+  sheet = sheet_of(saved.map(name => Str(name)))
+  for typed in names {
+    found = find_flower(sheet, flower_name(typed)).map(index => saved[index])
+    expect (found is not none) == saved.any(name => is_twin(typed, name, false))
+    name = found else continue
+    expect is_twin(typed, name, saved.any(other => is_twin(typed, other, true)))
+    expect name == typed or not saved.has(typed)
+  }
 }
