@@ -90,9 +90,11 @@
   A partly made order stays in its place with the remaining pieces, and its fewest becomes 1.
 - As many as possible are made of the top shop bouquet, and then of the next. Their lines then
   take turns at what the orders leave, as the orders' lines do.
-- In an order, a flower's name is matched whatever its capitals or kind of space, and as a singular
-  or a plural, but never in part. It can't have a comma or the word "or". A flower can't be
-  deleted while an order or a bouquet names it.
+- In an order, a flower's name is matched whatever its capitals or kind of space, and by the
+  plurals that README.md lists, but never in part. It can't have a comma or the word "or". A flower
+  can't be deleted while an order or a bouquet names it.
+- If a name could mean several flowers, it finds the one that it spells exactly. Failing that, it
+  finds one that only differs in its last word, where "us" and "i" come after the other endings.
 - A flower can't be added or renamed if an order would find another flower by the new name. A saved
   sheet may already have both "Rose" and "Roses". Then their stems aren't pooled, an order gets the
   one that it spells exactly, and I can edit either if I leave its name alone. With "Peonys"

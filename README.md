@@ -22,6 +22,20 @@ While you buy what's listed, at the sheet's prices, the rest of the list stays a
 An order's stems are typed as `18 white roses, 6 peonies or ranunculus`. Each flower after an `or`
 is a substitute that the customer allows. If a flower isn't on the sheet yet, you're asked for it.
 
+A flower is found by its singular or its plural, whichever is on the sheet. These are matched, and no
+others are:
+
+| Ending | As in |
+|-|-|
+| `s` or `es` added | rose and roses, iris and irises |
+| `y` and `ies` | peony and peonies |
+| `f` and `ves` | galax leaf and galax leaves |
+| `us` and `i` | gladiolus and gladioli |
+
+The ending is on a name's last word, or the word before its first "of", or both. So `lilies of the
+valley` finds Lily of the valley, but `lilies` doesn't. You can't add a flower by a name that would
+find another.
+
 ## Snapped or mouldy stems
 On the Market tab, `x` asks how many of the selected flower you've thrown out today, in all. Blank
 means 0. Those stems are no longer in hand, so the list is worked out afresh. The Cooler, Bought and

@@ -84,14 +84,29 @@ pub fn find_flower(sheet: Sheet, name: Name) -> Size? {
   none
 }
 
-// Each has the ending of a singular, and that of its plural.
-const endings: List<(Text, Text)> = [("", "s"), ("", "es"), ("y", "ies"), ("f", "ves")]
-
-// A name as it stands, then the singulars that it could have, and then the plurals.
+// The names that could mean the same flower, from the closest. Its last word may be a singular or a
+// plural, and so may the word before its first "of".
 fn spellings(name: Str) -> List<Text> {
+  words = name.words().list()
+  at = words.find("of") else 0
+  if at == 0 { return with_each_ending(name) }
+
+  ends = with_each_ending(words[at..].join(" "))
+  with_each_ending(words[..at].join(" ")).flat_map(start => ends.map(end => "{start} {end}"))
+}
+
+// Each has the ending of a singular, and that of its plural.
+const english_endings: List<(Text, Text)> = [("", "s"), ("", "es"), ("y", "ies"), ("f", "ves")]
+const latin_endings: List<(Text, Text)> = [("us", "i")]
+
+// A name as it stands, then the singulars that it could have, and then the plurals. Latin ones come
+// after all of those.
+fn with_each_ending(name: Str) -> List<Text> {
   var all: List<Text> = [name]
-  for (typed, meant) in endings.map(((one, many)) => (many, one)) + endings {
-    if name.strip_suffix(typed) is some(stem) { all.push("{stem}{meant}") }
+  for endings in [english_endings, latin_endings] {
+    for (typed, meant) in endings.map(((one, many)) => (many, one)) + endings {
+      if name.strip_suffix(typed) is some(stem) { all.push("{stem}{meant}") }
+    }
   }
 
   all
