@@ -8,13 +8,17 @@ import re
 import subprocess
 
 
-def check(sheet):
-    """Returns the lines of the shopping list."""
+def print_sections(sheet):
     with open("sheet.json", "w") as file:
         json.dump(sheet, file)
     command = [os.environ["PROGRAM"], "sheet.json", "--print"]
     printed = subprocess.run(command, capture_output=True, text=True, check=True, timeout=60).stdout
-    sections = {part.splitlines()[0]: part.splitlines()[1:] for part in printed.split("\n\n")}
+    return {part.splitlines()[0]: part.splitlines()[1:] for part in printed.split("\n\n")}
+
+
+def check(sheet):
+    """Returns the lines of the shopping list."""
+    sections = print_sections(sheet)
     counted = collections.Counter()
 
     def picks(line, alike=1):
@@ -75,6 +79,17 @@ def check(sheet):
     amounts = [from_orders, from_shop, -spent, from_orders + from_shop - spent]
     assert [line.split()[-1] for line in sections["MONEY"]] == [f"{each:,}.00" for each in amounts]
     return sections.get("STILL TO BUY")
+
+
+def check_top_shortage(sheet):
+    """Puts a mix of what the top unfinished order lacks in the cooler, which has to finish it."""
+    heading = "CAN'T BE FINISHED FROM THE STEMS IN HAND"
+    title, words = print_sections(sheet)[heading][:2]
+    for stems, names in re.findall(r"(\d+) (F[^,]+)", words):
+        for name in random.choices(names.split(" or "), k=int(stems)):
+            sheet["flowers"][int(name[1:])]["cooler"] += 1
+    rank = title.split()[0]
+    assert not any(line.startswith(rank) for line in print_sections(sheet).get(heading, []))
 
 
 def all_stems(flower):
@@ -181,3 +196,8 @@ check(dear)
 # Stems are thrown out while a list is held, and then with every number at its limit.
 check(with_thrown_out(busy))
 check(with_thrown_out(dear))
+
+# What's lacking finishes an order among 600, and then one of thousands of lines.
+check_top_shortage(weddings)
+arch = {"name": "R0", "price": 9, "needs": [need for o in busy["orders"] for need in o["needs"]]}
+check_top_shortage({**busy, "orders": [arch], "purchases_before_list": None})
