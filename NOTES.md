@@ -83,8 +83,8 @@
   be made from the stems that no other is to get. One warning covers all of an order's pieces.
 - Failing those, an order that takes more of any flower now than it gets once the list is bought has
   "it gets other stems once the list is bought". A shop bouquet never has that one.
-- The warnings are decided from the top, as if each were heeded. So an order that has one keeps the
-  stems that it's to get, and the spare ones that it would have taken are free for what's below it.
+- The other warnings are decided from the top, as if I made each order that only has that one. But
+  what has no warning is also safe if I keep those back, so it never takes the stems they're to get.
 - The next day counts whatever has no warning as made, and its question says how many orders and
   batches have one. It's refused if the cooler can't hold a flower's stems, counting theirs too.
   A partly made order stays in its place with the remaining pieces, and its fewest becomes 1.

@@ -4,9 +4,8 @@ import ./allocation { Outcome, completes, stems_given, stems_used }
 import ./needs { Arrangement, Need }
 
 pub type Answer =
-  | wait  // It can't be made yet, or an order will need its stems.
-  // It would cost nobody a piece, but the list is counting on other stems for it.
-  | gets_other_stems
+  | wait               // It can't be made yet, or an order will need its stems.
+  | gets_other_stems   // It would cost nobody a piece, but it's to be made differently.
   | go_ahead(Outcome)  // This has the stems that are kept for the rest of its promised pieces.
 
 pub fn Answer.goes_ahead(self) -> Bool { self is :go_ahead(_) }
@@ -36,7 +35,9 @@ pub fn may_go_ahead(
       and heeds_the_list(answer, index < order_count, now[index], later[index], spare.size)
   }
 
-  var left = copy spare, answers = List<Answer>()
+  // She may make an order that only gets other stems, or keep it back. What goes ahead below it has
+  // to be safe either way, so the spare stems are counted both ways.
+  var left_if_made = copy spare, left = copy spare, answers = List<Answer>()
   for index, outcome in now {
     invariant answers.size == index and left.size == spare.size
     invariant every flower in 0..spare.size {
@@ -48,23 +49,32 @@ pub fn may_go_ahead(
         and heeds_the_list(answer, done < order_count, now[done], later[done], spare.size)
     }
 
-    is_order = index < order_count
-    answers.push(decide(arrangements[index].needs, is_order, outcome, later[index], edit left))
+    (needs, promised) = (arrangements[index].needs, later[index])
+    if decide(needs, outcome, promised, edit left_if_made) is :wait {
+      answers.push(:wait)
+    } else if index < order_count and takes_more(outcome, promised, spare.size) {
+      answers.push(:gets_other_stems)
+    } else {
+      answers.push(decide(needs, outcome, promised, edit left))
+    }
   }
 
   answers
 }
 
+fn takes_more(now: Outcome, later: Outcome, flower_count: Size) -> Bool {
+  claim result == not keeps_its_stems(now, later, flower_count)
+
+  for flower in 0..flower_count {
+    if now.stems_of(flower) > later.stems_of(flower) { return true }
+  }
+
+  false
+}
+
 // If the arrangement goes ahead, `spare` becomes what's then spare.
-fn decide(
-  needs: [Need],
-  is_order: Bool,
-  now: Outcome,
-  later: Outcome,
-  edit spare: List<Size>,
-) -> Answer {
-  claim is_sound_answer(result, needs, now, later)
-  claim heeds_the_list(result, is_order, now, later, spare.size)
+fn decide(needs: [Need], now: Outcome, later: Outcome, edit spare: List<Size>) -> Answer {
+  claim is_sound_answer(result, needs, now, later) and result is not :gets_other_stems
   claim spare.size == (old spare).size and every flower, stems in spare {
     stems == (old spare)[flower] - extra_for(result, now, later, flower)
   }
@@ -76,17 +86,15 @@ fn decide(
   if after.any(stems => stems < 0) { return :wait }
 
   free = after.map(stems => Size(stems))
-  rest = if later.count <= now.count {
-    Outcome {}
-  } else {
-    // The rest are made from its own stems if they can be, which leaves the spare ones for others.
-    remaining: Size = later.count - now.count
-    own = unused.map(stems => Size(max(stems, 0)))
-    (exactly(remaining, needs, own) else exactly(remaining, needs, free)) else return :wait
+  if later.count <= now.count {
+    spare = free
+    return :go_ahead(Outcome {})
   }
 
-  if is_order and unused.any(stems => stems < 0) { return :gets_other_stems }
-
+  // The rest are made from its own stems if they can be, which leaves the spare ones for others.
+  remaining: Size = later.count - now.count
+  own = unused.map(stems => Size(max(stems, 0)))
+  rest = (exactly(remaining, needs, own) else exactly(remaining, needs, free)) else return :wait
   spare = List.filled_by(free.size, flower => Size(free[flower] - rest.stems_of(flower)))
   :go_ahead(rest)
 }
@@ -119,15 +127,15 @@ spec fn heeds_the_list(
   later: Outcome,
   flower_count: Int,
 ) -> Bool {
-  keeps_its_stems = every flower in 0..flower_count {
-    stems_given(now, flower) <= stems_given(later, flower)
-  }
-
   match answer {
-    :go_ahead(_) => keeps_its_stems or not is_order
-    :gets_other_stems => is_order and not keeps_its_stems
+    :go_ahead(_) => not is_order or keeps_its_stems(now, later, flower_count)
+    :gets_other_stems => is_order and not keeps_its_stems(now, later, flower_count)
     :wait => true
   }
+}
+
+spec fn keeps_its_stems(now: Outcome, later: Outcome, flower_count: Int) -> Bool {
+  every flower in 0..flower_count { stems_given(now, flower) <= stems_given(later, flower) }
 }
 
 // How many more stems of a flower an arrangement takes than it was promised.

@@ -91,11 +91,33 @@ test "if another order will need the stems, that's the only warning" {
     .contains("(for Rose)\n    an order will need some of these stems once the list is bought\n\n")
 }
 
-test "a shop bouquet may have spare stems, which an order that's kept back doesn't use up" {
-  var sheet = bridal_below_arch(20)
-  add(edit sheet, :bouquet, "Posy", "10 Lisianthus")
+test "a shop bouquet may have spare stems, if there are enough for the bride to take hers too" {
+  (lisianthus, is_warned) = each((31, false), (30, true))
+  var sheet = bridal_below_arch(lisianthus)
+  add(edit sheet, :bouquet, "Posy", "11 Lisianthus")
   expect bench_text(sheet).contains("(for Rose)\n{other_stems}\n\n")
-  expect warnings("SHOP BOUQUETS", sheet) == [false]
+  expect warnings("SHOP BOUQUETS", sheet) == [is_warned]
+}
+
+// Making a pew of tulips now would leave a rose for the place of the ruscus.
+test "a shop bouquet doesn't get the stems that are promised to an order that's kept back" {
+  var sheet = market([("Rose", 0), ("Tulip", 5), ("Fern", 2), ("Ruscus", 1)])
+  for row in 1..4 {
+    sheet.change_flower(row, flower => flower.is_sold_out = true)
+  }
+
+  sheet.buying = :cheapest
+  add(edit sheet, :order, "Pews", "5 Rose or Tulip, 2 Fern or Rose or Ruscus", 2)
+  add(edit sheet, :bouquet, "Sprig", "1 Ruscus")
+  expect Plan(sheet).after_list.orders.outcomes[0].stems_of(3) == 1
+  expect bench_text(sheet).contains(other_stems) and warnings("SHOP BOUQUETS", sheet) == [true]
+}
+
+test "the lower of two brides keeps the stronger warning, if both would leave the arch short" {
+  var sheet = bridal_below_arch(20)
+  add(edit sheet, :order, "Second bride", "10 Rose or Lisianthus")
+  expect bench_text(sheet).contains("{other_stems}\n3. Second bride")
+  expect bench_text(sheet).contains("(for Rose)\n    an order will need some of these stems")
 }
 
 test "what she makes with no warning is still on the bench list once she has bought the list" (

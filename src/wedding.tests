@@ -322,10 +322,10 @@ test "the remaining pieces may count on spare stems, which a bouquet then has to
   expect warnings("ORDERS TO MAKE", sheet) == [false] and warnings("SHOP BOUQUETS", sheet) == [true]
 }
 
-test "pews that would take ten tulips, and are to get eight, wait and leave the spare stems" {
+test "pews that would take ten tulips, and are to get eight, have a warning too" {
   sheet = pews_with_ruscus("6 Rose or Tulip, 4 Tulip or Ruscus")
   expect Plan(sheet).bench.pieces(0) == 1 and Plan(sheet).after_list.pieces(0) == 2
-  expect warnings("ORDERS TO MAKE", sheet) == [true] and warnings("SHOP BOUQUETS", sheet) == [false]
+  expect warnings("ORDERS TO MAKE", sheet) == [true] and warnings("SHOP BOUQUETS", sheet) == [true]
 }
 
 test "an order that's alone only has a warning for its other pieces, or else for other stems" (
