@@ -1,5 +1,11 @@
 # Notes
 
+## Open questions
+- **What about a shop bouquet that was only safe because an order above it would be made now?** If
+  that order "gets other stems" and is kept back, the bouquet may have stems that the order is to
+  get. The bouquets' rule is to stay as it is, so such a bouquet has the usual warning, as does a
+  lower order whose remaining pieces were counting on those stems. Otherwise rule 12 would break.
+
 ## Rules that must always hold
 1. Every stem is in one arrangement, is counted as left over, or was thrown out. None is promised
    twice.

@@ -36,6 +36,16 @@ The ending is on a name's last word, or the word before its first "of", or both.
 valley` finds Lily of the valley, but `lilies` doesn't. You can't add a flower by a name that would
 find another.
 
+## What's short, and what should wait
+An order that's `short of 18 Rose, 2 Rose or Tulip` is finished by 18 roses, and 2 more stems of either
+flower. That's for all its pieces, along with those that the higher orders have now. Each order is
+counted by itself, so two that are short may both be counting on the same spare stems.
+
+The bench list only uses the stems in hand, so it warns of anything that takes stems which an order
+will need once the list is bought. It also warns of an order that "gets other stems once the list is
+bought", as when you could make it of lisianthus now, but the list is buying roses for it. To use the
+lisianthus, mark the roses sold out or switch to the cheapest list.
+
 ## Snapped or mouldy stems
 On the Market tab, `x` asks how many of the selected flower you've thrown out today, in all. Blank
 means 0. Those stems are no longer in hand, so the list is worked out afresh. The Cooler, Bought and
@@ -113,6 +123,9 @@ and for those after the list is bought:
 - The rule for the bench list's warnings only clears an order or a batch of bouquets to be made now
   if that leaves the stems for every piece that the list promised. That the bench list and the next
   day follow this rule is only tested.
+- The plan only clears an order to be made now if it takes no more of any flower than it gets once
+  the list is bought, and the next day only counts those orders as made. That the bench list has a
+  warning under each of the others, and which one, is only tested.
 - No order or bouquet refers to a flower that isn't on the sheet. Deleting a flower is refused just
   when one names it, and otherwise they all ask for and allow the same flowers as before. Adding,
   removing or moving an order or a bouquet changes nothing else that you typed.
@@ -133,16 +146,19 @@ and for those after the list is bought:
 - That the list is the cheapest and has no spare bunch, against trying every way on small sheets,
   and what switching lists would save. Larger sheets are compared with the lists for their parts.
 - That a sheet that's edited by hand gets as good a list as a new one, on small sheets.
-- That a new name is refused if an order would find another flower by it.
+- That any mix of what an order lacks finishes it, and that no fewer stems would, against trying
+  every mix on small sheets. So is which of its lines lack them.
+- Which flower a singular or a plural finds, and that a new name is refused if an order would find
+  another flower by it.
 - Reading what's typed, which edit each key and form makes, taking back a purchase, and undo.
   That includes `x`, and refusing a change that would leave fewer stems than are thrown out.
-- The words and numbers on the screen and in the printed list, including each order's status, what
-  it lacks, and that each warning is under the order or bouquet that it's about. That includes the
+- The words and numbers on the screen and in the printed list, including each order's status, the
+  notices, and that each warning is under the order or bouquet that it's about. That includes the
   count of what's kept back, and that all of an order's details can be read at 80 by 24.
 - That each change is saved, and when, under kills and disk faults, and that a second window doesn't
   overwrite the first one's work.
 
-Where substitutes tangle more than about 15 flowers together, the list is the cheapest that a limited
-search finds. On trial mornings of up to 40 flowers, that was under 1% above the best list known on
-average, and under 4% at worst. A change takes under 0.1 s with 40 flowers and 40 orders, even of
-twelve pieces each, and a few seconds with 1,000 orders.
+Where substitutes tangle many flowers together, even as few as eight, the list is the cheapest that a
+limited search finds. On trial mornings of up to 40 flowers, that was under 1% above the best list
+known on average, and under 4% at worst. A change takes under 0.1 s with 40 flowers and 40 orders,
+even of twelve pieces each, and a few seconds with 1,000 orders.
