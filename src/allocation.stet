@@ -1,6 +1,6 @@
 // Decides how many pieces of each arrangement are made from a stock, and which stems go in them.
 import ./flows
-import ./needs { Arrangement, Need, Pick, Pool, Shortage, times }
+import ./needs { Arrangement, Need, Pick, Pool, times }
 import ./turns
 
 part allocation_check, allocation_turns

@@ -1,9 +1,8 @@
+import ./builders { need }
 import ./model { Few, Lines }
 
 const rose = 0
 const tulip = 1
-
-fn need(stems: Size, choices: [Size]) -> Need { Need { stems, choices } }
 
 fn singles(all: [List<Need>]) -> List<Arrangement> { all.map(needs => Arrangement { needs }) }
 

@@ -1,9 +1,8 @@
 // Shop bouquets are arrangements that have no most.
 import ./allocation { Allocation, allocate }
+import ./builders { need }
 import ./model { Few, Lines }
 import ./needs { Arrangement, Need }
-
-fn need(stems: Size, choices: [Size]) -> Need { Need { stems, choices } }
 
 fn make(spare: [Size], kinds: [List<Need>]) -> Allocation {
   allocate(spare, kinds.map(needs => Arrangement { needs, most: none }))

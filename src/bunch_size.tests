@@ -1,18 +1,14 @@
 // Changing the size of a flower's bunches, after some have been bought.
 import ./app { App }
-import ./entry
-import ./flower { Flower }
+import ./builders { add, on_sale, sheet_of }
 import ./model { Count, Left }
 import ./screen { type_keys }
-import ./sheet { Recipe, Sheet }
 
 const clear = "\x15"
 
 fn bridal() -> App {
-  var sheet = Sheet.new()
-  sheet.put_flower(0, Flower { name: "Peony", bunch_size: 10, price: 20 })
-  recipe = Recipe { name: "Bridal", price: 100, needs: entry.needs(sheet, "20 Peony") }
-  sheet.insert_recipe(:order, 0, recipe)
+  var sheet = sheet_of([on_sale("Peony")])
+  add(edit sheet, :order, "Bridal", "20 Peony")
   App(sheet)
 }
 

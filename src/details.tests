@@ -1,6 +1,6 @@
 // Reads an order's or a bouquet's details off a screen of 80 by 24.
 import ./app { App }
-import ./entry
+import ./builders { add, named, sheet_of }
 import ./flower { Flower }
 import ./needs { Need }
 import ./report
@@ -38,18 +38,13 @@ fn read_details(edit state: App, tab: Str) -> Text {
 const bridal_stems = "3 White rose, 4 Spray rose, 5 Peony, 6 Ranunculus, 7 Lisianthus, 8 Astilbe, 9 Waxflower, 10 Eucalyptus or Ruscus, 11 Ruscus"
 
 fn bridal_morning() -> Sheet {
-  var sheet = Sheet.new()
-  names = [
+  var sheet = sheet_of(named([
     "White rose", "Spray rose", "Peony", "Ranunculus", "Lisianthus", "Astilbe", "Waxflower",
     "Eucalyptus", "Ruscus",
-  ]
-  for index, name in names {
-    flower = Flower { name, bunch_size: 10, price: 12, is_sold_out: name == "Eucalyptus" }
-    sheet.put_flower(index, flower)
-  }
+  ]))
 
-  needs = entry.needs(sheet, bridal_stems)
-  sheet.insert_recipe(:order, 0, Recipe { name: "Bridal", price: 180, needs })
+  sheet.change_flower(7, eucalyptus => eucalyptus.is_sold_out = true)
+  add(edit sheet, :order, "Bridal", bridal_stems)
   sheet
 }
 

@@ -1,19 +1,10 @@
 import random
-import ./flower { Flower }
+import ./builders { named, sheet_of }
 import ./forms { WrongField }
 import ./model { Lines }
 
-fn sheet_of(names: [Str]) -> Sheet {
-  var sheet = Sheet.new()
-  for index, name in names {
-    sheet.put_flower(index, Flower { name, bunch_size: 10, price: 5 })
-  }
-
-  sheet
-}
-
 fn understood(text: Str) -> Text {
-  sheet = sheet_of(["White rose", "Peony", "Iris", "Tulips", "Œillet"])
+  sheet = sheet_of(named(["White rose", "Peony", "Iris", "Tulips", "Œillet"]))
   needs_text(sheet, needs(sheet, text))
 }
 
@@ -38,7 +29,7 @@ test "a price is never rounded or negative" {
 }
 
 test "an order that's edited and not changed stays the same" (lines: Lines) {
-  sheet = sheet_of(["Rose", "Roses", "3 rose"])
+  sheet = sheet_of(named(["Rose", "Roses", "3 rose"]))
   expect needs(sheet, needs_text(sheet, lines.needs())) == lines.needs()
 }
 
@@ -57,17 +48,17 @@ test "any kind of space is a space" {
 }
 
 test "a flower that was saved with another kind of space is still found" {
-  sheet = sheet_of(["Iris", "White\u{a0}rose"])
+  sheet = sheet_of(named(["Iris", "White\u{a0}rose"]))
   expect needs(sheet, each("3 White\u{a0}rose", "3 white roses"))[0].choices == [1]
 }
 
 test "one iris is found among the irises, and leaves by their leaf" {
-  sheet = sheet_of(["Irises", "Monstera leaf"])
+  sheet = sheet_of(named(["Irises", "Monstera leaf"]))
   expect needs_text(sheet, needs(sheet, "1 iris, 3 monstera leaves")) == "1 Irises, 3 Monstera leaf"
 }
 
 test "one gladiolus is found among the gladioli, and one bell among the bells of Ireland" {
-  sheet = sheet_of(["Gladioli", "Bells of Ireland"])
+  sheet = sheet_of(named(["Gladioli", "Bells of Ireland"]))
   expect needs_text(sheet, needs(sheet, "5 gladiolus, 1 bell of Ireland"))
     == "5 Gladioli, 1 Bells of Ireland"
 }
@@ -97,7 +88,7 @@ test "whichever way a flower is on the sheet, it's found both ways, and no other
     singulars_and_plurals.map(names => Str(names.1)),
   )
 
-  sheet = sheet_of(saved)
+  sheet = sheet_of(named(saved))
   for index, (singular, plural) in singulars_and_plurals {
     expect needs(sheet, "1 {singular} or {plural}")[0].choices == [index]
   }
@@ -106,7 +97,7 @@ test "whichever way a flower is on the sheet, it's found both ways, and no other
 test "no way of writing a flower's name can be given to a second flower" {
   (singular, plural) = each(singulars_and_plurals)
   (saved, typed) = each((singular, plural), (plural, singular), (singular, singular))
-  var sheet = sheet_of([saved.replace(" ", each(" ", "\u{a0}")), "Fern"])
+  var sheet = sheet_of(named([saved.replace(" ", each(" ", "\u{a0}")), "Fern"]))
   var form = each(forms.new_flower(sheet), forms.edit_flower(sheet, 1))
   for field, text in [typed.upper_ascii(), "10", "5"] { form.fields[field].text = text }
 
@@ -158,7 +149,7 @@ test "a name finds its own flower, or else a plain plural, or else any twin, and
 ) {
   names = draw_names(seed, each("_", "_ _", "_ of _", "_ _ of the _", "_ of _ of _", "of _ of _"))
   saved = names[..names.size.ceil_div(2)]
-  sheet = sheet_of(saved.map(name => Str(name)))
+  sheet = sheet_of(named(saved.map(name => Str(name))))
   for typed in names {
     found = find_flower(sheet, flower_name(typed)).map(index => saved[index])
     expect (found is not none) == saved.any(name => is_twin(typed, name, false))

@@ -1,9 +1,8 @@
+import ./builders { need, pick }
+
 const rose = 0
 const tulip = 1
 const lily = 2
-
-fn need(stems: Size, choices: [Size]) -> Need { Need { stems, choices } }
-fn pick(flower: Size, stems: Size) -> Pick { Pick { flower, stems } }
 
 test "a substitute only makes up what's missing" {
   expect share([9, 9], [need(5, [rose, tulip])]) == [[pick(rose, 5)]]

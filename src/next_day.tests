@@ -1,42 +1,34 @@
 // Starts the next day from the screen, while some of the bench list has a warning.
 import ./allocation { Outcome }
 import ./app { App }
-import ./entry
+import ./builders { add, sheet_of, sold_out }
 import ./flower { Flower }
 import ./model
-import ./money { Price }
 import ./report
 import ./screen { type_keys, warnings_under }
-import ./sheet { Buying, Kind, Recipe, Sheet }
+import ./sheet { Buying, Recipe, Sheet }
 
 const white_rose = 0
 const peony = 1
 const tulip = 2
 
-fn add(edit sheet: Sheet, kind: Kind, name: Str, price: Price, stems: Str) {
-  recipe = Recipe { name, price, needs: entry.needs(sheet, stems) }
-  sheet.insert_recipe(kind, sheet.recipes(kind).size, recipe)
-}
-
 // The roses are sold out, and the bride can only have hers once the peonies are bought.
 fn waiting_bride() -> Sheet {
-  var sheet = Sheet.new()
-  roses = Flower { name: "White rose", bunch_size: 10, price: 20, cooler: 10, is_sold_out: true }
-  sheet.put_flower(white_rose, roses)
-  sheet.put_flower(peony, Flower { name: "Peony", bunch_size: 5, price: 25 })
-  add(edit sheet, :order, "Bridal", 180, "10 White rose, 5 Peony")
+  peonies = Flower { name: "Peony", bunch_size: 5, price: 25 }
+  var sheet = sheet_of([sold_out("White rose", 10), peonies])
+  add(edit sheet, :order, "Bridal", "10 White rose, 5 Peony", price: 180)
   sheet
 }
 
 fn with_cafe(take sheet: Sheet) -> Sheet {
-  add(edit sheet, :order, "Cafe", 40, "10 White rose")
+  add(edit sheet, :order, "Cafe", "10 White rose", price: 40)
   sheet
 }
 
 fn with_bouquets(take sheet: Sheet) -> Sheet {
   sheet.put_flower(tulip, Flower { name: "Tulip", bunch_size: 10, price: 8, cooler: 7 })
-  add(edit sheet, :bouquet, "Posy", 15, "5 White rose")
-  add(edit sheet, :bouquet, "Jam jar", 9, "3 Tulip")
+  add(edit sheet, :bouquet, "Posy", "5 White rose", price: 15)
+  add(edit sheet, :bouquet, "Jam jar", "3 Tulip", price: 9)
   sheet
 }
 
@@ -81,7 +73,7 @@ test "the day doesn't end if the cooler can't hold the stems that are kept back"
     flower.set_bought(1)
   })
 
-  add(edit sheet, :order, "Arch", 900, "99990 White rose, 5 Peony")
+  add(edit sheet, :order, "Arch", "99990 White rose, 5 Peony", price: 900)
   sheet.swap_recipes(:order, 1, 2)
   var state = App(sheet)
   expect type_keys(edit state, "4ny").contains("can't put over 99,999 White rose in the cooler.")

@@ -1,31 +1,17 @@
 // Orders that could be made now, but of other stems than they get once the list is bought.
 import ./app { App }
-import ./entry
-import ./flower { Flower, Stems }
+import ./builders { add, on_sale, sheet_of, sold_out }
+import ./flower { Stems }
 import ./model
 import ./plan { Plan }
 import ./report
 import ./screen { type_keys, warnings_under }
-import ./sheet { Buying, Kind, Pieces, Recipe, Sheet }
+import ./sheet { Buying, Sheet }
 
 const other_stems = "    it gets other stems once the list is bought"
 
-fn market(cooler: [(Str, Stems)]) -> Sheet {
-  var sheet = Sheet.new()
-  for index, (name, stems) in cooler {
-    sheet.put_flower(index, Flower { name, bunch_size: 10, price: 20, cooler: stems })
-  }
-
-  sheet
-}
-
-fn add(edit sheet: Sheet, kind: Kind, name: Str, stems: Str, pieces: Pieces = 1) {
-  recipe = Recipe { name, price: 100, needs: entry.needs(sheet, stems), pieces, fewest: 1 }
-  sheet.insert_recipe(kind, sheet.recipes(kind).size, recipe)
-}
-
 fn bridal() -> Sheet {
-  var sheet = market([("Rose", 0), ("Lisianthus", 10)])
+  var sheet = sheet_of([on_sale("Rose"), on_sale("Lisianthus", 10)])
   add(edit sheet, :order, "Bridal", "10 Rose or Lisianthus")
   sheet
 }
@@ -69,8 +55,8 @@ test "it has no warning once the roses are bought, sold out or off the list" {
 
 test "two of four centres only have the warning if they're of the substitute" {
   (roses, listed, is_warned) = each((10, 1, false), (0, 2, true))
-  var sheet = market([("Rose", roses), ("Lisianthus", 10 - roses)])
-  add(edit sheet, :order, "Centres", "5 Rose or Lisianthus", 4)
+  var sheet = sheet_of([on_sale("Rose", roses), on_sale("Lisianthus", 10 - roses)])
+  add(edit sheet, :order, "Centres", "5 Rose or Lisianthus", pieces: 4, fewest: 1)
   expect Plan(sheet).after_list.bunches == [listed, 0]
   expect bench_text(sheet).contains("1. Centres, 2 of 4: sells")
   expect warnings("ORDERS TO MAKE", sheet) == [is_warned]
@@ -79,8 +65,7 @@ test "two of four centres only have the warning if they're of the substitute" {
 
 // The lisianthus is sold out, and the arch can only have its ten once the peonies are bought.
 fn bridal_below_arch(lisianthus: Stems) -> Sheet {
-  var sheet = market([("Rose", 0), ("Lisianthus", lisianthus), ("Peony", 0)])
-  sheet.change_flower(1, flower => flower.is_sold_out = true)
+  var sheet = sheet_of([on_sale("Rose"), sold_out("Lisianthus", lisianthus), on_sale("Peony")])
   add(edit sheet, :order, "Arch", "10 Lisianthus, 5 Peony")
   add(edit sheet, :order, "Bridal", "10 Rose or Lisianthus")
   sheet
@@ -101,13 +86,10 @@ test "a shop bouquet may have spare stems, if there are enough for the bride to 
 
 // Making a pew of tulips now would leave a rose for the place of the ruscus.
 test "a shop bouquet doesn't get the stems that are promised to an order that's kept back" {
-  var sheet = market([("Rose", 0), ("Tulip", 5), ("Fern", 2), ("Ruscus", 1)])
-  for row in 1..4 {
-    sheet.change_flower(row, flower => flower.is_sold_out = true)
-  }
-
+  var sheet =
+    sheet_of([on_sale("Rose"), sold_out("Tulip", 5), sold_out("Fern", 2), sold_out("Ruscus", 1)])
   sheet.buying = :cheapest
-  add(edit sheet, :order, "Pews", "5 Rose or Tulip, 2 Fern or Rose or Ruscus", 2)
+  add(edit sheet, :order, "Pews", "5 Rose or Tulip, 2 Fern or Rose or Ruscus", pieces: 2, fewest: 1)
   add(edit sheet, :bouquet, "Sprig", "1 Ruscus")
   expect Plan(sheet).after_list.orders.outcomes[0].stems_of(3) == 1
   expect bench_text(sheet).contains(other_stems) and warnings("SHOP BOUQUETS", sheet) == [true]

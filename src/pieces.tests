@@ -1,9 +1,8 @@
 import random
+import ./builders { pick }
 
 const rose = 0
 const tulip = 1
-
-fn pick(flower: Size, stems: Size) -> Pick { Pick { flower, stems } }
 
 test "the first pieces get the odd stems of the flower that was asked for" {
   expect deal([[pick(rose, 4), pick(tulip, 5)]], 3) == [

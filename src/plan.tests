@@ -1,4 +1,4 @@
-import ./entry
+import ./builders { add, sheet_of }
 import ./model { Lines, Stall }
 import ./sample
 import ./sheet { Buying, Kind }
@@ -47,9 +47,8 @@ test "following the list, a bunch at a time, makes the orders that it promised" 
   orders: [Lines?; 6],
   buying: Buying,
 ) {
-  var sheet = Sheet.new()
+  var sheet = sheet_of(model.flowers(stalls))
   sheet.buying = buying
-  for index, flower in model.flowers(stalls) { sheet.put_flower(index, flower) }
   for lines in orders.filter_map(order => order) {
     sheet.insert_recipe(:order, 0, Recipe { name: "Order", price: 9, needs: lines.needs() })
   }
@@ -111,13 +110,8 @@ const roses_in_the_middle: List<Text> = [
 ]
 
 fn scarce_morning(kind: Kind, recipes: [Text]) -> Sheet {
-  var sheet = Sheet.new()
-  for index, flower in scarce_flowers { sheet.put_flower(index, flower) }
-  for index, stems in recipes {
-    recipe = Recipe { name: "Recipe {index}", price: 100, needs: entry.needs(sheet, stems) }
-    sheet.insert_recipe(kind, index, recipe)
-  }
-
+  var sheet = sheet_of(scarce_flowers)
+  for index, stems in recipes { add(edit sheet, kind, "Recipe {index}", stems) }
   sheet
 }
 

@@ -1,4 +1,5 @@
 import json
+import ./builders { add, on_sale, sheet_of }
 import ./model
 import ./sample
 import ./screen { warnings_under }
@@ -98,15 +99,10 @@ test "an order that will lose its stems has a warning" {
 
 // The roses are sold out, and the bride can only have hers once the peonies are bought.
 fn bride_waiting_for_peonies(kind: Kind) -> Sheet {
-  var sheet = Sheet.new()
-  sheet.put_flower(0, Flower { name: "Rose", bunch_size: 10, price: 5, cooler: 10, supply: 0 })
-  sheet.put_flower(1, Flower { name: "Tulip", bunch_size: 10, price: 5 })
-  sheet.put_flower(2, Flower { name: "Peony", bunch_size: 10, price: 5 })
-
-  cafe = Recipe { name: "Cafe", price: 20, needs: entry.needs(sheet, "10 roses or tulips") }
-  bridal = Recipe { name: "Bridal", price: 100, needs: entry.needs(sheet, "10 roses, 5 peonies") }
-  sheet.insert_recipe(kind, 0, cafe)
-  sheet.insert_recipe(:order, 0, bridal)
+  roses = Flower { ..on_sale("Rose", 10), supply: 0 }
+  var sheet = sheet_of([roses, on_sale("Tulip"), on_sale("Peony")])
+  add(edit sheet, :order, "Bridal", "10 roses, 5 peonies")
+  add(edit sheet, kind, "Cafe", "10 roses or tulips", price: 20)
   sheet
 }
 

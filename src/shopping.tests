@@ -1,13 +1,12 @@
 import random
+import ./builders { need }
 import ./model { Left, Line, Stall }
 import ./money { Price }
 
 const rose = 0
 const tulip = 1
 
-fn need(stems: Size, choices: [Size]) -> Need { Need { stems, choices } }
-
-fn market(rose_price: Price, tulip_price: Price) -> List<Flower> {
+fn roses_and_tulips(rose_price: Price, tulip_price: Price) -> List<Flower> {
   [
     Flower { name: "Rose", bunch_size: 10, price: rose_price },
     Flower { name: "Tulip", bunch_size: 50, price: tulip_price },
@@ -15,7 +14,7 @@ fn market(rose_price: Price, tulip_price: Price) -> List<Flower> {
 }
 
 test "stems are pooled across orders, less the cooler, before they're rounded" {
-  var flowers = market(20, 50)
+  var flowers = roses_and_tulips(20, 50)
   needs = [need(7, [rose]), need(7, [rose]), need(7, [rose])]
   expect lists(flowers, needs).first_choice == [3, 0]
 
@@ -24,16 +23,16 @@ test "stems are pooled across orders, less the cooler, before they're rounded" {
 }
 
 test "cheap tulips stand in for roses only on the cheapest list" {
-  expect lists(market(20, 25), [need(40, [rose, tulip])])
+  expect lists(roses_and_tulips(20, 25), [need(40, [rose, tulip])])
     == Lists { first_choice: [4, 0], cheapest: [0, 1] }
 }
 
 test "a cheap stem in a big bunch isn't always a bargain" {
-  expect lists(market(20, 25), [need(3, [tulip, rose])]).cheapest == [1, 0]
+  expect lists(roses_and_tulips(20, 25), [need(3, [tulip, rose])]).cheapest == [1, 0]
 }
 
 test "when roses run low, substitutes make up the rest" {
-  var flowers = market(20, 90)
+  var flowers = roses_and_tulips(20, 90)
   flowers[rose].set_left(1)
   expect lists(flowers, [need(25, [rose, tulip])])
     == Lists { first_choice: [1, 1], cheapest: [0, 1] }
@@ -43,7 +42,8 @@ test "when roses run low, substitutes make up the rest" {
 }
 
 test "free flowers are only listed as they're needed" {
-  expect lists(market(0, 0), [need(11, [rose])]) == Lists { first_choice: [2, 0], cheapest: [2, 0] }
+  expect lists(roses_and_tulips(0, 0), [need(11, [rose])])
+    == Lists { first_choice: [2, 0], cheapest: [2, 0] }
 }
 
 test "no list is cheaper" (stalls: [Stall; 3], left: [Left; 3], lines: [Line; 5]) {

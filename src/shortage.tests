@@ -1,30 +1,13 @@
 // What an order is said to lack, on its row, in its details and on the bench list.
 import ./app { App }
+import ./builders { add, on_sale, sheet_of, sold_out }
 import ./entry
-import ./flower { Flower, Stems }
 import ./model
 import ./needs { Need }
 import ./plan { Plan }
 import ./report { Line }
 import ./screen { down, type_keys }
 import ./sheet { Recipe, Sheet }
-
-const tulip = 1
-
-// Each flower has its name and its stems in the cooler, and is sold out.
-fn sold_out(flowers: [(Str, Stems)], orders: [(Str, Str)]) -> Sheet {
-  var sheet = Sheet.new()
-  for index, (name, cooler) in flowers {
-    sheet.put_flower(index, Flower { name, bunch_size: 10, price: 20, cooler, is_sold_out: true })
-  }
-
-  for index, (name, stems) in orders {
-    recipe = Recipe { name, price: 100, needs: entry.needs(sheet, stems) }
-    sheet.insert_recipe(:order, index, recipe)
-  }
-
-  sheet
-}
 
 // The screen after these keys, with each run of spaces as one.
 fn screen_after(sheet: Sheet, keys: Str) -> Text {
@@ -33,7 +16,10 @@ fn screen_after(sheet: Sheet, keys: Str) -> Text {
 }
 
 fn hotel_and_bridal() -> Sheet {
-  sold_out([("Rose", 3), ("Tulip", 7)], [("Hotel", "10 Rose or Tulip"), ("Bridal", "10 Rose")])
+  var sheet = sheet_of([sold_out("Rose", 3), sold_out("Tulip", 7)])
+  add(edit sheet, :order, "Hotel", "10 Rose or Tulip")
+  add(edit sheet, :order, "Bridal", "10 Rose")
+  sheet
 }
 
 test "a bride who only allows roses is only short of roses" {
@@ -54,15 +40,15 @@ test "each line lacks its own flowers, and lines that allow the same ones are ad
     (0, "2 Tulip or Rose, 1 Rose, 3 Rose or Tulip", "1 Rose, 5 Rose or Tulip", "1 Rose"),
   )
 
-  var sheet = sold_out([("Rose", roses), ("Tulip", 0)], [("Bridal", stems)])
-  sheet.change_flower(tulip, flower => flower.is_sold_out = false)
+  var sheet = sheet_of([sold_out("Rose", roses), on_sale("Tulip")])
+  add(edit sheet, :order, "Bridal", stems)
   expect screen_after(sheet, "4").contains("│ short of {on_bench} │")
   expect screen_after(sheet, "1").contains("short: needs {on_row} 100.00")
 }
 
 test "lines with as many choices are filled as typed, and only then added together" {
-  stems = "2 Rose or Tulip, 4 Iris or Tulip, 3 Tulip or Rose"
-  sheet = sold_out([("Rose", 0), ("Tulip", 5), ("Iris", 0)], [("Arch", stems)])
+  var sheet = sheet_of([sold_out("Rose"), sold_out("Tulip", 5), sold_out("Iris")])
+  add(edit sheet, :order, "Arch", "2 Rose or Tulip, 4 Iris or Tulip, 3 Tulip or Rose")
   expect screen_after(sheet, "4").contains("│ short of 3 Rose or Tulip, 1 Tulip or Iris │")
 }
 
@@ -157,20 +143,23 @@ test "an order lacks what's left after filling its lines a stem at a time" (seed
 }
 
 test "a flower that a file names twice in a line counts as one choice" {
-  var sheet = sold_out([("Rose", 5), ("Tulip", 0)], [])
+  var sheet = sheet_of([sold_out("Rose", 5), sold_out("Tulip")])
   needs = [Need { stems: 5, choices: [1, 0] }, Need { stems: 6, choices: [0, 0] }]
   sheet.insert_recipe(:order, 0, Recipe { name: "Arch", price: 9, needs })
   expect screen_after(sheet, "4").contains("│ short of 1 Rose, 5 Rose or Tulip │")
 }
 
 test "a shortage of several parts takes the room that the names leave on its row" {
-  sheet = sold_out([("Rose", 0), ("Tulip", 0)], [("Bridal", "2 Tulip or Rose, 18 Rose")])
+  var sheet = sheet_of([sold_out("Rose"), sold_out("Tulip")])
+  add(edit sheet, :order, "Bridal", "2 Tulip or Rose, 18 Rose")
   expect screen_after(sheet, each("1", "2")).contains("needs 18 Rose, 2 Rose or Tulip 100.00")
 }
 
 test "a shortage that's too long for one row is wrapped in the details and on the bench list" {
   stems = "18 White garden rose, 2 White garden rose or Lisianthus, 7 Lisianthus or Ranunculus"
-  flowers: List<(Str, Stems)> = [("White garden rose", 0), ("Lisianthus", 0), ("Ranunculus", 0)]
-  screen = screen_after(sold_out(flowers, [("Bridal", stems)]), each("2", "4"))
+  var sheet =
+    sheet_of([sold_out("White garden rose"), sold_out("Lisianthus"), sold_out("Ranunculus")])
+  add(edit sheet, :order, "Bridal", stems)
+  screen = screen_after(sheet, each("2", "4"))
   expect screen.replace(" │\n│", "").contains("short of {stems}")
 }

@@ -2,46 +2,39 @@
 import json
 import random
 import ./app { App }
-import ./entry
+import ./builders { add, on_sale, sheet_of }
 import ./flower { Bunches, Flower, Stems }
 import ./model
-import ./money { Money, Price }
+import ./money { Money }
 import ./plan { Plan, Status }
 import ./report
 import ./sample
 import ./screen { down, type_keys }
-import ./sheet { Buying, Kind, Recipe, Sheet }
+import ./sheet { Buying, Sheet }
 import ./sheet_file
 
 const clear = "\x15"
 
-fn add(edit sheet: Sheet, kind: Kind, name: Str, price: Price, stems: Str) {
-  recipe = Recipe { name, price, needs: entry.needs(sheet, stems) }
-  sheet.insert_recipe(kind, sheet.recipes(kind).size, recipe)
-}
-
 fn roses(cooler: Stems = 0, bought: Bunches = 0) -> Sheet {
-  var sheet = Sheet.new(), rose = Flower { name: "Rose", bunch_size: 10, price: 20, cooler }
+  var rose = on_sale("Rose", cooler)
   rose.set_bought(bought)
-  sheet.put_flower(0, rose)
-  sheet
+  sheet_of([rose])
 }
 
 // She has bought the list, which is 2 Rose, and is still following it.
 fn bridal_and_cafe(supply: Bunches? = none) -> Sheet {
   var sheet = roses()
   sheet.change_flower(0, rose => rose.supply = supply)
-  add(edit sheet, :order, "Bridal", 100, "10 Rose")
-  add(edit sheet, :order, "Cafe", 30, "6 Rose")
+  add(edit sheet, :order, "Bridal", "10 Rose")
+  add(edit sheet, :order, "Cafe", "6 Rose", price: 30)
   var state = App(sheet)
   state.buy_as_listed(0)
   state.sheet.value
 }
 
 fn jam_jars() -> Sheet {
-  var sheet = Sheet.new()
-  sheet.put_flower(0, Flower { name: "Tulip", bunch_size: 10, price: 8, cooler: 14 })
-  add(edit sheet, :bouquet, "Jam jar", 9, "3 Tulip")
+  var sheet = sheet_of([Flower { name: "Tulip", bunch_size: 10, price: 8, cooler: 14 }])
+  add(edit sheet, :bouquet, "Jam jar", "3 Tulip", price: 9)
   sheet
 }
 

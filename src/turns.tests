@@ -1,10 +1,9 @@
+import ./builders { need, pick }
+
 const rose = 0
 const tulip = 1
 const lily = 2
 const iris = 3
-
-fn need(stems: Size, choices: [Size]) -> Need { Need { stems, choices } }
-fn pick(flower: Size, stems: Size) -> Pick { Pick { flower, stems } }
 
 test "spare stems of a first choice are taken, and the substitutes go back" {
   expect take_turns([4, 9, 9], [need(5, [rose, tulip, lily])], [[pick(tulip, 2), pick(lily, 3)]])

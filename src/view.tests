@@ -1,3 +1,4 @@
+import ./builders { add, named, sheet_of }
 import ./entry
 import ./money { Money, Price }
 import ./screen { down, type_keys }
@@ -197,10 +198,8 @@ test "a shop bouquet that's lowered gives up its stems to the one above" {
 
 // One order and one shop bouquet, each of a stem that's sold singly.
 fn single_stems(cost: Price, sells_for: Price) -> App {
-  var sheet = Sheet.new()
-  sheet.put_flower(0, Flower { name: "Orchid", bunch_size: 1, price: cost })
-  recipe = Recipe { name: "Arch", price: sells_for, needs: entry.needs(sheet, "1 orchid") }
-  for kind in Kind.all { sheet.insert_recipe(kind, 0, recipe) }
+  var sheet = sheet_of([Flower { name: "Orchid", bunch_size: 1, price: cost }])
+  for kind in Kind.all { add(edit sheet, kind, "Arch", "1 orchid", price: sells_for) }
   App(sheet)
 }
 
@@ -234,31 +233,25 @@ test "the totals go on to a second row if they have to" {
   expect type_keys(edit state, "3").words().has("-900,000.00")
 }
 
-fn with_flowers(names: [Str]) -> App {
-  var sheet = Sheet.new()
-  for index, name in names {
-    sheet.put_flower(index, Flower { name, bunch_size: 10, price: 5 })
-  }
-
-  App(sheet)
-}
-
 test "Roses can't join Rose, as a new flower or by renaming another" {
-  var state = with_flowers(["Rose", "Tulip"])
+  var state = App(sheet_of(named(["Rose", "Tulip"])))
   keys = each("aRoses\r10\r5\r\r", "{down}e{clear}roses\r\r\r\r")
   expect type_keys(edit state, keys).contains("Rose is already on the sheet.")
   expect state.revision == 0
 }
 
 test "Rose itself can become Roses, and Spray rose is another flower" {
-  var state = with_flowers(["Rose", "Tulip"])
+  var state = App(sheet_of(named(["Rose", "Tulip"])))
   _ = type_keys(edit state, "aSpray rose\r10\r5\r\r\x1b[He{clear}Roses\r\r\r\r")
   expect state.sheet.flowers.map(flower => flower.name) == ["Roses", "Tulip", "Spray rose"]
 }
 
 test "if a sheet already has both, either can be changed in its form" {
-  var state =
-    with_flowers(each(["Rose", "Roses"], ["Gladiolus", "Gladioli"], ["Tea rose", "Tea\u{a0}rose"]))
+  var state = App(
+    sheet_of(
+      named(each(["Rose", "Roses"], ["Gladiolus", "Gladioli"], ["Tea rose", "Tea\u{a0}rose"]))
+    )
+  )
   _ = type_keys(edit state, "e\r\r{clear}7\r\r{down}e\r\r{clear}8\r\r")
   expect state.sheet.flowers.map(flower => flower.price) == [7, 8]
 }
@@ -278,7 +271,8 @@ test "however much a key changes the plan, saying so takes no rows from the tabl
 }
 
 fn with_twelve_of_each() -> App {
-  var state = with_flowers(["Lily of the valley", "Gladiolus", "Bird of paradise", "Narcissus"])
+  var state =
+    App(sheet_of(named(["Lily of the valley", "Gladiolus", "Bird of paradise", "Narcissus"])))
   _ = type_keys(edit state, "c12\r{down}".repeat(4))
   state
 }

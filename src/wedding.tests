@@ -1,11 +1,10 @@
 // Orders of several pieces, from the plan to the screen and the next day.
 import json
 import ./app { App }
-import ./entry
+import ./builders { add, on_sale, sheet_of, sold_out }
 import ./flower { Flower }
 import ./forms
 import ./model
-import ./money { Price }
 import ./plan { Plan }
 import ./report
 import ./screen { type_keys, warnings_under }
@@ -13,44 +12,28 @@ import ./sheet { Pieces, Recipe, Sheet }
 import ./sheet_file
 
 const rose = 0
-const eucalyptus = 1
 
-fn add(
-  edit sheet: Sheet,
-  name: Str,
-  price: Price,
-  stems: Str,
-  pieces: Pieces = 1,
-  fewest: Pieces? = none,
-) {
-  recipe = Recipe { name, price, needs: entry.needs(sheet, stems), pieces, fewest }
-  sheet.insert_recipe(:order, sheet.orders.size, recipe)
-}
-
-fn market() -> Sheet {
-  var sheet = Sheet.new()
-  sheet.put_flower(rose, Flower { name: "Rose", bunch_size: 10, price: 20 })
-  sheet.put_flower(eucalyptus, Flower { name: "Eucalyptus", bunch_size: 15, price: 7.50 })
-  sheet
+fn no_orders() -> Sheet {
+  sheet_of([on_sale("Rose"), Flower { name: "Eucalyptus", bunch_size: 15, price: 7.50 }])
 }
 
 fn centres(fewest: Pieces? = none) -> Sheet {
-  var sheet = market()
-  add(edit sheet, "Centres", 35, "5 Rose, 2 Eucalyptus", 12, fewest)
+  var sheet = no_orders()
+  add(edit sheet, :order, "Centres", "5 Rose, 2 Eucalyptus", price: 35, pieces: 12, fewest: fewest)
   sheet
 }
 
 fn scarce_centres(fewest: Pieces?) -> Sheet {
   var sheet = centres(fewest)
   sheet.change_flower(rose, flower => flower.set_left(4))
-  add(edit sheet, "Cafe", 30, "6 Rose")
+  add(edit sheet, :order, "Cafe", "6 Rose", price: 30)
   sheet
 }
 
 fn jars(fewest: Pieces?) -> Sheet {
-  var sheet = market()
+  var sheet = no_orders()
   sheet.change_flower(rose, flower => flower.cooler = 20)
-  add(edit sheet, "Jars", 15, "5 Rose", 12, fewest)
+  add(edit sheet, :order, "Jars", "5 Rose", price: 15, pieces: 12, fewest: fewest)
   sheet
 }
 
@@ -58,7 +41,7 @@ fn jars_below_bridal() -> Sheet {
   var sheet = jars(1)
   sheet.change_flower(rose, flower => flower.set_left(0))
   sheet.put_flower(2, Flower { name: "Peony", bunch_size: 5, price: 25 })
-  add(edit sheet, "Bridal", 180, "10 Rose, 5 Peony")
+  add(edit sheet, :order, "Bridal", "10 Rose, 5 Peony", price: 180)
   sheet.swap_recipes(:order, 0, 1)
   sheet
 }
@@ -177,13 +160,16 @@ test "a partly made order is also among those that can't be finished" {
 }
 
 test "the bridesmaids share the roses, on the bench list and in the details" {
-  var sheet = Sheet.new()
   stock = [("Rose", 14), ("Lisianthus", 20), ("Eucalyptus", 3), ("Ruscus", 5)]
-  for index, (name, cooler) in stock {
-    sheet.put_flower(index, Flower { name, bunch_size: 10, price: 9, cooler, is_sold_out: true })
-  }
-
-  add(edit sheet, "Maids", 60, "6 Rose or Lisianthus, 2 Eucalyptus or Ruscus", 4)
+  var sheet = sheet_of(stock.map(((name, cooler)) => sold_out(name, cooler)))
+  add(
+    edit sheet,
+    :order,
+    "Maids",
+    "6 Rose or Lisianthus, 2 Eucalyptus or Ruscus",
+    price: 60,
+    pieces: 4,
+  )
   maids = """
       2 like this:
         4 Rose + 2 Lisianthus (for Rose)
@@ -247,10 +233,10 @@ test "a status takes the room that the names leave" {
 }
 
 test "the market lists a partly made order before those that are whole" {
-  var sheet = market()
+  var sheet = no_orders()
   sheet.change_flower(rose, flower => flower.set_left(4))
-  for _ in 0..30 { add(edit sheet, "Garland", 9, "1 Eucalyptus") }
-  add(edit sheet, "Centres", 35, "5 Rose", 12, 8)
+  for _ in 0..30 { add(edit sheet, :order, "Garland", "1 Eucalyptus", price: 9) }
+  add(edit sheet, :order, "Centres", "5 Rose", price: 35, pieces: 12, fewest: 8)
   expect screen_after(sheet, "1").contains("31 Centres to buy, 8 of 12")
 }
 
@@ -265,16 +251,9 @@ fn warnings(heading: Str, sheet: Sheet) -> List<Bool> {
 }
 
 fn pews() -> Sheet {
-  var sheet = market()
-  sheet.put_flower(2, Flower {
-    name: "Tulip",
-    bunch_size: 10,
-    price: 9,
-    cooler: 10,
-    is_sold_out: true,
-  })
-
-  add(edit sheet, "Pews", 25, "5 Rose or Tulip, 5 Tulip", 2, 1)
+  var sheet = no_orders()
+  sheet.put_flower(2, sold_out("Tulip", 10))
+  add(edit sheet, :order, "Pews", "5 Rose or Tulip, 5 Tulip", price: 25, pieces: 2, fewest: 1)
   sheet
 }
 
@@ -307,12 +286,11 @@ test "four jars have no warning, until a higher order will take their roses" {
 
 // The first pew takes the tulips that the second was to have, which can have the spare ruscus.
 fn pews_with_ruscus(stems: Str) -> Sheet {
-  var sheet = market()
+  var sheet = no_orders()
   sheet.put_flower(2, Flower { name: "Tulip", bunch_size: 10, price: 9, cooler: 10, supply: 0 })
   sheet.put_flower(3, Flower { name: "Ruscus", bunch_size: 10, price: 9, cooler: 5, supply: 0 })
-  add(edit sheet, "Pews", 25, stems, 2, 1)
-  posy = Recipe { name: "Posy", price: 9, needs: entry.needs(sheet, "5 Ruscus") }
-  sheet.insert_recipe(:bouquet, 0, posy)
+  add(edit sheet, :order, "Pews", stems, price: 25, pieces: 2, fewest: 1)
+  add(edit sheet, :bouquet, "Posy", "5 Ruscus", price: 9)
   sheet
 }
 
@@ -385,15 +363,15 @@ test "however many days an order takes, each piece is made once" (sent: [model.L
 
 test "both numbers are typed after the stems, and a copy keeps them" {
   (typed, wanted) = each(("12\r8", "12 8"), ("12\r", "12 0"), ("\r", "1 0"), (" \r1", "1 1"))
-  var state = App(market())
+  var state = App(no_orders())
   _ = type_keys(edit state, "2aCentres\r35\r5 roses\r{typed}\rc")
   expect numbers(state) == ["Centres {wanted}", "Centres {wanted}"]
 }
 
 test "only an order's form has them" {
   for label in ["How many", "Fewest they'll take"] {
-    expect screen_after(market(), "2a").contains(label)
-    expect not screen_after(market(), "3a").contains(label)
+    expect screen_after(no_orders(), "2a").contains(label)
+    expect not screen_after(no_orders(), "3a").contains(label)
   }
 }
 
@@ -409,7 +387,7 @@ test "a number that's out of range is refused at its field" {
     ("1 Eucalyptus, 50000 Rose", "2", "1", "Stems or substitutes"),
   )
 
-  var state = App(market()), form = forms.new_recipe(market(), :order)
+  var state = App(no_orders()), form = forms.new_recipe(no_orders(), :order)
   for field, text in ["Centres", "35", stems, pieces, fewest] { form.fields[field].text = text }
   state.open(form)
   expect state.submit_form().map(field => form.fields[field].label) == label
@@ -417,13 +395,13 @@ test "a number that's out of range is refused at its field" {
 }
 
 test "a line may have just 99,999 stems over its pieces, and the form says so" {
-  expect screen_after(market(), "2aArch\r9\r33333 Rose\r3\r\r").contains("Saved Arch.")
-  expect screen_after(market(), "2aArch\r9\r101 Rose\r999\r\r")
+  expect screen_after(no_orders(), "2aArch\r9\r33333 Rose\r3\r\r").contains("Saved Arch.")
+  expect screen_after(no_orders(), "2aArch\r9\r101 Rose\r999\r\r")
     .contains(`999 pieces of "101 Rose" are over 99,999 stems in all.`)
 }
 
 test "the largest order is saved, and its amounts are shown in full" {
-  var state = App(market())
+  var state = App(no_orders())
   _ = type_keys(edit state, "2aGala\r1000000\r100 Rose\r999\r\r")
   row = "1 Gala to buy, 999 of 999 999,000,000.00 998,800,200.00"
   expect screen_after(state.sheet, "1").contains("· 9990 199,800.00 ·")
@@ -436,7 +414,7 @@ test "the largest order is saved, and its amounts are shown in full" {
 }
 
 test "the help explains the numbers, and all of it is on the screen" {
-  screen = screen_after(market(), "?")
+  screen = screen_after(no_orders(), "?")
   for text in ["How many An order's", "Fewest If fewer", "8 of 12 Pieces", "Esc closes this"] {
     expect screen.contains(text)
   }
