@@ -3,6 +3,7 @@ import ./entry
 import ./flower { Flower, Stems }
 import ./money { Price }
 import ./needs { Need, Pick }
+import ./plan { Plan }
 import ./sheet { Kind, Pieces, Recipe, Sheet }
 
 pub fn need(stems: Size, choices: [Size]) -> Need { Need { stems, choices } }
@@ -39,3 +40,13 @@ pub fn add(
   recipe = Recipe { name, price, needs: entry.needs(sheet, stems), pieces, fewest }
   sheet.insert_recipe(kind, sheet.recipes(kind).size, recipe)
 }
+
+pub fn with_list_bought(take sheet: Sheet) -> Sheet {
+  for index, listed in Plan(sheet).after_list.bunches {
+    sheet.change_flower(index, flower => flower.set_bought(listed))
+  }
+
+  sheet
+}
+
+pub fn in_cooler(sheet: Sheet) -> List<Int> { sheet.flowers.map(flower => Int(flower.cooler)) }

@@ -2,9 +2,7 @@
 import ./app { App }
 import ./builders { add, on_sale, sheet_of }
 import ./model { Count, Left }
-import ./screen { type_keys }
-
-const clear = "\x15"
+import ./screen { clear, type_keys }
 
 fn bridal() -> App {
   var sheet = sheet_of([on_sale("Peony")])

@@ -1,12 +1,12 @@
 // Starts the next day from the screen, while some of the bench list has a warning.
 import ./allocation { Outcome }
 import ./app { App }
-import ./builders { add, sheet_of, sold_out }
+import ./builders { add, in_cooler, sheet_of, sold_out }
 import ./flower { Flower }
 import ./model
 import ./report
-import ./screen { type_keys, warnings_under }
-import ./sheet { Buying, Recipe, Sheet }
+import ./screen { rows_with_no_warning, type_keys, warnings }
+import ./sheet { Buying, Kind, Recipe, Sheet }
 
 const white_rose = 0
 const peony = 1
@@ -33,12 +33,11 @@ fn with_bouquets(take sheet: Sheet) -> Sheet {
 }
 
 fn orders(state: App) -> List<Text> { state.sheet.orders.map(order => Text(order.name)) }
-fn cooler(state: App) -> List<Int> { state.sheet.flowers.map(flower => Int(flower.cooler)) }
 
 test "an order that she was warned not to make stays, and its roses go in the cooler" {
   var state = App(with_cafe(waiting_bride()))
   screen = type_keys(edit state, "4ny")
-  expect orders(state) == ["Bridal", "Cafe"] and cooler(state) == [10, 0]
+  expect orders(state) == ["Bridal", "Cafe"] and in_cooler(state.sheet) == [10, 0]
   expect state.plan.after_list.bunches == [1, 1] and screen.contains("To buy 45.00")
 }
 
@@ -47,13 +46,13 @@ test "the same order counts as made once it has no warning" {
   state.toggle_sold_out(peony)
   expect not type_keys(edit state, "4n").contains("kept back")
   _ = type_keys(edit state, "y")
-  expect orders(state) == ["Bridal"] and cooler(state) == [0, 0]
+  expect orders(state) == ["Bridal"] and in_cooler(state.sheet) == [0, 0]
 }
 
 test "a batch of bouquets with a warning goes in the cooler, and one with none is made" {
   var state = App(with_bouquets(waiting_bride()))
   _ = type_keys(edit state, "4ny")
-  expect cooler(state) == [10, 0, 1] and state.plan.after_list.bunches == [0, 1, 0]
+  expect in_cooler(state.sheet) == [10, 0, 1] and state.plan.after_list.bunches == [0, 1, 0]
 }
 
 test "the question says how many orders and batches will be kept back" {
@@ -88,12 +87,12 @@ test "the next day has just the orders and stems that she has, if she heeds ever
   sheet.buying = buying
   sheet.change_flower(seed % 5, flower => flower.set_bought(1))
   var state = App(sheet)
-  (bench, lines) = (state.plan.bench, report.bench_list(sheet, state.plan))
+  bench = state.plan.bench
 
   var made = List<Outcome>(), waiting = List<Recipe>()
-  var warnings = warnings_under("ORDERS TO MAKE", lines)
+  cleared = rows_with_no_warning(sheet, :order)
   for index, order in sheet.orders {
-    if bench.makes(index) and not warnings.remove(0) {
+    if cleared.has(index) {
       made.push(bench.orders.outcomes[index])
       remaining = order.pieces - bench.pieces(index)
       if remaining > 0 {
@@ -104,24 +103,22 @@ test "the next day has just the orders and stems that she has, if she heeds ever
     }
   }
 
-  warnings = warnings_under("SHOP BOUQUETS", lines)
-  for index, count in bench.shop.counts() {
-    if count > 0 and not warnings.remove(0) { made.push(bench.shop.outcomes[index]) }
-  }
+  for row in rows_with_no_warning(sheet, :bouquet) { made.push(bench.shop.outcomes[row]) }
 
   state.start_next_day()
   expect state.sheet.orders == waiting
   for index, flower in sheet.flowers {
-    expect cooler(state)[index] == flower.in_hand() - made.sum(outcome => outcome.stems_of(index))
+    expect in_cooler(state.sheet)[index]
+      == flower.in_hand() - made.sum(outcome => outcome.stems_of(index))
   }
 }
 
 test "the question counts just the bench list's warnings" (seed: u32) {
   state = App(model.contested_sheet(seed, each(1, 3)))
-  (heading, noun) = each(("ORDERS TO MAKE", "order"), ("SHOP BOUQUETS", "batch"))
-  warnings = warnings_under(heading, report.bench_list(state.sheet, state.plan))
+  (kind, noun) = each((Kind.order, "order"), (Kind.bouquet, "batch"))
+  count = warnings(state.sheet, kind).count(is_warned => is_warned)
   question = report.kept_back(state.sheet, state.plan) else ""
   for told in 1..=5 {
-    expect question.contains(" {told} {noun}") == (told == warnings.count(is_warned => is_warned))
+    expect question.contains(" {told} {noun}") == (told == count)
   }
 }

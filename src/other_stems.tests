@@ -4,8 +4,7 @@ import ./builders { add, on_sale, sheet_of, sold_out }
 import ./flower { Stems }
 import ./model
 import ./plan { Plan }
-import ./report
-import ./screen { type_keys, warnings_under }
+import ./screen { bench_text, rows_with_no_warning, type_keys, warnings }
 import ./sheet { Buying, Sheet }
 
 const other_stems = "    it gets other stems once the list is bought"
@@ -14,14 +13,6 @@ fn bridal() -> Sheet {
   var sheet = sheet_of([on_sale("Rose"), on_sale("Lisianthus", 10)])
   add(edit sheet, :order, "Bridal", "10 Rose or Lisianthus")
   sheet
-}
-
-fn bench_text(sheet: Sheet) -> Text {
-  report.bench_list(sheet, Plan(sheet)).map(line => line.text).join("\n")
-}
-
-fn warnings(heading: Str, sheet: Sheet) -> List<Bool> {
-  warnings_under(heading, report.bench_list(sheet, Plan(sheet)))
 }
 
 test "a bouquet of lisianthus has a warning while the list buys roses for it" {
@@ -50,7 +41,7 @@ test "it has no warning once the roses are bought, sold out or off the list" {
   var state = App(bridal())
   _ = type_keys(edit state, keys)
   expect bench_text(state.sheet).contains("\n    {stems}\n\n")
-  expect warnings("ORDERS TO MAKE", state.sheet) == [false]
+  expect warnings(state.sheet, :order) == [false]
 }
 
 test "two of four centres only have the warning if they're of the substitute" {
@@ -59,7 +50,7 @@ test "two of four centres only have the warning if they're of the substitute" {
   add(edit sheet, :order, "Centres", "5 Rose or Lisianthus", pieces: 4, fewest: 1)
   expect Plan(sheet).after_list.bunches == [listed, 0]
   expect bench_text(sheet).contains("1. Centres, 2 of 4: sells")
-  expect warnings("ORDERS TO MAKE", sheet) == [is_warned]
+  expect warnings(sheet, :order) == [is_warned]
   expect bench_text(sheet).contains(other_stems) == is_warned
 }
 
@@ -81,7 +72,7 @@ test "a shop bouquet may have spare stems, if there are enough for the bride to 
   var sheet = bridal_below_arch(lisianthus)
   add(edit sheet, :bouquet, "Posy", "11 Lisianthus")
   expect bench_text(sheet).contains("(for Rose)\n{other_stems}\n\n")
-  expect warnings("SHOP BOUQUETS", sheet) == [is_warned]
+  expect warnings(sheet, :bouquet) == [is_warned]
 }
 
 // Making a pew of tulips now would leave a rose for the place of the ruscus.
@@ -92,7 +83,7 @@ test "a shop bouquet doesn't get the stems that are promised to an order that's 
   add(edit sheet, :order, "Pews", "5 Rose or Tulip, 2 Fern or Rose or Ruscus", pieces: 2, fewest: 1)
   add(edit sheet, :bouquet, "Sprig", "1 Ruscus")
   expect Plan(sheet).after_list.orders.outcomes[0].stems_of(3) == 1
-  expect bench_text(sheet).contains(other_stems) and warnings("SHOP BOUQUETS", sheet) == [true]
+  expect bench_text(sheet).contains(other_stems) and warnings(sheet, :bouquet) == [true]
 }
 
 test "the lower of two brides keeps the stronger warning, if both would leave the arch short" {
@@ -108,13 +99,13 @@ test "what she makes with no warning is still on the bench list once she has bou
 ) {
   var sheet = model.contested_sheet(seed, each(1, 3))
   sheet.buying = buying
-  var state = App(sheet), is_warned = warnings("ORDERS TO MAKE", sheet)
+  var state = App(sheet)
   for row in 0..sheet.flowers.size { state.buy_as_listed(row) }
 
-  for index, made in Plan(sheet).bench.orders.outcomes {
-    if made.count == 0 or is_warned.remove(0) { continue }
+  (before, after) = (Plan(sheet).bench.orders.outcomes, state.plan.bench.orders.outcomes)
+  for row in rows_with_no_warning(sheet, :order) {
     for flower in 0..sheet.flowers.size {
-      expect made.stems_of(flower) <= state.plan.bench.orders.outcomes[index].stems_of(flower)
+      expect before[row].stems_of(flower) <= after[row].stems_of(flower)
     }
   }
 }

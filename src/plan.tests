@@ -1,4 +1,4 @@
-import ./builders { add, sheet_of }
+import ./builders { add, sheet_of, with_list_bought }
 import ./model { Lines, Stall }
 import ./sample
 import ./sheet { Buying, Kind }
@@ -245,11 +245,8 @@ test "once the list is bought, each order has the most pieces that the market co
     accepted.extend(model.repeated(order.needs, count))
   }
 
-  for index, listed in plan.after_list.bunches {
-    sheet.change_flower(index, flower => flower.set_bought(listed))
-  }
-
-  expect Plan(sheet).bench == Outlook { ..plan.after_list, bunches: [0, 0, 0, 0, 0] }
+  expect Plan(with_list_bought(sheet)).bench
+    == Outlook { ..plan.after_list, bunches: [0, 0, 0, 0, 0] }
 }
 
 test "the first-choice list gets each line all that the whole market could" (seed: u32) {

@@ -1,13 +1,9 @@
 import json
-import ./builders { add, on_sale, sheet_of }
+import ./builders { add, on_sale, sheet_of, with_list_bought }
 import ./model
 import ./sample
-import ./screen { warnings_under }
+import ./screen { bench_text, rows_with_no_warning, warnings }
 import ./sheet { Buying }
-
-fn bench_text(sheet: Sheet) -> Text {
-  bench_list(sheet, Plan(sheet)).map(line => line.text).join("\n")
-}
 
 fn after_buying(bought: [Int]) -> Sheet {
   var sheet = sample.morning()
@@ -137,12 +133,12 @@ test "making all that has no warning, and then buying the list, breaks no promis
   var sheet = model.contested_sheet(seed, each(1, 3))
   sheet.buying = buying
   plan = Plan(sheet)
-  (bench, lines) = (plan.bench, bench_list(sheet, plan))
+  bench = plan.bench
 
   var made = List<Outcome>(), waiting = List<Need>()
-  var warnings = warnings_under("ORDERS TO MAKE", lines)
+  cleared = rows_with_no_warning(sheet, :order)
   for index, order in sheet.orders {
-    if bench.makes(index) and not warnings.remove(0) {
+    if cleared.has(index) {
       made.push(bench.orders.outcomes[index])
       waiting.append(
         model.repeated(order.needs, plan.after_list.pieces(index) - bench.pieces(index))
@@ -152,10 +148,7 @@ test "making all that has no warning, and then buying the list, breaks no promis
     }
   }
 
-  warnings = warnings_under("SHOP BOUQUETS", lines)
-  for index, count in bench.shop.counts() {
-    if count > 0 and not warnings.remove(0) { made.push(bench.shop.outcomes[index]) }
-  }
+  for row in rows_with_no_warning(sheet, :bouquet) { made.push(bench.shop.outcomes[row]) }
 
   left = List.filled_by(sheet.flowers.size, flower => {
     Size(plan.after_list.stock[flower] - made.sum(outcome => outcome.stems_of(flower)))
@@ -167,10 +160,5 @@ test "making all that has no warning, and then buying the list, breaks no promis
 test "nothing has to wait once the list is bought" (seed: u32, buying: Buying) {
   var sheet = model.contested_sheet(seed, each(1, 3))
   sheet.buying = buying
-  for index, listed in Plan(sheet).after_list.bunches {
-    sheet.change_flower(index, flower => flower.set_bought(listed))
-  }
-
-  lines = bench_list(sheet, Plan(sheet))
-  expect not warnings_under(each("ORDERS TO MAKE", "SHOP BOUQUETS"), lines).has(true)
+  expect not warnings(with_list_bought(sheet), each(Kind.all)).has(true)
 }

@@ -1,19 +1,12 @@
 // What an order is said to lack, on its row, in its details and on the bench list.
-import ./app { App }
 import ./builders { add, on_sale, sheet_of, sold_out }
 import ./entry
 import ./model
 import ./needs { Need }
 import ./plan { Plan }
 import ./report { Line }
-import ./screen { down, type_keys }
+import ./screen { down, screen_after }
 import ./sheet { Recipe, Sheet }
-
-// The screen after these keys, with each run of spaces as one.
-fn screen_after(sheet: Sheet, keys: Str) -> Text {
-  var state = App(sheet)
-  type_keys(edit state, keys).lines().map(line => line.words().list().join(" ")).join("\n")
-}
 
 fn hotel_and_bridal() -> Sheet {
   var sheet = sheet_of([sold_out("Rose", 3), sold_out("Tulip", 7)])

@@ -7,13 +7,10 @@ import ./flower { Bunches, Flower, Stems }
 import ./model
 import ./money { Money }
 import ./plan { Plan, Status }
-import ./report
 import ./sample
-import ./screen { down, type_keys }
+import ./screen { bench_text, clear, down, single_spaced, type_keys }
 import ./sheet { Buying, Sheet }
 import ./sheet_file
-
-const clear = "\x15"
 
 fn roses(cooler: Stems = 0, bought: Bunches = 0) -> Sheet {
   var rose = on_sale("Rose", cooler)
@@ -105,10 +102,6 @@ test "a bunch is taken back at the size that it was bought at" {
   expect type_keys(edit state, "+-").contains("Took back 1 bunch")
 }
 
-fn bench_text(sheet: Sheet) -> Text {
-  report.bench_list(sheet, Plan(sheet)).map(line => line.text).join("\n")
-}
-
 test "the bench list has what's thrown out just before the money, in the market's order" {
   var sheet = sample.morning()
   expect not bench_text(sheet).contains("THROWN OUT")
@@ -116,11 +109,6 @@ test "the bench list has what's thrown out just before the money, in the market'
   sheet.change_flower(6, eucalyptus => eucalyptus.thrown_out = 7)
   expect bench_text(throwing_out(1, sheet))
     .contains("\n\nTHROWN OUT\n    1 White rose\n    7 Eucalyptus\n\nMONEY\n")
-}
-
-// The screen after these keys, with each run of spaces as one.
-fn screen_after(edit state: App, keys: Str) -> Text {
-  type_keys(edit state, keys).lines().map(line => line.words().list().join(" ")).join("\n")
 }
 
 fn statuses(state: App) -> List<Status> { [state.plan.status(0), state.plan.status(1)] }
@@ -137,7 +125,7 @@ fn day_earns(state: App) -> Text {
 test "four spare roses are thrown out, and the orders pay for them" {
   var state = App(bridal_and_cafe())
   expect earnings(state) == [80, 18] and state.plan.bench.shop.leftover == [4]
-  expect screen_after(edit state, "x").contains("Stems thrown out 0 ")
+  expect single_spaced(type_keys(edit state, "x")).contains("Stems thrown out 0 ")
 
   _ = type_keys(edit state, "4\r")
   expect state.notice.text() == "4 Rose thrown out today."
@@ -162,7 +150,7 @@ test "four spare roses are thrown out, and the orders pay for them" {
 
 test "a fifth sends her back for another bunch" {
   var state = App(bridal_and_cafe())
-  expect screen_after(edit state, "x4\rx").contains("Stems thrown out 4 ")
+  expect single_spaced(type_keys(edit state, "x4\rx")).contains("Stems thrown out 4 ")
 
   _ = type_keys(edit state, "\x7f5\r")
   expect state.notice.text() == "5 Rose thrown out today. To buy: Rose 0→1."
@@ -175,7 +163,7 @@ test "a fifth sends her back for another bunch" {
 
 test "if the stall has no more, the lower order is short until undo" {
   var state = App(bridal_and_cafe(supply: 2))
-  screen = screen_after(edit state, "x5\r")
+  screen = single_spaced(type_keys(edit state, "x5\r"))
   expect screen.contains("Rose 10 20.00 sold out 10 · 2 ")
   expect screen.contains("2 Cafe short: needs 1 Rose") and screen.contains("Now short: Cafe.")
   expect state.plan.bench.shop.leftover == [5] and day_earns(state) == "60.00"
@@ -187,21 +175,21 @@ test "if the stall has no more, the lower order is short until undo" {
 test "tulips from the cooler make fewer jam jars, and the next day has none thrown out" {
   var state = App(jam_jars())
   expect state.plan.bench.shop.counts() == [4]
-  expect screen_after(edit state, "x6\r").contains("Tulip 10 8.00 plenty · 14 ")
+  expect single_spaced(type_keys(edit state, "x6\r")).contains("Tulip 10 8.00 plenty · 14 ")
   expect state.plan.bench.shop.counts() == [2] and state.plan.bench.shop.leftover == [2]
 
-  expect screen_after(edit state, "4nyx").contains("Stems thrown out 0 ")
+  expect single_spaced(type_keys(edit state, "4nyx")).contains("Stems thrown out 0 ")
   expect state.sheet.flowers[0].cooler == 2
 }
 
 test "twelve centres lose a piece, and then fall below their fewest" {
   var state = App(roses(60))
   _ = type_keys(edit state, "s2aCentres\r35\r5 Rose\r12\r8\r1")
-  screen = screen_after(edit state, "x1\r")
+  screen = single_spaced(type_keys(edit state, "x1\r"))
   expect screen.contains("Centres ready, 11 of 12: needs 1 Rose")
   expect screen.contains("Pieces: Centres 12→11.")
 
-  expect screen_after(edit state, "x{clear}21\r").contains("Centres short")
+  expect single_spaced(type_keys(edit state, "x{clear}21\r")).contains("Centres short")
   expect state.plan.bench.shop.leftover == [39]
 }
 
@@ -257,7 +245,7 @@ test "the key is in the hints and the help, and both still fit" {
     and hints.contains("x thrown out")
     and hints.contains("q quit")
 
-  help = screen_after(edit state, "?")
+  help = single_spaced(type_keys(edit state, "?"))
   expect help.contains("x Says how many stems you've thrown out") and help.contains("Esc closes")
 }
 

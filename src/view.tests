@@ -1,20 +1,13 @@
 import ./builders { add, named, sheet_of }
 import ./entry
 import ./money { Money, Price }
-import ./screen { down, type_keys }
+import ./screen { clear, down, escape, screen_after, type_keys }
 import ./sheet { Recipe, Sheet }
-
-const escape = "\x1b"
-const clear = "\x15"
 
 // From an order's stems, this goes past its two numbers.
 const save = "\r\r\r"
 
-// The screen after these keys on the sample morning, with each run of spaces as one.
-fn screen_after(keys: Str) -> Text {
-  var state = App(sample.morning())
-  type_keys(edit state, keys).lines().map(line => line.words().list().join(" ")).join("\n")
-}
+fn sample_after(keys: Str) -> Text { screen_after(sample.morning(), keys) }
 
 test "an empty sheet offers a sample" {
   var state = App(Sheet.new())
@@ -24,64 +17,64 @@ test "an empty sheet offers a sample" {
 }
 
 test "the market shows the list, and what each order will earn" {
-  screen = screen_after("")
+  screen = sample_after("")
   expect screen.contains("White rose 10 24.00 3 left 36 6 · 3 72.00 ·")
   expect screen.contains("2 Hale funeral spray to buy, with Lisianthus 160.00")
   expect screen.contains("Spent 0.00 To buy 216.50")
 }
 
 test "buying what's listed makes every order ready" {
-  screen = screen_after(" {down}".repeat(7))
+  screen = sample_after(" {down}".repeat(7))
   expect screen.contains("Orders · 5 ready") and screen.contains("Spent 216.50 To buy 0.00")
 }
 
 test "plus and minus count bunches" {
-  expect screen_after("++=-").contains("White rose 10 24.00 1 left 36 6 2 1 24.00")
+  expect sample_after("++=-").contains("White rose 10 24.00 1 left 36 6 2 1 24.00")
 }
 
 test "a flower that sells out reworks the list" {
-  screen = screen_after("s")
+  screen = sample_after("s")
   expect screen.contains("White rose 10 24.00 sold out")
   expect screen.contains("short: needs 12 White rose")
 }
 
 test "m switches to the cheap tulips" {
-  expect screen_after("m").contains("3 Hotel lobby to buy, with Tulip")
+  expect sample_after("m").contains("3 Hotel lobby to buy, with Tulip")
 }
 
 test "the bench list is on the last tab" {
-  expect screen_after(" {down}".repeat(7) + "\x1b[D").contains("ORDERS TO MAKE")
+  expect sample_after(" {down}".repeat(7) + "\x1b[D").contains("ORDERS TO MAKE")
 }
 
 test "a price is typed, and the list is costed again" {
-  expect screen_after("p30\r").contains("White rose 10 30.00 3 left 36 6 · 3 90.00")
-  expect screen_after("p\r") == screen_after("") and screen_after("p30{escape}") == screen_after("")
+  expect sample_after("p30\r").contains("White rose 10 30.00 3 left 36 6 · 3 90.00")
+  expect sample_after("p\r") == sample_after("") and sample_after("p30{escape}") == sample_after("")
 }
 
 test "bunches are bought at the price that's typed, or else at the last one" {
-  expect screen_after("b2\r26.5\rb1\r\rp99\r").contains("Spent 79.50")
+  expect sample_after("b2\r26.5\rb1\r\rp99\r").contains("Spent 79.50")
 }
 
 test "the stall and the cooler are counted" {
-  expect screen_after("l1\rc12\r").contains("White rose 10 24.00 1 left 22 12 · 1")
-  expect screen_after("sl\r").contains("White rose 10 24.00 plenty 50")
+  expect sample_after("l1\rc12\r").contains("White rose 10 24.00 1 left 22 12 · 1")
+  expect sample_after("sl\r").contains("White rose 10 24.00 plenty 50")
 }
 
 test "a mistake keeps the form open, with the cursor at the field that has it" {
   keys = "aIris\r0\r4\r\r"
-  expect screen_after(keys).contains("Type a whole number from 1 to 999.")
-  expect screen_after("{keys}{clear}5\r\r\rp3\r").contains("Iris 5 3.00 plenty")
-  expect screen_after("atulip\r5\r4\r\r").contains("Tulip is already on the sheet.")
+  expect sample_after(keys).contains("Type a whole number from 1 to 999.")
+  expect sample_after("{keys}{clear}5\r\r\rp3\r").contains("Iris 5 3.00 plenty")
+  expect sample_after("atulip\r5\r4\r\r").contains("Tulip is already on the sheet.")
 }
 
 test "changing a flower keeps what was bought, and its orders" {
-  screen = screen_after("+e{clear}Avalanche\r\r\r\r")
+  screen = sample_after("+e{clear}Avalanche\r\r\r\r")
   expect screen.contains("Avalanche 10 24.00 2 left 36 6 1 2")
 }
 
 test "only a flower that nothing uses can be removed" {
-  expect screen_after("d").contains("can't be removed, since it's in Okafor")
-  expect not screen_after("aIris\r5\r4\r\rd").contains("Iris 5")
+  expect sample_after("d").contains("can't be removed, since it's in Okafor")
+  expect not sample_after("aIris\r5\r4\r\rd").contains("Iris 5")
 }
 
 test "an order is typed in, and its flowers are added as they come up" {
@@ -94,29 +87,29 @@ test "an order is typed in, and its flowers are added as they come up" {
 
 test "a misspelled flower can be corrected without typing the order again" {
   keys = "2aPosy\r25\r7 tulipz{save}"
-  expect screen_after(keys).contains("\"tulipz\" isn't on the sheet.")
-  expect screen_after("{keys}{escape}\x7fs{save}").contains("Asks for 7 Tulip")
+  expect sample_after(keys).contains("\"tulipz\" isn't on the sheet.")
+  expect sample_after("{keys}{escape}\x7fs{save}").contains("Asks for 7 Tulip")
 }
 
 test "raising an order takes the scarce roses from a lower one" {
   keys = "l2\r2{down}{down}{down}"
-  expect screen_after(keys).contains("4 Mrs Lind, anniversary short: needs 4 White rose")
+  expect sample_after(keys).contains("4 Mrs Lind, anniversary short: needs 4 White rose")
 
-  screen = screen_after("{keys}++++")
+  screen = sample_after("{keys}++++")
   expect screen.contains("1 Mrs Lind, anniversary to buy")
   expect screen.contains("2 Okafor bridal bouquet short: needs 4 White rose")
 }
 
 test "an order is changed, copied and removed in its place" {
-  expect screen_after("2{down}e\r{clear}200\r{save}")
+  expect sample_after("2{down}e\r{clear}200\r{save}")
     .contains("2 Hale funeral spray to buy, with Lisianthus 200.00")
-  expect screen_after("2{down}c").contains("3 Hale funeral spray")
-  expect screen_after("2d").contains("1 Hale funeral spray")
-  expect screen_after("2dddddd").contains("Press a to add an order.")
+  expect sample_after("2{down}c").contains("3 Hale funeral spray")
+  expect sample_after("2d").contains("1 Hale funeral spray")
+  expect sample_after("2dddddd").contains("Press a to add an order.")
 }
 
 test "the bouquets tab counts what the leftovers will make" {
-  expect screen_after("3").contains("1 Spring posy 18.00 · 1")
+  expect sample_after("3").contains("1 Spring posy 18.00 · 1")
 }
 
 test "no keys on any size of screen cause a panic" (choices: List<u8>, columns: u8, rows: u8) {
@@ -136,14 +129,14 @@ test "no keys on any size of screen cause a panic" (choices: List<u8>, columns: 
 
 test "the next day only starts after y, and can be undone" {
   bought = " {down}".repeat(7)
-  expect screen_after("{bought}4n{escape}1").contains("5 ready")
-  expect screen_after("{bought}4ny").contains("Press 2 to add the orders.")
-  expect screen_after("{bought}4nyu").contains("5 ready")
+  expect sample_after("{bought}4n{escape}1").contains("5 ready")
+  expect sample_after("{bought}4ny").contains("Press 2 to add the orders.")
+  expect sample_after("{bought}4nyu").contains("5 ready")
 }
 
 test "help explains the table, and no key changes the sheet behind it" {
-  expect screen_after("?").contains("outranked It could be made now")
-  expect screen_after("?+s{escape}") == screen_after("")
+  expect sample_after("?").contains("outranked It could be made now")
+  expect sample_after("?+s{escape}") == sample_after("")
 }
 
 test "a narrow screen still names the flowers" {
@@ -155,7 +148,7 @@ test "a narrow screen still names the flowers" {
 // The spray has 6 of 36 roses, 14 of 20 lisianthus, 8 of 17 freesia and 10 of 25 eucalyptus, which
 // cost 12.00, 22.40, 4.00 and 3.00.
 test "an order's stems, cost and earnings look ahead to when the list is bought" {
-  screen = screen_after("++2{down}")
+  screen = sample_after("++2{down}")
   expect screen.contains("2 Hale funeral spray to buy, with Lisianthus 160.00 118.60")
   expect screen.contains("After the list, it gets these, costing 41.40:")
   expect screen.contains("6 White rose + 14 Lisianthus (for White rose)")
@@ -163,21 +156,21 @@ test "an order's stems, cost and earnings look ahead to when the list is bought"
 }
 
 test "an order that's short earns nothing, and isn't in the takings" {
-  screen = screen_after("s2")
+  screen = sample_after("s2")
   expect screen.contains("1 Okafor bridal bouquet short: needs 12 White rose 185.00 ·")
   expect screen.contains("short of 12 White rose")
   expect screen.contains("To buy 100.50 Then orders 295.00 − flowers = 194.50")
 }
 
 test "the stems that shop bouquets would use count as spare, and not as needed" {
-  expect screen_after("").contains("Tulip 20 9.00 plenty 15 4 · 1 9.00 9")
+  expect sample_after("").contains("Tulip 20 9.00 plenty 15 4 · 1 9.00 9")
 }
 
 test "what the cheapest list saves is shown on either list" {
-  expect screen_after("").contains("substitutes would save 64.50")
-  expect screen_after("m").contains("saves 64.50 on first choices")
-  expect screen_after("m").contains("To buy 152.00")
-  expect screen_after("mm").contains("To buy 216.50")
+  expect sample_after("").contains("substitutes would save 64.50")
+  expect sample_after("m").contains("saves 64.50 on first choices")
+  expect sample_after("m").contains("To buy 152.00")
+  expect sample_after("mm").contains("To buy 216.50")
 }
 
 test "a list that costs more isn't said to save anything" {
@@ -186,13 +179,13 @@ test "a list that costs more isn't said to save anything" {
 }
 
 test "a shop bouquet shows the stems that it will get once the list is bought" {
-  screen = screen_after("3")
+  screen = sample_after("3")
   expect screen.contains("these leftovers make 1: │\n│ 5 Tulip │\n│ 2 Freesia │\n│ 1 Eucalyptus │")
-  expect screen_after("3c").contains("After the list, the leftovers won't make one.")
+  expect sample_after("3c").contains("After the list, the leftovers won't make one.")
 }
 
 test "a shop bouquet that's lowered gives up its stems to the one above" {
-  screen = screen_after("3-")
+  screen = sample_after("3-")
   expect screen.contains("1 Jam jar 9.00 3 11") and screen.contains("2 Spring posy 18.00 · ·")
 }
 

@@ -1,13 +1,13 @@
 // Orders of several pieces, from the plan to the screen and the next day.
 import json
 import ./app { App }
-import ./builders { add, on_sale, sheet_of, sold_out }
+import ./builders { add, in_cooler, on_sale, sheet_of, sold_out, with_list_bought }
 import ./flower { Flower }
 import ./forms
 import ./model
 import ./plan { Plan }
 import ./report
-import ./screen { type_keys, warnings_under }
+import ./screen { bench_text, screen_after, type_keys, warnings }
 import ./sheet { Pieces, Recipe, Sheet }
 import ./sheet_file
 
@@ -43,14 +43,6 @@ fn jars_below_bridal() -> Sheet {
   sheet.put_flower(2, Flower { name: "Peony", bunch_size: 5, price: 25 })
   add(edit sheet, :order, "Bridal", "10 Rose, 5 Peony", price: 180)
   sheet.swap_recipes(:order, 0, 1)
-  sheet
-}
-
-fn with_list_bought(take sheet: Sheet) -> Sheet {
-  for index, listed in Plan(sheet).after_list.bunches {
-    sheet.change_flower(index, flower => flower.set_bought(listed))
-  }
-
   sheet
 }
 
@@ -109,10 +101,6 @@ test "a file keeps both numbers, and can't have any that the form would refuse" 
   expect saved_order(numbers) fails json.Error { .. }
 }
 
-fn bench_text(sheet: Sheet) -> Text {
-  report.bench_list(sheet, Plan(sheet)).map(line => line.text).join("\n")
-}
-
 fn details_text(sheet: Sheet) -> Text {
   report.details(sheet, Plan(sheet), :order, 0).map(line => line.text).join("\n")
 }
@@ -161,7 +149,7 @@ test "a partly made order is also among those that can't be finished" {
 
 test "the bridesmaids share the roses, on the bench list and in the details" {
   stock = [("Rose", 14), ("Lisianthus", 20), ("Eucalyptus", 3), ("Ruscus", 5)]
-  var sheet = sheet_of(stock.map(((name, cooler)) => sold_out(name, cooler)))
+  var sheet = sheet_of(stock.map(((name, stems)) => sold_out(name, stems)))
   add(
     edit sheet,
     :order,
@@ -204,12 +192,6 @@ test "the details have both numbers, what the rest lack and what each piece gets
     """
 }
 
-// The screen after these keys, with each run of spaces as one.
-fn screen_after(sheet: Sheet, keys: Str) -> Text {
-  var state = App(sheet)
-  type_keys(edit state, keys).lines().map(line => line.words().list().join(" ")).join("\n")
-}
-
 test "a row has the pieces after the list, what the rest lack, and the price of those made" {
   (sheet, row) = each(
     (centres(), "1 Centres to buy, 12 of 12 420.00 288.00"),
@@ -246,10 +228,6 @@ test "counting a stall says how many pieces were lost or gained" {
   expect screen_after(centres(8), "sl5\r").contains("Now possible: Centres, 10 of 12.")
 }
 
-fn warnings(heading: Str, sheet: Sheet) -> List<Bool> {
-  warnings_under(heading, report.bench_list(sheet, Plan(sheet)))
-}
-
 fn pews() -> Sheet {
   var sheet = no_orders()
   sheet.put_flower(2, sold_out("Tulip", 10))
@@ -273,7 +251,7 @@ test "a piece has a warning if making it would cost its own order the next one" 
 
 test "four jars have no warning, until a higher order will take their roses" {
   expect bench_text(jars(1)).contains("1. Jars, 4 of 12: sells for 60.00")
-  expect warnings("ORDERS TO MAKE", jars(1)) == [false]
+  expect warnings(jars(1), :order) == [false]
   expect bench_text(jars_below_bridal()).starts_with("""
     ORDERS TO MAKE
     2. Jars, 4 of 12: sells for 60.00, earns 60.00
@@ -297,13 +275,13 @@ fn pews_with_ruscus(stems: Str) -> Sheet {
 test "the remaining pieces may count on spare stems, which a bouquet then has to leave" {
   sheet = pews_with_ruscus("5 Rose or Tulip, 5 Tulip or Ruscus")
   expect Plan(sheet).bench.pieces(0) == 1 and Plan(sheet).after_list.pieces(0) == 2
-  expect warnings("ORDERS TO MAKE", sheet) == [false] and warnings("SHOP BOUQUETS", sheet) == [true]
+  expect warnings(sheet, :order) == [false] and warnings(sheet, :bouquet) == [true]
 }
 
 test "pews that would take ten tulips, and are to get eight, have a warning too" {
   sheet = pews_with_ruscus("6 Rose or Tulip, 4 Tulip or Ruscus")
   expect Plan(sheet).bench.pieces(0) == 1 and Plan(sheet).after_list.pieces(0) == 2
-  expect warnings("ORDERS TO MAKE", sheet) == [true] and warnings("SHOP BOUQUETS", sheet) == [true]
+  expect warnings(sheet, :order) == [true] and warnings(sheet, :bouquet) == [true]
 }
 
 test "an order that's alone only has a warning for its other pieces, or else for other stems" (
@@ -320,7 +298,7 @@ test "an order that's alone only has a warning for its other pieces, or else for
   later = plan.after_list.orders.outcomes[0]
   takes_more = [0, 1, 2, 3, 4].any(flower => made.stems_of(flower) > later.stems_of(flower))
   can_finish = model.can_make(left, rest)
-  expect warnings("ORDERS TO MAKE", sheet) == [takes_more or not can_finish]
+  expect warnings(sheet, :order) == [takes_more or not can_finish]
   expect bench_text(sheet).contains("it gets other stems") == (takes_more and can_finish)
 }
 
@@ -328,12 +306,10 @@ fn numbers(state: App) -> List<Text> {
   state.sheet.orders.map(order => "{order.name} {order.pieces} {order.fewest else 0}")
 }
 
-fn cooler(state: App) -> List<Int> { state.sheet.flowers.map(flower => Int(flower.cooler)) }
-
 test "the next day has the four centres that remain, and undo has all twelve" {
   var state = App(with_list_bought(scarce_centres(8)))
   _ = type_keys(edit state, "4ny")
-  expect numbers(state) == ["Centres 4 1", "Cafe 1 0"] and cooler(state) == [0, 14]
+  expect numbers(state) == ["Centres 4 1", "Cafe 1 0"] and in_cooler(state.sheet) == [0, 14]
   expect state.plan.after_list.bunches == [3, 0]
 
   _ = type_keys(edit state, "u")
@@ -344,7 +320,7 @@ test "an order with a warning has all its pieces the next day" {
   var state = App(pews())
   expect type_keys(edit state, "4n").contains("But 1 order will be kept back.")
   _ = type_keys(edit state, "y")
-  expect state.sheet.orders == pews().orders and cooler(state) == [0, 0, 10]
+  expect state.sheet.orders == pews().orders and in_cooler(state.sheet) == [0, 0, 10]
 }
 
 test "however many days an order takes, each piece is made once" (sent: [model.Left; 6]) {
