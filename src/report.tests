@@ -1,9 +1,6 @@
 import json
-import ./builders { add, on_sale, sheet_of, with_list_bought }
-import ./model
 import ./sample
-import ./screen { bench_text, rows_with_no_warning, warnings }
-import ./sheet { Buying }
+import ./screen { bench_text }
 
 fn after_buying(bought: [Int]) -> Sheet {
   var sheet = sample.morning()
@@ -85,80 +82,4 @@ test "a sheet from before there were pieces opens, and its jam jars are dealt ou
 
   expect bench_text(sheet).contains("3 × Jam jar at 9.00\n{jars}\n\n")
   expect details(sheet, Plan(sheet), :bouquet, 0).map(line => line.text).join("\n").ends_with(jars)
-}
-
-test "an order that will lose its stems has a warning" {
-  var sheet = after_buying([2])
-  sheet.change_flower(0, flower => flower.set_left(0))
-  expect bench_text(sheet).contains("3 Eucalyptus\n    a higher order will need these stems")
-}
-
-// The roses are sold out, and the bride can only have hers once the peonies are bought.
-fn bride_waiting_for_peonies(kind: Kind) -> Sheet {
-  roses = Flower { ..on_sale("Rose", 10), supply: 0 }
-  var sheet = sheet_of([roses, on_sale("Tulip"), on_sale("Peony")])
-  add(edit sheet, :order, "Bridal", "10 roses, 5 peonies")
-  add(edit sheet, kind, "Cafe", "10 roses or tulips", price: 20)
-  sheet
-}
-
-test "a lower order or a shop bouquet isn't given the bride's roses without a warning" {
-  sheet = bride_waiting_for_peonies(each(Kind.all))
-  expect bench_text(sheet).contains("10 Rose\n    an order will need some of these stems")
-}
-
-// What an order has been promised: its lines, with as many first choices as it's shown to get.
-fn promised_needs(order: Recipe, outcome: Outcome) -> List<Need> {
-  var promised = List<Need>()
-  for line, picks in outcome.shares {
-    need = order.needs[line]
-    for pick in picks {
-      choices: List<Size> = if pick.flower == need.choices[0] {
-        [pick.flower]
-      } else {
-        need.choices
-      }
-
-      promised.push(Need { stems: pick.stems, choices })
-    }
-  }
-
-  promised
-}
-
-test "making all that has no warning, and then buying the list, breaks no promise" (
-  seed: u32,
-  buying: Buying,
-) {
-  var sheet = model.contested_sheet(seed, each(1, 3))
-  sheet.buying = buying
-  plan = Plan(sheet)
-  bench = plan.bench
-
-  var made = List<Outcome>(), waiting = List<Need>()
-  cleared = rows_with_no_warning(sheet, :order)
-  for index, order in sheet.orders {
-    if cleared.has(index) {
-      made.push(bench.orders.outcomes[index])
-      waiting.append(
-        model.repeated(order.needs, plan.after_list.pieces(index) - bench.pieces(index))
-      )
-    } else {
-      waiting.append(promised_needs(order, plan.after_list.orders.outcomes[index]))
-    }
-  }
-
-  for row in rows_with_no_warning(sheet, :bouquet) { made.push(bench.shop.outcomes[row]) }
-
-  left = List.filled_by(sheet.flowers.size, flower => {
-    Size(plan.after_list.stock[flower] - made.sum(outcome => outcome.stems_of(flower)))
-  })
-
-  expect model.can_make(left, waiting)
-}
-
-test "nothing has to wait once the list is bought" (seed: u32, buying: Buying) {
-  var sheet = model.contested_sheet(seed, each(1, 3))
-  sheet.buying = buying
-  expect not warnings(with_list_bought(sheet), each(Kind.all)).has(true)
 }

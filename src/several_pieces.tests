@@ -7,13 +7,13 @@ import ./forms
 import ./model
 import ./plan { Plan }
 import ./report
-import ./screen { bench_text, screen_after, type_keys, warnings }
+import ./screen { bench_text, screen_after, type_keys }
 import ./sheet { Pieces, Recipe, Sheet }
 import ./sheet_file
 
 const rose = 0
 
-fn no_orders() -> Sheet {
+pub fn no_orders() -> Sheet {
   sheet_of([on_sale("Rose"), Flower { name: "Eucalyptus", bunch_size: 15, price: 7.50 }])
 }
 
@@ -30,14 +30,14 @@ fn scarce_centres(fewest: Pieces?) -> Sheet {
   sheet
 }
 
-fn jars(fewest: Pieces?) -> Sheet {
+pub fn jars(fewest: Pieces?) -> Sheet {
   var sheet = no_orders()
   sheet.change_flower(rose, flower => flower.cooler = 20)
   add(edit sheet, :order, "Jars", "5 Rose", price: 15, pieces: 12, fewest: fewest)
   sheet
 }
 
-fn jars_below_bridal() -> Sheet {
+pub fn jars_below_bridal() -> Sheet {
   var sheet = jars(1)
   sheet.change_flower(rose, flower => flower.set_left(0))
   sheet.put_flower(2, Flower { name: "Peony", bunch_size: 5, price: 25 })
@@ -228,80 +228,6 @@ test "counting a stall says how many pieces were lost or gained" {
   expect screen_after(centres(8), "sl5\r").contains("Now possible: Centres, 10 of 12.")
 }
 
-fn pews() -> Sheet {
-  var sheet = no_orders()
-  sheet.put_flower(2, sold_out("Tulip", 10))
-  add(edit sheet, :order, "Pews", "5 Rose or Tulip, 5 Tulip", price: 25, pieces: 2, fewest: 1)
-  sheet
-}
-
-test "a piece has a warning if making it would cost its own order the next one" {
-  expect screen_after(pews(), "1").contains("1 Pews to buy, 2 of 2 50.00")
-  expect Plan(pews()).after_list.bunches == [1, 0, 0]
-  expect bench_text(pews()).starts_with("""
-    ORDERS TO MAKE
-    1. Pews, 1 of 2: sells for 25.00, earns 25.00
-      1 like this:
-        5 Tulip (for Rose)
-        5 Tulip
-        an order will need some of these stems once the list is bought
-
-    """)
-}
-
-test "four jars have no warning, until a higher order will take their roses" {
-  expect bench_text(jars(1)).contains("1. Jars, 4 of 12: sells for 60.00")
-  expect warnings(jars(1), :order) == [false]
-  expect bench_text(jars_below_bridal()).starts_with("""
-    ORDERS TO MAKE
-    2. Jars, 4 of 12: sells for 60.00, earns 60.00
-      4 like this:
-        5 Rose
-        a higher order will need these stems once the list is bought
-
-    """)
-}
-
-// The first pew takes the tulips that the second was to have, which can have the spare ruscus.
-fn pews_with_ruscus(stems: Str) -> Sheet {
-  var sheet = no_orders()
-  sheet.put_flower(2, Flower { name: "Tulip", bunch_size: 10, price: 9, cooler: 10, supply: 0 })
-  sheet.put_flower(3, Flower { name: "Ruscus", bunch_size: 10, price: 9, cooler: 5, supply: 0 })
-  add(edit sheet, :order, "Pews", stems, price: 25, pieces: 2, fewest: 1)
-  add(edit sheet, :bouquet, "Posy", "5 Ruscus", price: 9)
-  sheet
-}
-
-test "the remaining pieces may count on spare stems, which a bouquet then has to leave" {
-  sheet = pews_with_ruscus("5 Rose or Tulip, 5 Tulip or Ruscus")
-  expect Plan(sheet).bench.pieces(0) == 1 and Plan(sheet).after_list.pieces(0) == 2
-  expect warnings(sheet, :order) == [false] and warnings(sheet, :bouquet) == [true]
-}
-
-test "pews that would take ten tulips, and are to get eight, have a warning too" {
-  sheet = pews_with_ruscus("6 Rose or Tulip, 4 Tulip or Ruscus")
-  expect Plan(sheet).bench.pieces(0) == 1 and Plan(sheet).after_list.pieces(0) == 2
-  expect warnings(sheet, :order) == [true] and warnings(sheet, :bouquet) == [true]
-}
-
-test "an order that's alone only has a warning for its other pieces, or else for other stems" (
-  seed: u32,
-) {
-  var sheet = model.contested_sheet(seed, 6)
-  while sheet.orders.size > 1 { _ = sheet.remove_recipe(:order, 0) }
-  plan = Plan(sheet)
-  if not plan.bench.makes(0) { return }
-
-  made = plan.bench.orders.outcomes[0]
-  left = List.filled_by(5, flower => Size(plan.after_list.stock[flower] - made.stems_of(flower)))
-  rest = model.repeated(sheet.orders[0].needs, plan.after_list.pieces(0) - made.count)
-  later = plan.after_list.orders.outcomes[0]
-  takes_more = [0, 1, 2, 3, 4].any(flower => made.stems_of(flower) > later.stems_of(flower))
-  can_finish = model.can_make(left, rest)
-  expect warnings(sheet, :order) == [takes_more or not can_finish]
-  expect bench_text(sheet).contains("it gets other stems") == (takes_more and can_finish)
-}
-
 fn numbers(state: App) -> List<Text> {
   state.sheet.orders.map(order => "{order.name} {order.pieces} {order.fewest else 0}")
 }
@@ -314,13 +240,6 @@ test "the next day has the four centres that remain, and undo has all twelve" {
 
   _ = type_keys(edit state, "u")
   expect numbers(state) == ["Centres 12 8", "Cafe 1 0"]
-}
-
-test "an order with a warning has all its pieces the next day" {
-  var state = App(pews())
-  expect type_keys(edit state, "4n").contains("But 1 order will be kept back.")
-  _ = type_keys(edit state, "y")
-  expect state.sheet.orders == pews().orders and in_cooler(state.sheet) == [0, 0, 10]
 }
 
 test "however many days an order takes, each piece is made once" (sent: [model.Left; 6]) {
