@@ -3,12 +3,16 @@ import extra/term_ui as ui
 import ./app { App }
 import ./plan { Plan }
 import ./report
+import ./sample
 import ./sheet { Kind, Sheet }
 import ./view
 
 pub const down = "\x1b[B"
 pub const escape = "\x1b"
 pub const clear = "\x15"  // Ctrl-U empties a field.
+
+// From an order's stems, this goes past its two numbers and saves it.
+pub const save = "\r\r\r"
 
 // Types the keys, and returns the text on the screen.
 pub fn type_keys(edit state: App, keys: Str, size: (Int, Int) = (80, 24)) -> Text {
@@ -27,6 +31,8 @@ pub fn screen_after(sheet: Sheet, keys: Str) -> Text {
   var state = App(sheet)
   single_spaced(type_keys(edit state, keys))
 }
+
+pub fn sample_after(keys: Str) -> Text { screen_after(sample.morning(), keys) }
 
 pub fn bench_text(sheet: Sheet) -> Text {
   report.bench_list(sheet, Plan(sheet)).map(line => line.text).join("\n")
