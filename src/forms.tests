@@ -1,7 +1,8 @@
 // Fills in the forms by their keys.
 import ./app { App }
-import ./builders { named, sheet_of }
-import ./screen { clear, down, escape, sample_after, save, type_keys }
+import ./builders { named, on_sale, sheet_of }
+import ./flower { Flower }
+import ./screen { clear, dialog_text, down, escape, sample_after, save, type_keys }
 
 test "a price is typed, and the list is costed again" {
   expect sample_after("p30\r").contains("White rose 10 30.00 3 left 36 6 · 3 90.00")
@@ -22,6 +23,28 @@ test "a mistake keeps the form open, with the cursor at the field that has it" {
   expect sample_after(keys).contains("Type a whole number from 1 to 999.")
   expect sample_after("{keys}{clear}5\r\r\rp3\r").contains("Iris 5 3.00 plenty")
   expect sample_after("atulip\r5\r4\r\r").contains("Tulip is already on the sheet.")
+}
+
+test "she's told one mistake at a time, and what she types next goes in its field" {
+  sheet = sheet_of([Flower { ..on_sale("Rose", 14), thrown_out: 6 }])
+  steps: List<(Text, Text)> = [
+    ("e\r{clear}0\r{clear}free\r{clear}2\r", "Type a whole number from 1 to 999."),
+    ("{clear}5\r\r\r", "Type a price such as 12 or 12.50, up to a million."),
+    ("{clear}9\r\r", "That's fewer Rose than the 6 thrown out. Lower those first, with x."),
+  ]
+
+  var keys = ""
+  for (typed, mistake) in steps {
+    keys.add(typed)
+    var refused = App(sheet)
+    expect dialog_text(type_keys(edit refused, keys)).contains(mistake) and refused.revision == 0
+  }
+
+  var state = App(sheet)
+  _ = type_keys(edit state, "{keys}{clear}6\r")
+  expect state.notice.text() == "Saved Rose. With 6 thrown out, that leaves 0 in hand."
+  expect state.sheet.flowers
+    == [Flower { name: "Rose", bunch_size: 5, price: 9, cooler: 6, thrown_out: 6 }]
 }
 
 test "changing a flower keeps what was bought, and its orders" {

@@ -8,6 +8,9 @@ import ./sheet { Kind, Sheet }
 import ./view
 
 pub const down = "\x1b[B"
+pub const right = "\x1b[C"
+pub const left = "\x1b[D"
+pub const delete = "\x1b[3~"
 pub const escape = "\x1b"
 pub const clear = "\x15"  // Ctrl-U empties a field.
 
@@ -24,6 +27,21 @@ pub fn type_keys(edit state: App, keys: Str, size: (Int, Int) = (80, 24)) -> Tex
 // Makes each run of spaces one, so that a test can name a row without its columns' widths.
 pub fn single_spaced(screen: Str) -> Text {
   screen.lines().map(line => line.words().list().join(" ")).join("\n")
+}
+
+// The words in the open dialog as one line, so that a sentence is found even if it wraps. A dialog
+// is the only box that doesn't start at the screen's edge.
+pub fn dialog_text(screen: Str) -> Text {
+  rows = screen.lines().map(line => line.char_list())
+  top = rows.find_where(row => (row.find('╭') else 0) > 0) else panic("a dialog is open")
+  (start, end) = (rows[top].find('╭') else 0, rows[top].find('╮') else 0)
+  var text = ""
+  for row in rows[top + 1..] {
+    if row[start] == '╰' { break }
+    for char in row[start + 1..end] { text.push_char(char) }
+  }
+
+  text.words().list().join(" ")
 }
 
 // The single-spaced screen after she opens this sheet and types the keys.

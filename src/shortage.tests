@@ -5,7 +5,7 @@ import ./model
 import ./needs { Need }
 import ./plan { Plan }
 import ./report { Line }
-import ./screen { down, screen_after }
+import ./screen { bench_text, down, screen_after }
 import ./sheet { Recipe, Sheet }
 
 fn hotel_and_bridal() -> Sheet {
@@ -43,6 +43,22 @@ test "lines with as many choices are filled as typed, and only then added togeth
   var sheet = sheet_of([sold_out("Rose"), sold_out("Tulip", 5), sold_out("Iris")])
   add(edit sheet, :order, "Arch", "2 Rose or Tulip, 4 Iris or Tulip, 3 Tulip or Rose")
   expect screen_after(sheet, "4").contains("│ short of 3 Rose or Tulip, 1 Tulip or Iris │")
+}
+
+test "two short orders each count on the same spare stems" {
+  var sheet = sheet_of([sold_out("Rose", 6)])
+  for name in ["Bridal", "Cafe"] { add(edit sheet, :order, name, "10 Rose") }
+  expect bench_text(sheet).starts_with("""
+    CAN'T BE FINISHED FROM THE STEMS IN HAND
+    1. Bridal
+        short of 4 Rose
+    2. Cafe
+        short of 4 Rose
+
+    LEFT OVER
+        6 Rose
+
+    """)
 }
 
 // What the words say that an order lacks, with the stock and the higher orders' pieces behind them.

@@ -1,7 +1,10 @@
-import ./builders { add, sheet_of }
+import ./builders { add, named, on_sale, sheet_of, sold_out }
 import ./entry
 import ./money { Money, Price }
-import ./screen { clear, down, escape, sample_after, save, type_keys }
+import ./screen {
+  clear, delete, down, escape, left, right, sample_after, save, screen_after, single_spaced,
+  type_keys,
+}
 import ./sheet { Recipe, Sheet }
 
 test "an empty sheet offers a sample" {
@@ -27,6 +30,26 @@ test "plus and minus count bunches" {
   expect sample_after("++=-").contains("White rose 10 24.00 1 left 36 6 2 1 24.00")
 }
 
+test "each key at a stall says what it did" {
+  var sheet = sheet_of([on_sale("Rose")])
+  add(edit sheet, :order, "Bridal", "15 Rose")
+  steps: List<(Text, Text)> = [
+    ("+", "Bought 1 bunch of Rose at 20.00. To buy: Rose 2→1."),
+    ("p25\r", "Rose is 25.00 a bunch. What's already bought keeps its price."),
+    ("l1\r", "The market has 1 bunch of Rose left."),
+    ("l\r", "The market has plenty of Rose left."),
+    (" ", "Bought 1 bunch of Rose at 25.00. To buy: Rose 1→0."),
+    (" ", "Rose isn't on the list."),
+  ]
+
+  var state = App(sheet)
+  for (keys, said) in steps {
+    expect type_keys(edit state, keys).contains(said) and state.notice.text() == said
+  }
+
+  expect type_keys(edit state, "").contains("Spent 45.00")
+}
+
 test "a flower that sells out reworks the list" {
   screen = sample_after("s")
   expect screen.contains("White rose 10 24.00 sold out")
@@ -38,12 +61,45 @@ test "m switches to the cheap tulips" {
 }
 
 test "the bench list is on the last tab" {
-  expect sample_after(" {down}".repeat(7) + "\x1b[D").contains("ORDERS TO MAKE")
+  expect sample_after(" {down}".repeat(7) + left).contains("ORDERS TO MAKE")
 }
 
 test "only a flower that nothing uses can be removed" {
   expect sample_after("d").contains("can't be removed, since it's in Okafor")
   expect not sample_after("aIris\r5\r4\r\rd").contains("Iris 5")
+}
+
+test "deleting a flower takes its purchases off what's spent, until undo" {
+  var state = App(sheet_of(named(["Rose", "Iris"])))
+  expect type_keys(edit state, "{down}++").contains("Spent 40.00")
+  expect type_keys(edit state, delete).contains("Spent 0.00")
+  expect state.notice.text() == "Removed Iris. Press u to undo."
+  expect type_keys(edit state, "u").contains("Spent 40.00")
+
+  // Enter opens a flower's form, and the tabs go round.
+  expect type_keys(edit state, "\r").contains("Change Rose")
+  expect type_keys(edit state, escape).contains("Undone.") and state.forms.is_empty()
+  expect type_keys(edit state, left).contains("Bench list") and state.notice.text() == ""
+  expect type_keys(edit state, right).contains("Buying first choices") and state.tab == :market
+}
+
+test "an order stops at each end of the list, and its keys say what they did" {
+  var sheet = sheet_of([sold_out("Rose", 10)])
+  for name in ["Bridal", "Cafe"] { add(edit sheet, :order, name, "10 Rose") }
+  expect screen_after(sheet, "2+") == screen_after(sheet, "2")
+
+  var state = App(sheet)
+  lowered = type_keys(edit state, "2-")
+  expect state.notice.text() == "Bridal is now number 2."
+  expect single_spaced(lowered).contains("1 Cafe ready")
+  expect type_keys(edit state, "-") == lowered and state.revision == 1
+
+  _ = type_keys(edit state, "c")
+  expect state.notice.text() == "Added another Bridal."
+
+  _ = type_keys(edit state, delete)
+  expect state.notice.text() == "Removed Bridal. Press u to undo."
+  expect state.sheet.orders.map(order => order.name) == ["Cafe", "Bridal"]
 }
 
 test "raising an order takes the scarce roses from a lower one" {
@@ -92,6 +148,31 @@ test "the next day only starts after y, and can be undone" {
 test "help explains the table, and no key changes the sheet behind it" {
   expect sample_after("?").contains("outranked It could be made now")
   expect sample_after("?+s{escape}") == sample_after("")
+}
+
+fn posies_above_bridal() -> Sheet {
+  var sheet = sheet_of([on_sale("Rose"), sold_out("Peony")])
+  for _ in 0..19 { add(edit sheet, :order, "Posy", "1 Rose") }
+  add(edit sheet, :order, "Bridal", "5 Peony")
+  sheet
+}
+
+test "the market lists a short order first, and counts those that don't fit" {
+  lines = screen_after(posies_above_bridal(), "").lines()
+  first = lines.find_where(line => line.contains("20 Bridal short")) else panic("Bridal is listed")
+  expect lines[first - 1].contains("# Arrangement")
+  for rank in 1..=8 { expect lines[first + rank].starts_with("│ {rank} Posy") }
+  expect lines[first + 9] == "│ and 11 more │"
+}
+
+test "the flowers' table has all its columns down to a width of 72" {
+  (width, headings) = each(
+    (72, "│Flower Bunch Price Stall Need Cooler Bought Buy Cost Spare │"),
+    (71, "│Flower Price Stall Bought Buy │"),
+  )
+
+  var state = App(posies_above_bridal())
+  expect single_spaced(type_keys(edit state, "", (width, 24))).contains(headings)
 }
 
 test "a narrow screen still names the flowers" {

@@ -7,7 +7,7 @@ import ./model
 import ./needs { Need }
 import ./plan { Plan }
 import ./sample
-import ./screen { bench_text, rows_with_no_warning, screen_after, type_keys, warnings }
+import ./screen { bench_text, dialog_text, rows_with_no_warning, screen_after, type_keys, warnings }
 import ./several_pieces { jars, jars_below_bridal, no_orders }
 import ./sheet { Buying, Kind, Recipe, Sheet }
 
@@ -188,6 +188,58 @@ test "the lower of two brides keeps the stronger warning, if both would leave th
   add(edit sheet, :order, "Second bride", "10 Rose or Lisianthus")
   expect bench_text(sheet).contains("{other_stems}\n3. Second bride")
   expect bench_text(sheet).contains("(for Rose)\n    an order will need some of these stems")
+}
+
+// All the warnings together.
+
+fn morning_with_every_warning() -> Sheet {
+  var sheet = sheet_of([
+    sold_out("Rose", 10),
+    on_sale("Peony"),
+    on_sale("Tulip"),
+    on_sale("Iris", 10),
+    sold_out("Fern", 5),
+  ])
+
+  add(edit sheet, :order, "Bridal", "10 Rose, 5 Peony, 5 Fern")
+  add(edit sheet, :order, "Cafe", "10 Rose")
+  add(edit sheet, :order, "Hotel", "10 Tulip or Iris")
+  add(edit sheet, :bouquet, "Sprig", "5 Fern", price: 9)
+  sheet
+}
+
+test "one bench list can have all three warnings" {
+  expect bench_text(morning_with_every_warning()).starts_with("""
+    ORDERS TO MAKE
+    2. Cafe: sells for 100.00, earns 100.00
+        10 Rose
+        a higher order will need these stems once the list is bought
+    3. Hotel: sells for 100.00, earns 100.00
+        10 Iris (for Tulip)
+        it gets other stems once the list is bought
+
+    CAN'T BE FINISHED FROM THE STEMS IN HAND
+    1. Bridal
+        short of 5 Peony
+
+    SHOP BOUQUETS
+    1 × Sprig at 9.00
+        5 Fern
+        an order will need some of these stems once the list is bought
+
+    """)
+}
+
+test "the next day keeps back whatever has any of them" {
+  today = morning_with_every_warning()
+  var state = App(today)
+  question = dialog_text(type_keys(edit state, "4n"))
+  expect question.contains("But 2 orders and 1 batch of bouquets will be kept back.")
+
+  _ = type_keys(edit state, "y")
+  expect state.sheet.orders == today.orders and in_cooler(state.sheet) == in_cooler(today)
+  expect state.notice.text()
+    == "It's a new day, and the leftovers are in the cooler. Now possible: Cafe. To buy: Rose 0→1."
 }
 
 // What holds on any sheet.
