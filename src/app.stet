@@ -4,7 +4,7 @@ import ./entry { UnknownFlower }
 import ./flower { Bunches, bunches_in, cents_after, max_bunches, max_stems, stems_after }
 import ./forms { Form, WrongField }
 import ./held_list { is_bought_from, loses_just_those }
-import ./plan { Plan, follows_from, has_the_held_list, stems_not_made_up, unfinished }
+import ./plan { Plan, follows_from, has_the_held_list, stems_not_cleared, unfinished }
 import ./report
 import ./sheet { Kind, Sheet }
 
@@ -229,16 +229,16 @@ pub fn App.start_next_day(edit self) {
   // no warning on the bench list.
   spec today = (old self).sheet.value
   spec bench = (old self).plan.bench
-  spec made = (old self).plan.head_start(today)
+  spec verdicts = (old self).plan.verdicts(today)
   claim @sheet.flowers.size == today.flowers.size
   claim if any index in 0..today.flowers.size {
-    stems_not_made_up(today, bench, made, index) > max_stems
+    stems_not_cleared(today, bench, verdicts, index) > max_stems
   } {
     @sheet.value == today
   } else {
-    @sheet.orders == unfinished(today.orders, bench, made, 0)
+    @sheet.orders == unfinished(today.orders, bench, verdicts, 0)
       and every index, flower in @sheet.flowers {
-        stems_after(flower, 0) == stems_not_made_up(today, bench, made, index)
+        stems_after(flower, 0) == stems_not_cleared(today, bench, verdicts, index)
       }
   }
 

@@ -6,12 +6,12 @@ import ./costs { Costs, is_fair }
 import ./flower {
   Flower, Stems, bunches_in, cents_after, max_bunches, max_stems, stems_after, stems_in,
 }
-import ./head_start { Answer }
 import ./held_list { is_bought_from, loses_just_those }
 import ./money { Cents, Money }
 import ./needs { Arrangement, Need, times }
 import ./sheet { Recipe, Sheet }
 import ./shopping { Lists }
+import ./warnings { Verdict }
 
 part plan_rules
 
@@ -221,18 +221,18 @@ pub fn Plan.status(self, order: Size) -> Status {
 
 // Whether each order and each batch of shop bouquets can be made as the bench list says, before the
 // list is bought.
-pub data HeadStart { orders: List<Answer>, bouquets: List<Answer> }
+pub data Verdicts { orders: List<Verdict>, bouquets: List<Verdict> }
 
-pub fn Plan.head_start(self, sheet: Sheet) -> HeadStart {
+pub fn Plan.verdicts(self, sheet: Sheet) -> Verdicts {
   claim result.orders.size == @bench.orders.outcomes.size
   claim result.bouquets.size == @bench.shop.outcomes.size
   claim every index, outcome in @bench.orders.outcomes {
-    if result.orders[index].goes_ahead() { outcome.count > 0 }
+    if result.orders[index].is_cleared() { outcome.count > 0 }
   }
 
   // An order with no warning uses only stems that it would still get once the list is bought.
   claim every index, now in @bench.orders.outcomes {
-    if result.orders[index].goes_ahead() {
+    if result.orders[index].is_cleared() {
       every flower in 0..@after_list.orders.leftover.size {
         stems_given(now, flower) <= stems_given(@after_list.orders.outcomes[index], flower)
       }
@@ -244,36 +244,36 @@ pub fn Plan.head_start(self, sheet: Sheet) -> HeadStart {
   // Nothing is promised to a shop bouquet.
   promised = @after_list.orders.outcomes + List.filled(batches.size, Outcome {})
   arrangements = as_orders(sheet.orders) + as_bouquets(sheet.bouquets)
-  answers = head_start.may_go_ahead(
+  verdicts = warnings.judge(
     arrangements,
     orders.size,
     orders + batches,
     promised,
     @after_list.orders.leftover,
   )
-  HeadStart { orders: copy answers[..orders.size], bouquets: copy answers[orders.size..] }
+  Verdicts { orders: copy verdicts[..orders.size], bouquets: copy verdicts[orders.size..] }
 }
 
 // How many orders, and how many batches of shop bouquets, have a warning on the bench list.
 pub fn Plan.kept_back(self, sheet: Sheet) -> (Size, Size) {
-  made = @head_start(sheet)
-  (count_warned(@bench.orders, made.orders), count_warned(@bench.shop, made.bouquets))
+  verdicts = @verdicts(sheet)
+  (count_warned(@bench.orders, verdicts.orders), count_warned(@bench.shop, verdicts.bouquets))
 }
 
-fn count_warned(on_bench: Allocation, answers: [Answer]) -> Size {
+fn count_warned(on_bench: Allocation, verdicts: [Verdict]) -> Size {
   on_bench.outcomes.count(outcome => outcome.count > 0)
-    - answers.count(answer => answer.goes_ahead())
+    - verdicts.count(verdict => verdict.is_cleared())
 }
 
 // For each flower, the leftovers and the stems of whatever isn't made after all.
-fn Outlook.unused_stems(self, made: HeadStart) -> List<Int> {
-  require made.orders.size == @orders.outcomes.size
-  require made.bouquets.size == @shop.outcomes.size
+fn Outlook.unused_stems(self, verdicts: Verdicts) -> List<Int> {
+  require verdicts.orders.size == @orders.outcomes.size
+  require verdicts.bouquets.size == @shop.outcomes.size
 
   claim result.size == @shop.leftover.size
   claim every flower, stems in result {
     stems >= 0
-      and stems + stems_made_up(self, made, flower)
+      and stems + stems_cleared(self, verdicts, flower)
         == stems_used(@orders.outcomes, flower)
           + stems_used(@shop.outcomes, flower)
           + @shop.leftover[flower]
@@ -281,8 +281,8 @@ fn Outlook.unused_stems(self, made: HeadStart) -> List<Int> {
 
   List.filled_by(@shop.leftover.size, flower => {
     @shop.leftover[flower]
-      + head_start.stems_kept_back(@orders.outcomes, made.orders, flower)
-      + head_start.stems_kept_back(@shop.outcomes, made.bouquets, flower)
+      + warnings.stems_warned(@orders.outcomes, verdicts.orders, flower)
+      + warnings.stems_warned(@shop.outcomes, verdicts.bouquets, flower)
   })
 }
 
@@ -295,7 +295,7 @@ pub fn Plan.next_day(self, take sheet: Sheet) -> Sheet {
 
   spec today = old sheet
   claim fails == any index in 0..today.flowers.size {
-    stems_not_made_up(today, @bench, @head_start(today), index) > max_stems
+    stems_not_cleared(today, @bench, @verdicts(today), index) > max_stems
   }
 
   // Every good stem that wasn't made up goes in the cooler, and nothing of today's buying stays.
@@ -304,26 +304,26 @@ pub fn Plan.next_day(self, take sheet: Sheet) -> Sheet {
       starts_afresh(
         flower,
         today.flowers[index],
-        stems_not_made_up(today, @bench, @head_start(today), index),
+        stems_not_cleared(today, @bench, @verdicts(today), index),
       )
     }
   }
 
   // The pieces that weren't made stay, in the same order.
   claim if succeeds {
-    result.orders == unfinished(today.orders, @bench, @head_start(today), 0)
+    result.orders == unfinished(today.orders, @bench, @verdicts(today), 0)
       and result.bouquets == today.bouquets
       and result.buying == today.buying
   }
 
   // No piece is lost or repeated.
   claim if succeeds {
-    result.orders.sum(order => order.pieces) + pieces_made_up(@bench, @head_start(today), 0)
+    result.orders.sum(order => order.pieces) + pieces_cleared(@bench, @verdicts(today), 0)
       == today.orders.sum(order => order.pieces)
   }
 
-  made = @head_start(sheet)
-  unused = @bench.unused_stems(made)
+  verdicts = @verdicts(sheet)
+  unused = @bench.unused_stems(verdicts)
   for index, stems in unused {
     invariant every done in 0..index {
       starts_afresh(sheet.flowers[done], today.flowers[done], unused[done])
@@ -344,11 +344,12 @@ pub fn Plan.next_day(self, take sheet: Sheet) -> Sheet {
   }
 
   for order in reverse 0..sheet.orders.size {
-    invariant sheet.orders == today.orders[..order] + unfinished(today.orders, @bench, made, order)
-    invariant sheet.orders.sum(recipe => recipe.pieces) + pieces_made_up(@bench, made, order)
+    invariant sheet.orders
+      == today.orders[..order] + unfinished(today.orders, @bench, verdicts, order)
+    invariant sheet.orders.sum(recipe => recipe.pieces) + pieces_cleared(@bench, verdicts, order)
       == today.orders.sum(recipe => recipe.pieces)
 
-    if not made.orders[order].goes_ahead() { continue }
+    if not verdicts.orders[order].is_cleared() { continue }
     recipe = sheet.remove_recipe(:order, order)
     remaining = recipe.pieces - @bench.pieces(order)
     if remaining > 0 {

@@ -100,37 +100,47 @@ spec fn starts_afresh(flower: Flower, yesterday: Flower, leftover: Int) -> Bool 
     and flower.price == yesterday.price
 }
 
-// The stems of a flower that are in hand, less those in what goes ahead at the bench.
-pub spec fn stems_not_made_up(sheet: Sheet, bench: Outlook, made: HeadStart, flower: Int) -> Int {
-  stems_after(sheet.flowers[flower], 0) - stems_made_up(bench, made, flower)
+// The stems of a flower that are in hand, less those in what is cleared at the bench.
+pub spec fn stems_not_cleared(
+  sheet: Sheet,
+  bench: Outlook,
+  verdicts: Verdicts,
+  flower: Int,
+) -> Int {
+  stems_after(sheet.flowers[flower], 0) - stems_cleared(bench, verdicts, flower)
 }
 
-spec fn stems_made_up(bench: Outlook, made: HeadStart, flower: Int) -> Int {
-  head_start.stems_gone(bench.orders.outcomes, made.orders, flower)
-    + head_start.stems_gone(bench.shop.outcomes, made.bouquets, flower)
+spec fn stems_cleared(bench: Outlook, verdicts: Verdicts, flower: Int) -> Int {
+  warnings.stems_cleared(bench.orders.outcomes, verdicts.orders, flower)
+    + warnings.stems_cleared(bench.shop.outcomes, verdicts.bouquets, flower)
 }
 
-// What remains of the orders from this one on. One that doesn't go ahead stays as it is.
-pub spec fn unfinished(orders: [Recipe], bench: Outlook, made: HeadStart, from: Int) -> [Recipe] {
-  require 0 <= from, orders.size == made.orders.size, orders.size == bench.orders.outcomes.size
+// What remains of the orders from this one on. One that isn't cleared stays as it is.
+pub spec fn unfinished(
+  orders: [Recipe],
+  bench: Outlook,
+  verdicts: Verdicts,
+  from: Int,
+) -> [Recipe] {
+  require 0 <= from, orders.size == verdicts.orders.size, orders.size == bench.orders.outcomes.size
   decreases orders.size - from
 
   if from >= orders.size { return [] }
   (order, count) = (orders[from], bench.orders.outcomes[from].count)
-  rest = unfinished(orders, bench, made, from + 1)
-  if not made.orders[from].goes_ahead() { return [order] + rest }
+  rest = unfinished(orders, bench, verdicts, from + 1)
+  if not verdicts.orders[from].is_cleared() { return [order] + rest }
   if count >= order.pieces { return rest }
   [Recipe { ..order, pieces: order.pieces - count, fewest: 1 }] + rest
 }
 
-// The pieces that go ahead at the bench, of the orders from this one on.
-spec fn pieces_made_up(bench: Outlook, made: HeadStart, from: Int) -> Int {
-  require 0 <= from, made.orders.size == bench.orders.outcomes.size
-  decreases made.orders.size - from
+// The pieces that are cleared at the bench, of the orders from this one on.
+spec fn pieces_cleared(bench: Outlook, verdicts: Verdicts, from: Int) -> Int {
+  require 0 <= from, verdicts.orders.size == bench.orders.outcomes.size
+  decreases verdicts.orders.size - from
 
-  if from >= made.orders.size { return 0 }
-  count = if made.orders[from].goes_ahead() { bench.orders.outcomes[from].count } else { 0 }
-  count + pieces_made_up(bench, made, from + 1)
+  if from >= verdicts.orders.size { return 0 }
+  count = if verdicts.orders[from].is_cleared() { bench.orders.outcomes[from].count } else { 0 }
+  count + pieces_cleared(bench, verdicts, from + 1)
 }
 
 // However the good stems are counted, there are always enough that nothing uses to be those that
@@ -145,7 +155,7 @@ pub proof fn thrown_out_stems_go_nowhere(sheet: Sheet, plan: Plan, index: Size) 
     <= had + plan.after_list.bunches[index] * flower.bunch_size
   claim if plan.next_day(sheet) returns tomorrow {
     tomorrow.flowers[index].cooler
-        + stems_made_up(plan.bench, plan.head_start(sheet), index)
+        + stems_cleared(plan.bench, plan.verdicts(sheet), index)
         + flower.thrown_out
       == had
   }

@@ -3,12 +3,12 @@ import decimal
 import ./allocation { Outcome }
 import ./entry
 import ./flower { Flower }
-import ./head_start { Answer }
 import ./money { Cents, Money }
 import ./needs { Need, Pick }
 import ./pieces
 import ./plan { Outlook, Plan }
 import ./sheet { Kind, Recipe, Sheet }
+import ./warnings { Verdict }
 
 pub type Emphasis = plain | heading | title | warning
 pub data Line { text: Text, emphasis: Emphasis = :plain }
@@ -108,11 +108,11 @@ pub fn shopping_list(sheet: Sheet, plan: Plan) -> List<Line> {
 
 // What to make from the stems in hand, and then what's still to buy.
 pub fn bench_list(sheet: Sheet, plan: Plan) -> List<Line> {
-  answers = plan.head_start(sheet)
+  verdicts = plan.verdicts(sheet)
   sections = [
-    orders(sheet, plan, answers.orders),
+    orders(sheet, plan, verdicts.orders),
     unfinished(sheet, plan.bench),
-    shop_bouquets(sheet, plan.bench, answers.bouquets),
+    shop_bouquets(sheet, plan.bench, verdicts.bouquets),
     stem_counts("LEFT OVER", sheet, plan.bench.shop.leftover),
     stem_counts("THROWN OUT", sheet, sheet.flowers.map(flower => flower.thrown_out)),
     takings(sheet, plan.bench),
@@ -127,7 +127,7 @@ fn section(heading: Str, take lines: List<Line>) -> List<Line> {
   lines
 }
 
-fn orders(sheet: Sheet, plan: Plan, answers: [Answer]) -> List<Line> {
+fn orders(sheet: Sheet, plan: Plan, verdicts: [Verdict]) -> List<Line> {
   var lines = List<Line>()
   for index, order in sheet.orders {
     earnings = plan.bench.earnings(sheet, index) else continue
@@ -135,10 +135,10 @@ fn orders(sheet: Sheet, plan: Plan, answers: [Answer]) -> List<Line> {
     sells_for = plan.bench.sells_for(sheet, index)
     lines.push(title("{name}: sells for {amount(sells_for)}, earns {amount(earnings)}"))
     lines.append(stems(sheet, order, plan.bench.orders.outcomes[index]))
-    match answers[index] {
+    match verdicts[index] {
       :wait => lines.push(if plan.status(index) is :outranked { outranked } else { must_wait })
       :gets_other_stems => lines.push(other_stems)
-      :go_ahead(_) => {}
+      :cleared(_) => {}
     }
   }
 
@@ -157,14 +157,14 @@ fn unfinished(sheet: Sheet, bench: Outlook) -> List<Line> {
   section("CAN'T BE FINISHED FROM THE STEMS IN HAND", lines)
 }
 
-fn shop_bouquets(sheet: Sheet, bench: Outlook, answers: [Answer]) -> List<Line> {
+fn shop_bouquets(sheet: Sheet, bench: Outlook, verdicts: [Verdict]) -> List<Line> {
   var lines = List<Line>()
   for index, bouquet in sheet.bouquets {
     count = bench.shop.outcomes[index].count
     if count == 0 { continue }
     lines.push(title("{count} × {bouquet.name} at {amount(bouquet.price)}"))
     lines.append(stems(sheet, bouquet, bench.shop.outcomes[index]))
-    if not answers[index].goes_ahead() { lines.push(must_wait) }
+    if not verdicts[index].is_cleared() { lines.push(must_wait) }
   }
 
   section("SHOP BOUQUETS", lines)
