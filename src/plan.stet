@@ -11,7 +11,7 @@ import ./money { Cents, Money }
 import ./needs { Arrangement, Need, times }
 import ./sheet { Recipe, Sheet }
 import ./shopping { Lists }
-import ./warnings { Verdict }
+import ./warnings { Verdicts }
 
 part plan_rules
 
@@ -221,8 +221,6 @@ pub fn Plan.status(self, order: Size) -> Status {
 
 // Whether each order and each batch of shop bouquets can be made as the bench list says, before the
 // list is bought.
-pub data Verdicts { orders: List<Verdict>, bouquets: List<Verdict> }
-
 pub fn Plan.verdicts(self, sheet: Sheet) -> Verdicts {
   claim result.orders.size == @bench.orders.outcomes.size
   claim result.bouquets.size == @bench.shop.outcomes.size
@@ -239,33 +237,16 @@ pub fn Plan.verdicts(self, sheet: Sheet) -> Verdicts {
     }
   }
 
-  (orders, batches) = (@bench.orders.outcomes, @bench.shop.outcomes)
-
-  // Nothing is promised to a shop bouquet.
-  promised = @after_list.orders.outcomes + List.filled(batches.size, Outcome {})
-  arrangements = as_orders(sheet.orders) + as_bouquets(sheet.bouquets)
-  verdicts = warnings.judge(
-    arrangements,
-    orders.size,
-    orders + batches,
-    promised,
-    @after_list.orders.leftover,
+  warnings.judge(
+    as_orders(sheet.orders),
+    now: @bench.orders.outcomes,
+    later: @after_list.orders.outcomes,
+    batches: @bench.shop.outcomes,
+    leftover: @after_list.orders.leftover,
   )
-  Verdicts { orders: copy verdicts[..orders.size], bouquets: copy verdicts[orders.size..] }
 }
 
-// How many orders, and how many batches of shop bouquets, have a warning on the bench list.
-pub fn Plan.kept_back(self, sheet: Sheet) -> (Size, Size) {
-  verdicts = @verdicts(sheet)
-  (count_warned(@bench.orders, verdicts.orders), count_warned(@bench.shop, verdicts.bouquets))
-}
-
-fn count_warned(on_bench: Allocation, verdicts: [Verdict]) -> Size {
-  on_bench.outcomes.count(outcome => outcome.count > 0)
-    - verdicts.count(verdict => verdict.is_cleared())
-}
-
-// For each flower, the leftovers and the stems of whatever isn't made after all.
+// For each flower, the leftovers and the stems of whatever has a warning.
 fn Outlook.unused_stems(self, verdicts: Verdicts) -> List<Int> {
   require verdicts.orders.size == @orders.outcomes.size
   require verdicts.bouquets.size == @shop.outcomes.size
@@ -298,7 +279,8 @@ pub fn Plan.next_day(self, take sheet: Sheet) -> Sheet {
     stems_not_cleared(today, @bench, @verdicts(today), index) > max_stems
   }
 
-  // Every good stem that wasn't made up goes in the cooler, and nothing of today's buying stays.
+  // Every good stem that isn't in something cleared goes in the cooler, and nothing of today's
+  // buying stays.
   claim if succeeds {
     result.flowers.size == today.flowers.size and every index, flower in result.flowers {
       starts_afresh(

@@ -8,26 +8,21 @@ import ./needs { Need, Pick }
 import ./pieces
 import ./plan { Outlook, Plan }
 import ./sheet { Kind, Recipe, Sheet }
-import ./warnings { Verdict }
+import ./warnings { Verdict, Warning }
 
 pub type Emphasis = plain | heading | title | warning
 pub data Line { text: Text, emphasis: Emphasis = :plain }
 
 fn title(text: Str) -> Line { Line { text, emphasis: :title } }
 
-const outranked = Line {
-  text: "    a higher order will need these stems once the list is bought",
-  emphasis: :warning,
+table warning_words(warning: Warning) -> Str {
+  :stems_needed => "an order will need some of these stems once the list is bought"
+  :outranked    => "a higher order will need these stems once the list is bought"
+  :other_stems  => "it gets other stems once the list is bought"
 }
 
-const must_wait = Line {
-  text: "    an order will need some of these stems once the list is bought",
-  emphasis: :warning,
-}
-
-const other_stems = Line {
-  text: "    it gets other stems once the list is bought",
-  emphasis: :warning,
+fn warning_line(warning: Warning) -> Line {
+  Line { text: "    {warning_words(warning)}", emphasis: :warning }
 }
 
 pub fn amount(money: Money) -> Text { cents_amount(money.units) }
@@ -110,7 +105,7 @@ pub fn shopping_list(sheet: Sheet, plan: Plan) -> List<Line> {
 pub fn bench_list(sheet: Sheet, plan: Plan) -> List<Line> {
   verdicts = plan.verdicts(sheet)
   sections = [
-    orders(sheet, plan, verdicts.orders),
+    orders(sheet, plan.bench, verdicts.orders),
     unfinished(sheet, plan.bench),
     shop_bouquets(sheet, plan.bench, verdicts.bouquets),
     stem_counts("LEFT OVER", sheet, plan.bench.shop.leftover),
@@ -127,19 +122,15 @@ fn section(heading: Str, take lines: List<Line>) -> List<Line> {
   lines
 }
 
-fn orders(sheet: Sheet, plan: Plan, verdicts: [Verdict]) -> List<Line> {
+fn orders(sheet: Sheet, bench: Outlook, verdicts: [Verdict]) -> List<Line> {
   var lines = List<Line>()
   for index, order in sheet.orders {
-    earnings = plan.bench.earnings(sheet, index) else continue
-    name = "{index + 1}. {order.name}{count_of(order, plan.bench.pieces(index))}"
-    sells_for = plan.bench.sells_for(sheet, index)
+    earnings = bench.earnings(sheet, index) else continue
+    name = "{index + 1}. {order.name}{count_of(order, bench.pieces(index))}"
+    sells_for = bench.sells_for(sheet, index)
     lines.push(title("{name}: sells for {amount(sells_for)}, earns {amount(earnings)}"))
-    lines.append(stems(sheet, order, plan.bench.orders.outcomes[index]))
-    match verdicts[index] {
-      :wait => lines.push(if plan.status(index) is :outranked { outranked } else { must_wait })
-      :gets_other_stems => lines.push(other_stems)
-      :cleared(_) => {}
-    }
+    lines.append(stems(sheet, order, bench.orders.outcomes[index]))
+    if verdicts[index] is :warned(warning) { lines.push(warning_line(warning)) }
   }
 
   section("ORDERS TO MAKE", lines)
@@ -164,7 +155,7 @@ fn shop_bouquets(sheet: Sheet, bench: Outlook, verdicts: [Verdict]) -> List<Line
     if count == 0 { continue }
     lines.push(title("{count} × {bouquet.name} at {amount(bouquet.price)}"))
     lines.append(stems(sheet, bouquet, bench.shop.outcomes[index]))
-    if not verdicts[index].is_cleared() { lines.push(must_wait) }
+    if verdicts[index] is :warned(warning) { lines.push(warning_line(warning)) }
   }
 
   section("SHOP BOUQUETS", lines)
@@ -199,7 +190,9 @@ fn takings(sheet: Sheet, bench: Outlook) -> List<Line> {
 
 // What the question before the next day says of the bench list's warnings, if it has any.
 pub fn kept_back(sheet: Sheet, plan: Plan) -> Text? {
-  (order_count, batch_count) = plan.kept_back(sheet)
+  verdicts = plan.verdicts(sheet)
+  order_count = verdicts.orders.count(verdict => verdict.is_warned())
+  batch_count = verdicts.bouquets.count(verdict => verdict.is_warned())
   var counts = List<Text>()
   if order_count > 0 { counts.push(order_count.with_noun("order", "orders")) }
   if batch_count > 0 {

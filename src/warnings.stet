@@ -1,65 +1,120 @@
-// Decides what on the bench list can be made before the shopping list is bought. The bench only
-// knows the stems in hand, so it may give out some that the list is counting on for other pieces.
+// Decides which of the things on the bench list have a warning. The bench only knows the stems in
+// hand, so it may give out some that the shopping list is counting on for other pieces.
+//
+// Throughout, `now` is what an arrangement gets on the bench, and `later` is what an order is
+// promised once the list is bought. Nothing is promised to a shop bouquet.
 import ./allocation { Outcome, completes, stems_given, stems_used }
 import ./needs { Arrangement, Need }
 
+part warnings_rules
+
+pub type Warning =
+  | stems_needed  // An order will need some of its stems, perhaps for its own remaining pieces.
+  | outranked     // The same, for an order that gets fewer pieces later than now.
+  | other_stems   // It would cost nobody a piece, but it's an order that's to be made differently.
+
 pub type Verdict =
-  | wait              // It can't be made yet, or an order will need its stems.
-  | gets_other_stems  // It would cost nobody a piece, but it's to be made differently.
-  | cleared(Outcome)  // This has the stems that are kept for the rest of its promised pieces.
+  | gets_no_stems  // The bench can't make it, so there's nothing to warn of.
+  | warned(Warning)
+
+  // It can be made at once. This holds the stems that are set aside for its remaining pieces.
+  | cleared(Outcome)
 
 pub fn Verdict.is_cleared(self) -> Bool { self is :cleared(_) }
+pub fn Verdict.is_warned(self) -> Bool { self is :warned(_) }
 
-// `now` has what each arrangement gets on the bench, and `later` what it gets once the list is
-// bought, when `spare` is left over. From the top, one may go ahead if it can have the first, and
-// still finish the second's pieces, from its own stems and the spare ones. The first `order_count`
-// are orders, which also mustn't take more of any flower now than later.
+// There's one for each order on the sheet, and one for each kind of shop bouquet.
+pub data Verdicts { orders: List<Verdict>, bouquets: List<Verdict> }
+
+// The stems that will still be left over after the list, once the things judged so far are made.
+// She may make an order that only gets other stems, since that costs nobody a piece, or she may
+// heed its warning. So they're counted both ways, and what's cleared has to be safe in both.
+type Spare { if_made_anyway: List<Size>, if_heeded: List<Size> }
+
+// Judges the orders from the top, and then the batches of shop bouquets. `leftover` is what the
+// orders leave once the list is bought.
 pub fn judge(
-  arrangements: [Arrangement],
-  order_count: Size,
+  orders: [Arrangement],
   now: [Outcome],
   later: [Outcome],
-  spare: [Size],
-) -> List<Verdict> {
-  require now.size == arrangements.size, later.size == arrangements.size
+  batches: [Outcome],
+  leftover: [Size],
+) -> Verdicts {
+  require now.size == orders.size, later.size == orders.size
 
-  // If those are made now, there are still the stems that all the others were promised, and those
-  // for their own remaining pieces.
-  claim result.size == now.size
-  claim every flower in 0..spare.size {
-    extra_stems(now, later, result, flower, now.size) <= spare[flower]
+  claim result.orders.size == now.size and result.bouquets.size == batches.size
+
+  // If all that's cleared is made now, there are still the stems that the other orders were
+  // promised, and those for its own remaining pieces.
+  claim every flower in 0..leftover.size {
+    extra_stems(now, later, result.orders, flower, now.size)
+        + stems_cleared(batches, result.bouquets, flower)
+      <= leftover[flower]
+  }
+
+  claim every index, verdict in result.orders {
+    suits_order(verdict, orders[index].needs, now[index], later[index], leftover.size)
+  }
+
+  claim every index, verdict in result.bouquets { suits_batch(verdict, batches[index]) }
+
+  var spare = Spare { if_made_anyway: leftover, if_heeded: leftover }
+  for_orders = judge_orders(orders, now, later, edit spare)
+  Verdicts { orders: for_orders, bouquets: judge_batches(batches, edit spare) }
+}
+
+fn judge_orders(
+  orders: [Arrangement],
+  now: [Outcome],
+  later: [Outcome],
+  edit spare: Spare,
+) -> List<Verdict> {
+  require now.size == orders.size, later.size == orders.size
+
+  spec before = (old spare).if_heeded
+  claim result.size == now.size and spare.if_heeded.size == before.size
+  claim every flower, stems in spare.if_heeded {
+    stems == before[flower] - extra_stems(now, later, result, flower, now.size)
   }
 
   claim every index, verdict in result {
-    is_sound_verdict(verdict, arrangements[index].needs, now[index], later[index])
-      and heeds_the_list(verdict, index < order_count, now[index], later[index], spare.size)
+    suits_order(verdict, orders[index].needs, now[index], later[index], before.size)
   }
 
-  // She may make an order that only gets other stems, or keep it back. What goes ahead below it has
-  // to be safe either way, so the spare stems are counted both ways.
-  var left_if_made = copy spare, left = copy spare, verdicts = List<Verdict>()
-  for index, outcome in now {
-    invariant verdicts.size == index and left.size == spare.size
-    invariant every flower in 0..spare.size {
-      left[flower] == spare[flower] - extra_stems(now, later, verdicts, flower, index)
+  var verdicts = List<Verdict>()
+  for index, order in orders {
+    invariant verdicts.size == index and spare.if_heeded.size == before.size
+    invariant every flower, stems in spare.if_heeded {
+      stems == before[flower] - extra_stems(now, later, verdicts, flower, index)
     }
 
     invariant every done, verdict in verdicts {
-      is_sound_verdict(verdict, arrangements[done].needs, now[done], later[done])
-        and heeds_the_list(verdict, done < order_count, now[done], later[done], spare.size)
+      suits_order(verdict, orders[done].needs, now[done], later[done], before.size)
     }
 
-    (needs, promised) = (arrangements[index].needs, later[index])
-    if decide(needs, outcome, promised, edit left_if_made) is :wait {
-      verdicts.push(:wait)
-    } else if index < order_count and takes_more(outcome, promised, spare.size) {
-      verdicts.push(:gets_other_stems)
-    } else {
-      verdicts.push(decide(needs, outcome, promised, edit left))
-    }
+    verdicts.push(judge_order(order.needs, now[index], later[index], edit spare))
   }
 
   verdicts
+}
+
+fn judge_order(needs: [Need], now: Outcome, later: Outcome, edit spare: Spare) -> Verdict {
+  spec before = (old spare).if_heeded
+  claim suits_order(result, needs, now, later, before.size)
+  claim spare.if_heeded.size == before.size and every flower, stems in spare.if_heeded {
+    stems == before[flower] - extra_for(result, now, later, flower)
+  }
+
+  if now.count == 0 { return :gets_no_stems }
+
+  // Would making it cost anyone a piece, if she makes everything above it that wouldn't?
+  needed: Verdict = :warned(if later.count < now.count { :outranked } else { :stems_needed })
+  if set_aside(needs, now, later, edit spare.if_made_anyway) is none { return needed }
+  if takes_more(now, later, spare.if_heeded.size) { return :warned(:other_stems) }
+
+  // Is it still safe without the stems that an order above would only give up by being made?
+  rest = set_aside(needs, now, later, edit spare.if_heeded) else return needed
+  :cleared(rest)
 }
 
 fn takes_more(now: Outcome, later: Outcome, flower_count: Size) -> Bool {
@@ -72,31 +127,33 @@ fn takes_more(now: Outcome, later: Outcome, flower_count: Size) -> Bool {
   false
 }
 
-// If the arrangement goes ahead, `spare` becomes what's then spare.
-fn decide(needs: [Need], now: Outcome, later: Outcome, edit spare: List<Size>) -> Verdict {
-  claim is_sound_verdict(result, needs, now, later) and result is not :gets_other_stems
+// Tries to make an order as the bench has it, and then its remaining pieces, from its promised
+// stems and the spare ones. If it can, `spare` becomes what's then spare, and this returns the
+// stems for those remaining pieces.
+fn set_aside(needs: [Need], now: Outcome, later: Outcome, edit spare: List<Size>) -> Outcome? {
+  claim if result is some(rest) { finishes(rest, needs, now, later) } else { differs(now, later) }
   claim spare.size == (old spare).size and every flower, stems in spare {
-    stems == (old spare)[flower] - extra_for(result, now, later, flower)
+    stems
+      == (old spare)[flower]
+        - if result is some(rest) { extra(now, rest, later, flower) } else { 0 }
   }
-
-  if now.count == 0 { return :wait }
 
   unused = List.filled_by(spare.size, flower => later.stems_of(flower) - now.stems_of(flower))
   after = List.filled_by(spare.size, flower => spare[flower] + unused[flower])
-  if after.any(stems => stems < 0) { return :wait }
+  if after.any(stems => stems < 0) { return none }
 
   free = after.map(stems => Size(stems))
   if later.count <= now.count {
     spare = free
-    return :cleared(Outcome {})
+    return Outcome {}
   }
 
   // The rest are made from its own stems if they can be, which leaves the spare ones for others.
   remaining: Size = later.count - now.count
   own = unused.map(stems => Size(max(stems, 0)))
-  rest = (exactly(remaining, needs, own) else exactly(remaining, needs, free)) else return :wait
+  rest = try (exactly(remaining, needs, own) else exactly(remaining, needs, free))
   spare = List.filled_by(free.size, flower => Size(free[flower] - rest.stems_of(flower)))
-  :cleared(rest)
+  rest
 }
 
 // The stems for just so many pieces, if this stock has them.
@@ -107,60 +164,51 @@ fn exactly(count: Size, needs: [Need], stock: [Size]) -> Outcome? {
   if made.count == count { made } else { none }
 }
 
-// Only one that's made can go ahead, and it then still gets every piece that it was promised. It
-// never waits if it would get the same stems by waiting.
-pub spec fn is_sound_verdict(
-  verdict: Verdict,
-  needs: [Need],
-  now: Outcome,
-  later: Outcome,
-) -> Bool {
-  match verdict {
-    :cleared(rest) =>
-      now.count > 0 and completes(rest, needs) and now.count + rest.count >= later.count
-    :wait | :gets_other_stems =>
-      now.count == 0 or now.count != later.count or now.shares != later.shares
+fn judge_batches(batches: [Outcome], edit spare: Spare) -> List<Verdict> {
+  spec before = (old spare).if_heeded
+  claim result.size == batches.size and spare.if_heeded.size == before.size
+  claim every flower, stems in spare.if_heeded {
+    stems == before[flower] - stems_cleared(batches, result, flower)
   }
-}
 
-// An order only goes ahead with stems that it would still get, and is only said to get others if
-// that's so.
-spec fn heeds_the_list(
-  verdict: Verdict,
-  is_order: Bool,
-  now: Outcome,
-  later: Outcome,
-  flower_count: Int,
-) -> Bool {
-  match verdict {
-    :cleared(_) => not is_order or keeps_its_stems(now, later, flower_count)
-    :gets_other_stems => is_order and not keeps_its_stems(now, later, flower_count)
-    :wait => true
+  claim every index, verdict in result { suits_batch(verdict, batches[index]) }
+
+  var verdicts = List<Verdict>()
+  for index, batch in batches {
+    invariant verdicts.size == index and spare.if_heeded.size == before.size
+    invariant every flower, stems in spare.if_heeded {
+      stems == before[flower] - stems_cleared(batches[..index], verdicts, flower)
+    }
+
+    invariant every done, verdict in verdicts { suits_batch(verdict, batches[done]) }
+
+    if batch.count == 0 {
+      verdicts.push(:gets_no_stems)
+    } else if take_stems(batch, edit spare.if_made_anyway)
+        and take_stems(batch, edit spare.if_heeded) {
+      verdicts.push(:cleared(Outcome {}))
+    } else {
+      verdicts.push(:warned(:stems_needed))
+    }
   }
+
+  verdicts
 }
 
-spec fn keeps_its_stems(now: Outcome, later: Outcome, flower_count: Int) -> Bool {
-  every flower in 0..flower_count { stems_given(now, flower) <= stems_given(later, flower) }
+// Takes a batch's stems from the spare ones. If they aren't all there, it takes none.
+fn take_stems(batch: Outcome, edit spare: List<Size>) -> Bool {
+  claim spare.size == (old spare).size and every flower, stems in spare {
+    stems == (old spare)[flower] - if result { stems_given(batch, flower) } else { 0 }
+  }
+
+  after = List.filled_by(spare.size, flower => spare[flower] - batch.stems_of(flower))
+  if after.any(stems => stems < 0) { return false }
+
+  spare = after.map(stems => Size(stems))
+  true
 }
 
-// How many more stems of a flower an arrangement takes than it was promised.
-spec fn extra_for(verdict: Verdict, now: Outcome, later: Outcome, flower: Int) -> Int {
-  :cleared(rest) = verdict else return 0
-  stems_given(now, flower) + stems_given(rest, flower) - stems_given(later, flower)
-}
-
-// The same for the first `count` arrangements.
-spec fn extra_stems(
-  now: [Outcome],
-  later: [Outcome],
-  verdicts: [Verdict],
-  flower: Int,
-  count: Int,
-) -> Int {
-  range_list(0, count).sum(index => extra_for(verdicts[index], now[index], later[index], flower))
-}
-
-// The stems of a flower in the arrangements that don't go ahead.
+// The stems of a flower in the arrangements that have a warning, which are all that aren't cleared.
 pub fn stems_warned(now: [Outcome], verdicts: [Verdict], flower: Size) -> Int {
   require now.size == verdicts.size
 
@@ -172,10 +220,4 @@ pub fn stems_warned(now: [Outcome], verdicts: [Verdict], flower: Size) -> Int {
   }
 
   total
-}
-
-// The stems of a flower in the arrangements that do.
-pub spec fn stems_cleared(now: [Outcome], verdicts: [Verdict], flower: Int) -> Int {
-  range_list(0, now.size)
-    .sum(index => if verdicts[index].is_cleared() { stems_given(now[index], flower) } else { 0 })
 }
