@@ -4,9 +4,9 @@ import ./entry { UnknownFlower }
 import ./flower { Bunches, bunches_in, cents_after, max_bunches, max_stems, stems_after }
 import ./forms { Form, WrongField }
 import ./held_list { is_bought_from, loses_just_those }
+import ./notices { Notice }
 import ./plan { Plan, follows_from, has_the_held_list, stems_not_cleared, unfinished }
-import ./report
-import ./sheet { Kind, Sheet }
+import ./sheet { Buying, Kind, Sheet }
 
 pub table Tab | title: Str {
   market      | "Market"
@@ -16,11 +16,6 @@ pub table Tab | title: Str {
 }
 
 pub type Dialog = help | next_day
-
-// What the last key did, and then what that changed in the plan.
-pub data Notice { done: Text = "", changes: Text = "" }
-
-pub fn Notice.text(self) -> Text { @done + @changes }
 
 // The screen copies this for each key, so its large parts are shared.
 pub type App {
@@ -88,14 +83,18 @@ fn App.commit(edit self, take changed: Sheet, notice: Str) {
 }
 
 pub fn App.undo(edit self) {
-  if @earlier.pop() is some(sheet) { @show(sheet, "Undone.") } else { @say("Nothing to undo.") }
+  if @earlier.pop() is some(sheet) {
+    @show(sheet, notices.undone)
+  } else {
+    @say(notices.nothing_to_undo)
+  }
 }
 
 fn App.show(edit self, take sheet: Frozen<Sheet>, notice: Str) {
   claim @sheet.value == (old sheet).value
 
   plan = Plan(sheet)
-  @notice = Notice { done: notice, changes: report.changes(@sheet, @plan, sheet, plan) }
+  @notice = Notice { done: notice, changes: notices.changes(@sheet, @plan, sheet, plan) }
   @sheet = sheet
   @plan = Frozen.of(plan)
   @revision += 1
@@ -121,28 +120,16 @@ pub fn App.buy(edit self, row: Size, more: Int) {
 
   flower = @sheet.flowers[row]
   total = Bunches.of(flower.bought() + more) else {
-    @say(
-      if more < 0 {
-        "No {flower.name} has been bought."
-      } else {
-        "The sheet only holds {report.bunches(max_bunches)} of a flower."
-      }
-    )
-
+    @say(if more < 0 { notices.none_bought(flower) } else { notices.too_many_bought() })
     return
   }
 
   if more < 0 and not flower.can_set_bought(total) {
-    @say(report.below_thrown_out(flower))
+    @say(notices.below_thrown_out(flower))
     return
   }
 
-  notice = if more < 0 {
-    "Took back {report.bunches(-more)} of {flower.name}."
-  } else {
-    report.purchase(flower, more)
-  }
-
+  notice = if more < 0 { notices.took_back(flower, -more) } else { notices.bought(flower, more) }
   @change(notice, sheet => sheet.change_flower(row, bought => bought.set_bought(total)))
 }
 
@@ -157,13 +144,13 @@ pub fn App.buy_as_listed(edit self, row: Size) {
   claim @plan.after_list.bunches == promised.bunches.with_item_at(row, 0)
 
   listed = @plan.after_list.bunches[row]
-  if listed > 0 { @buy(row, listed) } else { @say("{@sheet.flowers[row].name} isn't on the list.") }
+  if listed > 0 { @buy(row, listed) } else { @say(notices.not_listed(@sheet.flowers[row])) }
 }
 
 pub fn App.toggle_sold_out(edit self, row: Size) {
   flower = @sheet.flowers[row]
   was_sold_out = flower.on_sale() == 0
-  notice = "{flower.name} is {if was_sold_out { "on sale again" } else { "sold out" }}."
+  notice = if was_sold_out { notices.on_sale_again(flower) } else { notices.sold_out(flower) }
   @change(notice, sheet => sheet.change_flower(row, changed => {
     if not was_sold_out {
       changed.is_sold_out = true
@@ -175,17 +162,18 @@ pub fn App.toggle_sold_out(edit self, row: Size) {
 }
 
 pub fn App.switch_buying(edit self) {
-  match @sheet.buying {
-    :first_choice =>
-      @change("Buying the cheapest that's allowed.", sheet => sheet.buying = :cheapest)
-    :cheapest => @change("Buying first choices.", sheet => sheet.buying = :first_choice)
+  other: Buying = match @sheet.buying {
+    :first_choice => :cheapest
+    :cheapest => :first_choice
   }
+
+  @change(notices.now_buying(other), sheet => sheet.buying = other)
 }
 
 pub fn App.remove_flower(edit self, row: Size) {
   name = @sheet.flowers[row].name
-  @change("Removed {name}. Press u to undo.", sheet => sheet.remove_flower(row)) catch used {
-    @say("{name} can't be removed, since it's in {used.recipe}.")
+  @change(notices.removed(name), sheet => sheet.remove_flower(row)) catch used {
+    @say(notices.in_use(name, used.recipe))
   }
 }
 
@@ -204,7 +192,7 @@ pub fn App.select_recipe(edit self, kind: Kind, row: Size) {
 }
 
 pub fn App.remove_recipe(edit self, kind: Kind, row: Size) {
-  notice = "Removed {@sheet.recipes(kind)[row].name}. Press u to undo."
+  notice = notices.removed(@sheet.recipes(kind)[row].name)
   @change(notice, sheet => { _ = sheet.remove_recipe(kind, row) })
 }
 
@@ -212,14 +200,14 @@ pub fn App.copy_recipe(edit self, kind: Kind, row: Size) {
   recipe = @sheet.recipes(kind)[row]
 
   // allow(slow-guard): a recipe has only a few needs to check.
-  @change("Added another {recipe.name}.", sheet => sheet.insert_recipe(kind, row + 1, recipe))
+  @change(notices.copied(recipe.name), sheet => sheet.insert_recipe(kind, row + 1, recipe))
   @select_recipe(kind, row + 1)
 }
 
 // Moves a recipe to the row above or below, if there is one.
 pub fn App.move_recipe(edit self, kind: Kind, from: Size, to: Int) {
   if not 0 <= to < @sheet.recipes(kind).size { return }
-  notice = "{@sheet.recipes(kind)[from].name} is now number {to + 1}."
+  notice = notices.moved(@sheet.recipes(kind)[from].name, to)
   @change(notice, sheet => sheet.swap_recipes(kind, from, to))
   @select_recipe(kind, to)
 }
@@ -244,11 +232,11 @@ pub fn App.start_next_day(edit self) {
 
   @dialog = none
   tomorrow = @plan.next_day(@sheet) catch full {
-    @say("The sheet can't put over {max_stems.with_commas()} {full.flower} in the cooler.")
+    @say(notices.cooler_full(full.flower))
     return
   }
 
-  @commit(tomorrow, "It's a new day, and the leftovers are in the cooler.")
+  @commit(tomorrow, notices.new_day)
   @tab = :market
 }
 

@@ -3,6 +3,7 @@ import unicode
 import ./entry { Mistake }
 import ./flower { Bunches, Flower, Name, Stems, max_bunch_size, max_bunches, max_stems }
 import ./needs { Need }
+import ./notices
 import ./report { amount }
 import ./sheet { Kind, Pieces, Recipe, Sheet, max_pieces }
 
@@ -155,9 +156,7 @@ pub fn Form.apply(self, edit sheet: Sheet) -> Text {
     :price(row) => {
       typed = @read_optional(0, entry.price) else return ""
       sheet.change_flower(row, flower => flower.price = typed)
-      flower = sheet.flowers[row]
-      kept = if flower.bought() > 0 { " What's already bought keeps its price." } else { "" }
-      "{flower.name} is {amount(typed)} a bunch.{kept}"
+      notices.priced(sheet.flowers[row])
     }
     :purchase(row) => {
       before = sheet.flowers[row].bought()
@@ -168,22 +167,22 @@ pub fn Form.apply(self, edit sheet: Sheet) -> Text {
         flower.set_bought(before + more)
       })
 
-      report.purchase(sheet.flowers[row], more)
+      notices.bought(sheet.flowers[row], more)
     }
     :left(row) => {
       most = max_bunches - sheet.flowers[row].bought()
       count = @read_optional(0, text => Bunches(entry.number(text, 0, most)))
       sheet.change_flower(row, flower => flower.set_left(count))
-      what = if count is some(bunches) { report.bunches(bunches) } else { "plenty" }
-      "The market has {what} of {sheet.flowers[row].name} left."
+      notices.stall_counted(sheet.flowers[row], count)
     }
     :cooler(row) => {
       stems = @read_optional(0, text => entry.number(text, 0, max_stems)) else return ""
-      check_cooler(sheet.flowers[row], stems, 0)
+      before = sheet.flowers[row]
+      check_cooler(before, stems, 0)
 
       // allow(slow-guard): a flower has only a few purchases to add up.
       sheet.change_flower(row, flower => flower.cooler = stems)
-      "The cooler has {stems} {sheet.flowers[row].name}.{report.left_in_hand(sheet.flowers[row])}"
+      notices.cooler_counted(before, sheet.flowers[row])
     }
     :thrown_out(row) => {
       most = sheet.flowers[row].all_stems()
@@ -191,7 +190,7 @@ pub fn Form.apply(self, edit sheet: Sheet) -> Text {
 
       // allow(slow-guard): as above.
       sheet.change_flower(row, flower => flower.thrown_out = stems)
-      "{stems} {sheet.flowers[row].name} thrown out today."
+      notices.thrown_out(sheet.flowers[row])
     }
   }
 }
@@ -204,24 +203,18 @@ fn Form.apply_flower(self, edit sheet: Sheet, row: Size) -> Text {
 
   // What's bought, thrown out or left at the stall isn't on this form, and stays as it is.
   // allow(slow-guard): a new flower has no purchases to add up.
-  var flower = sheet.flowers.get(row) else Flower { name, bunch_size, price: cost }
-  check_cooler(flower, stems, 3)
-  (is_resized, is_recounted) = (bunch_size != flower.bunch_size, stems != flower.cooler)
+  before = sheet.flowers.get(row) else Flower { name, bunch_size, price: cost }
+  check_cooler(before, stems, 3)
 
   // allow(slow-guard): a flower has only a few purchases to add up.
-  (flower.name, flower.bunch_size, flower.price, flower.cooler) = (name, bunch_size, cost, stems)
-
-  var notice = "Saved {name}."
-  if is_resized { notice.add(report.bought_at_other_sizes(flower)) }
-  if is_recounted { notice.add(report.left_in_hand(flower)) }
-
-  sheet.put_flower(row, flower) catch _ { panic("no other flower has this name") }
-  notice
+  after = Flower { ..before, name, bunch_size, price: cost, cooler: stems }
+  sheet.put_flower(row, after) catch _ { panic("no other flower has this name") }
+  notices.flower_saved(before, after)
 }
 
 fn check_cooler(flower: Flower, stems: Stems, field: Size) {
   if not flower.can_set_cooler(stems) {
-    fail WrongField { field, message: report.below_thrown_out(flower) }
+    fail WrongField { field, message: notices.below_thrown_out(flower) }
   }
 }
 
@@ -252,7 +245,7 @@ fn Form.apply_recipe(self, edit sheet: Sheet, kind: Kind, row: Size) -> Text {
 
   // allow(slow-guard): as above.
   sheet.insert_recipe(kind, row, recipe)
-  "Saved {name}."
+  notices.saved(name)
 }
 
 // Returns how many pieces an order has, and the fewest that the customer will take.

@@ -1,8 +1,7 @@
-// The plan in words, for the screen and for printing.
+// The plan in words, for the screen and for printing: the bench list, and each recipe's details.
 import decimal
 import ./allocation { Outcome }
 import ./entry
-import ./flower { Flower }
 import ./money { Cents, Money }
 import ./needs { Need, Pick }
 import ./pieces
@@ -29,32 +28,6 @@ pub fn amount(money: Money) -> Text { cents_amount(money.units) }
 fn cents_amount(cents: Cents) -> Text { decimal.text(cents, 2).with_commas() }
 pub fn bunches(count: Int) -> Text { count.with_noun("bunch", "bunches") }
 
-pub fn purchase(flower: Flower, count: Int) -> Text {
-  "Bought {bunches(count)} of {flower.name} at {amount(flower.price)}."
-}
-
-// What to add to the notice when a bunch's size has changed.
-pub fn bought_at_other_sizes(flower: Flower) -> Text {
-  others = flower.purchases.filter(bought => bought.bunch_size != flower.bunch_size)
-  count = others.sum(bought => Int(bought.bunches))
-  if count == 0 { return "" }
-
-  stems = others.sum(bought => bought.bunches * bought.bunch_size).with_noun("stem", "stems")
-  (verb, them) = if count == 1 { ("counts", "it") } else { ("count", "them") }
-  " The {bunches(count)} already bought still {verb} as {stems}. To correct that, take {them} back and buy {them} again."
-}
-
-// What to add to the notice when the cooler has changed.
-pub fn left_in_hand(flower: Flower) -> Text {
-  if flower.thrown_out == 0 { return "" }
-  " With {flower.thrown_out} thrown out, that leaves {flower.in_hand()} in hand."
-}
-
-// Why the cooler can't be lowered, or a bunch taken back.
-pub fn below_thrown_out(flower: Flower) -> Text {
-  "That's fewer {flower.name} than the {flower.thrown_out} thrown out. Lower those first, with x."
-}
-
 // One line of an arrangement, as in "8 White rose + 12 Lisianthus (for White rose)".
 pub fn share(sheet: Sheet, need: Need, picks: [Pick]) -> Text {
   picks
@@ -67,7 +40,7 @@ pub fn share(sheet: Sheet, need: Need, picks: [Pick]) -> Text {
 }
 
 // How many of an order's pieces, as in ", 8 of 12". An order of one piece isn't counted.
-fn count_of(order: Recipe, count: Int) -> Text {
+pub fn count_of(order: Recipe, count: Int) -> Text {
   if order.pieces == 1 { "" } else { ", {count} of {order.pieces}" }
 }
 
@@ -202,41 +175,6 @@ pub fn kept_back(sheet: Sheet, plan: Plan) -> Text? {
   if counts.is_empty() { return none }
 
   "But {counts.join(" and ")} will be kept back. What has a warning counts as not made, so such an order stays, and the stems go in the cooler."
-}
-
-// What a change to the sheet did to the plan, as sentences that each begin with a space. Rows are
-// only compared if they're still the same rows.
-pub fn changes(before: Sheet, old_plan: Plan, after: Sheet, new_plan: Plan) -> Text {
-  var lost = List<Text>(), gained = List<Text>(), resized = List<Text>(), moved = List<Text>()
-  if before.orders == after.orders {
-    for index, order in after.orders {
-      (from, to) = (old_plan.after_list.pieces(index), new_plan.after_list.pieces(index))
-      if from == to { continue }
-      if to == 0 {
-        lost.push(order.name)
-      } else if from == 0 {
-        gained.push(order.name + count_of(order, to))
-      } else {
-        resized.push("{order.name} {from}→{to}")
-      }
-    }
-  }
-
-  if before.flowers.size == after.flowers.size {
-    for index, flower in after.flowers {
-      (from, to) = (old_plan.after_list.bunches[index], new_plan.after_list.bunches[index])
-      if from != to { moved.push("{flower.name} {from}→{to}") }
-    }
-  }
-
-  sentence("Now short", lost)
-    + sentence("Now possible", gained)
-    + sentence("Pieces", resized)
-    + sentence("To buy", moved)
-}
-
-fn sentence(opening: Str, items: [Text]) -> Text {
-  if items.is_empty() { "" } else { " {opening}: {items.join("; ")}." }
 }
 
 // What to add to an order's status: its pieces, and then the stems that the market lacks for all of

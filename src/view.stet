@@ -2,10 +2,11 @@
 import unicode
 import extra/term_ui as ui
 import extra/tui { Run, Style }
-import ./app { App, Notice, Tab }
+import ./app { App, Tab }
 import ./flower { Flower }
 import ./forms { Field }
 import ./money { Money }
+import ./notices { Notice }
 import ./plan { Status }
 import ./report { Emphasis, Line, amount }
 import ./sample

@@ -64,7 +64,7 @@ fn welcome(edit state: App) {
   })
 
   if ui.is_pressed(:char('t')) {
-    state.change("White roses are scarce, and tulips are cheap.", sheet => sheet = sample.morning())
+    state.change(notices.sample_opened, sheet => sheet = sample.morning())
   }
 }
 
