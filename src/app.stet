@@ -253,7 +253,7 @@ pub fn App.submit_form(edit self) -> Size? {
         return wrong.field
       }
       UnknownFlower(unknown) => {
-        @open(Form { ..form, error: "", start: forms.stems_field })
+        @open(Form { ..form, error: "", start: form.position(:stems) })
         error = "\"{unknown.name}\" isn't on the sheet. Add it, or press Esc to correct it."
         @open(Form { ..forms.new_flower(@sheet, unknown.name), error })
         return none

@@ -1,7 +1,9 @@
-// The forms that the florist fills in, and what each does to the sheet.
+// The forms that the florist fills in, and what each does to the sheet. Below `Form.apply`, each
+// form is followed by the function that applies it.
 import unicode
 import ./entry { Mistake }
 import ./flower { Bunches, Flower, Name, Stems, max_bunch_size, max_bunches, max_stems }
+import ./money { Price }
 import ./needs { Need }
 import ./notices
 import ./report { amount }
@@ -17,8 +19,23 @@ pub type Purpose =
   | thrown_out(Size)
   | recipe(Kind, Size)
 
+// What a field asks. No form asks the same thing twice.
+pub table Question | label: Str {
+  name             | "Name"
+  bunch_size       | "Stems in a bunch"
+  price            | "Price of a bunch"
+  cooler           | "Stems in the cooler"
+  bought           | "Bunches just bought"
+  left             | "Bunches left to buy"
+  thrown_out       | "Stems thrown out"
+  sells_for        | "Sells for"
+  stems            | "Stems or substitutes"
+  pieces           | "How many"
+  fewest           | "Fewest they'll take"
+}
+
 // The hint is shown while the field is blank.
-pub data Field { label: Text, text: Text = "", hint: Text = "" }
+pub data Field { question: Question, text: Text = "", hint: Text = "" }
 
 pub data Form {
   title: Text,
@@ -27,57 +44,111 @@ pub data Form {
   reminder: Text? = none,
   error: Text = "",
 
-  // The field that has the cursor when the form appears.
+  // The position of the field that has the cursor when the form appears.
   start: Size = 0,
 }
 
+// `field` is its position in the form.
 pub data WrongField { field: Size, message: Text }
 
-pub fn new_flower(sheet: Sheet, name: Str = "") -> Form {
-  flower_form("New flower", sheet.flowers.size, [name, "", "", ""])
+pub fn Form.position(self, question: Question) -> Size {
+  @fields.find_where(field => field.question == question) else panic("the form asks this")
 }
 
-pub fn edit_flower(sheet: Sheet, row: Size) -> Form {
-  flower = sheet.flowers[row]
-  texts: List<Text> = [flower.name, "{flower.bunch_size}", flower.price.text(), "{flower.cooler}"]
-  Form { ..flower_form("Change {flower.name}", row, texts), reminder: cooler_reminder(flower) }
+fn Form.typed(self, question: Question) -> Str { @fields[@position(question)].text }
+
+fn Form.wrong(self, question: Question, message: Str) -> WrongField {
+  WrongField { field: @position(question), message }
 }
 
-fn flower_form(title: Str, row: Size, texts: [Text]) -> Form {
-  fields: List<Field> = [
-    Field { label: "Name", text: texts[0] },
-    Field { label: "Stems in a bunch", text: texts[1] },
-    Field { label: "Price of a bunch", text: texts[2], hint: "a guess will do" },
-    Field { label: "Stems in the cooler", text: texts[3], hint: "0" },
-  ]
+// Reads one field, and says that it was this one if there's a mistake.
+fn Form.read<T: Owned>(self, question: Question, parse: fn(Str) -> T fails Mistake) -> T {
+  parse(@typed(question)) catch mistake { fail @wrong(question, mistake.message) }
+}
 
-  Form { title, purpose: :flower(row), fields }
+fn Form.read_optional<T: Owned>(self, question: Question, parse: fn(Str) -> T fails Mistake) -> T? {
+  if unicode.trim(@typed(question)).is_empty() { none } else { @read(question, parse) }
+}
+
+// Changes the sheet as the form says, and returns a notice of what was done. The fields are read
+// from the top, so she's told of the first mistake.
+pub fn Form.apply(self, edit sheet: Sheet) -> Text {
+  match @purpose {
+    :price(row) => @apply_price(edit sheet, row)
+    :purchase(row) => @apply_purchase(edit sheet, row)
+    :left(row) => @apply_left(edit sheet, row)
+    :cooler(row) => @apply_cooler(edit sheet, row)
+    :thrown_out(row) => @apply_thrown_out(edit sheet, row)
+    :flower(row) => @apply_flower(edit sheet, row)
+    :recipe(kind, row) => @apply_recipe(edit sheet, kind, row)
+  }
 }
 
 // The forms for the market start blank, so that there's nothing to rub out with cold fingers.
 pub fn price(sheet: Sheet, row: Size) -> Form {
-  Form { title: sheet.flowers[row].name, purpose: :price(row), fields: [price_field(sheet, row)] }
+  flower = sheet.flowers[row]
+  Form { title: flower.name, purpose: :price(row), fields: [price_field(flower)] }
+}
+
+fn Form.apply_price(self, edit sheet: Sheet, row: Size) -> Text {
+  typed = @read_price(sheet.flowers[row])
+  sheet.change_flower(row, flower => flower.price = typed)
+  notices.priced(sheet.flowers[row])
+}
+
+fn price_field(flower: Flower) -> Field { Field { question: :price, hint: amount(flower.price) } }
+
+fn Form.read_price(self, flower: Flower) -> Price {
+  @read_optional(:price, entry.price) else flower.price
 }
 
 pub fn purchase(sheet: Sheet, row: Size) -> Form {
-  fields: List<Field> = [Field { label: "Bunches just bought" }, price_field(sheet, row)]
-  Form { title: sheet.flowers[row].name, purpose: :purchase(row), fields }
+  flower = sheet.flowers[row]
+  fields: List<Field> = [Field { question: :bought }, price_field(flower)]
+  Form { title: flower.name, purpose: :purchase(row), fields }
+}
+
+fn Form.apply_purchase(self, edit sheet: Sheet, row: Size) -> Text {
+  before = sheet.flowers[row].bought()
+  more = @read(:bought, text => entry.number(text, 0, max_bunches - before))
+  paid = @read_price(sheet.flowers[row])
+  sheet.change_flower(row, flower => {
+    flower.price = paid
+    flower.set_bought(before + more)
+  })
+
+  notices.bought(sheet.flowers[row], more)
 }
 
 pub fn left(sheet: Sheet, row: Size) -> Form {
-  field = Field { label: "Bunches left to buy", hint: "blank for plenty, 0 for sold out" }
+  field = Field { question: :left, hint: "blank for plenty, 0 for sold out" }
   Form { title: sheet.flowers[row].name, purpose: :left(row), fields: [field] }
+}
+
+fn Form.apply_left(self, edit sheet: Sheet, row: Size) -> Text {
+  most = max_bunches - sheet.flowers[row].bought()
+  count = @read_optional(:left, text => Bunches(entry.number(text, 0, most)))
+  sheet.change_flower(row, flower => flower.set_left(count))
+  notices.stall_counted(sheet.flowers[row], count)
 }
 
 pub fn cooler(sheet: Sheet, row: Size) -> Form {
   flower = sheet.flowers[row]
-  field = Field { label: "Stems in the cooler", hint: "{flower.cooler}" }
   Form {
     title: flower.name,
     purpose: :cooler(row),
-    fields: [field],
+    fields: [Field { question: :cooler, hint: "{flower.cooler}" }],
     reminder: cooler_reminder(flower),
   }
+}
+
+fn Form.apply_cooler(self, edit sheet: Sheet, row: Size) -> Text {
+  before = sheet.flowers[row]
+  stems = @read_cooler(before, if_blank: before.cooler)
+
+  // allow(slow-guard): a flower has only a few purchases to add up.
+  sheet.change_flower(row, flower => flower.cooler = stems)
+  notices.cooler_counted(before, sheet.flowers[row])
 }
 
 // The sheet can't know where the bad stems came from, so it takes them off whatever she counts.
@@ -86,136 +157,74 @@ fn cooler_reminder(flower: Flower) -> Text? {
   "Include any of the {flower.thrown_out} thrown out that came from the cooler."
 }
 
+// Reads a recount, in this form or in the one for the whole flower.
+fn Form.read_cooler(self, flower: Flower, if_blank: Stems) -> Stems {
+  stems = @read_optional(:cooler, text => entry.number(text, 0, max_stems)) else if_blank
+  if not flower.can_set_cooler(stems) { fail @wrong(:cooler, notices.below_thrown_out(flower)) }
+  stems
+}
+
 // Blank means 0 here, so any other number has to be in the field, or Enter alone would lose it.
 pub fn thrown_out(sheet: Sheet, row: Size) -> Form {
   flower = sheet.flowers[row]
   text = if flower.thrown_out > 0 { "{flower.thrown_out}" } else { "" }
-  field = Field { label: "Stems thrown out", text, hint: "0" }
+  field = Field { question: :thrown_out, text, hint: "0" }
   Form { title: flower.name, purpose: :thrown_out(row), fields: [field] }
 }
 
-fn price_field(sheet: Sheet, row: Size) -> Field {
-  Field { label: "Price of a bunch", hint: amount(sheet.flowers[row].price) }
+fn Form.apply_thrown_out(self, edit sheet: Sheet, row: Size) -> Text {
+  most = sheet.flowers[row].all_stems()
+  stems = @read_optional(:thrown_out, text => entry.number(text, 0, most)) else 0
+
+  // allow(slow-guard): a flower has only a few purchases to add up.
+  sheet.change_flower(row, flower => flower.thrown_out = stems)
+  notices.thrown_out(sheet.flowers[row])
 }
 
-pub const stems_field = 2
-const pieces_field = 3
-const fewest_field = 4
-
-pub fn new_recipe(sheet: Sheet, kind: Kind) -> Form {
-  recipe_form("New {kind.name}", kind, sheet.recipes(kind).size, ["", "", "", "", ""])
+pub fn new_flower(sheet: Sheet, name: Str = "") -> Form {
+  Form { title: "New flower", purpose: :flower(sheet.flowers.size), fields: flower_fields(name) }
 }
 
-pub fn edit_recipe(sheet: Sheet, kind: Kind, row: Size) -> Form {
-  recipe = sheet.recipes(kind)[row]
-  texts: List<Text> = [
-    recipe.name,
-    recipe.price.text(),
-    entry.needs_text(sheet, recipe.needs),
-    if recipe.pieces > 1 { "{recipe.pieces}" } else { "" },
-    if recipe.fewest is some(fewest) { "{fewest}" } else { "" },
-  ]
+pub fn edit_flower(sheet: Sheet, row: Size) -> Form {
+  flower = sheet.flowers[row]
+  fields = flower_fields(
+    flower.name,
+    bunch_size: "{flower.bunch_size}",
+    cost: flower.price.text(),
+    stems: "{flower.cooler}",
+  )
 
-  recipe_form("Change {recipe.name}", kind, row, texts)
-}
-
-fn recipe_form(title: Str, kind: Kind, row: Size, texts: [Text]) -> Form {
-  var fields: List<Field> = [
-    Field { label: "Name", text: texts[0] },
-    Field { label: "Sells for", text: texts[1] },
-    Field {
-      label: "Stems or substitutes",
-      text: texts[2],
-      hint: "12 roses or tulips, 5 eucalyptus",
-    },
-  ]
-
-  if kind is :order {
-    hint = "1 (the price and stems are for one)"
-    fields.push(Field { label: "How many", text: texts[pieces_field], hint })
-    fields.push(Field { label: "Fewest they'll take", text: texts[fewest_field], hint: "all" })
+  Form {
+    title: "Change {flower.name}",
+    purpose: :flower(row),
+    fields,
+    reminder: cooler_reminder(flower),
   }
-
-  Form { title, purpose: :recipe(kind, row), fields }
 }
 
-// Reads one field, and says that it was this one if there's a mistake.
-fn Form.read<T: Owned>(self, field: Size, parse: fn(Str) -> T fails Mistake) -> T {
-  parse(@fields[field].text) catch mistake { fail WrongField { field, message: mistake.message } }
-}
-
-fn Form.read_optional<T: Owned>(self, field: Size, parse: fn(Str) -> T fails Mistake) -> T? {
-  if unicode.trim(@fields[field].text).is_empty() { none } else { @read(field, parse) }
-}
-
-// Changes the sheet as the form says, and returns a notice of what was done.
-pub fn Form.apply(self, edit sheet: Sheet) -> Text {
-  match @purpose {
-    :flower(row) => @apply_flower(edit sheet, row)
-    :recipe(kind, row) => @apply_recipe(edit sheet, kind, row)
-    :price(row) => {
-      typed = @read_optional(0, entry.price) else return ""
-      sheet.change_flower(row, flower => flower.price = typed)
-      notices.priced(sheet.flowers[row])
-    }
-    :purchase(row) => {
-      before = sheet.flowers[row].bought()
-      more = @read(0, text => entry.number(text, 0, max_bunches - before))
-      paid = @read_optional(1, entry.price) else sheet.flowers[row].price
-      sheet.change_flower(row, flower => {
-        flower.price = paid
-        flower.set_bought(before + more)
-      })
-
-      notices.bought(sheet.flowers[row], more)
-    }
-    :left(row) => {
-      most = max_bunches - sheet.flowers[row].bought()
-      count = @read_optional(0, text => Bunches(entry.number(text, 0, most)))
-      sheet.change_flower(row, flower => flower.set_left(count))
-      notices.stall_counted(sheet.flowers[row], count)
-    }
-    :cooler(row) => {
-      stems = @read_optional(0, text => entry.number(text, 0, max_stems)) else return ""
-      before = sheet.flowers[row]
-      check_cooler(before, stems, 0)
-
-      // allow(slow-guard): a flower has only a few purchases to add up.
-      sheet.change_flower(row, flower => flower.cooler = stems)
-      notices.cooler_counted(before, sheet.flowers[row])
-    }
-    :thrown_out(row) => {
-      most = sheet.flowers[row].all_stems()
-      stems = @read_optional(0, text => entry.number(text, 0, most)) else 0
-
-      // allow(slow-guard): as above.
-      sheet.change_flower(row, flower => flower.thrown_out = stems)
-      notices.thrown_out(sheet.flowers[row])
-    }
-  }
+fn flower_fields(name: Str, bunch_size: Str = "", cost: Str = "", stems: Str = "") -> List<Field> {
+  [
+    Field { question: :name, text: name },
+    Field { question: :bunch_size, text: bunch_size },
+    Field { question: :price, text: cost, hint: "a guess will do" },
+    Field { question: :cooler, text: stems, hint: "0" },
+  ]
 }
 
 fn Form.apply_flower(self, edit sheet: Sheet, row: Size) -> Text {
-  name = @read(0, text => name_for_flower(sheet, row, text))
-  bunch_size = @read(1, text => entry.number(text, 1, max_bunch_size))
-  cost = @read(2, entry.price)
-  stems = @read_optional(3, text => entry.number(text, 0, max_stems)) else 0
+  name = @read(:name, text => name_for_flower(sheet, row, text))
+  bunch_size = @read(:bunch_size, text => entry.number(text, 1, max_bunch_size))
+  cost = @read(:price, entry.price)
 
-  // What's bought, thrown out or left at the stall isn't on this form, and stays as it is.
   // allow(slow-guard): a new flower has no purchases to add up.
   before = sheet.flowers.get(row) else Flower { name, bunch_size, price: cost }
-  check_cooler(before, stems, 3)
+  stems = @read_cooler(before, if_blank: 0)
 
+  // What's bought, thrown out or left at the stall isn't on this form, and stays as it is.
   // allow(slow-guard): a flower has only a few purchases to add up.
   after = Flower { ..before, name, bunch_size, price: cost, cooler: stems }
   sheet.put_flower(row, after) catch _ { panic("no other flower has this name") }
   notices.flower_saved(before, after)
-}
-
-fn check_cooler(flower: Flower, stems: Stems, field: Size) {
-  if not flower.can_set_cooler(stems) {
-    fail WrongField { field, message: notices.below_thrown_out(flower) }
-  }
 }
 
 // A new name mustn't be one by which an order would find another flower. A name that's left alone
@@ -230,11 +239,59 @@ fn name_for_flower(sheet: Sheet, row: Size, text: Str) -> Name {
   name
 }
 
+pub fn new_recipe(sheet: Sheet, kind: Kind) -> Form {
+  row = sheet.recipes(kind).size
+  Form { title: "New {kind.name}", purpose: :recipe(kind, row), fields: recipe_fields(kind) }
+}
+
+pub fn edit_recipe(sheet: Sheet, kind: Kind, row: Size) -> Form {
+  recipe = sheet.recipes(kind)[row]
+  fields = recipe_fields(
+    kind,
+    name: recipe.name,
+    sells_for: recipe.price.text(),
+    stems: entry.needs_text(sheet, recipe.needs),
+    pieces: if recipe.pieces > 1 { "{recipe.pieces}" } else { "" },
+    fewest: if recipe.fewest is some(fewest) { "{fewest}" } else { "" },
+  )
+
+  Form { title: "Change {recipe.name}", purpose: :recipe(kind, row), fields }
+}
+
+fn recipe_fields(
+  kind: Kind,
+  name: Str = "",
+  sells_for: Str = "",
+  stems: Str = "",
+  pieces: Str = "",
+  fewest: Str = "",
+) -> List<Field> {
+  var fields: List<Field> = [
+    Field { question: :name, text: name },
+    Field { question: :sells_for, text: sells_for },
+    Field { question: :stems, text: stems, hint: "12 roses or tulips, 5 eucalyptus" },
+  ]
+
+  if kind is :order {
+    fields.push(Field {
+      question: :pieces,
+      text: pieces,
+      hint: "1 (the price and stems are for one)",
+    })
+
+    fields.push(Field { question: :fewest, text: fewest, hint: "all" })
+  }
+
+  fields
+}
+
 fn Form.apply_recipe(self, edit sheet: Sheet, kind: Kind, row: Size) -> Text {
-  name = @read(0, entry.title)
-  sells_for = @read(1, entry.price)
-  needs = entry.needs(sheet, @fields[stems_field].text) catch Mistake(mistake) {
-    fail WrongField { field: stems_field, message: mistake.message }
+  name = @read(:name, entry.title)
+  sells_for = @read(:sells_for, entry.price)
+
+  // An unknown flower isn't a mistake. That failure goes to the caller, who offers to add it.
+  needs = entry.needs(sheet, @typed(:stems)) catch Mistake(mistake) {
+    fail @wrong(:stems, mistake.message)
   }
 
   (pieces, fewest) = if kind is :order { @read_pieces(sheet, needs) } else { (1, none) }
@@ -250,12 +307,12 @@ fn Form.apply_recipe(self, edit sheet: Sheet, kind: Kind, row: Size) -> Text {
 
 // Returns how many pieces an order has, and the fewest that the customer will take.
 fn Form.read_pieces(self, sheet: Sheet, needs: [Need]) -> (Pieces, Pieces?) {
-  pieces = @read_optional(pieces_field, text => entry.number(text, 1, max_pieces)) else 1
-  fewest = @read_optional(fewest_field, text => Pieces(entry.number(text, 1, pieces)))
+  pieces = @read_optional(:pieces, text => entry.number(text, 1, max_pieces)) else 1
+  fewest = @read_optional(:fewest, text => Pieces(entry.number(text, 1, pieces)))
   if needs.first_where(need => need.stems * pieces > max_stems) is some(need) {
     line = entry.need_text(sheet, need)
     message = "{pieces} pieces of \"{line}\" are over {max_stems.with_commas()} stems in all."
-    fail WrongField { field: stems_field, message }
+    fail @wrong(:stems, message)
   }
 
   (pieces, fewest)

@@ -18,6 +18,10 @@ test "the stall and the cooler are counted" {
   expect sample_after("sl\r").contains("White rose 10 24.00 plenty 50")
 }
 
+test "a blank price or recount changes nothing, and leaves the last notice" {
+  expect sample_after("+{each("p", "c")}\r") == sample_after("+")
+}
+
 test "a mistake keeps the form open, with the cursor at the field that has it" {
   keys = "aIris\r0\r4\r\r"
   expect sample_after(keys).contains("Type a whole number from 1 to 999.")

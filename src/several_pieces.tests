@@ -285,7 +285,7 @@ test "a number that's out of range is refused at its field" {
   var state = App(no_orders()), form = forms.new_recipe(no_orders(), :order)
   for field, text in ["Centres", "35", stems, pieces, fewest] { form.fields[field].text = text }
   state.open(form)
-  expect state.submit_form().map(field => form.fields[field].label) == label
+  expect state.submit_form().map(field => form.fields[field].question.label) == label
   expect state.revision == 0
 }
 

@@ -37,7 +37,7 @@ fn form_dialog(edit state: App) {
 fn form_field(index: Size, edit field: Field) -> Bool {
   var is_entered = false
   ui.row(gap: 1, () => {
-    ui.label(field.label, style: strong, width: :fixed(20))
+    ui.label(field.question.label, style: strong, width: :fixed(20))
     is_entered =
       ui.text_input("field {index}", edit field.text, placeholder: field.hint, max_rows: 6)
   })
