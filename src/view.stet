@@ -12,7 +12,7 @@ import ./report { Emphasis, Line, amount }
 import ./sample
 import ./sheet { Buying, Kind }
 
-part view_dialogs, view_forms, view_market, view_recipes
+part view_dialogs, view_forms, view_market, view_orders, view_recipes
 
 const muted = Style { dim: true }
 const strong = Style { bold: true }
@@ -91,6 +91,12 @@ table emphasis_style(emphasis: Emphasis) -> Style {
   :title   => strong
   :warning => bad
 }
+
+fn count_cell(count: Int, style: Style) -> (Text, Style) {
+  if count == 0 { ("·", muted) } else { ("{count}", style) }
+}
+
+fn rank_width(count: Size) -> Size { max("{count}".size, 3) }
 
 fn totals(state: App) {
   (spent, day) = (state.plan.bench.spent(), state.plan.after_list)

@@ -126,76 +126,9 @@ fn thrown_out_line(flower: Flower) {
   ui.label("Thrown out: {flower.thrown_out} {flower.name}", style: style)
 }
 
-fn count_cell(count: Int, style: Style) -> (Text, Style) {
-  if count == 0 { ("·", muted) } else { ("{count}", style) }
-}
-
 fn stall_cell(flower: Flower) -> (Text, Style) {
   if flower.on_sale() == 0 { return ("sold out", bad) }
   if flower.supply is none { ("plenty", muted) } else { ("{flower.on_sale()} left", attention) }
-}
-
-table status_word(status: Status) -> (Str, Style) {
-  :ready     => ("ready", good)
-  :to_buy    => ("to buy", attention)
-  :outranked => ("outranked", bad)
-  :short     => ("short", bad)
-}
-
-fn orders_title(state: App) -> Text {
-  statuses = List.filled_by(state.sheet.orders.size, order => state.plan.status(order))
-  var title = "Orders"
-  for status in Status.all {
-    count = statuses.count(other => other == status)
-    if count > 0 { title.add(" · {count} {status_word(status).0}") }
-  }
-
-  title
-}
-
-// The market draws its orders without a table, so their numbers' widths are measured here.
-fn order_columns(state: App, width: Size) -> List<ui.TableColumn> {
-  orders = state.sheet.orders
-  earnings =
-    List.filled_by(orders.size, order => state.plan.after_list.earnings(state.sheet, order))
-  rank = rank_column(orders.size)
-  prices = amount_column("Price", List.filled_by(orders.size, order => order_price(state, order)))
-  earned = amount_column("Earns", earnings.filter_map(money => money))
-  var names = ui.TableColumn { title: "Arrangement", width: :weighted(2) }
-
-  // A status that counts pieces, or lacks several things, is longer. So it gets the room that the
-  // names don't need. The border and the gaps take six columns.
-  if orders.any(order => order.pieces > 1)
-      or state.plan.whole_market.outcomes.any(outcome => outcome.lacks.size > 1) {
-    room = width - 6 - [rank, prices, earned].sum(column => fixed_width(column))
-    var longest = names.title.size
-    for order in orders { longest = max(longest, unicode.display_width(order.name)) }
-    if longest < room * 2 / 5 { names.width = :fixed(longest) }
-  }
-
-  [rank, names, ui.TableColumn { title: "Status", width: :weighted(3) }, prices, earned]
-}
-
-fn fixed_width(column: ui.TableColumn) -> Size {
-  :fixed(width) = column.width else panic("a column of numbers is measured")
-  width
-}
-
-// That of the pieces that are made once the list is bought, or of the whole order if none is.
-fn order_price(state: App, row: Size) -> Money {
-  (order, day) = (state.sheet.orders[row], state.plan.after_list)
-  if day.makes(row) { day.sells_for(state.sheet, row) } else { order.price * order.pieces }
-}
-
-fn rank_column(count: Size) -> ui.TableColumn {
-  ui.TableColumn { title: "#", width: :fixed(max("{count}".size, 3)), align: :right }
-}
-
-// Most amounts fit in the least width, so the columns seldom move.
-fn amount_column(title: Str, amounts: [Money]) -> ui.TableColumn {
-  var width: Size = 8
-  for money in amounts { width = max(width, amount(money).size) }
-  ui.TableColumn { title, width: :fixed(width), align: :right }
 }
 
 // There may not be room for every order, so those in trouble come first.
@@ -220,7 +153,7 @@ fn order_summary(state: App, width: Size) {
     for order in sorted[..shown] {
       ui.row(gap: 1, () => {
         for at, column in columns {
-          (text, style) = order_cell(state, order, at)
+          (text, style) = order_cell(state, order, OrderColumn.all[at])
           ui.label(text, style: style, align: column.align, width: column.width)
         }
       })
@@ -228,21 +161,4 @@ fn order_summary(state: App, width: Size) {
 
     if shown < sorted.size { ui.label("    and {sorted.size - shown} more", style: muted) }
   })
-}
-
-fn order_cell(state: App, row: Size, column: Size) -> (Text, Style) {
-  order = state.sheet.orders[row]
-  match column {
-    0 => ("{row + 1}", muted)
-    1 => (order.name, Style {})
-    2 => {
-      (word, style) = status_word(state.plan.status(row))
-      (word + report.remark(state.sheet, state.plan, row), style)
-    }
-    3 => (amount(order_price(state, row)), Style {})
-    else => {
-      earnings = state.plan.after_list.earnings(state.sheet, row) else return count_cell(0, muted)
-      (amount(earnings), if earnings < 0 { bad } else { good })
-    }
-  }
 }

@@ -1,14 +1,36 @@
 // The tabs for orders and shop bouquets: a list by priority, and the stems of the selected one.
 part of view
 
+table BouquetColumn | title: Str {
+  rank              | "#"
+  bouquet           | "Bouquet"
+  price             | "Price"
+  now               | "Makes now"
+  after_list        | "After the list"
+}
+
 fn bouquet_columns(state: App) -> List<ui.TableColumn> {
-  [
-    rank_column(state.sheet.bouquets.size),
-    ui.TableColumn { title: "Bouquet" },
-    ui.TableColumn { title: "Price", width: :fit, align: :right },
-    ui.TableColumn { title: "Makes now", width: :fit, align: :right },
-    ui.TableColumn { title: "After the list", width: :fit, align: :right },
-  ]
+  ranks = rank_width(state.sheet.bouquets.size)
+  BouquetColumn.all.map(column => match column {
+    :rank => ui.TableColumn { title: column.title, width: :fixed(ranks), align: :right }
+    :bouquet => ui.TableColumn { title: column.title }
+    :price | :now | :after_list => ui.TableColumn {
+      title: column.title,
+      width: :fit,
+      align: :right,
+    }
+  })
+}
+
+fn bouquet_cell(state: App, row: Size, column: BouquetColumn) -> (Text, Style) {
+  bouquet = state.sheet.bouquets[row]
+  match column {
+    :rank => ("{row + 1}", muted)
+    :bouquet => (bouquet.name, Style {})
+    :price => (amount(bouquet.price), Style {})
+    :now => count_cell(state.plan.bench.shop.outcomes[row].count, good)
+    :after_list => count_cell(state.plan.after_list.shop.outcomes[row].count, attention)
+  }
 }
 
 fn recipes(edit state: App, kind: Kind) {
@@ -44,8 +66,8 @@ fn recipe_table(edit state: App, kind: Kind, width: Size) {
     count = state.sheet.recipes(kind).size
     selected = ui.table_list("recipes", columns, count, selected, (row, at) => {
       (text, style) = match kind {
-        :order => order_cell(state, row, at)
-        :bouquet => bouquet_cell(state, row, at)
+        :order => order_cell(state, row, OrderColumn.all[at])
+        :bouquet => bouquet_cell(state, row, BouquetColumn.all[at])
       }
 
       ui.label(text, style: style, align: columns[at].align)
@@ -75,15 +97,4 @@ fn details(state: App, kind: Kind, max_rows: Size) {
     if ui.is_pressed(:char(']')) { ui.scroll_by("details", page) }
     if ui.is_pressed(:char('[')) { ui.scroll_by("details", -page) }
   })
-}
-
-fn bouquet_cell(state: App, row: Size, column: Size) -> (Text, Style) {
-  bouquet = state.sheet.bouquets[row]
-  match column {
-    0 => ("{row + 1}", muted)
-    1 => (bouquet.name, Style {})
-    2 => (amount(bouquet.price), Style {})
-    3 => count_cell(state.plan.bench.shop.outcomes[row].count, good)
-    else => count_cell(state.plan.after_list.shop.outcomes[row].count, attention)
-  }
 }
