@@ -132,21 +132,28 @@ fn notice(state: App) {
   })
 }
 
-table tab_keys(tab: Tab) -> Str {
-  :market              => "p:price|b:bought|space:buy as listed|+ -:bunch|s:sold out|l:left|c:cooler|x:thrown out|m:mode|a:add|e:edit|d:delete"
-  :orders or :bouquets => "a:add|e:edit|c:copy|d:delete|+ -:raise or lower priority|[ ]:scroll details"
-  :bench               => "↑ ↓:scroll|n:start the next day"
+// A key, and what it does.
+type Hint = (Text, Text)
+
+const bench_hints: List<Hint> = [("↑ ↓", "scroll"), ("n", "start the next day")]
+
+const common_hints: List<Hint> = [("← →", "tabs"), ("u", "undo"), ("?", "help"), ("q", "quit")]
+
+table tab_hints(tab: Tab) -> [Hint] {
+  :market              => market_hints
+  :orders or :bouquets => recipe_hints
+  :bench               => bench_hints
 }
 
 fn key_hints(tab: Tab) {
   var runs = List<Run>()
-  for hint in "{tab_keys(tab)}|← →:tabs|u:undo|?:help|q:quit".split('|') {
-    (key, action) = hint.cut(':')
-
-    // No-break spaces keep a key on the same row as what it does.
-    runs.push(Run { text: key.replace(" ", "\u{a0}"), style: strong })
-    runs.push(Run { text: " {action else ""}".replace(" ", "\u{a0}") + "  ", style: muted })
+  for (key, action) in tab_hints(tab) + common_hints {
+    runs.push(Run { text: unbroken(key), style: strong })
+    runs.push(Run { text: unbroken(" {action}") + "  ", style: muted })
   }
 
   ui.styled_text(runs)
 }
+
+// No-break spaces keep a key on the same row as what it does.
+fn unbroken(text: Str) -> Text { text.replace(" ", "\u{a0}") }

@@ -18,6 +18,21 @@ table FlowerColumn | title: Str {
 const full_width = 72
 const narrow_columns: List<FlowerColumn> = [:flower, :price, :stall, :bought, :buy]
 
+const market_hints: List<Hint> = [
+  ("p", "price"),
+  ("b", "bought"),
+  ("space", "buy as listed"),
+  ("+ -", "bunch"),
+  ("s", "sold out"),
+  ("l", "left"),
+  ("c", "cooler"),
+  ("x", "thrown out"),
+  ("m", "mode"),
+  ("a", "add"),
+  ("e", "edit"),
+  ("d", "delete"),
+]
+
 fn market(edit state: App) {
   if ui.is_pressed(:char('a')) { state.open(forms.new_flower(state.sheet)) }
   if state.sheet.flowers.is_empty() { return welcome(edit state) }

@@ -33,6 +33,15 @@ fn bouquet_cell(state: App, row: Size, column: BouquetColumn) -> (Text, Style) {
   }
 }
 
+const recipe_hints: List<Hint> = [
+  ("a", "add"),
+  ("e", "edit"),
+  ("c", "copy"),
+  ("d", "delete"),
+  ("+ -", "raise or lower priority"),
+  ("[ ]", "scroll details"),
+]
+
 fn recipes(edit state: App, kind: Kind) {
   if ui.is_pressed(:char('a')) { state.open(forms.new_recipe(state.sheet, kind)) }
   if state.sheet.recipes(kind).is_empty() {
