@@ -196,17 +196,17 @@ fn most_that_fit(stock: [Size], accepted: [Need], wanted: Arrangement) -> (Outco
   var high = limits[tightest], scarce = copy needs[tightest].choices, lacks = List<Need>()
   if wanted.most is some(most) {
     all_pieces = times(needs, most)
-    shortages = flows.shortages(stock, accepted + all_pieces)
-    shortage = shortages.first() else return (Outcome { count: most }, [])
-    lacks = flows.lacks(stock, accepted, all_pieces, shortages)
-    if most <= high { (high, scarce) = (most - 1, shortage.flowers) }
+    bottlenecks = flows.bottlenecks(stock, accepted + all_pieces)
+    bottleneck = bottlenecks.first() else return (Outcome { count: most }, [])
+    lacks = flows.lacks(stock, accepted, all_pieces, bottlenecks)
+    if most <= high { (high, scarce) = (most - 1, bottleneck.flowers) }
   }
 
   var low = wanted.fewest - 1
   while low < high {
     middle = (low + high + 1) / 2
-    if flows.shortages(stock, accepted + times(needs, middle)).first() is some(shortage) {
-      (high, scarce) = (middle - 1, shortage.flowers)
+    if flows.bottlenecks(stock, accepted + times(needs, middle)).first() is some(bottleneck) {
+      (high, scarce) = (middle - 1, bottleneck.flowers)
     } else {
       low = middle
     }

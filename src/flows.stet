@@ -1,7 +1,7 @@
 // Shares stems among needs, as a flow from each need to the flowers that it allows. A flow can move
 // one need to its substitute to make room for another, which taking stems in turn can't.
 import graph { Graph, Network }
-import ./needs { Need, Pick, Pool, Shortage }
+import ./needs { Need, Pick, Pool }
 import ./turns
 
 const source = 0
@@ -56,9 +56,13 @@ fn Edges.network(self) -> Network {
   Network.from_edges(@node_count, @ends) else panic("every choice is a flower in the stock")
 }
 
+// Between them, these flowers have so many fewer stems than are wanted of them alone. Not every mix
+// of them would make that up, so the florist is told what an order `lacks` instead.
+pub data Bottleneck { flowers: List<Size>, stems: Size }
+
 // Returns what keeps these needs from all being met, which is nothing if they can be. Flowers that
 // can't stand in for each other are reported apart.
-pub fn shortages(stock: [Size], needs: [Need]) -> List<Shortage> {
+pub fn bottlenecks(stock: [Size], needs: [Need]) -> List<Bottleneck> {
   edges = Edges(stock, needs)
   flow = edges.network().max_flow(source, sink, edges.capacities)
   if flow.total == needs.sum(need => need.stems) { return [] }
@@ -68,19 +72,19 @@ pub fn shortages(stock: [Size], needs: [Need]) -> List<Shortage> {
   stuck = needs.filter(need => need.choices.all(flower => is_scarce[flower]))
   groups(stock.size, stuck).map(flowers => {
     wanted = stuck.sum(need => if flowers.has(need.asked_for()) { need.stems } else { 0 })
-    Shortage { flowers, stems: wanted - flowers.sum(flower => stock[flower]) }
+    Bottleneck { flowers, stems: wanted - flowers.sum(flower => stock[flower]) }
   })
 }
 
-// Returns what an order's lines lack, given the shortages that they have along with the higher
+// Returns what an order's lines lack, given the bottlenecks that they have along with the higher
 // needs. Those are all met, and then each line is filled as far as it can be, starting with those
 // that have the fewest choices. So any mix of these stems would meet them all, and no fewer would.
-pub fn lacks(stock: [Size], higher: [Need], lines: [Need], found: [Shortage]) -> List<Need> {
+pub fn lacks(stock: [Size], higher: [Need], lines: [Need], found: [Bottleneck]) -> List<Need> {
   require lines.all(line => line.stems <= max_capacity)
 
   // A need that allows any other flower is met without taking these.
   var is_short = List.filled(stock.size, false)
-  for flower in found.flat_map(shortage => shortage.flowers) { is_short[flower] = true }
+  for flower in found.flat_map(bottleneck => bottleneck.flowers) { is_short[flower] = true }
   rivals = higher.filter(need => need.choices.all(flower => is_short[flower]))
   stuck = lines
     .filter(line => line.choices.all(flower => is_short[flower]))
@@ -119,7 +123,7 @@ pub fn groups(flower_count: Size, needs: [Need]) -> List<List<Size>> {
   all.filter(group => is_named[group[0]]).map(group => group.map(flower => Size(flower)))
 }
 
-// Returns the picks for each of these needs, which have no shortages. The first need gets as many
+// Returns the picks for each of these needs, which have no bottlenecks. The first need gets as many
 // stems as it can of the flower that it asked for, then the second does, and so on.
 pub fn share(stock: [Size], needs: [Need]) -> List<List<Pick>> {
   edges = Edges(stock, needs)

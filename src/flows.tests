@@ -16,27 +16,28 @@ test "the earlier need gets the flower that both asked for" {
 
 test "a need moves to its substitute to make room for one that has none" {
   needs = [need(5, [rose, tulip]), need(5, [rose])]
-  expect shortages([5, 5], needs) == []
+  expect bottlenecks([5, 5], needs) == []
   expect share([5, 5], needs) == [[pick(tulip, 5)], [pick(rose, 5)]]
 }
 
-test "a shortage names the flowers that would help, and unrelated ones are apart" {
-  expect shortages([2, 1, 0, 50], [need(5, [rose, tulip]), need(4, [lily]), need(1, [3])])
-    == [Shortage { flowers: [rose, tulip], stems: 2 }, Shortage { flowers: [lily], stems: 4 }]
+test "a bottleneck names the flowers that would help, and unrelated ones are apart" {
+  expect bottlenecks([2, 1, 0, 50], [need(5, [rose, tulip]), need(4, [lily]), need(1, [3])])
+    == [Bottleneck { flowers: [rose, tulip], stems: 2 }, Bottleneck { flowers: [lily], stems: 4 }]
 }
 
-test "spare stems of a flower don't hide a shortage of its substitute" {
-  expect shortages([50, 1], [need(5, [rose, tulip]), need(4, [tulip])])
-    == [Shortage { flowers: [tulip], stems: 3 }]
+test "spare stems of a flower don't hide a bottleneck at its substitute" {
+  expect bottlenecks([50, 1], [need(5, [rose, tulip]), need(4, [tulip])])
+    == [Bottleneck { flowers: [tulip], stems: 3 }]
 }
 
-test "no needs are always met" { expect shortages([], []) == [] and share([3], []) == [] }
+test "no needs are always met" { expect bottlenecks([], []) == [] and share([3], []) == [] }
 
 test "a need may be too large for one edge" {
   stems = each(max_capacity - 1, max_capacity, max_capacity + 1, 2 * max_capacity + 1)
   stock: List<Size> = List.filled(1_000, Size(stems / 1_000))
   all = List.filled_by(1_000, flower => Size(flower))
-  expect shortages(stock, [need(stems, all)]) == [Shortage { flowers: all, stems: stems % 1_000 }]
+  expect bottlenecks(stock, [need(stems, all)])
+    == [Bottleneck { flowers: all, stems: stems % 1_000 }]
 
   on_sale: List<(Size, Size)> = [(rose, 1_000)]
   bought = stems_to_buy(stock, on_sale, [need(stems, all)]) else panic("there's enough on sale")
@@ -44,6 +45,6 @@ test "a need may be too large for one edge" {
 
   var enough = copy stock
   enough[rose] += bought[rose]
-  expect shortages(enough, [need(stems, all)]) == []
+  expect bottlenecks(enough, [need(stems, all)]) == []
   expect share(enough, [need(stems, all)]) == [all.map(flower => pick(flower, enough[flower]))]
 }

@@ -13,9 +13,6 @@ pub data Arrangement { needs: List<Need>, fewest: Size = 1, most: Size? = 1 }
 // Some stems of one flower, which are given to a need.
 pub data Pick { flower: Size, stems: Size }
 
-// Between them, these flowers are so many stems short. Not every mix of them would make that up.
-pub data Shortage { flowers: List<Size>, stems: Size }
-
 pub fn Need.asked_for(self) -> Size { @choices[0] }
 
 // In the market's order. A file may name a flower twice in a line, but it's only here once.

@@ -153,7 +153,8 @@ fn without_spare_bunches(flowers: [Flower], needs: [Need], take bunches: List<Si
   for index in dearest_first {
     if bunches[index] == 0 { continue }
     bunches[index] = 0
-    missing = flows.shortages(stock_with(flowers, bunches), needs).sum(shortage => shortage.stems)
+    missing =
+      flows.bottlenecks(stock_with(flowers, bunches), needs).sum(bottleneck => bottleneck.stems)
     bunches[index] = missing.ceil_div(flowers[index].bunch_size)
   }
 

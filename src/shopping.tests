@@ -152,6 +152,6 @@ test "a large morning costs within 2% of the cheapest lists for its parts" {
   flowers.push(Flower { name: "Fern", bunch_size: 1, price: 1, cooler: 1 })
   needs.push(need(1, List.filled_by(flowers.size, index => Size(index)).reversed()))
   found = lists(flowers, needs).cheapest
-  expect flows.shortages(stock_with(flowers, found), needs).is_empty()
+  expect flows.bottlenecks(stock_with(flowers, found), needs).is_empty()
   expect cost(flowers, found) * 100 <= least * 102
 }
