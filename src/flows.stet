@@ -1,6 +1,6 @@
 // Shares stems among needs, as a flow from each need to the flowers that it allows. A flow can move
 // one need to its substitute to make room for another, which taking stems in turn can't.
-import graph { Graph, Network }
+import graph { Flow, Graph, Network }
 import ./needs { Need, Pick, Pool }
 import ./turns
 
@@ -12,49 +12,80 @@ const first_flower = 2
 // bouquets, or the day's lines pooled together, may want more than that from many flowers.
 const max_capacity = Int(u32.max_value())
 
-// The edges of a network. Those from needs to flowers come first, in the order of the needs and
-// then of their choices. Those from the source to the needs come next.
+// An edge's number, which is its place in each of the lists that describe a network or a flow.
+type Edge = Size
+
+// The edge by which a need gets one of the flowers that it allows.
+data Choice { need: Size, flower: Size, edge: Edge }
+
+// The edges of a network, in which stems flow from the source to each need, then to the flowers
+// that it allows, and then to the sink. Each search sets the costs that it goes by.
 type Edges {
   node_count: Size,
   ends: List<(Int, Int)> = [],
   capacities: List<u32> = [],
   costs: List<u32> = [],
+  choices: List<Choice> = [],
+
+  // For each need, its edge from the source, or the first if it has several.
+  demands: List<Edge> = [],
 }
 
-fn Edges.add(edit self, from: Int, to: Int, capacity: Int, cost: Int = 0) {
+fn flower_node(flower: Size) -> Size { first_flower + flower }
+
+fn Edges.add(edit self, from: Int, to: Int, capacity: Int, cost: Int = 0) -> Edge {
   @ends.push((from, to))
   @capacities.push(u32(capacity))
   @costs.push(u32(cost))
+  @ends.size - 1
 }
 
-// A substitute costs more the earlier its need is, so the cheapest flow has few of them.
+// Every edge starts out free. Their order decides between flows that cost the same.
 fn Edges.new(stock: [Size], needs: [Need]) -> Edges {
   first_need = first_flower + stock.size
   var edges = Edges { node_count: first_need + needs.size }
+  edges.reserve(stock.size, needs)
   for index, need in needs {
     for flower in need.choices {
-      cost = if flower == need.asked_for() { 0 } else { needs.size - index }
-
       // This edge never fills up, so a need that's short reaches all of its choices.
-      edges.add(first_need + index, first_flower + flower, min(need.stems + 1, max_capacity), cost)
+      edge = edges.add(first_need + index, flower_node(flower), min(need.stems + 1, max_capacity))
+      edges.choices.push(Choice { need: index, flower, edge })
     }
   }
 
   // A need that's too large for one edge gets several.
   for index, need in needs {
     for carried in 0..need.stems by max_capacity {
-      edges.add(source, first_need + index, min(need.stems - carried, max_capacity))
+      edge = edges.add(source, first_need + index, min(need.stems - carried, max_capacity))
+      if carried == 0 { edges.demands.push(edge) }
     }
   }
 
-  for flower, stems in stock { edges.add(first_flower + flower, sink, stems) }
+  for flower, stems in stock { _ = edges.add(flower_node(flower), sink, stems) }
 
   edges
+}
+
+// The searches build thousands of networks for one key, so it pays to size the lists once.
+fn Edges.reserve(edit self, flower_count: Size, needs: [Need]) {
+  choice_count = needs.sum(need => need.choices.size)
+  edge_count = choice_count + needs.size + flower_count
+  @ends.reserve(edge_count)
+  @capacities.reserve(edge_count)
+  @costs.reserve(edge_count)
+  @choices.reserve(choice_count)
+  @demands.reserve(needs.size)
 }
 
 fn Edges.network(self) -> Network {
   Network.from_edges(@node_count, @ends) else panic("every choice is a flower in the stock")
 }
+
+fn Edges.cheapest_flow(self, stems: Int) -> Flow {
+  @network().min_cost_flow(source, sink, @capacities, @costs, stems)
+}
+
+fn total_stems(needs: [Need]) -> Int { needs.sum(need => need.stems) }
 
 // Between them, these flowers have so many fewer stems than are wanted of them alone. Not every mix
 // of them would make that up, so the florist is told what an order `lacks` instead.
@@ -65,11 +96,10 @@ pub data Bottleneck { flowers: List<Size>, stems: Size }
 pub fn bottlenecks(stock: [Size], needs: [Need]) -> List<Bottleneck> {
   edges = Edges(stock, needs)
   flow = edges.network().max_flow(source, sink, edges.capacities)
-  if flow.total == needs.sum(need => need.stems) { return [] }
+  if flow.total == total_stems(needs) { return [] }
 
-  // These are the flowers that would help, if there were more of them.
-  is_scarce = flow.is_source_side[first_flower..]
-  stuck = needs.filter(need => need.choices.all(flower => is_scarce[flower]))
+  // The flowers that the source can still reach are those that would help, if there were more.
+  stuck = needs.filter(need => need.choices.all(flower => flow.is_source_side[flower_node(flower)]))
   groups(stock.size, stuck).map(flowers => {
     wanted = stuck.sum(need => if flowers.has(need.asked_for()) { need.stems } else { 0 })
     Bottleneck { flowers, stems: wanted - flowers.sum(flower => stock[flower]) }
@@ -80,7 +110,7 @@ pub fn bottlenecks(stock: [Size], needs: [Need]) -> List<Bottleneck> {
 // needs. Those are all met, and then each line is filled as far as it can be, starting with those
 // that have the fewest choices. So any mix of these stems would meet them all, and no fewer would.
 pub fn lacks(stock: [Size], higher: [Need], lines: [Need], found: [Bottleneck]) -> List<Need> {
-  require lines.all(line => line.stems <= max_capacity)
+  require lines.all(line => line.stems <= max_capacity)  // So each has one edge from the source.
 
   // A need that allows any other flower is met without taking these.
   var is_short = List.filled(stock.size, false)
@@ -93,15 +123,12 @@ pub fn lacks(stock: [Size], higher: [Need], lines: [Need], found: [Bottleneck]) 
   // A stem costs more the later its line's turn, so the cheapest flow fills them in turn.
   needs = stuck + rivals
   var edges = Edges(stock, needs)
-  first_line = needs.sum(need => need.choices.size)
-  edges.costs = List.filled(edges.ends.size, u32(0))
-  for turn in 0..stuck.size { edges.costs[first_line + turn] = u32(turn + 1) }
+  for turn in 0..stuck.size { edges.costs[edges.demands[turn]] = u32(turn + 1) }
 
-  wanted = needs.sum(need => need.stems)
-  flow = edges.network().min_cost_flow(source, sink, edges.capacities, edges.costs, wanted)
+  flow = edges.cheapest_flow(total_stems(needs))
   var lacking = List<Need>()
   for turn, line in stuck {
-    stems = line.stems - flow.edge_flows[first_line + turn]
+    stems = line.stems - flow.edge_flows[edges.demands[turn]]
     if stems > 0 { lacking.push(Need { ..line, stems }) }
   }
 
@@ -126,20 +153,21 @@ pub fn groups(flower_count: Size, needs: [Need]) -> List<List<Size>> {
 // Returns the picks for each of these needs, which have no bottlenecks. The first need gets as many
 // stems as it can of the flower that it asked for, then the second does, and so on.
 pub fn share(stock: [Size], needs: [Need]) -> List<List<Pick>> {
-  edges = Edges(stock, needs)
-  wanted = needs.sum(need => need.stems)
-  flow = edges.network().min_cost_flow(source, sink, edges.capacities, edges.costs, wanted)
-
-  var shares = List<List<Pick>>(), edge = 0
-  for need in needs {
-    var picks = List<Pick>()
-    for flower in need.choices {
-      stems = flow.edge_flows[edge]
-      if stems > 0 { picks.push(Pick { flower, stems }) }
-      edge += 1
+  // A substitute costs more the earlier its need is, so the cheapest flow has few of them.
+  var edges = Edges(stock, needs)
+  for choice in edges.choices {
+    if choice.flower != needs[choice.need].asked_for() {
+      edges.costs[choice.edge] = u32(needs.size - choice.need)
     }
+  }
 
-    shares.push(picks)
+  flow = edges.cheapest_flow(total_stems(needs))
+  var shares = List.filled(needs.size, List<Pick>())
+  for choice in edges.choices {
+    stems = flow.edge_flows[choice.edge]
+    if stems > 0 {
+      shares[choice.need].push(Pick { flower: choice.flower, stems })
+    }
   }
 
   // The cheapest flow is only a start, since in a sum of costs two later needs outweigh an earlier.
@@ -149,18 +177,17 @@ pub fn share(stock: [Size], needs: [Need]) -> List<List<Pick>> {
 // Returns how many stems of each flower to buy, as if they were sold singly, or none if there
 // aren't enough. The flowers on sale are listed with their stems, the cheapest first.
 pub fn stems_to_buy(stock: [Size], on_sale: [(Size, Size)], needs: [Need]) -> List<Size>? {
-  var edges = Edges(stock, needs)
-  first_sale = edges.ends.size
-
   // Any choice is as good as another here. Only the order of the prices affects what's cheapest.
-  edges.costs = List.filled(first_sale, u32(0))
-  for rank, (flower, stems) in on_sale { edges.add(first_flower + flower, sink, stems, rank + 1) }
+  var edges = Edges(stock, needs), sales = List<Edge>()
+  for rank, (flower, stems) in on_sale {
+    sales.push(edges.add(flower_node(flower), sink, stems, cost: rank + 1))
+  }
 
-  wanted = needs.sum(need => need.stems)
-  flow = edges.network().min_cost_flow(source, sink, edges.capacities, edges.costs, wanted)
+  wanted = total_stems(needs)
+  flow = edges.cheapest_flow(wanted)
   if flow.total < wanted { return none }
 
   var bought = List.filled(stock.size, Size(0))
-  for rank, (flower, _) in on_sale { bought[flower] = flow.edge_flows[first_sale + rank] }
+  for rank, (flower, _) in on_sale { bought[flower] = flow.edge_flows[sales[rank]] }
   bought
 }
