@@ -82,7 +82,21 @@ pub fn Flower.spent(self) -> Money {
 pub fn Flower.all_stems(self) -> Size {
   claim result == @cooler + stems_in(@purchases)
 
-  @cooler + @purchases.sum(purchase => purchase.bunches * purchase.bunch_size)
+  @cooler + count_stems(@purchases)
+}
+
+fn count_stems(purchases: [Purchase]) -> Size {
+  claim result == stems_in(purchases)
+
+  purchases.sum(purchase => purchase.bunches * purchase.bunch_size)
+}
+
+// Whether this cooler and these purchases would have all the stems that are thrown out. A Flower
+// can't be made otherwise, so whatever might lower them has to ask this first.
+fn Flower.is_covered_by(self, cooler: Stems, purchases: [Purchase]) -> Bool {
+  claim result == (cooler + stems_in(purchases) >= @thrown_out)
+
+  cooler + count_stems(purchases) >= @thrown_out
 }
 
 pub fn Flower.in_hand(self) -> Size {
@@ -106,9 +120,8 @@ pub fn Flower.after_purchases(self, count: Size) -> Flower? {
     then == Flower { ..self, purchases: @purchases.first_items(count) }
   }
 
-  earlier = Flower { ..self, purchases: @purchases.first_items(count), thrown_out: 0 }
-  if earlier.all_stems() < @thrown_out { return none }
-  Flower { ..earlier, thrown_out: @thrown_out }
+  purchases = @purchases.first_items(count)
+  if @is_covered_by(@cooler, purchases) { Flower { ..self, purchases } } else { none }
 }
 
 // How many more bunches she could buy.
@@ -140,6 +153,20 @@ pub fn Flower.set_bought(edit self, bunches: Bunches) {
       and @purchases.first_items((old @purchases).size) == old @purchases
   }
 
+  @purchases = @purchases_for(bunches)
+}
+
+// What the purchases would be, with so many bunches bought in all.
+fn Flower.purchases_for(self, bunches: Bunches) -> List<Purchase> {
+  claim bunches_in(result) == bunches
+
+  spec more = bunches - bunches_in(@purchases)
+  claim if more >= 0 {
+    stems_in(result) == stems_in(@purchases) + more * @bunch_size
+      and cents_in(result) == cents_in(@purchases) + more * @price.units
+      and result.first_items(@purchases.size) == @purchases
+  }
+
   var purchases = List<Purchase>(), missing = Int(bunches)
   for at, purchase in @purchases {
     invariant missing >= 0 and bunches_in(purchases) + missing == bunches
@@ -158,20 +185,14 @@ pub fn Flower.set_bought(edit self, bunches: Bunches) {
     purchases.push(Purchase { bunches: missing, bunch_size: @bunch_size, price: @price })
   }
 
-  @purchases = purchases
+  purchases
 }
 
-// Whether she'd still have had all the stems that are thrown out, with only so many bunches bought.
 pub fn Flower.can_set_bought(self, bunches: Bunches) -> Bool {
-  var changed = Flower { ..self, thrown_out: 0 }
-  changed.set_bought(bunches)
-  changed.all_stems() >= @thrown_out
+  @is_covered_by(@cooler, @purchases_for(bunches))
 }
 
-// The same, with so many stems in the cooler.
-pub fn Flower.can_set_cooler(self, stems: Stems) -> Bool {
-  @all_stems() - @cooler + stems >= @thrown_out
-}
+pub fn Flower.can_set_cooler(self, stems: Stems) -> Bool { @is_covered_by(stems, @purchases) }
 
 // Notes how many bunches the stall has left, where none means plenty.
 pub fn Flower.set_left(edit self, left: Bunches?) {
