@@ -56,15 +56,13 @@ There are none.
   Tulip". Its row says that in place of its substitutes, and the market lists it among the first.
 
 ### The list and the money
-- The list buys first choices unless I switch it. On that list, a substitute that's already in hand
-  doesn't stop the flower that was asked for from being bought. The cheapest list is chosen by cost
-  alone, so it uses such a substitute, and may not buy what would give a higher order its first
-  choice.
+- On the first-choice list, a substitute that's already in hand doesn't stop the flower that was
+  asked for from being bought. The cheapest list is chosen by cost alone, so it uses such a
+  substitute, and may not buy what would give a higher order its first choice.
 - Nothing is bought for a piece that the market can't complete, or for shop bouquets.
 - The list that I'm following is the same when I print it or open the sheet again, and undo brings
-  back the one that I had. Any change to a flower, an order or the choice of list, other than buying
-  from it, works it out afresh. If I edit the file by hand, the list keeps every rule, and is only
-  held if the list for the edited sheet would have had all that I've bought from it.
+  back the one that I had. If I edit the file by hand, the list keeps every rule, and is only held if
+  the list for the edited sheet would have had all that I've bought from it.
 - The saving in the market's title compares what's left of my list with what `m` would give me.
 - A bunch keeps the price and the size that it was bought at. To correct it, I take it back and buy
   it again. When I change a bunch's size, the notice says so, with how many bunches were bought at
@@ -77,9 +75,8 @@ There are none.
   thrown out, no order pays for them, and the day still does.
 
 ### Warnings and the next day
-- The Market and Orders tabs look ahead to when the list is bought, and the bench list only counts
-  the stems in hand. So each order on it, from the top, and then each batch of shop bouquets, has the
-  first of these warnings that fits, which covers all its pieces:
+- Each order on the bench list, from the top, and then each batch of shop bouquets, has the first of
+  these warnings that fits, which covers all its pieces:
   - The usual warning, if it takes stems that an order is to get once the list is bought, or if its
     own remaining pieces couldn't then be made from the stems that no other is to get. For an
     outranked order, this says that a higher order will need the stems.
@@ -87,8 +84,8 @@ There are none.
     list is bought. What's below it is judged as if I made it anyway.
   - The usual warning again, if it's only safe when I do make an order that gets other stems. So a
     bouquet or a lower order never counts on the stems that such an order would have given up.
-- The next day's question says how many orders and batches have a warning. Their stems count toward
-  what the cooler has to hold.
+- The next day's question says how many orders and batches have a warning. The next day is refused if
+  the cooler can't hold a flower's stems, counting theirs too.
 
 ### Names
 - In an order, a flower's name is matched whatever its capitals or kind of space, but never in part.
@@ -106,11 +103,4 @@ There are none.
 - The notice has two rows, and takes more if it needs them to say what was done. What that changed
   in the plan comes after, and may be cut off. When a change to a flower gives an order more or fewer
   pieces, that says how many.
-- A change is saved 20 ms after its key. If that fails, the screen says so and it's tried again.
-  If it still isn't saved at the end, the sheet is printed as JSON and the exit code is 1. A file
-  that another window has changed counts as such a failure.
-- Undo goes back as far as when the sheet was opened.
-- The largest numbers are 1,000,000 for a price, 999 stems in a bunch, 999 pieces in an order,
-  99,999 stems in the cooler or in a line over all its pieces, and 9,999 bunches of a flower in a
-  day, which is also what "plenty" means.
-- The screen is laid out for 80 by 24. Below 72 columns, the market leaves some columns out.
+- A change is saved 20 ms after its key.

@@ -4,7 +4,7 @@ import ./builders { add, named, sheet_of }
 import ./flower { Flower }
 import ./needs { Need }
 import ./report
-import ./screen { type_keys }
+import ./screen { type_keys, up }
 import ./sheet { Kind, Recipe, Sheet }
 
 // The rows inside the lowest panel.
@@ -109,5 +109,5 @@ test "the keys are on the screen, and [ goes back up" {
 test "the arrows still choose an order, and its details start at their top" {
   var state = App(bridal_morning())
   state.copy_recipe(:order, 0)
-  expect type_keys(edit state, "2]\x1b[A").contains("Asks for") and state.recipe_row(:order) == 0
+  expect type_keys(edit state, "2]{up}").contains("Asks for") and state.recipe_row(:order) == 0
 }

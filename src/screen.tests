@@ -7,6 +7,7 @@ import ./sample
 import ./sheet { Kind, Sheet }
 import ./view
 
+pub const up = "\x1b[A"
 pub const down = "\x1b[B"
 pub const right = "\x1b[C"
 pub const left = "\x1b[D"
