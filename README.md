@@ -5,13 +5,13 @@ substitutes that each customer allows and what's in your cooler. It pools the st
 bunches, and reworks the shopping list as prices change and flowers sell out. It ends with a bench
 list, which says what to make from which stems, and which shop bouquets the leftovers can make.
 
-Build it, and then name the file that holds your sheet. The file is made if it isn't there yet.
+Build it, and then name the file that holds your sheet. A new file is made at your first change.
 
     stet build -o tmp/dawn
     tmp/dawn tmp/today.json
 
 Each change is saved as you make it. The keys `1` to `4` choose the Market, Orders, Bouquets and Bench
-tabs, and ↑ and ↓ choose a row. Anywhere outside a form, `u` undoes, `?` explains the tables and `q`
+tabs, and ↑ and ↓ choose a row. On any tab, `u` undoes, `?` explains the tables and `q`
 quits. Each tab's other keys are shown at the bottom of the screen.
 
 ## Try it on the sample
