@@ -215,7 +215,14 @@ pub proof fn buying_only_ticks_off(sheet: Sheet, had: Plan, later: Sheet, has: P
     had.after_list.bunches, sheet.flowers, later.flowers, has.after_list.bunches,
   )
 
-  // What she buys only moves from the stall to her hands, so the same pieces can be made.
+  // The market and her stems add up as before, so the same pieces can be made.
+  prove every index, flower in sheet.flowers {
+    stems_after(later.flowers[index], later.flowers[index].on_sale())
+      == stems_after(flower, flower.on_sale())
+  } by {
+    held_list.buying_keeps_the_total(flower, later.flowers[index], had.after_list.bunches[index])
+  }
+
   prove shopping.stock_with_all_on_sale(later.flowers)
     == shopping.stock_with_all_on_sale(sheet.flowers)
 
