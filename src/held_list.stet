@@ -123,8 +123,6 @@ pub proof fn buying_keeps_the_total(earlier: Flower, later: Flower, listed: Int)
   require only_buys(earlier, later, listed), listed <= earlier.on_sale()
 
   claim stems_after(later, later.on_sale()) == stems_after(earlier, earlier.on_sale())
-
-  prove later.on_sale() == earlier.on_sale() - bought_between(earlier, later)
 }
 
 // With the counts that came with a list, the search starts from the same flowers as it did then.

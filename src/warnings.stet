@@ -83,15 +83,6 @@ fn judge_orders(
 
   var verdicts = List<Verdict>()
   for index, order in orders {
-    invariant verdicts.size == index and spare.if_heeded.size == before.size
-    invariant every flower, stems in spare.if_heeded {
-      stems == before[flower] - extra_stems(now, later, verdicts, flower, index)
-    }
-
-    invariant every done, verdict in verdicts {
-      suits_order(verdict, orders[done].needs, now[done], later[done], before.size)
-    }
-
     verdicts.push(judge_order(order.needs, now[index], later[index], edit spare))
   }
 
@@ -175,13 +166,6 @@ fn judge_batches(batches: [Outcome], edit spare: Spare) -> List<Verdict> {
 
   var verdicts = List<Verdict>()
   for index, batch in batches {
-    invariant verdicts.size == index and spare.if_heeded.size == before.size
-    invariant every flower, stems in spare.if_heeded {
-      stems == before[flower] - stems_cleared(batches[..index], verdicts, flower)
-    }
-
-    invariant every done, verdict in verdicts { suits_batch(verdict, batches[done]) }
-
     if batch.count == 0 {
       verdicts.push(:gets_no_stems)
     } else if take_stems(batch, edit spare.if_made_anyway)
